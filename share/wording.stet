@@ -1,0 +1,33 @@
+// The words of a question, and when two questions or two choices count as the same.
+import unicode
+
+// More or longer choices wouldn't fit on her two buttons, and she can't scroll.
+pub const max_choices = 12
+
+// A form shows the message that follows each `where`.
+pub type Prompt = Text where has_words(it, 100), "Enter a question of up to 100 characters."
+pub type Label = Text where has_words(it, 40), "Give each choice 1 to 40 characters."
+
+pub type Choices = List<Label> where 2 <= it.size <= max_choices, "Give from 2 to 12 choices."
+
+pub data Wording { prompt: Prompt, choices: Choices }
+
+pub const none_of_these = "None of these"
+
+pub fn has_words(text: Str, max_characters: Int) -> Bool {
+  not unicode.trim(text).is_empty() and text.char_count() <= max_characters
+}
+
+// Texts have the same key if they differ only in case, spacing, apostrophes or closing punctuation.
+// So what she told "What's for dinner?" also counts when someone types "whats for dinner".
+pub fn key_of(text: Str) -> Text {
+  plain = unicode.name_key(text).replace("’", "").replace("'", "")
+  last_kept = plain.bytes.find_last_where(byte => byte is not '?' | '!' | '.' | ' ')
+    else return unicode.name_key(text)
+  plain[..last_kept + 1].words().list().join(" ")
+}
+
+expect key_of("  What’s for   DINNER ?! ") == key_of("whats for dinner")
+expect key_of("1.5 hours") != key_of("15 hours")
+expect key_of("?") != key_of("!")
+expect key_of("🍕") != key_of("🍝")

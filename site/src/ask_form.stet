@@ -1,0 +1,41 @@
+// The form in which someone writes a question.
+import widgets/combobox { MultiSelect, Option }
+import ../../share/patience { Patience }
+import ../../src/asking
+import ./layout { Field }
+
+pub view AskForm() {
+  var prompt = ""
+  var choices: List<Option> = []
+
+  <form
+    class="card"
+    on.submit={
+      _ = await Server.asking.ask(form)
+      form.reset()
+      @prompt = ""
+      @choices = []
+    }
+  >
+    <Field label="Question" id="prompt" name="prompt" value={edit @prompt} autocomplete="off"/>
+    <div class="choices-field">
+      <label for="choices">"Choices"</label>
+      <MultiSelect
+        id="choices"
+        name="choices"
+        allows_custom={true}
+        options={[]}
+        chosen={@choices}
+        on.change={@choices = value}
+      />
+      <small class="muted">"Press Enter after each one. “None of these” is always added."</small>
+    </div>
+    <label>
+      "How long can it wait?"
+      <select name="patience" value="day">
+        for option in Patience.all { <option value={option.name}>{option.label}</option> }
+      </select>
+    </label>
+    <button class="primary">"Send question"</button>
+  </form>
+}
