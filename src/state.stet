@@ -33,16 +33,17 @@ pub const store_options: saved_state.Options = saved_state.Options {
   members: members.Options {
     token_transport: :cookie,
     names: :confirmed_emails,
-    // So that an admin who leaves can be removed by another. Any admin can then demote or disable
-    // the rest, so say that in your README.
-    top_role: Role.admin.rank(),
+    // She can't sign in without help, so a session that's in use lasts a year.
+    lifetime: 24h * 365,
+    // So that an organizer who leaves can be removed by another.
+    top_role: Role.organizer.rank(),
   },
 }
 
 pub State is saved_state.Stored {
   keeps_members = true
   keeps_jobs = true
-  staff_role = Role.staff.rank()  // The lowest rank for an export that takes `Staff`.
+  staff_role = Role.organizer.rank()  // The lowest rank for an export that takes `Staff`.
 
   // This runs after every change, whichever mutation, job or sign-up made it. If a rule is broken,
   // nothing is saved. To add a rule, copy one of these, and test it in state.tests.
@@ -50,11 +51,12 @@ pub State is saved_state.Stored {
     // A new table won't compile until it's listed here. Give it a rule, or write `name: _`.
     State { names, questions } = after
 
-    only_own_name = names.all_changes(before.names, (member_id, _, _) => member_id == tx.user_id)
-    tx.guard_rule(
-      "only staff can set someone else's name",
-      only_own_name or tx.role >= Role.staff.rank(),
-    )
+    is_organizer = tx.role >= Role.organizer.rank()
+
+    // She goes by a name to decide who hears an answer, so nobody picks their own.
+    keeps_names =
+      names.all_changes(before.names, (id, old_name, _) => id == tx.user_id and old_name is none)
+    tx.guard_rule("only an organizer changes a name", keeps_names or is_organizer)
 
     asks_as_self = questions.all_new_values(
       before.questions,

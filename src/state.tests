@@ -5,6 +5,7 @@
 // one question.
 fn is_allowed(user_id: Str, role: Int = 0, make_edit: fn(edit State)) -> Bool {
   var before = State {}
+  before.names.insert("ann", "Ann")
   before.questions.insert("1", question_from("ann"))
   var after = copy before, tx = saved_state.fake_tx(user_id, Moment.epoch(), role)
   make_edit(edit after)
@@ -12,10 +13,9 @@ fn is_allowed(user_id: Str, role: Int = 0, make_edit: fn(edit State)) -> Bool {
   tx.broken_rule is none  // It's an Error, whose text() is the rule's message, or else its name.
 }
 
-test "only staff can set someone else's name" {
-  expect is_allowed("ann", current => current.names.put("ann", "Ann"))
-  expect not is_allowed("bo", current => current.names.put("ann", "Ann"))
-  expect is_allowed("bo", Role.staff.rank(), current => current.names.put("ann", "Ann"))
+test "only an organizer changes a name" {
+  expect not is_allowed(each("ann", "bo"), current => current.names.put("ann", "Mum"))
+  expect is_allowed("bo", Role.organizer.rank(), current => current.names.put("ann", "Mum"))
 }
 
 test "nobody asks in someone else's name" {

@@ -1,4 +1,8 @@
 // What the screens share.
+import avatar { Avatar }
+import icons { Icon }
+import router
+import ../../src/account
 import ./sign_in { SignInAgain }
 
 // Goes around every screen.
@@ -6,13 +10,57 @@ pub view Layout(children: view()) {
   <title>"Fewest Presses"</title>
   if Server.session_ended { <SignInAgain/> }
 
-  // Put any header in here too. An invisible screen keeps its typing and its scroll position.
-  <div class.signed-out={Server.session_ended}>
-    <main class="flow narrow">children()</main>
-  </div>
+  // An invisible screen keeps its typing and its scroll position.
+  <div class.signed-out={Server.session_ended}>children()</div>
 
   // The last title wins, and the screen's may be private.
   if Server.session_ended { <title>"Sign in again"</title> }
+}
+
+// Goes around the screens that need no account.
+pub view Lobby(children: view()) in Layout {
+  <main class="flow narrow">children()</main>
+}
+
+// Goes around the screens of someone who has signed in.
+pub view Shell(children: view()) in Layout {
+  live name = await Server.account.my_name()
+  live is_organizer = await Server.account.is_organizer()
+
+  task live { await Server.follow_changes() }
+
+  <div class="shell">
+    <header>
+      <a class="brand" href="/"><Logo/>"Fewest Presses"</a>
+      <nav>
+        <NavLink section=""><Icon name={icons.inbox}/>"Questions"</NavLink>
+        if @is_organizer {
+          <NavLink section="people"><Icon name={icons.users}/>"People"</NavLink>
+        }
+      </nav>
+      <a class="row account-link" href="/account" aria-label="Your account">
+        <Avatar name={@name}/>
+        <span class="wide-only">{@name}</span>
+      </a>
+    </header>
+    children()
+  </div>
+}
+
+view NavLink(section: Str, children: view()) {
+  live is_current = (router.segments().first() else "") == section
+
+  <a href="/{section}" aria-current={if @is_current { "page" }}>
+    children()
+  </a>
+}
+
+// Her two buttons.
+pub view Logo() {
+  <svg class="logo" viewBox="0 0 44 20" aria-hidden="true">
+    <circle class="left" cx="10" cy="10" r="10"/>
+    <circle class="right" cx="34" cy="10" r="10"/>
+  </svg>
 }
 
 // An input and its label. If what's typed is refused, Stet puts the reason after the label, inside
