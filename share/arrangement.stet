@@ -1,0 +1,45 @@
+// Where each reply to a question lies among her presses. The server works it out, and her page
+// follows it.
+import ./route { Route, Side, part_ways }
+import ./wording { Label }
+
+// `times` is how often she had given this reply when the arrangement was made.
+pub data Slot { reply: Label, times: Int, route: Route }
+
+// The replies that these presses can still lead to, with the likeliest first.
+pub fn behind(slots: [Slot], presses: [Side]) -> List<Slot> {
+  slots.filter(slot => slot.route.starts_with(presses))
+}
+
+// The reply that these presses have arrived at, if any.
+pub fn reached(slots: [Slot], presses: [Side]) -> Label? {
+  slots.first_where(slot => slot.route == presses)?.reply
+}
+
+pub fn is_reachable(slots: [Slot]) -> Bool {
+  claim result == every i in 0..slots.size {
+    every j in 0..slots.size { i == j or part_ways(slots[i].route, slots[j].route) }
+  }
+
+  for i, a in slots {
+    for j, b in slots {
+      if i != j and not part_ways(a.route, b.route) { return false }
+    }
+  }
+
+  true
+}
+
+pub fn is_fair(slots: [Slot]) -> Bool {
+  slots.all(a => slots.all(b => a.times <= b.times or a.route.size <= b.route.size))
+}
+
+// This is what `is_reachable` means for her. However far she is along a reply's route, that reply
+// is still on offer and no other has been picked. At the route's end, she has picked it.
+pub proof fn route_leads_to_its_reply(slots: [Slot], index: Size, pressed: Size) {
+  require is_reachable(slots) and index < slots.size and pressed <= slots[index].route.size
+  spec wanted = slots[index]
+  claim behind(slots, wanted.route[..pressed]).has(wanted)
+  claim if pressed < wanted.route.size { reached(slots, wanted.route[..pressed]) is none }
+  claim reached(slots, wanted.route) == wanted.reply
+}

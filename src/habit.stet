@@ -1,0 +1,43 @@
+// What she has answered to one recurring question, and the arrangement that follows from it.
+import ../share/arrangement { Slot, is_fair, is_reachable }
+import ../share/route { Side }
+import ../share/wording { Choices, Label, key_of, none_of_these }
+import ./huffman
+
+// How often she has given each reply, by its `key_of`.
+pub data Habit { counts: Map<Text, u32> = Map() }
+
+pub fn Habit.times(self, reply: Str) -> u32 { @counts.get(key_of(reply)) else 0 }
+
+pub fn Habit.record(edit self, reply: Str) {
+  claim @times(reply) == old @times(reply) + 1
+  claim every other: Text {
+    if key_of(other) != key_of(reply) { @times(other) == (old self).times(other) }
+  }
+
+  @counts.get_or_insert(key_of(reply), 0) += 1
+}
+
+// Returns a slot for each choice and for "None of these", with the likeliest first. Among equals,
+// an earlier choice gets the shorter route.
+pub fn Habit.arrange(self, choices: Choices, easier: Side) -> List<Slot> {
+  claim result.size == choices.size + 1
+  claim every choice in choices {
+    any slot in result { slot.reply == choice }
+  }
+
+  claim any slot in result { slot.reply == none_of_these }
+  claim every slot in result { slot.times == @times(slot.reply) }
+  claim is_reachable(result) and is_fair(result)
+
+  // Nothing is ever picked for her before she has pressed.
+  claim every slot in result { not slot.route.is_empty() }
+
+  var replies: List<Label> = choices
+  replies.push(none_of_these)
+  replies.sort_by(reply => -Int(@times(reply)))
+
+  weights = replies.map(reply => Int(@times(reply)))
+  routes = huffman.routes_for(weights.reversed(), easier).reversed()
+  List.filled_by(replies.size, i => Slot { reply: replies[i], times: weights[i], route: routes[i] })
+}
