@@ -38,6 +38,7 @@ pub fn is_fair(slots: [Slot]) -> Bool {
 // is still on offer and no other has been picked. At the route's end, she has picked it.
 pub proof fn route_leads_to_its_reply(slots: [Slot], index: Size, pressed: Size) {
   require is_reachable(slots) and index < slots.size and pressed <= slots[index].route.size
+
   spec wanted = slots[index]
   claim behind(slots, wanted.route[..pressed]).has(wanted)
   claim if pressed < wanted.route.size { reached(slots, wanted.route[..pressed]) is none }

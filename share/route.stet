@@ -7,7 +7,8 @@ pub table Side.other(self) -> Side {
   :right => :left
 }
 
-// Whether two routes part ways before either ends, so that following one never arrives at the other.
+// Whether two routes part ways before either ends, so that following one never arrives at the
+// other.
 pub fn part_ways(a: [Side], b: [Side]) -> Bool {
   claim result == any step in 0..min(a.size, b.size) { a[step] != b[step] }
 

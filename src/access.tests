@@ -21,8 +21,8 @@ test "only an organizer can tell what a member's email address is" with scenario
     _ = worlds.secretly_either(
       owner: admin,
       outsiders: [bo, anonymous()],
-      () => admin.post_call(Server.people.invite("Ann", "ann@example.com")),
-      () => admin.post_call(Server.people.invite("Ann", "amy@example.com")),
+      () => admin.post_call(Server.people.invite("Ann", "ann@example.com", :ask)),
+      () => admin.post_call(Server.people.invite("Ann", "amy@example.com", :ask)),
     )
   })
 }
@@ -37,7 +37,7 @@ fn set_up_users(name: Str) -> Customer {
     people: [user],
     staff: [copy admin],
     staff_only: ["/_calls/people/*"],
-    refused: [(signed_out, "/_calls/account/my_name")],
+    refused: [(signed_out, "/_calls/account/me")],
     leavers: [(leaver, admin.new_call(Server.people.set_disabled(leaver_id, true)))],
   }
 }

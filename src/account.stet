@@ -1,5 +1,6 @@
 // Signing in, and a user's own account.
 import server/backend { Password, Session, User }
+import ./access
 import ./roles { Role }
 import ./state { database, State }
 
@@ -7,9 +8,17 @@ pub type UserName = state.UserName
 
 pub fn name_of(db: State, user_id: Str) -> UserName { db.names.get(user_id) else "Someone" }
 
-export query my_name(user: User, db: State) -> Text { name_of(db, user.id) }
+// `answerer_name` is none until she has been invited.
+pub data Me { name: Text, is_organizer: Bool, is_answerer: Bool, answerer_name: Text? }
 
-export query is_organizer(user: User) -> Bool { user.role >= Role.organizer.rank() }
+export query me(user: User, db: State) -> Me {
+  Me {
+    name: name_of(db, user.id),
+    is_organizer: user.role >= Role.organizer.rank(),
+    is_answerer: access.is_answerer(db, user),
+    answerer_name: db.answerer_id.map(id => Text(name_of(db, id))),
+  }
+}
 
 export mutation sign_in(edit session: Session, email: Text, password: Password) by anyone {
   safe to repeat

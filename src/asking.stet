@@ -24,6 +24,7 @@ export mutation ask(
   wording: Wording,
   patience: Patience,
 ) -> Text {
+  access.check_may_ask(db, user)
   check_distinct(wording)
   id = tx.new_id()
   deadline = tx.now + patience.duration

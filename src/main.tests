@@ -1,9 +1,17 @@
 // Scenes run the real main on a simulated network, disk and clock.
 import server/scenarios
 import ./account { joined }  // so that stet eval has it
+import ./people { invited }
 
-// Starts the server and runs a scene. Put any settings that the server needs here, as in "LIMIT=5".
+// Runs a scene in a household that has its first organizer, and Maya to answer.
 pub fn play(scene: fn()) {
+  play_on_new_server(() => {
+    _ = invited("Maya", :answer)
+    scene()
+  })
+}
+
+pub fn play_on_new_server(scene: fn()) {
   settings: [Str] = [
     "ADMIN_EMAIL=admin@example.com",
     "ADMIN_PASSWORD=a-password",

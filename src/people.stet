@@ -31,6 +31,7 @@ pub data Person {
   name: UserName,
   email: Text,
   role: Role,
+  is_answerer: Bool,
   is_invited: Bool,
   is_disabled: Bool,
   may_change: Bool,
@@ -42,26 +43,41 @@ export query list(staff: Staff) -> List<Person> {
     name: account.name_of(database.state(), member.id),
     email: member.name,
     role: roles.with_rank(member.role),
+    is_answerer: database.state().answerer_id == member.id,
     is_invited: member.invited,
     is_disabled: member.disabled,
     may_change: member.id != staff.id,
   })
 }
 
+// What someone is invited to do.
+pub type Purpose = ask | answer
+
 // Adds a member, and mails them a link. Until they've used it, inviting them again sends a new one.
 // Checking the mail settings needs a port, which a transaction can't use. So this returns `After`,
 // and Invitation's `save` is the transaction.
-export mutation invite(_: Staff, name: UserName, email: Text) -> After<Invitation, ()> {
+export mutation invite(
+  _: Staff,
+  name: UserName,
+  email: Text,
+  purpose: Purpose,
+) -> After<Invitation, ()> {
   account_mail.check_can_send()
-  After(Invitation { name, email })
+  After(Invitation { name, email, purpose })
 }
 
-data Invitation { name: UserName, email: Text }
+data Invitation { name: UserName, email: Text, purpose: Purpose }
 
 Invitation is backend.Change {
   fn save(self, staff: Staff, edit db: State, edit tx: Tx) {
     member = password_reset.invite(edit tx, @email, members.as_staff(staff), database)
     db.names.put(member.id, @name)
+    if @purpose is :ask { return }
+    if db.answerer_id is some(her_id) and her_id != member.id {
+      fail calls.forbidden("Only one person answers, and that's {account.name_of(db, her_id)}.")
+    }
+
+    db.answerer_id = member.id
   }
 }
 
@@ -69,6 +85,7 @@ Invitation is backend.Change {
 export mutation withdraw(staff: Staff, edit db: State, edit tx: Tx, id: Text) {
   members.withdraw_invitation(edit tx, id, members.as_staff(staff), database)
   db.names.remove(id)
+  if db.answerer_id == id { db.answerer_id = none }
 }
 
 export mutation rename(_: Staff, edit db: State, id: Text, name: Edit<UserName>) -> UserName {

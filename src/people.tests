@@ -1,21 +1,23 @@
 import test_tabs { css }
 import server/scenarios { TestClient, anonymous, checkpoint }
 import ./account { mailed_code, signed_in }
-import ./main { play }
+import ./asking { ask_with }
+import ./main { play, play_on_new_server }
 import ./people
 import ./reset
 
 // Returns someone whom the first organizer has invited, and their account's id.
-pub fn invited(name: Str) -> (TestClient, Text) {
+pub fn invited(name: Str, purpose: Purpose = :ask) -> (TestClient, Text) {
   (organizer, since) = (signed_in("admin"), checkpoint())
-  organizer.send(Server.people.invite(name, "{name}@example.com"))
+  organizer.send(Server.people.invite(name, "{name.lower_ascii()}@example.com", purpose))
   anonymous().send(Server.reset.set_password(mailed_code(name, since), "a-password"))
   (signed_in(name), id_of(organizer, name))
 }
 
 fn id_of(organizer: TestClient, name: Str) -> Text {
   everyone = organizer.send(Server.people.list())
-  copy (everyone.first_where(it => it.email == "{name}@example.com") else panic("not listed")).id
+  copy (everyone.first_where(it => it.email == "{name.lower_ascii()}@example.com")
+    else panic("not listed")).id
 }
 
 test "an organizer invites someone, promotes, demotes and disables them" with scenarios, test_tabs {
@@ -29,7 +31,7 @@ test "an organizer invites someone, promotes, demotes and disables them" with sc
     tab.reload()
 
     tab.click("Make ann an organizer")
-    expect ann.send(Server.people.list()).size == 2
+    expect ann.send(Server.people.list()).size == 3
     tab.click("Stop ann organizing")
     expect ann.send(Server.people.list()) fails e and e.kind is :forbidden
     tab.click("Disable ann")
@@ -43,14 +45,15 @@ test "the first organizer gives themselves a name" with scenarios, test_tabs {
     tab.click("Rename Organizer")
     tab.type("Name", "Mum")
     tab.click("Save")
-    expect tab.texts(css(".people strong")) == ["Mum"]
+    expect tab.texts(css(".people strong")) == ["Mum", "Maya"]
   })
 }
 
 test "a member can't invite, rename, promote or disable anyone" with scenarios {
   play(() => {
     (ann, ann_id) = invited("ann")
-    expect ann.send(Server.people.invite("cy", "cy@example.com")) fails e and e.kind is :forbidden
+    expect ann.send(Server.people.invite("cy", "cy@example.com", :ask)) fails e
+      and e.kind is :forbidden
     for id in [ann_id, id_of(signed_in("admin"), "admin")] {
       expect ann.send(Server.people.rename(id, Edit.of("ann", "Mum"))) fails e
         and e.kind is :forbidden
@@ -67,5 +70,33 @@ test "an organizer can disable another, even the first, but not themselves" with
     ann.send(Server.people.set_disabled(id_of(ann, "admin"), true))
     expect first.send(Server.people.list()) fails e and e.kind is :signed_out
     expect ann.send(Server.people.set_disabled(ann_id, true)) fails e and e.kind is :forbidden
+  })
+}
+
+test "a mistyped invitation to the answerer can be put right" with scenarios, test_tabs {
+  play_on_new_server(() => {
+    organizer = signed_in("admin")
+    tab = organizer.open_tab("/people")
+    tab.type("Their name", "Maya")
+    tab.type("Their email", "mya@example.com")
+    tab.type("They will", "Answer questions with two buttons")
+    tab.click("Invite")
+    expect tab.texts(css(".people .badge")) == ["Organizer", "Answers", "Invited"]
+
+    tab.click("Uninvite Maya")
+    expect ask_with(organizer, "Tea?", ["Yes", "No"]) fails e
+      and e.message == "Nobody has been invited to answer yet."
+    expect invited("Maya", :answer).0.send(Server.account.me()).is_answerer
+  })
+}
+
+test "once she has accepted, an organizer can't put anyone in her place" with scenarios {
+  play(() => {
+    organizer = signed_in("admin")
+    expect organizer.send(Server.people.invite("Eve", "eve@example.com", :answer)) fails e
+      and e.message == "Only one person answers, and that's Maya."
+    expect organizer.send(Server.people.withdraw(id_of(organizer, "maya"))) fails _
+    expect organizer.send(Server.people.invite("Maya", "maya@example.com", :answer)) fails _
+    expect signed_in("maya").send(Server.account.me()).is_answerer
   })
 }

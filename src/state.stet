@@ -21,6 +21,7 @@ pub QuestionIndexes is store.Indexes<Text, Question> {
 pub type State {
   // By user id. Show these to others, and not email addresses.
   pub names: store.Table<Text, UserName> = store.Table(),
+  pub answerer_id: Text? = none,  // This is none until she has been invited.
   pub questions: store.Table<Text, Question, store.InMemory, QuestionIndexes> = store.Table(),
 }
 
@@ -49,7 +50,7 @@ pub State is saved_state.Stored {
   // nothing is saved. To add a rule, copy one of these, and test it in state.tests.
   fn rules(before: State, after: State, edit tx: saved_state.Tx) {
     // A new table won't compile until it's listed here. Give it a rule, or write `name: _`.
-    State { names, questions } = after
+    State { names, answerer_id, questions } = after
 
     is_organizer = tx.role >= Role.organizer.rank()
 
@@ -57,6 +58,11 @@ pub State is saved_state.Stored {
     keeps_names =
       names.all_changes(before.names, (id, old_name, _) => id == tx.user_id and old_name is none)
     tx.guard_rule("only an organizer changes a name", keeps_names or is_organizer)
+
+    tx.guard_rule(
+      "only an organizer says who answers",
+      answerer_id == before.answerer_id or is_organizer,
+    )
 
     asks_as_self = questions.all_new_values(
       before.questions,

@@ -24,8 +24,7 @@ pub view Lobby(children: view()) in Layout {
 
 // Goes around the screens of someone who has signed in.
 pub view Shell(children: view()) in Layout {
-  live name = await Server.account.my_name()
-  live is_organizer = await Server.account.is_organizer()
+  live me = await Server.account.me()
 
   task live { await Server.follow_changes() }
 
@@ -34,13 +33,13 @@ pub view Shell(children: view()) in Layout {
       <a class="brand" href="/"><Logo/>"Fewest Presses"</a>
       <nav>
         <NavLink section=""><Icon name={icons.inbox}/>"Questions"</NavLink>
-        if @is_organizer {
+        if @me.is_organizer {
           <NavLink section="people"><Icon name={icons.users}/>"People"</NavLink>
         }
       </nav>
       <a class="row account-link" href="/account" aria-label="Your account">
-        <Avatar name={@name}/>
-        <span class="wide-only">{@name}</span>
+        <Avatar name={@me.name}/>
+        <span class="wide-only">{@me.name}</span>
       </a>
     </header>
     children()

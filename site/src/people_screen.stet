@@ -19,12 +19,12 @@ view PeopleScreen() at "/people" in Shell {
       <ul class="list people wide">
         for person in @everyone { <PersonRow person={person}/> }
       </ul>
-      <InviteForm/>
+      <InviteForm needs_answerer={not @everyone.any(person => person.is_answerer)}/>
     </div>
   </main>
 }
 
-view InviteForm() {
+view InviteForm(needs_answerer: Bool) {
   <form
     class="card"
     on.submit={
@@ -35,6 +35,21 @@ view InviteForm() {
     <h2>"Invite someone"</h2>
     <Field label="Their name" name="name" required autocomplete="off"/>
     <Field label="Their email" name="email" type="email" required autocomplete="off"/>
+    if needs_answerer {
+      <label>
+        "They will"
+        <select name="purpose" required>
+          <option value="">"Choose…"</option>
+          <option value="answer">"Answer questions with two buttons"</option>
+          <option value="ask">"Ask questions"</option>
+        </select>
+      </label>
+      <small class="muted">
+        "Only one person answers. Once she has accepted, that can't be changed."
+      </small>
+    } else {
+      <input type="hidden" name="purpose" value="ask"/>
+    }
     <button class="primary">"Invite"</button>
   </form>
 }
@@ -50,6 +65,7 @@ view PersonRow(person: Person) {
       <div>
         <p class="row">
           <strong>{person.name}</strong>
+          if person.is_answerer { <span class="badge primary">"Answers"</span> }
           if person.role is :organizer { <span class="badge">"Organizer"</span> }
           if person.is_invited { <span class="badge warning">"Invited"</span> }
           if person.is_disabled { <span class="badge danger">"Disabled"</span> }
