@@ -14,6 +14,10 @@ pub data Wording { prompt: Prompt, choices: Choices }
 
 pub const none_of_these = "None of these"
 
+pub fn Wording.offers(self, reply: Str) -> Bool {
+  reply == none_of_these or @choices.any(choice => choice == reply)
+}
+
 pub fn has_words(text: Str, max_characters: Int) -> Bool {
   not unicode.trim(text).is_empty() and text.char_count() <= max_characters
 }

@@ -2,9 +2,23 @@
 // test the user themselves.
 import calls
 import server/backend { User }
-import ./state { Question, State }
+import server/private_rows { Private }
+import ../share/wording { key_of }
+import ./habit { Habit }
+import ./rows { Answer, Arrangement, Question }
+import ./state { State }
+
+// Returns none if the row is someone else's.
+pub fn own<T>(user: User, stored: Private<T>) -> read T? {
+  from stored
+  claim (result is not none) == (stored.owner == user.id)
+
+  stored.read(private_rows.read_as(user.id))
+}
 
 pub fn is_answerer(db: State, user: User) -> Bool { db.answerer_id == user.id }
+
+// ## Askers
 
 pub fn check_may_ask(db: State, user: User) {
   if db.answerer_id is none {
@@ -19,4 +33,54 @@ pub fn check_may_ask(db: State, user: User) {
 // The user's latest questions with their ids, newest first.
 pub fn own_questions(db: State, user: User, limit: Size) -> List<(Text, Question)> {
   db.questions.all_with_key(it => it.asker, user.id).reversed().limit(limit).to_list()
+}
+
+pub fn own_answer(db: State, user: User, question_id: Str) -> Answer? {
+  stored = try db.answers.get(question_id)
+  copy (try own(user, stored))
+}
+
+// ## The answerer
+
+// Only `answerer` makes one of these, so a function that takes one can't be reached by anyone else.
+pub check Answerer { pub readonly id: Text, user: User }
+
+pub fn answerer(db: State, user: User) -> Answerer {
+  claim succeeds == (db.answerer_id == user.id)
+
+  if not is_answerer(db, user) {
+    fail calls.forbidden("That's only for the person who answers.")
+  }
+
+  Answerer { id: user.id, user }
+}
+
+// The questions that still have time, with their ids, oldest first.
+pub fn waiting_questions(db: State, _her: Answerer, now: Moment) -> List<(Text, Question)> {
+  db.questions.all_by(it => it.unanswered).after(now).to_list().sorted_by(row => row.0)
+}
+
+pub fn open_question(db: State, _her: Answerer) -> (Text, Question)? {
+  id = copy (try db.arrangements.all().keys().first())
+  (id, try db.questions.get(id))
+}
+
+pub fn question_to_answer(db: State, _her: Answerer, id: Str) -> Question {
+  question = db.questions.get(id) else fail calls.not_found("That question was taken back.")
+  if question.is_answered or db.answers.has(id) {
+    fail calls.invalid("You've already answered that question.")
+  }
+
+  question
+}
+
+// Only the open question has one.
+pub fn arrangement(db: State, her: Answerer, question_id: Str) -> Arrangement? {
+  stored = try db.arrangements.get(question_id)
+  copy (try own(her.user, stored))
+}
+
+pub fn habit(db: State, her: Answerer, prompt: Str) -> Habit {
+  stored = db.topics.get(key_of(prompt)) else return Habit {}
+  own(her.user, stored)?.habit else panic("every topic is the answerer's")
 }

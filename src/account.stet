@@ -2,9 +2,10 @@
 import server/backend { Password, Session, User }
 import ./access
 import ./roles { Role }
+import ./rows
 import ./state { database, State }
 
-pub type UserName = state.UserName
+pub type UserName = rows.UserName
 
 pub fn name_of(db: State, user_id: Str) -> UserName { db.names.get(user_id) else "Someone" }
 

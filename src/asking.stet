@@ -4,15 +4,21 @@ import server/backend { Tx, User }
 import ../share/patience { Patience }
 import ../share/wording { Wording, key_of, none_of_these }
 import ./access
-import ./state { Question, State }
+import ./rows { Question }
+import ./state { State }
 
-pub data SentQuestion { key id: Text, wording: Wording, asked_at: Moment }
+pub data SentQuestion { key id: Text, wording: Wording, asked_at: Moment, reply: Text? }
 
 const listed_count = 50
 
 export query mine(user: User, db: State) -> List<SentQuestion> {
   access.own_questions(db, user, listed_count).map(((id, question)) => {
-    SentQuestion { id, wording: question.wording, asked_at: question.asked_at }
+    SentQuestion {
+      id,
+      wording: question.wording,
+      asked_at: question.asked_at,
+      reply: access.own_answer(db, user, id).map(it => Text(it.reply)),
+    }
   })
 }
 

@@ -5,6 +5,7 @@ import ../share/route { Route, Side, part_ways }
 // for both, until only the root is left. At each fork, the heavier half is on the `easier` side.
 pub fn routes_for(weights: [Int], easier: Side) -> List<Route> {
   proved require not weights.is_empty() and is_rising(weights)
+  claim terminates
   claim result.size == weights.size
   claim all_part_ways(result)
   claim every j in 0..result.size {

@@ -1,31 +1,30 @@
 // What the server saves, and the rules that it follows. Rows are held in memory, and each change is
 // synced to a log on disk before the reply is sent.
 import server/members
+import server/private_rows { Private }
 import server/saved_state
 import server/store
-import ../share/wording { Wording }
 import ./roles { Role }
-
-// A form shows the message that follows each `where`.
-pub type UserName = Text
-  where not it.is_blank() and it.char_count() <= 100, "Enter a name of up to 100 characters."
-
-pub data Question { asker_id: Text, wording: Wording, asked_at: Moment, deadline: Moment }
-
-pub data QuestionIndexes { asker: store.Index<Text> }
-
-pub QuestionIndexes is store.Indexes<Text, Question> {
-  fn add_keys(edit self, _id: Text, question: Question) { @asker.add(question.asker_id) }
-}
+import ./rows { Answer, Arrangement, Question, QuestionIndexes, Topic, UserName }
+import ./rules
 
 pub type State {
-  // By user id. Show these to others, and not email addresses.
-  pub names: store.Table<Text, UserName> = store.Table(),
+  pub names: store.Table<Text, UserName> = store.Table(),  // by user id
   pub answerer_id: Text? = none,  // This is none until she has been invited.
   pub questions: store.Table<Text, Question, store.InMemory, QuestionIndexes> = store.Table(),
+
+  // By question id. Each belongs to the person who asked.
+  pub answers: store.Table<Text, Private<Answer>> = store.Table(),
+
+  // These belong to her. An arrangement is under the id of the question that she has open, and a
+  // topic is under the `key_of` its prompt.
+  pub arrangements: store.Table<Text, Private<Arrangement>> = store.Table(),
+  pub topics: store.Table<Text, Private<Topic>> = store.Table(),
 }
 
 pub State is store.Tables
+
+pub fn State.is_open(self, question_id: Str) -> Bool { @arrangements.has(question_id) }
 
 pub const database = saved_state.Database<State>.new()
 
@@ -46,30 +45,55 @@ pub State is saved_state.Stored {
   keeps_jobs = true
   staff_role = Role.organizer.rank()  // The lowest rank for an export that takes `Staff`.
 
-  // This runs after every change, whichever mutation, job or sign-up made it. If a rule is broken,
-  // nothing is saved. To add a rule, copy one of these, and test it in state.tests.
+  // This runs after every change, and nothing is saved if a rule is broken. Each `proved require`
+  // also has `stet prove` show that no mutation can break that rule.
   fn rules(before: State, after: State, edit tx: saved_state.Tx) {
-    // A new table won't compile until it's listed here. Give it a rule, or write `name: _`.
-    State { names, answerer_id, questions } = after
-
+    // A new table won't compile until it's listed here.
+    State { names: _, answerer_id, questions, answers, arrangements: _, topics: _ } = after
     is_organizer = tx.role >= Role.organizer.rank()
-
-    // She goes by a name to decide who hears an answer, so nobody picks their own.
-    keeps_names =
-      names.all_changes(before.names, (id, old_name, _) => id == tx.user_id and old_name is none)
-    tx.guard_rule("only an organizer changes a name", keeps_names or is_organizer)
+    is_answerer = before.answerer_id == tx.user_id
 
     tx.guard_rule(
-      "only an organizer says who answers",
-      answerer_id == before.answerer_id or is_organizer,
+      "only an organizer changes a name",
+      is_organizer or rules.keeps_names(before, after, tx.user_id),
+    )
+    tx.guard_rule(
+      "an organizer says who answers, and nobody takes her place once she has",
+      answerer_id == before.answerer_id or (is_organizer and before.answers.size() == 0),
     )
 
-    asks_as_self = questions.all_new_values(
-      before.questions,
-      question => question.asker_id,
-      id => id == tx.user_id,
+    hers_alone = tx.keeps_rule(
+      "only she answers, or changes what's hers",
+      is_answerer or rules.keeps_what_is_hers(before, after),
     )
-    kept_asks_as_self = tx.keeps_rule("nobody asks in someone else's name", asks_as_self)
-    proved require kept_asks_as_self
+    proved require hers_alone
+
+    delivered = tx.keeps_rule(
+      "an answer goes to its asker, and never changes",
+      rules.delivers_answers(before, after),
+    )
+    proved require delivered
+
+    held_still = tx.keeps_rule(
+      "the arrangement stays fixed while she's answering",
+      rules.holds_still(before, after),
+    )
+    proved require held_still
+
+    as_asked = tx.keeps_rule(
+      "a question is its asker's, and is never reworded",
+      rules.keeps_questions(before, after, tx.user_id),
+    )
+    proved require as_asked
+
+    is_offered = answers.all_changes(before.answers, (id, _, new_answer) => {
+      stored = new_answer else return true
+      stored.read(private_rows.read_as(stored.owner)) is some(answer)
+        and questions.get(id) is some(question)
+        and question.wording.offers(answer.reply)
+    })
+
+    offered = tx.keeps_rule("an answer is one of its question's choices", is_offered)
+    proved require offered
   }
 }

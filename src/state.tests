@@ -1,29 +1,91 @@
 // These tests break each rule in `State.rules` on purpose. The mutations never do, so nothing else
-// would notice if a rule were weakened or removed. The same works for a rule that you add.
+// would notice if a rule were weakened or removed.
+import ../share/route { Side }
+import ../share/wording { Label, Wording }
+import ./habit { Habit }
 
-// Returns whether the rules let `user_id` make this edit, starting from a State in which Ann has
-// one question.
-fn is_allowed(user_id: Str, role: Int = 0, make_edit: fn(edit State)) -> Bool {
-  var before = State {}
-  before.names.insert("ann", "Ann")
-  before.questions.insert("1", question_from("ann"))
-  var after = copy before, tx = saved_state.fake_tx(user_id, Moment.epoch(), role)
-  make_edit(edit after)
-  saved_state.run_rules(before, after, edit tx)
-  tx.broken_rule is none  // It's an Error, whose text() is the rule's message, or else its name.
-}
+const drink = Wording { prompt: "A drink?", choices: ["Tea", "Juice"] }
 
-test "only an organizer changes a name" {
-  expect not is_allowed(each("ann", "bo"), current => current.names.put("ann", "Mum"))
-  expect is_allowed("bo", Role.organizer.rank(), current => current.names.put("ann", "Mum"))
-}
-
-test "nobody asks in someone else's name" {
-  expect is_allowed("ann", current => current.questions.put("2", question_from("ann")))
-  expect not is_allowed("bo", current => current.questions.put("2", question_from("ann")))
+// Maya answers. Of Ann's three questions, one is waiting, one is open and one is answered.
+fn household() -> State {
+  var db = State { answerer_id: "maya" }
+  db.names.insert("ann", "Ann")
+  for id in ["waiting", "open", "answered"] { db.questions.insert(id, question_from("ann")) }
+  force_open(edit db, "open", :left)
+  force_answer(edit db, "answered", "ann", "Tea")
+  db
 }
 
 fn question_from(asker_id: Str) -> Question {
-  drink = Wording { prompt: "A drink?", choices: ["Tea", "Juice"] }
   Question { asker_id, wording: drink, asked_at: Moment.epoch(), deadline: Moment.epoch() + 1h }
+}
+
+fn force_open(edit db: State, id: Str, easier: Side) {
+  slots = Habit {}.arrange(drink.choices, easier)
+  db.arrangements.put(id, Private("maya", Arrangement { slots }))
+}
+
+fn force_answer(edit db: State, id: Str, recipient: Str, reply: Label) {
+  db.answers.put(id, Private(recipient, Answer { reply, given_at: Moment.epoch() }))
+  db.questions.put(id, Question { ..question_from("ann"), is_answered: true })
+  db.arrangements.remove(id)
+}
+
+fn is_allowed(user_id: Str, before: State = household(), make_edit: fn(edit State)) -> Bool {
+  role: Role = if user_id == "organizer" { :organizer } else { :member }
+  var after = copy before, tx = saved_state.fake_tx(user_id, Moment.epoch(), role.rank())
+  make_edit(edit after)
+  saved_state.run_rules(before, after, edit tx)
+  tx.broken_rule is none
+}
+
+test "only an organizer changes a name" {
+  expect is_allowed("organizer", db => db.names.put("ann", "Mum"))
+  expect not is_allowed(each("ann", "bo"), db => db.names.put("ann", "Mum"))
+}
+
+test "an organizer says who answers, and nobody takes her place once she has" {
+  expect is_allowed("organizer", State {}, db => db.answerer_id = "ann")
+  expect not is_allowed("ann", State {}, db => db.answerer_id = "ann")
+  expect not is_allowed("organizer", db => db.answerer_id = "ann")
+}
+
+test "only she answers, or changes what's hers" {
+  user = each("maya", "ann", "organizer")
+  is_her = user == "maya"
+  topic = Private("maya", Topic { wording: drink, habit: Habit {} })
+  expect is_allowed(user, db => force_answer(edit db, "open", "ann", "Tea")) == is_her
+  expect is_allowed(user, db => db.arrangements.remove("open")) == is_her
+  expect is_allowed(user, db => db.topics.put("a drink", topic)) == is_her
+}
+
+test "an answer goes to its asker, and never changes" {
+  expect not is_allowed("maya", db => force_answer(edit db, "open", "bo", "Tea"))
+  expect not is_allowed("maya", db => force_answer(edit db, "answered", "ann", "Juice"))
+  expect not is_allowed("maya", db => db.answers.remove("answered"))
+}
+
+test "the arrangement stays fixed while she's answering" {
+  expect not is_allowed("maya", db => force_open(edit db, "open", :right))
+  expect not is_allowed("maya", db => force_open(edit db, "waiting", :left))
+  expect not is_allowed(each("ann", "organizer"), db => db.questions.remove("open"))
+}
+
+test "a question is its asker's, and is never reworded" {
+  user = each("ann", "bo", "maya")
+  expect is_allowed(user, db => db.questions.put("new", question_from("ann"))) == (user == "ann")
+  expect is_allowed(user, db => db.questions.remove("waiting")) == (user == "ann")
+  expect not is_allowed(user, db => db.questions.remove("answered"))
+
+  changed = each(
+    Question { ..question_from("ann"), wording: Wording { ..drink, prompt: "Poison?" } },
+    Question { ..question_from("ann"), is_answered: true },
+    question_from("bo"),
+  )
+  expect not is_allowed(user, db => db.questions.put("open", changed))
+}
+
+test "an answer is one of its question's choices" {
+  expect is_allowed("maya", db => force_answer(edit db, "open", "ann", "None of these"))
+  expect not is_allowed("maya", db => force_answer(edit db, "open", "ann", "Gin"))
 }

@@ -1,0 +1,108 @@
+// These call the server directly, as anyone could.
+import server/scenarios { TestClient, anonymous, kill, start, wait }
+import ./account { joined, signed_in }
+import ./asking { ask_with }
+import ./main { play }
+
+with scenarios
+
+pub fn ask_dinner(asker: TestClient) -> Text {
+  ask_with(asker, "What's for dinner?", ["Soup", "Fish", "Curry", "Pasta"])
+}
+
+pub fn reply_to(maya: TestClient, id: Str, reply: Label) {
+  maya.send(Server.answering.open(id))
+  maya.send(Server.answering.answer(id, reply))
+}
+
+fn presses(question: WaitingQuestion) -> Text {
+  question.slots.map(slot => "{slot.reply} {slot.route.size}").join(", ")
+}
+
+test "an answer goes to the one who asked, and makes that reply easier whoever asks next" {
+  play(() => {
+    (maya, mum, dad) = (signed_in("maya"), joined("mum"), joined("dad"))
+    reply_to(maya, ask_dinner(mum), "Pasta")
+    _ = ask_with(dad, "whats for dinner", ["Soup", "Eggs", "pasta"])
+    _ = ask_with(dad, "What's for lunch?", ["Soup", "Eggs", "Pasta"])
+
+    expect mum.send(Server.asking.mine()).map(it => it.reply else "-") == ["Pasta"]
+    expect dad.send(Server.asking.mine()).map(it => it.reply else "-") == ["-", "-"]
+    expect maya.send(Server.answering.inbox()).waiting.map(presses)
+      == ["pasta 1, Soup 2, Eggs 3, None of these 3", "Soup 2, Eggs 2, Pasta 2, None of these 2"]
+  })
+}
+
+test "nobody else can see her inbox, or open, leave or answer a question" {
+  play(() => {
+    mum = joined("mum")
+    id = ask_dinner(mum)
+    signed_in("maya").send(Server.answering.open(id))
+    expect anonymous().send(Server.answering.answer(id, "Soup")) fails e and e.kind is :signed_out
+    for other in [mum, signed_in("admin")] {
+      expect other.send(Server.answering.inbox()) fails e and e.kind is :forbidden
+      expect other.send(Server.answering.open(id)) fails e and e.kind is :forbidden
+      expect other.send(Server.answering.leave(id)) fails e and e.kind is :forbidden
+      expect other.send(Server.answering.answer(id, "Soup")) fails e and e.kind is :forbidden
+    }
+  })
+}
+
+test "she answers a question once, while it's open, with one of its choices" {
+  play(() => {
+    (maya, id, other_id) = (signed_in("maya"), ask_dinner(joined("mum")), ask_dinner(joined("dad")))
+    expect maya.send(Server.answering.answer(id, "Soup")) fails e
+      and e.message == "That question isn't open any more."
+    expect reply_to(maya, id, "Cake") fails e and e.message == "That isn't one of the choices."
+    expect reply_to(maya, other_id, "Soup") fails e
+      and e.message == "You have another question open."
+    reply_to(maya, id, "None of these")
+    expect reply_to(maya, id, "Soup") fails e
+      and e.message == "You've already answered that question."
+  })
+}
+
+test "the open question stays as it is through new questions, its deadline and a restart" {
+  play(() => {
+    (maya, id) = (signed_in("maya"), ask_dinner(joined("mum")))
+    maya.send(Server.answering.open(id))
+    as_opened = maya.send(Server.answering.inbox()).open
+    expect as_opened?.id == id
+
+    late_id = ask_dinner(joined("dad"))
+    wait(25h)
+    kill()
+    start([])
+    expect maya.send(Server.answering.inbox()) == Inbox { open: as_opened, waiting: [] }
+    maya.send(Server.answering.answer(id, "Soup"))
+    expect reply_to(maya, late_id, "Soup") fails e
+      and e.message == "That question has run out of time."
+  })
+}
+
+test "a question that she left for later catches up with what she has said since" {
+  play(() => {
+    (maya, id) = (signed_in("maya"), ask_dinner(joined("mum")))
+    maya.send(Server.answering.open(id))
+    maya.send(Server.answering.leave(id))
+    reply_to(maya, ask_dinner(joined("dad")), "Pasta")
+    maya.send(Server.answering.open(id))
+    expect maya.send(Server.answering.inbox()).open.map(presses)
+      == "Pasta 1, Soup 3, Fish 3, Curry 3, None of these 3"
+  })
+}
+
+test "an answer is counted once, even if the server crashes or its disk fails" {
+  play(() => {
+    (maya, mum) = (signed_in("maya"), joined("mum"))
+    id = ask_dinner(mum)
+    maya.send(Server.answering.open(id))
+    same_call = maya.with_header("idempotency-key", "her-answer")
+    _ = simulate(() => same_call.post_call(Server.answering.answer(id, "Pasta")))
+    same_call.send(Server.answering.answer(id, "Pasta"))
+
+    _ = ask_dinner(mum)
+    favorite = copy maya.send(Server.answering.inbox()).waiting[0].slots[0]
+    expect favorite.reply == "Pasta" and favorite.times == 1
+  })
+}

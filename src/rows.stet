@@ -1,0 +1,34 @@
+// The rows that the server saves.
+import server/store
+import ../share/arrangement { Slot, is_fair, is_reachable }
+import ../share/wording { Label, Wording, has_words }
+import ./habit { Habit }
+
+// It has to fit on one of her buttons.
+pub type UserName = Text where has_words(it, 30), "Enter a name of up to 30 characters."
+
+pub data Question {
+  asker_id: Text,
+  wording: Wording,
+  asked_at: Moment,
+  deadline: Moment,
+  is_answered: Bool = false,
+}
+
+// `unanswered` is by deadline, so that her inbox skips those that have run out of time.
+pub data QuestionIndexes { asker: store.Index<Text>, unanswered: store.Index<Moment> }
+
+pub QuestionIndexes is store.Indexes<Text, Question> {
+  fn add_keys(edit self, _id: Text, question: Question) {
+    @asker.add(question.asker_id)
+    if not question.is_answered { @unanswered.add(question.deadline) }
+  }
+}
+
+pub data Answer { reply: Label, given_at: Moment }
+
+// No arrangement can be saved that hides a reply, or makes a usual one harder than a rare one.
+pub data Arrangement { slots: List<Slot> } where is_reachable(slots) and is_fair(slots)
+
+// A recurring question, in the wording that she last answered.
+pub data Topic { wording: Wording, habit: Habit }

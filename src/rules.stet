@@ -1,0 +1,44 @@
+// What `State.rules` asks of each change. Each function compares the State before it and after.
+import ./rows { Question }
+import ./state { State }
+
+// She goes by a name to know who will hear an answer, so nobody may change their own. The first
+// organizer's account is made along with its name.
+pub fn keeps_names(before: State, after: State, user_id: Str) -> Bool {
+  after.names.all_changes(before.names, (id, old_name, _) => id == user_id and old_name is none)
+}
+
+pub fn keeps_what_is_hers(before: State, after: State) -> Bool {
+  after.answers.all_changes(before.answers, (_, _, _) => false)
+    and after.arrangements.all_changes(before.arrangements, (_, _, _) => false)
+    and after.topics.all_changes(before.topics, (_, _, _) => false)
+}
+
+pub fn delivers_answers(before: State, after: State) -> Bool {
+  after.answers.all_changes(before.answers, (id, old_answer, new_answer) => {
+    question = after.questions.get(id) else return false
+    old_answer is none and new_answer?.owner == question.asker_id and question.is_answered
+  })
+}
+
+// An arrangement is never edited, and its question doesn't vanish. Nor is a second one opened,
+// whose answer could make the first unfair.
+pub fn holds_still(before: State, after: State) -> Bool {
+  is_unedited = after.arrangements.all_changes(before.arrangements, (_, old_row, new_row) => {
+    new_row is none or (old_row is none and after.arrangements.size() == 1)
+  })
+
+  is_unedited and after.questions.all_changes(before.questions, (id, _, question) => {
+    question is not none or not before.is_open(id)
+  })
+}
+
+pub fn keeps_questions(before: State, after: State, user_id: Str) -> Bool {
+  after.questions.all_changes(before.questions, (id, old_row, new_row) => match (old_row, new_row) {
+    (none, some(question)) | (some(question), none) =>
+      question.asker_id == user_id and not question.is_answered
+    (some(asked), some(changed)) =>
+      changed == Question { ..asked, is_answered: true } and after.answers.has(id)
+    (none, none) => true
+  })
+}
