@@ -14,6 +14,21 @@
 main { overflow-wrap: anywhere }
 .columns { align-items: start }
 
+.asking { --column-width: 22rem }
+.choices-field { display: grid; gap: 0.375rem }
+.sent { --gap: 0.75rem; list-style: none; padding: 0; margin: 0 }
+.sent > li { display: grid; gap: 0.375rem; padding: 1rem 1.25rem }
+.sent .reply {
+  justify-self: start;
+  margin-block: 0.25rem;
+  padding: 0.4rem 1rem;
+  border-radius: 1.25rem 1.25rem 1.25rem 0.25rem;
+  background: var(--primary);
+  color: var(--primary-foreground);
+  font-size: 1.25rem;
+  font-weight: 600;
+}
+
 .sign-in { width: 100%; max-width: 24rem; margin: 8vh auto 0 }
 .sign-in .logo { width: 4.5rem }
 .signed-out { visibility: hidden }

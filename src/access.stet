@@ -18,6 +18,11 @@ pub fn own<T>(user: User, stored: Private<T>) -> read T? {
 
 pub fn is_answerer(db: State, user: User) -> Bool { db.answerer_id == user.id }
 
+// The unanswered questions that still have time, with their ids, oldest first.
+fn waiting_at(db: State, now: Moment) -> List<(Text, Question)> {
+  db.questions.all_by(it => it.unanswered).after(now).to_list().sorted_by(row => row.0)
+}
+
 // ## Askers
 
 pub fn check_may_ask(db: State, user: User) {
@@ -33,6 +38,15 @@ pub fn check_may_ask(db: State, user: User) {
 // The user's latest questions with their ids, newest first.
 pub fn own_questions(db: State, user: User, limit: Size) -> List<(Text, Question)> {
   db.questions.all_with_key(it => it.asker, user.id).reversed().limit(limit).to_list()
+}
+
+pub fn own_waiting_questions(db: State, user: User, now: Moment) -> List<(Text, Question)> {
+  waiting_at(db, now).filter(((_, question)) => question.asker_id == user.id)
+}
+
+pub fn own_question(db: State, user: User, id: Str) -> Question {
+  if db.questions.get(id) is some(question) and question.asker_id == user.id { return question }
+  fail calls.not_found("That isn't one of your questions, or you've taken it back.")
 }
 
 pub fn own_answer(db: State, user: User, question_id: Str) -> Answer? {
@@ -55,9 +69,8 @@ pub fn answerer(db: State, user: User) -> Answerer {
   Answerer { id: user.id, user }
 }
 
-// The questions that still have time, with their ids, oldest first.
 pub fn waiting_questions(db: State, _her: Answerer, now: Moment) -> List<(Text, Question)> {
-  db.questions.all_by(it => it.unanswered).after(now).to_list().sorted_by(row => row.0)
+  waiting_at(db, now)
 }
 
 pub fn open_question(db: State, _her: Answerer) -> (Text, Question)? {

@@ -26,8 +26,8 @@ test "an answer goes to the one who asked, and makes that reply easier whoever a
     _ = ask_with(dad, "whats for dinner", ["Soup", "Eggs", "pasta"])
     _ = ask_with(dad, "What's for lunch?", ["Soup", "Eggs", "Pasta"])
 
-    expect mum.send(Server.asking.mine()).map(it => it.reply else "-") == ["Pasta"]
-    expect dad.send(Server.asking.mine()).map(it => it.reply else "-") == ["-", "-"]
+    expect mum.send(Server.asking.mine())[0].progress is :answered("Pasta", _)
+    expect dad.send(Server.asking.mine()).map(it => it.progress is :waiting(_)) == [true, true]
     expect maya.send(Server.answering.inbox()).waiting.map(presses)
       == ["pasta 1, Soup 2, Eggs 3, None of these 3", "Soup 2, Eggs 2, Pasta 2, None of these 2"]
   })

@@ -1,25 +1,45 @@
-// An asker's own questions.
+// An asker's own questions. Nothing here depends on her habits, so no reply or refusal can give
+// away what she has told someone else.
 import calls
-import server/backend { Tx, User }
+import server/backend { Now, Tx, User }
 import ../share/patience { Patience }
 import ../share/wording { Wording, key_of, none_of_these }
 import ./access
 import ./rows { Question }
 import ./state { State }
 
-pub data SentQuestion { key id: Text, wording: Wording, asked_at: Moment, reply: Text? }
+pub type Progress = waiting(until: Moment) | open | answered(reply: Text, at: Moment) | out_of_time
+
+pub data SentQuestion { key id: Text, wording: Wording, asked_at: Moment, progress: Progress }
+
+// Each doubling of her inbox costs her another press to pick from it.
+const max_waiting = 3
 
 const listed_count = 50
 
-export query mine(user: User, db: State) -> List<SentQuestion> {
-  access.own_questions(db, user, listed_count).map(((id, question)) => {
-    SentQuestion {
-      id,
-      wording: question.wording,
-      asked_at: question.asked_at,
-      reply: access.own_answer(db, user, id).map(it => Text(it.reply)),
-    }
+export query mine(user: User, db: State, now: Now) -> List<SentQuestion> {
+  var listed = access.own_questions(db, user, listed_count)
+
+  // One that's still waiting is listed however old it is, so that it can be taken back.
+  for row in access.own_waiting_questions(db, user, now) {
+    if not listed.has(row) { listed.push(row) }
+  }
+
+  listed.map(((id, question)) => SentQuestion {
+    id,
+    wording: question.wording,
+    asked_at: question.asked_at,
+    progress: progress_of(db, user, id, question.deadline, now),
   })
+}
+
+fn progress_of(db: State, user: User, id: Str, deadline: Moment, now: Moment) -> Progress {
+  if access.own_answer(db, user, id) is some(answer) {
+    return :answered(answer.reply, answer.given_at)
+  }
+
+  if db.is_open(id) { return :open }
+  if now < deadline { :waiting(deadline) } else { :out_of_time }
 }
 
 // Returns the question's id.
@@ -32,10 +52,21 @@ export mutation ask(
 ) -> Text {
   access.check_may_ask(db, user)
   check_distinct(wording)
+  check_room(access.own_waiting_questions(db, user, tx.now), wording)
   id = tx.new_id()
   deadline = tx.now + patience.duration
   db.questions.insert(id, Question { asker_id: user.id, wording, asked_at: tx.now, deadline })
   id
+}
+
+export mutation take_back(user: User, edit db: State, id: Text) {
+  question = access.own_question(db, user, id)
+  if question.is_answered { fail calls.invalid("She has already answered it.") }
+  if db.is_open(id) {
+    fail calls.invalid("She's answering it now, so it can't be taken back.")
+  }
+
+  db.questions.remove(id)
 }
 
 // Two choices that read alike would cost her a press to tell apart.
@@ -49,5 +80,17 @@ fn check_distinct(wording: Wording) {
     if not keys.add(key_of(choice)) {
       fail calls.invalid("“{choice}” is there twice.", field: "choices")
     }
+  }
+}
+
+fn check_room(waiting: [(Text, Question)], wording: Wording) {
+  if waiting.any(((_, question)) => key_of(question.wording.prompt) == key_of(wording.prompt)) {
+    fail calls.invalid("You've already asked that, and it's still waiting.", field: "prompt")
+  }
+
+  if waiting.size >= max_waiting {
+    fail calls.invalid(
+      "You have {max_waiting} questions waiting. Take one back, or wait for an answer."
+    )
   }
 }

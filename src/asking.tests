@@ -1,7 +1,9 @@
+import tasks
 import test_tabs { BrowserTab, css }
-import server/scenarios { TestClient, kill, start, wait }
+import server/scenarios { TestClient, becomes_true, kill, start, wait }
 import ../share/wording { Choices, Prompt }
-import ./account { joined }
+import ./account { joined, signed_in }
+import ./answering { ask_dinner, reply_to }
 import ./main { play }
 
 with scenarios
@@ -52,5 +54,75 @@ test "a mistake in a question is explained, and what was typed stays" with test_
     tab.click("Send question")
     expect tab.has_text(css("form"), message) and tab.value("Question") == "A drink?"
     expect tab.count(css(".sent h3")) == 0
+  })
+}
+
+test "an asker follows a question to its answer, and asks it again" with test_tabs {
+  play(() => {
+    (maya, mum) = (signed_in("maya"), joined("mum"))
+    id = ask_dinner(mum)
+    tab = mum.open_tab("/")
+    expect tab.texts(css(".sent .offered")) == ["Soup · Fish · Curry · Pasta"]
+    expect tab.has_text(css(".sent .status"), "Waiting")
+    maya.send(Server.answering.open(id))
+    expect becomes_true(5s, () => tab.texts(css(".sent .status")) == ["She has it open"])
+    maya.send(Server.answering.answer(id, "Curry"))
+    expect becomes_true(5s, () => tab.texts(css(".sent .reply")) == ["Curry"])
+
+    wait(1s)
+    tab.click("Ask again: What's for dinner?")
+    tab.type("How long can it wait?", "An hour")
+    tab.click("Send question")
+    expect tab.texts(css(".sent .offered")) == ["Soup · Fish · Curry · Pasta"; 2]
+    wait(59m)
+    expect tab.texts(css(".sent .status"))[0].starts_with("Waiting")
+    wait(2m)
+    expect tab.texts(css(".sent .status"))
+      == ["Ran out of time. Asked 1 hour ago", "Answered 1 hour ago"]
+  })
+}
+
+test "only its asker takes a question back, and only while it's waiting" with test_tabs {
+  play(() => {
+    (maya, mum) = (signed_in("maya"), joined("mum"))
+    id = ask_dinner(mum)
+    taking_back = Server.asking.take_back(id)
+    expect signed_in(each("admin", "maya")).send(taking_back) fails e and e.kind is :not_found
+    maya.send(Server.answering.open(id))
+    expect mum.send(taking_back) fails e and e.message.starts_with("She's answering it now")
+    maya.send(Server.answering.answer(id, "Soup"))
+    expect mum.send(taking_back) fails e and e.message == "She has already answered it."
+
+    second_id = ask_dinner(mum)
+    mum.open_tab("/").click("Take back What's for dinner?")
+    expect reply_to(maya, second_id, "Soup") fails e
+      and e.message == "That question was taken back."
+  })
+}
+
+test "if she opens a question just as it's taken back, exactly one of them succeeds" {
+  play(() => {
+    (maya, mum) = (signed_in("maya"), joined("mum"))
+    id = ask_dinner(mum)
+    simulate(only: [], () => {
+      racers = [(copy maya, Server.answering.open(id)), (copy mum, Server.asking.take_back(id))]
+      won = tasks.map_index(2, i => racers[i].0.post_call(racers[i].1).status() == 200)
+      expect won[0] != won[1]
+      expect (maya.send(Server.answering.inbox()).open is not none) == won[0]
+    })
+  })
+}
+
+test "nobody can crowd her inbox, and she can't ask herself" {
+  play(() => {
+    mum = joined("mum")
+    for prompt in ["One?", "Two?", "Three?"] { _ = ask_with(mum, prompt, ["Yes", "No"], :hour) }
+    expect ask_with(mum, "one", ["A", "B"]) fails e
+      and e.message.starts_with("You've already asked")
+    expect ask_dinner(mum) fails e and e.message.starts_with("You have 3 questions waiting.")
+    _ = ask_dinner(joined("dad"))
+    wait(1h)
+    _ = ask_dinner(mum)
+    expect ask_dinner(signed_in("maya")) fails e and e.kind is :forbidden
   })
 }

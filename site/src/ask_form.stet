@@ -1,16 +1,25 @@
 // The form in which someone writes a question.
 import widgets/combobox { MultiSelect, Option }
 import ../../share/patience { Patience }
+import ../../share/wording { Wording }
 import ../../src/asking
 import ./layout { Field }
 
-pub view AskForm() {
-  var prompt = ""
-  var choices: List<Option> = []
+var prompt = ""
+var choices: List<Option> = []
 
+// Fills in the form with an earlier question, which can then be changed.
+pub fn start_from(wording: Wording) {
+  @prompt = wording.prompt
+  @choices = wording.choices.map(choice => Option { value: choice, label: choice })
+  Window.focus("prompt")
+}
+
+pub view AskForm() {
   <form
     class="card"
     on.submit={
+      // allow(unchecked-edit): this adds a question, and replaces none.
       _ = await Server.asking.ask(form)
       form.reset()
       @prompt = ""

@@ -1,13 +1,30 @@
-// The first screen, where someone asks a question and sees those that they've sent.
-import ../../src/asking
-import ./ask_form { AskForm }
+// The first screen, which depends on who has signed in.
+import ../../src/account
+import ./asker_home { AskerHome }
 import ./layout { Shell }
 
 view HomeScreen() at "/" in Shell {
-  live sent = await Server.asking.mine()
+  live me = await Server.account.me()
 
-  <AskForm/>
-  <ul class="list sent">
-    for question in @sent { <li><h3>{question.wording.prompt}</h3></li> }
-  </ul>
+  if @me.answerer_name is some(her_name) {
+    <AskerHome her_name={her_name}/>
+  } else {
+    <Welcome is_organizer={@me.is_organizer}/>
+  }
+}
+
+view Welcome(is_organizer: Bool) {
+  <main class="flow narrow">
+    <h1>"Nobody has been invited to answer yet"</h1>
+    if is_organizer {
+      <ol>
+        <li>"Rename yourself to what she calls you."</li>
+        <li>"Invite her, and help her sign in on the device that has her buttons."</li>
+        <li>"Invite the family and her aides."</li>
+      </ol>
+      <p><a class="button primary" href="/people">"Set up the household"</a></p>
+    } else {
+      <p>"You can send questions once an organizer has invited her."</p>
+    }
+  </main>
 }
