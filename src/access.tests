@@ -2,42 +2,75 @@ import server/access_test { Customer }
 import server/scenarios { anonymous }
 import server/two_worlds
 import ./account { joined, signed_in }
+import ./answering { ask_dinner, reply_to }
+import ./asking { ask_with }
 import ./main { play }
 import ./people { invited }
 
-// This fails if a user can see or change what's another's, or use what's only for organizers. It
-// finds each export by itself.
-test "each route keeps users apart" with scenarios {
+with scenarios
+
+// This fails if an asker can see or change what's another's, or use what's only for her or for
+// organizers. It finds each export by itself.
+test "each route keeps users apart" {
   set_time_limit(5m)
   access_test.run(play, set_up_users, [:shared("/_calls/reset/*")])
 }
 
-// The test above lets a `:shared` route send anything. This one plays a scene twice, changing only
-// a secret, and fails if any route then sends an outsider something different.
-test "only an organizer can tell what a member's email address is" with scenarios {
+// These play a scene twice, changing only a secret, and fail if any route then sends an outsider
+// something different.
+test "only the person who asked can tell what she answered" {
   set_time_limit(5m)
   two_worlds.run(play, worlds => {
-    (admin, (bo, _)) = (signed_in("admin"), invited("bo"))
+    (maya, mum, dad, organizer) =
+      (signed_in("maya"), joined("mum"), joined("dad"), signed_in("admin"))
+    (id, _) = (ask_dinner(mum), ask_dinner(dad))
+    maya.send(Server.answering.open(id))
     _ = worlds.secretly_either(
-      owner: admin,
+      owner: mum,
+      outsiders: [dad, copy organizer, anonymous()],
+      () => maya.post_call(Server.answering.answer(id, "Pasta")),
+      () => maya.post_call(Server.answering.answer(id, "None of these")),
+    )
+
+    _ = ask_dinner(organizer)
+  })
+}
+
+test "only an organizer can tell what a member's email address is" {
+  set_time_limit(5m)
+  two_worlds.run(play, worlds => {
+    (organizer, bo) = (signed_in("admin"), joined("bo"))
+    _ = worlds.secretly_either(
+      owner: organizer,
       outsiders: [bo, anonymous()],
-      () => admin.post_call(Server.people.invite("Ann", "ann@example.com", :ask)),
-      () => admin.post_call(Server.people.invite("Ann", "amy@example.com", :ask)),
+      () => organizer.post_call(Server.people.invite("Ann", "ann@example.com", :ask)),
+      () => organizer.post_call(Server.people.invite("Ann", "amy@example.com", :ask)),
     )
   })
 }
 
-// This is called for each of two users, on one server. If the test can't make an export work, it
-// prints a line to add here, and a release waits for that.
+const only_for_her = "/_calls/answering/*"
+const only_for_organizers = "/_calls/people/*"
+
+// This is called for each of two askers, on one server.
 fn set_up_users(name: Str) -> Customer {
-  (user, signed_out, admin) = (joined(name), joined("old-{name}"), signed_in("admin"))
+  (asker, maya, organizer) = (joined(name), signed_in("maya"), signed_in("admin"))
+  _ = ask_with(asker, "{name} snack?", ["{name} figs", "{name} nuts"])
+
+  signed_out = joined("old-{name}")
   expect signed_out.post("/_calls/sign_out", "").status() == 204
   (leaver, leaver_id) = invited("left-{name}")
+  _ = ask_with(leaver, "{name} walk?", ["Yes", "No"])
+  reply_to(maya, ask_with(asker, "{name} drink?", ["{name} tea", "{name} juice"]), "{name} tea")
   Customer {
-    people: [user],
-    staff: [copy admin],
-    staff_only: ["/_calls/people/*"],
-    refused: [(signed_out, "/_calls/account/me")],
-    leavers: [(leaver, admin.new_call(Server.people.set_disabled(leaver_id, true)))],
+    people: [asker],
+    staff: [copy maya, copy organizer],
+    staff_only: [only_for_her, only_for_organizers],
+    refused: [
+      (signed_out, "/_calls/account/me"),
+      (copy organizer, only_for_her),
+      (maya, only_for_organizers),
+    ],
+    leavers: [(leaver, organizer.new_call(Server.people.set_disabled(leaver_id, true)))],
   }
 }
