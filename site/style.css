@@ -2,7 +2,7 @@
 
 @palette { color: #2450c8; gray: warm }
 
-:root { --radius: 0.75rem }
+:root { --radius: 0.75rem; --font-size: 1rem; --spacing: 4.5px }
 
 /* Each of her buttons has one color everywhere. They differ in lightness too, for any color vision. */
 .left { --side: #2450c8; --on-side: #fff }
@@ -18,6 +18,7 @@ main { overflow-wrap: anywhere }
 .choices-field { display: grid; gap: 0.375rem }
 .sent { --gap: 0.75rem; list-style: none; padding: 0; margin: 0 }
 .sent > li { display: grid; gap: 0.375rem; padding: 1rem 1.25rem }
+.sent :is(h3, p) { margin: 0 }
 .sent .reply {
   justify-self: start;
   margin-block: 0.25rem;

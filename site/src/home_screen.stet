@@ -1,4 +1,5 @@
 // The first screen, which depends on who has signed in.
+import router
 import ../../src/account
 import ./asker_home { AskerHome }
 import ./layout { Shell }
@@ -6,7 +7,15 @@ import ./layout { Shell }
 view HomeScreen() at "/" in Shell {
   live me = await Server.account.me()
 
-  if @me.answerer_name is some(her_name) {
+  task go_to_inbox {
+    run while @me.is_answerer
+
+    router.replace("/inbox")
+  }
+
+  if @me.is_answerer {
+    <main class="flow"><a href="/inbox">"Go to your inbox"</a></main>
+  } else if @me.answerer_name is some(her_name) {
     <AskerHome her_name={her_name}/>
   } else {
     <Welcome is_organizer={@me.is_organizer}/>

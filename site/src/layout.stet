@@ -32,7 +32,11 @@ pub view Shell(children: view()) in Layout {
     <header>
       <a class="brand" href="/"><Logo/>"Fewest Presses"</a>
       <nav>
-        <NavLink section=""><Icon name={icons.inbox}/>"Questions"</NavLink>
+        if @me.is_answerer {
+          <NavLink section="inbox"><Icon name={icons.inbox}/>"Inbox"</NavLink>
+        } else {
+          <NavLink section=""><Icon name={icons.message_circle}/>"Questions"</NavLink>
+        }
         if @me.is_organizer {
           <NavLink section="people"><Icon name={icons.users}/>"People"</NavLink>
         }

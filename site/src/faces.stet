@@ -1,0 +1,86 @@
+// What's written on each of her two buttons.
+import icons { Icon }
+import ../../share/arrangement { Slot, behind }
+import ../../share/route { Side }
+import ../../src/answering { WaitingQuestion }
+import ./route_marks { RouteMarks, presses_text }
+import ./walk { Walk, half_of, presses_to_open }
+
+// She can't scroll, so any more than this are counted, and come into view as she presses.
+const max_questions_shown = 6
+
+pub view Face(place: Walk, side: Side) {
+  match place.stage() {
+    :idle => {}
+    :picking(questions) => <Questions questions={questions} side={side}/>
+    :choosing(question) => <Replies
+      slots={behind(question.slots, place.presses + [side])}
+      pressed={place.presses.size}
+    />
+    :checking(_, _) => {
+      if side is :left {
+        <span class="verdict"><Icon name={icons.x}/>"No, not that"</span>
+      } else {
+        <span class="verdict"><Icon name={icons.send}/>"Send it"</span>
+      }
+    }
+    :reconsidering(_) => {
+      if side is :left {
+        <span class="verdict"><Icon name={icons.rotate_ccw}/>"Choose again"</span>
+      } else {
+        <span class="verdict"><Icon name={icons.clock}/>"Leave it for later"</span>
+      }
+    }
+  }
+}
+
+view Replies(slots: [Slot], pressed: Size) {
+  <span class="tiles replies" class.alone={slots.size == 1} class.many={slots.size > 5}>
+    for slot in slots key slot.reply {
+      <span class="tile">
+        <b>{slot.reply}</b>
+        <RouteMarks route={slot.route[pressed..]}/>
+      </span>
+    }
+  </span>
+}
+
+view Questions(questions: [WaitingQuestion], side: Side) {
+  live half = half_of(questions, side)
+
+  <span class="tiles questions" class.many={questions.size > 4}>
+    for question in @half[..min(@half.size, max_questions_shown)] {
+      <span class="tile">
+        <span class="from">
+          "{question.asker} · {presses_text(presses_to_open(questions, question.id))} to open"
+        </span>
+        <b>{question.prompt}</b>
+        <Effort slots={question.slots}/>
+      </span>
+    }
+    if @half.size > max_questions_shown {
+      <span class="aside">"and {@half.size - max_questions_shown} more"</span>
+    }
+    if @half.is_empty() { <span class="aside">"Either button opens it"</span> }
+  </span>
+}
+
+// A full dot for each press that the easiest reply takes, and a ring for each more that any could.
+view Effort(slots: [Slot]) {
+  easiest = slots.first() else return
+  least = easiest.route.size
+  most = slots.last()?.route.size else least
+
+  <span class="effort">
+    <span class="dots" aria-hidden="true">
+      for dot in 0..most { <span class.full={dot < least}></span> }
+    </span>
+    if least == most {
+      "{presses_text(least)} to answer"
+    } else if easiest.times > 0 {
+      "{presses_text(least)} for {easiest.reply}, {most} at most"
+    } else {
+      "{least} to {most} presses to answer"
+    }
+  </span>
+}

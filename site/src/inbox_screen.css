@@ -1,0 +1,55 @@
+/* The rows have fixed heights, so her buttons are in the same place at every step. */
+.board {
+  position: relative;
+  display: grid;
+  grid-template: 7rem minmax(0, 1fr) 2.5rem / minmax(0, 1fr);
+  gap: 0.75rem;
+  height: calc(100dvh - var(--look-bars));
+  min-height: 18rem;
+  padding: 0.75rem clamp(0.5rem, 2vw, 1.5rem);
+  outline: none;
+}
+
+h1, p { margin: 0 }
+
+.heading { display: grid; align-content: center; gap: 0.25rem; text-align: center }
+.heading p { color: var(--muted-foreground); font-size: clamp(0.9rem, 1.7vw, 1.3rem); line-height: 1.2 }
+.heading h1 { font-size: clamp(1.3rem, 3vw, 2.4rem); line-height: 1.1 }
+
+.pair { display: grid; grid-template-columns: 1fr 1fr; gap: clamp(0.5rem, 2vw, 1.5rem) }
+
+.big {
+  display: grid;
+  grid-template: minmax(0, 1fr) auto / minmax(0, 1fr);
+  place-items: stretch;
+  gap: 0.25rem;
+  height: 100%;
+  padding: clamp(0.4rem, 1.5vw, 1.25rem);
+  border-radius: clamp(1rem, 2.5vw, 2rem);
+  background: var(--side);
+  color: var(--on-side);
+  box-shadow: inset 0 -0.4rem rgb(0 0 0 / 0.18);
+  text-align: center;
+  white-space: normal;
+  touch-action: none;
+  user-select: none;
+}
+
+.face { display: grid; place-items: center; container-type: size }
+.arrow { display: grid; justify-items: center }
+.arrow :global(svg) { width: 2rem; height: 2rem; stroke-width: 3 }
+
+footer { flex-wrap: nowrap }
+.problem { position: absolute; inset: auto 1rem 0.5rem; justify-content: center; font-size: 1.1rem }
+
+.resting { display: grid; grid-row: 1 / -1; place-content: center; justify-items: center; gap: 0.75rem; text-align: center }
+.resting :global(svg) { width: 6rem; height: 6rem; color: var(--primary-text); stroke-width: 1.5 }
+.resting.delivered :global(svg) { color: var(--success) }
+.resting h1 { font-size: clamp(2rem, 5vw, 3.5rem) }
+.resting p { color: var(--muted-foreground); font-size: 1.4rem }
+
+@media (height < 32rem) {
+  .board { grid-template-rows: 3.5rem minmax(0, 1fr) 2.25rem; gap: 0.25rem; padding-block: 0.25rem }
+  .heading h1 { font-size: 1.2rem }
+  .arrow { display: none }
+}

@@ -1,0 +1,153 @@
+// Her screen, played against the real server.
+import test_tabs { BrowserTab, css }
+import server/scenarios { TestClient, wait }
+import ../share/route { Side }
+import ./account { joined, signed_in }
+import ./answering { ask_dinner, reply_to }
+import ./asking { ask_with }
+import ./main { play }
+
+with scenarios, test_tabs
+
+// Presses each button in turn, with a second's rest before each.
+pub fn press(tab: BrowserTab, sides: [Side]) {
+  for side in sides {
+    wait(1s)
+    tab.click(css(".big.{side.name}"))
+  }
+}
+
+// The questions or replies on the two buttons.
+pub fn halves(tab: BrowserTab) -> Text {
+  Side.all.map(side => tab.texts(css(".big.{side.name} b")).join(", ")).join(" | ")
+}
+
+pub fn heading(tab: BrowserTab) -> Text { tab.texts(css("h1")).join("") }
+
+pub fn latest_reply(asker: TestClient) -> Text? {
+  sent = asker.send(Server.asking.mine())
+  if sent[0].progress is :answered(reply, _) { reply } else { none }
+}
+
+// After this, Pasta is one press, Curry two, Soup three, and the other two are four.
+pub fn teach_dinner(maya: TestClient, asker: TestClient) {
+  for reply in ["Pasta", "Curry", "Pasta", "Soup", "Pasta", "Curry", "Pasta"] {
+    reply_to(maya, ask_dinner(asker), reply)
+  }
+}
+
+test "each reply arrives by the presses that are drawn beside it" {
+  play(() => {
+    (maya, mum) = (signed_in("maya"), joined("mum"))
+    teach_dinner(maya, mum)
+    _ = ask_dinner(mum)
+    tab = maya.open_tab("/")
+    press(tab, [:right])
+    expect halves(tab) == "Pasta | Curry, Soup, Fish, None of these"
+
+    (reply, marks) = each(
+      ("Pasta", "left"),
+      ("Curry", "right, left"),
+      ("Soup", "right, right, left"),
+      ("Fish", "right, right, right, left"),
+      ("None of these", "right, right, right, right"),
+    )
+    if reply != "Pasta" {
+      expect tab.count(css(".replies [aria-label='{marks}']")) == 1
+    }
+
+    press(tab, marks.split_text(", ").list().filter_map(name => Side.from_name(name)))
+    expect heading(tab) == "Tell mum “{reply}”?" and latest_reply(mum) is none
+    press(tab, [:right])
+    expect tab.is_visible("Sent to mum, and nobody else.") and latest_reply(mum) == reply
+    wait(3s)
+    expect heading(tab) == "Nothing is waiting"
+  })
+}
+
+test "she sees the effort of each waiting question, and picks one" {
+  play(() => {
+    (maya, mum, dad) = (signed_in("maya"), joined("mum"), joined("dad"))
+    teach_dinner(maya, mum)
+    _ = ask_dinner(dad)
+    _ = ask_with(mum, "Walk?", ["Yes", "No"])
+    _ = ask_with(mum, "Film?", ["Up", "Coco", "Soul"])
+    tab = maya.open_tab("/inbox")
+    expect tab.is_visible("3 questions are waiting")
+    expect halves(tab) == "What's for dinner?, Film? | Walk?"
+    expect tab.texts(css(".from"))
+      == ["dad · 2 presses to open", "mum · 2 presses to open", "mum · 1 press to open"]
+    expect tab.texts(css(".effort"))
+      == ["1 press for Pasta, 4 at most", "2 presses to answer", "1 to 2 presses to answer"]
+    expect tab.count(css(".left .dots span")) == 4 + 2
+      and tab.count(css(".left .dots .full")) == 1 + 2
+    press(tab, [:left, :right])
+    expect heading(tab) == "Film?" and tab.is_visible("mum asks")
+  })
+}
+
+test "questions that come and go don't move her buttons once she has begun" {
+  play(() => {
+    (maya, mum) = (signed_in("maya"), joined("mum"))
+    ids = ["One?", "Two?", "Three?"].map(prompt => ask_with(mum, prompt, ["Yes", "No"]))
+    tab = maya.open_tab("/inbox")
+    press(tab, [:left])
+    mum.send(Server.asking.take_back(ids[0]))
+    _ = ask_dinner(mum)
+    wait(5s)
+    expect halves(tab) == "One? | Three?"
+    press(tab, [:left])
+    expect tab.is_visible("That question was taken back.")
+    expect halves(tab) == "Two?, What's for dinner? | Three?"
+
+    press(tab, [:right, :left])
+    mum.send(Server.asking.take_back(ids[1]))
+    wait(5s)
+    expect heading(tab) == "Three?" and halves(tab) == "No | None of these"
+  })
+}
+
+test "after a wrong press she chooses again, or leaves the question for later" {
+  play(() => {
+    mum = joined("mum")
+    _ = ask_with(mum, "Film?", ["Up", "Coco", "Soul"])
+    tab = signed_in("maya").open_tab("/inbox")
+    press(tab, [:left, :left, :right, :left])
+    expect heading(tab) == "Nothing was sent"
+    expect tab.texts(css(".big")) == ["Choose again", "Leave it for later"]
+    press(tab, [:left])
+    expect halves(tab) == "Up, Coco | Soul, None of these"
+    press(tab, [:right, :right])
+    expect tab.texts(css(".big")) == ["No, not that", "Send it"]
+    press(tab, [:left, :right])
+    expect tab.is_visible("1 question is waiting") and latest_reply(mum) is none
+  })
+}
+
+test "a bad connection costs her no extra presses" {
+  play(() => {
+    mum = joined("mum")
+    _ = ask_with(mum, "Film?", ["Up", "Coco", "Soul"])
+    tab = signed_in("maya").open_tab("/inbox")
+    press(tab, [:left, :left, :right])
+    tab.set_network(each(:offline, :lost_reply(1), :lost_request(1)))
+    press(tab, [:right])
+    wait(2m)
+    tab.set_network(:ok)
+    wait(1m)
+    expect latest_reply(mum) == "Coco" and heading(tab) == "Nothing is waiting"
+  })
+}
+
+test "her second device drops its presses when the first answers" {
+  play(() => {
+    (maya, mum) = (signed_in("maya"), joined("mum"))
+    id = ask_with(mum, "Film?", ["Up", "Coco", "Soul"])
+    tab = maya.open_tab("/inbox")
+    press(tab, [:left, :left])
+    reply_to(maya, id, "Soul")
+    maya.send(Server.answering.open(ask_with(mum, "Fruit?", ["Fig", "Pear", "Plum"])))
+    wait(5s)
+    expect halves(tab) == "Fig, Pear | Plum, None of these"
+  })
+}
