@@ -15,6 +15,7 @@ pub helper answer_flow(inbox: Inbox) {
 
   pub live place = if @begun is some(begun) and begun.fits(inbox) { begun } else { Walk { inbox } }
   pub live stage = @place.stage()
+  pub live can_go_back = inbox.open is not none or not @place.presses.is_empty()
 
   // Without this, her old presses would come back if another device opened the same question again.
   task forget_old_walk {

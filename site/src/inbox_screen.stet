@@ -1,19 +1,45 @@
 // Her screen, which is a heading and two large buttons.
 import icons { Icon }
+import ../../share/pace { Pace }
 import ../../share/route { Side }
 import ../../src/answering
 import ./answer_flow { Delivery, answer_flow }
 import ./faces { Face }
 import ./layout { Shell }
 import ./route_marks { Arrow, RouteMarks }
+import ./switches { side_for_key, switches }
 import ./walk { Stage }
 
 view InboxScreen() at "/inbox" in Shell {
   live inbox = await Server.answering.inbox()
   live flow = answer_flow(@inbox)
+  live pace = Pace {}
+  live input = switches(@pace, on.press: @flow.press(value), on.hold: @flow.back())
+  live has_buttons = @flow.delivery is none and @flow.stage is not :idle
+
+  fn key_down(event: KeyEvent) {
+    if event.alt or event.ctrl or event.meta { return }
+    if event.key == "Escape" and not event.repeat { @flow.back() }
+    side = side_for_key(event.key) else return
+    event.prevent_default()
+    if @has_buttons and not event.repeat { @input.down(side) }
+  }
+
+  fn key_up(event: KeyEvent) {
+    side = side_for_key(event.key) else return
+    event.prevent_default()
+    @input.up(side)
+  }
+
+  // A button that goes from under her finger never hears it lift.
+  task release_lost_button {
+    run while not @has_buttons
+
+    @input.cancel()
+  }
 
   <title>"Inbox ({@inbox.waiting.size})"</title>
-  <main class="board">
+  <main class="board" tabindex="0" autofocus on.keydown={key_down(event)} on.keyup={key_up(event)}>
     if @flow.delivery is some(delivery) {
       <DeliveryNote delivery={delivery}/>
     } else if @flow.stage is :idle {
@@ -26,20 +52,52 @@ view InboxScreen() at "/inbox" in Shell {
       <Heading stage={@flow.stage} waiting={@inbox.waiting.size}/>
       <div class="pair">
         for side in Side.all {
-          <button class="plain big {side.name}" on.click={@flow.press(side)}>
-            <span class="face"><Face place={@flow.place} side={side}/></span>
-            <span class="arrow"><Arrow side={side}/></span>
-          </button>
+          <BigButton side={side} input={@input}><Face place={@flow.place} side={side}/></BigButton>
         }
       </div>
       <footer class="row">
         <Trail flow={@flow}/>
+        // Nothing is sent while she has a button down, since she may be saying no.
+        if @flow.stage is :checking(_, _)
+            and @input.held is none
+            and @flow.problem.is_empty()
+            and @pace.sending.seconds is some(seconds) {
+          <Countdown seconds={seconds} on.end={@flow.press(:right)}/>
+        } else if @flow.can_go_back and @pace.holding.seconds is some(seconds) {
+          <p class="muted end">"Hold a button for {seconds} seconds to go back"</p>
+        }
       </footer>
     }
     if not @flow.problem.is_empty() {
       <p class="alert warning problem" role="alert">{@flow.problem}</p>
     }
   </main>
+}
+
+// A press belongs to the button that it landed on, wherever her hand has slid to when it lifts. The
+// empty `on.pointermove` is what makes the button follow it.
+view BigButton(side: Side, input: switches, children: view()) {
+  <button
+    class="plain big {side.name}"
+    class.held={input.held == side}
+    data-allow-double-press=""
+    tabindex="-1"
+    on.pointerdown={input.down(side)}
+    on.pointermove={}
+    on.pointerup={input.up(side)}
+    on.pointercancel={input.cancel()}
+    on.contextmenu.prevent={}
+    on.click={
+      // Assistive software can click with no pointer.
+      if event.click_count == 0 {
+        input.down(side)
+        input.up(side)
+      }
+    }
+  >
+    <span class="face">children()</span>
+    <span class="arrow"><Arrow side={side}/></span>
+  </button>
 }
 
 view Heading(stage: Stage, waiting: Int) {
@@ -68,12 +126,32 @@ view Heading(stage: Stage, waiting: Int) {
 
 // Her presses so far, and a way for a helper to undo the last one.
 view Trail(flow: answer_flow) {
-  live has_pressed = not flow.place.presses.is_empty()
-
-  if @has_pressed or flow.stage is :choosing(_) {
-    <button on.click={flow.back()}><Icon name={icons.undo_2}/>"Back"</button>
+  if flow.can_go_back {
+    <button tabindex="-1" aria-keyshortcuts="Escape" on.click={flow.back()}>
+      <Icon name={icons.undo_2}/>"Back"
+    </button>
   }
-  if @has_pressed { <RouteMarks route={flow.place.presses}/> }
+  if not flow.place.presses.is_empty() {
+    <span class="wide-only"><RouteMarks route={flow.place.presses}/></span>
+  }
+}
+
+view Countdown(seconds: Int, on.end) {
+  var elapsed = 0
+
+  task count {
+    while @elapsed < seconds {
+      await sleep(1s)
+      @elapsed += 1
+    }
+
+    on.end()
+  }
+
+  <p class="countdown end" role="timer">
+    "Just wait, and it sends in {seconds - @elapsed}"
+    <progress max={seconds} value={@elapsed} aria-hidden="true"></progress>
+  </p>
 }
 
 view DeliveryNote(delivery: Delivery) {

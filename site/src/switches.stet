@@ -1,0 +1,58 @@
+// Turns the ups and downs of keys, switches and fingers into presses that she meant.
+import ../../share/pace { Pace }
+import ../../share/route { Side }
+
+// Switch boxes usually send Space and Enter, or 1 and 2.
+pub table side_for_key(key: Str) -> Side? {
+  "ArrowLeft" or " " or "1"      => :left
+  "ArrowRight" or "Enter" or "2" => :right
+  else                           => none
+}
+
+// A press counts when she lets go, unless she has held it for long enough to mean "back".
+pub helper switches(pace: Pace, on.press: Side, on.hold) {
+  pub var held: Side? = none
+  var is_spent = false
+
+  pub fn down(side: Side) {
+    if @held is not none or settle.running { return }
+    @held = side
+    @is_spent = false
+    time_hold()
+  }
+
+  pub fn up(side: Side) {
+    if @held != side { return }
+    cancel()
+    settle()
+    if not @is_spent { on.press(side) }
+  }
+
+  pub fn cancel() {
+    time_hold.stop()
+    @held = none
+  }
+
+  action time_hold() {
+    restart if running
+
+    seconds = pace.holding.seconds else return
+    await sleep(1s * seconds)
+    @is_spent = true
+    on.hold()
+  }
+
+  action settle() {
+    restart if running
+
+    if pace.settling is not :off { await sleep(pace.settling.duration) }
+  }
+
+  // A key that's let go in another window is never reported.
+  task release_on_blur {
+    loop {
+      await Window.wait_for(["blur"])
+      cancel()
+    }
+  }
+}

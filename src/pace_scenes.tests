@@ -1,0 +1,82 @@
+// How her buttons treat tremors, long presses and waiting.
+import test_tabs { BrowserTab, css }
+import server/scenarios { TestClient, wait }
+import ./account { joined, signed_in }
+import ./asking { ask_with }
+import ./inbox_scenes { halves, heading, latest_reply, press }
+import ./main { play }
+import ./answering
+
+with scenarios, test_tabs
+
+const all_films = "Up, Coco | Soul, None of these"
+
+// Returns the asker, and her page with their question open.
+fn open_film_question() -> (TestClient, BrowserTab) {
+  (maya, mum) = (signed_in("maya"), joined("mum"))
+  maya.send(Server.answering.open(ask_with(mum, "Film?", ["Up", "Coco", "Soul"])))
+  (mum, maya.open_tab("/inbox"))
+}
+
+test "she answers with switches, and the reply goes with no further press" {
+  play(() => {
+    (mum, tab) = open_film_question()
+    (left, right) = each(("space", "enter"), ("left", "right"), ("1", "2"))
+    tab.press(left)
+    wait(1s)
+    tab.press(right)
+    wait(7500ms)
+    expect tab.is_visible("Just wait, and it sends in 1") and latest_reply(mum) is none
+    wait(1s)
+    expect latest_reply(mum) == "Coco"
+  })
+}
+
+test "a tremor, or a brush against the other button, is one press" {
+  play(() => {
+    (_, tab) = open_film_question()
+    tab.key_down("left")
+    tab.key_down("right")
+    tab.key_up("right")
+    tab.key_up("left")
+    wait(200ms)
+    tab.press("left")
+    expect halves(tab) == "Up | Coco"
+  })
+}
+
+test "a hand that slides off a button still presses it" {
+  play(() => {
+    (_, tab) = open_film_question()
+    tab.drag(css(".big.left"), css(".big.right"))
+    expect halves(tab) == "Up | Coco"
+  })
+}
+
+test "holding a button stops the countdown, and undoes just one press" {
+  play(() => {
+    (mum, tab) = open_film_question()
+    press(tab, [:left, :right])
+    wait(7s)
+    tab.key_down("right")
+    wait(4s)
+    tab.key_repeat("right")
+    wait(4s)
+    tab.key_up("right")
+    wait(1m)
+    expect halves(tab) == "Up | Coco" and latest_reply(mum) is none
+    tab.click("Back")
+    expect halves(tab) == all_films
+    tab.press("escape")
+    expect heading(tab) == "What will you take on?"
+  })
+}
+
+test "a reply that she says no to is never sent" {
+  play(() => {
+    (mum, tab) = open_film_question()
+    press(tab, [:left, :right, :left])
+    wait(5m)
+    expect heading(tab) == "Nothing was sent" and latest_reply(mum) is none
+  })
+}
