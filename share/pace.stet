@@ -1,4 +1,5 @@
 // How her buttons behave.
+import json { Json }
 import ./route { Side }
 
 // For this long after a press, another is taken for a tremor and ignored.
@@ -31,3 +32,6 @@ pub data Pace {
   sending: Sending = :steady,
   holding: Holding = :medium,
 }
+
+// The whole record is hers to see and set.
+pub Pace is Json

@@ -14,6 +14,16 @@
 main { overflow-wrap: anywhere }
 .columns { align-items: start }
 
+.way-back {
+  position: fixed;
+  inset: auto 1rem calc(var(--look-bars) - 2.5rem);
+  max-width: 40rem;
+  height: 5rem;
+  margin-inline: auto;
+  font-size: 1.4rem;
+}
+main:has(~ .way-back) { padding-bottom: 8rem }
+
 .asking { --column-width: 22rem }
 .choices-field { display: grid; gap: 0.375rem }
 .sent { --gap: 0.75rem; list-style: none; padding: 0; margin: 0 }

@@ -46,7 +46,7 @@ fn describe(db: State, her: Answerer, id: Str, question: Question) -> WaitingQue
 
 fn arrange(db: State, her: Answerer, question: Question) -> Arrangement {
   habit = access.habit(db, her, question.wording.prompt)
-  Arrangement { slots: habit.arrange(question.wording.choices, :left) }
+  Arrangement { slots: habit.arrange(question.wording.choices, db.pace.easier) }
 }
 
 export mutation open(user: User, edit db: State, edit tx: Tx, id: Text) {

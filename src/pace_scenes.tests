@@ -80,3 +80,44 @@ test "a reply that she says no to is never sent" {
     expect heading(tab) == "Nothing was sent" and latest_reply(mum) is none
   })
 }
+
+test "her settings take effect, but the open question keeps its sides" {
+  play(() => {
+    (mum, tab) = open_film_question()
+    tab.click("Buttons")
+    tab.type("Put the likelier half on my", "Right button")
+    tab.type("Ignore extra presses", "For 2 seconds")
+    tab.type("Send my answer", "Only when I press “Send it”")
+    tab.type("Go back when I hold a button", "Never. A long press is just a press")
+    tab.click("Save")
+    tab.click("Back to my inbox")
+    expect halves(tab) == all_films
+
+    tab.key_down("space")
+    wait(10s)
+    tab.key_up("space")
+    press(tab, [:right])
+    expect halves(tab) == "Up | Coco"
+    wait(1s)
+    press(tab, [:right])
+    wait(5m)
+    expect latest_reply(mum) is none
+    press(tab, [:right])
+    expect latest_reply(mum) == "Coco"
+
+    _ = ask_with(mum, "Film?", ["Up", "Coco"])
+    wait(5s)
+    press(tab, [:left])
+    expect halves(tab) == "Up, None of these | Coco"
+  })
+}
+
+test "either switch brings her back from another screen" {
+  play(() => {
+    (_, tab) = open_film_question()
+    tab.click("Buttons")
+    tab.click("Your account")
+    tab.press(each("space", "enter", "left", "2"))
+    expect tab.address() == "/inbox" and halves(tab) == all_films
+  })
+}

@@ -12,6 +12,7 @@ pub fn keeps_what_is_hers(before: State, after: State) -> Bool {
   after.answers.all_changes(before.answers, (_, _, _) => false)
     and after.arrangements.all_changes(before.arrangements, (_, _, _) => false)
     and after.topics.all_changes(before.topics, (_, _, _) => false)
+    and after.pace == before.pace
 }
 
 pub fn delivers_answers(before: State, after: State) -> Bool {

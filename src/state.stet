@@ -4,6 +4,7 @@ import server/members
 import server/private_rows { Private }
 import server/saved_state
 import server/store
+import ../share/pace { Pace }
 import ./roles { Role }
 import ./rows { Answer, Arrangement, Question, QuestionIndexes, Topic, UserName }
 import ./rules
@@ -20,6 +21,7 @@ pub type State {
   // topic is under the `key_of` its prompt.
   pub arrangements: store.Table<Text, Private<Arrangement>> = store.Table(),
   pub topics: store.Table<Text, Private<Topic>> = store.Table(),
+  pub pace: Pace = Pace {},
 }
 
 pub State is store.Tables
@@ -49,7 +51,7 @@ pub State is saved_state.Stored {
   // also has `stet prove` show that no mutation can break that rule.
   fn rules(before: State, after: State, edit tx: saved_state.Tx) {
     // A new table won't compile until it's listed here.
-    State { names: _, answerer_id, questions, answers, arrangements: _, topics: _ } = after
+    State { names: _, answerer_id, questions, answers, arrangements: _, topics: _, pace: _ } = after
     is_organizer = tx.role >= Role.organizer.rank()
     is_answerer = before.answerer_id == tx.user_id
 

@@ -57,6 +57,7 @@ test "only she answers, or changes what's hers" {
   expect is_allowed(user, db => force_answer(edit db, "open", "ann", "Tea")) == is_her
   expect is_allowed(user, db => db.arrangements.remove("open")) == is_her
   expect is_allowed(user, db => db.topics.put("a drink", topic)) == is_her
+  expect is_allowed(user, db => db.pace.easier = :right) == is_her
 }
 
 test "an answer goes to its asker, and never changes" {

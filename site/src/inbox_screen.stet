@@ -1,8 +1,8 @@
 // Her screen, which is a heading and two large buttons.
 import icons { Icon }
-import ../../share/pace { Pace }
 import ../../share/route { Side }
 import ../../src/answering
+import ../../src/preferences
 import ./answer_flow { Delivery, answer_flow }
 import ./faces { Face }
 import ./layout { Shell }
@@ -12,8 +12,8 @@ import ./walk { Stage }
 
 view InboxScreen() at "/inbox" in Shell {
   live inbox = await Server.answering.inbox()
+  live pace = await Server.preferences.pace()
   live flow = answer_flow(@inbox)
-  live pace = Pace {}
   live input = switches(@pace, on.press: @flow.press(value), on.hold: @flow.back())
   live has_buttons = @flow.delivery is none and @flow.stage is not :idle
 

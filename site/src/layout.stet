@@ -2,8 +2,10 @@
 import avatar { Avatar }
 import icons { Icon }
 import router
+import widgets/toasts
 import ../../src/account
 import ./sign_in { SignInAgain }
+import ./switches { side_for_key }
 
 // Goes around every screen.
 pub view Layout(children: view()) {
@@ -34,6 +36,7 @@ pub view Shell(children: view()) in Layout {
       <nav>
         if @me.is_answerer {
           <NavLink section="inbox"><Icon name={icons.inbox}/>"Inbox"</NavLink>
+          <NavLink section="buttons"><Icon name={icons.sliders_horizontal}/>"Buttons"</NavLink>
         } else {
           <NavLink section=""><Icon name={icons.message_circle}/>"Questions"</NavLink>
         }
@@ -47,7 +50,26 @@ pub view Shell(children: view()) in Layout {
       </a>
     </header>
     children()
+    if @me.is_answerer and router.segments() != ["inbox"] { <WayBack key={router.shown_url()}/> }
+    <toasts.ToastList/>
   </div>
+}
+
+// A stray touch can take her to another screen, so either of her buttons brings her back.
+view WayBack() {
+  <button
+    class="primary way-back"
+    autofocus
+    on.click={router.push("/inbox")}
+    on.keydown={
+      if side_for_key(event.key) is none { return }
+      event.prevent_default()
+      router.push("/inbox")
+    }
+  >
+    <Icon name={icons.inbox}/>
+    "Back to my inbox"
+  </button>
 }
 
 view NavLink(section: Str, children: view()) {
