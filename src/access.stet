@@ -5,7 +5,7 @@ import server/backend { User }
 import server/private_rows { Private }
 import ../share/wording { key_of }
 import ./habit { Habit }
-import ./rows { Answer, Arrangement, Question }
+import ./rows { Answer, Arrangement, Question, Topic }
 import ./state { State }
 
 // Returns none if the row is someone else's.
@@ -96,4 +96,8 @@ pub fn arrangement(db: State, her: Answerer, question_id: Str) -> Arrangement? {
 pub fn habit(db: State, her: Answerer, prompt: Str) -> Habit {
   stored = db.topics.get(key_of(prompt)) else return Habit {}
   own(her.user, stored)?.habit else panic("every topic is the answerer's")
+}
+
+pub fn topics(db: State, her: Answerer) -> List<Topic> {
+  db.topics.all().values().filter_map(stored => some(copy (try own(her.user, stored))))
 }

@@ -9,6 +9,8 @@ pub data Habit { counts: Map<Text, u32> = Map() }
 
 pub fn Habit.times(self, reply: Str) -> u32 { @counts.get(key_of(reply)) else 0 }
 
+pub fn Habit.total(self) -> Int { @counts.values().sum(count => Int(count)) }
+
 pub fn Habit.record(edit self, reply: Str) {
   claim @times(reply) == old @times(reply) + 1
   claim every other: Text {

@@ -1,7 +1,9 @@
 // What's hers alone to see and change.
 import calls { Edit }
 import server/backend { User }
+import ../share/arrangement { Slot }
 import ../share/pace { Pace }
+import ../share/wording { Prompt, key_of }
 import ./access
 import ./state { State }
 
@@ -16,4 +18,23 @@ export mutation set_pace(user: User, edit db: State, change: Edit<Pace>) -> Pace
   _ = access.answerer(db, user)
   db.pace = change.over(db.pace)
   db.pace
+}
+
+// A recurring question, as it would be arranged if it were asked with the same choices as last
+// time.
+pub data Favorites { key prompt: Prompt, slots: List<Slot> }
+
+// Those that she has answered most come first.
+export query favorites(user: User, db: State) -> List<Favorites> {
+  topics = access.topics(db, access.answerer(db, user))
+  topics.sorted_by(topic => -topic.habit.total()).map(topic => Favorites {
+    prompt: topic.wording.prompt,
+    slots: topic.habit.arrange(topic.wording.choices, db.pace.easier),
+  })
+}
+
+// Tastes change, and a new favorite would otherwise have to outnumber years of the old one.
+export mutation forget(user: User, edit db: State, prompt: Prompt) {
+  _ = access.answerer(db, user)
+  db.topics.remove(key_of(prompt))
 }

@@ -4,6 +4,7 @@ import calls { CallError }
 import site
 import ./layout { Lobby }
 import ./account_screen
+import ./favorites_screen
 import ./home_screen
 import ./inbox_screen
 import ./pace_screen
