@@ -5,7 +5,8 @@ import server/backend { User }
 import server/private_rows { Private }
 import ../share/wording { key_of }
 import ./habit { Habit }
-import ./rows { Answer, Arrangement, Question, Topic }
+import ./roles
+import ./rows { Answer, Arrangement, Question, Regular, Topic }
 import ./state { State }
 
 // Returns none if the row is someone else's.
@@ -16,6 +17,7 @@ pub fn own<T>(user: User, stored: Private<T>) -> read T? {
   stored.read(private_rows.read_as(user.id))
 }
 
+pub fn is_organizer(user: User) -> Bool { roles.with_rank(user.role) is :organizer }
 pub fn is_answerer(db: State, user: User) -> Bool { db.answerer_id == user.id }
 
 // The unanswered questions that still have time, with their ids, oldest first.
@@ -52,6 +54,10 @@ pub fn own_question(db: State, user: User, id: Str) -> Question {
 pub fn own_answer(db: State, user: User, question_id: Str) -> Answer? {
   stored = try db.answers.get(question_id)
   copy (try own(user, stored))
+}
+
+pub fn may_remove_regular(user: User, regular: Regular) -> Bool {
+  regular.author_id == user.id or is_organizer(user)
 }
 
 // ## The answerer

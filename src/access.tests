@@ -1,6 +1,7 @@
 import server/access_test { Customer }
 import server/scenarios { anonymous }
 import server/two_worlds
+import ../share/wording { Wording }
 import ./account { joined, signed_in }
 import ./answering { ask_dinner, reply_to }
 import ./asking { ask_with }
@@ -13,7 +14,9 @@ with scenarios
 // organizers. It finds each export by itself.
 test "each route keeps users apart" {
   set_time_limit(5m)
-  access_test.run(play, set_up_users, [:shared("/_calls/reset/*")])
+  access_test.run(play, set_up_users, [
+    :shared("/_calls/reset/*"), :shared_reply("/_calls/regulars/list"),
+  ])
 }
 
 // These play a scene twice, changing only a secret, and fail if any route then sends an outsider
@@ -33,6 +36,20 @@ test "only the person who asked can tell what she answered" {
     )
 
     _ = ask_dinner(organizer)
+  })
+}
+
+test "no other asker can tell what was asked, unless it's shared" {
+  set_time_limit(5m)
+  two_worlds.run(play, worlds => {
+    (aide, dad, organizer) = (joined("aide"), joined("dad"), signed_in("admin"))
+    bath = Wording { prompt: "A bath?", choices: ["Yes", "No"] }
+    _ = worlds.secretly_either(
+      owner: aide,
+      outsiders: [dad, organizer, anonymous()],
+      () => aide.post_call(Server.asking.ask(bath, :day, false)),
+      () => aide.post_call(Server.asking.ask(Wording { ..bath, prompt: "A nap?" }, :day, false)),
+    )
   })
 }
 

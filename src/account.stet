@@ -1,7 +1,6 @@
 // Signing in, and a user's own account.
 import server/backend { Password, Session, User }
 import ./access
-import ./roles { Role }
 import ./rows
 import ./state { database, State }
 
@@ -15,7 +14,7 @@ pub data Me { name: Text, is_organizer: Bool, is_answerer: Bool, answerer_name: 
 export query me(user: User, db: State) -> Me {
   Me {
     name: name_of(db, user.id),
-    is_organizer: user.role >= Role.organizer.rank(),
+    is_organizer: access.is_organizer(user),
     is_answerer: access.is_answerer(db, user),
     answerer_name: db.answerer_id.map(id => Text(name_of(db, id))),
   }

@@ -5,6 +5,7 @@ import server/backend { Now, Tx, User }
 import ../share/patience { Patience }
 import ../share/wording { Wording, key_of, none_of_these }
 import ./access
+import ./regulars
 import ./rows { Question }
 import ./state { State }
 
@@ -49,10 +50,13 @@ export mutation ask(
   edit tx: Tx,
   wording: Wording,
   patience: Patience,
+  is_shared: Bool,
 ) -> Text {
   access.check_may_ask(db, user)
   check_distinct(wording)
   check_room(access.own_waiting_questions(db, user, tx.now), wording)
+  if is_shared { regulars.share(edit db, user, wording) }
+
   id = tx.new_id()
   deadline = tx.now + patience.duration
   db.questions.insert(id, Question { asker_id: user.id, wording, asked_at: tx.now, deadline })

@@ -14,10 +14,10 @@ pub fn ask_with(
   choices: Choices,
   patience: Patience = :day,
 ) -> Text {
-  asker.send(Server.asking.ask(Wording { prompt, choices }, patience))
+  asker.send(Server.asking.ask(Wording { prompt, choices }, patience, false))
 }
 
-fn fill_in(tab: BrowserTab, prompt: Str, choices: [Str]) {
+pub fn fill_in(tab: BrowserTab, prompt: Str, choices: [Str]) {
   tab.type("Question", prompt)
   for choice in choices {
     tab.type("Choices", choice)

@@ -7,6 +7,7 @@ import ./answering
 import ./asking
 import ./people
 import ./preferences
+import ./regulars
 import ./reset
 import ./state { database }
 
@@ -24,6 +25,7 @@ pub fn add(edit router: backend.Router) {
   asking.add_routes(edit router)
   people.add_routes(edit router)
   preferences.add_routes(edit router)
+  regulars.add_routes(edit router)
   reset.add_routes(edit router)
   backend.add_sign_out(edit router, database)
   router.background(() => account_mail.send_links(database))

@@ -32,3 +32,6 @@ pub data Arrangement { slots: List<Slot> } where is_reachable(slots) and is_fair
 
 // A recurring question, in the wording that she last answered.
 pub data Topic { wording: Wording, habit: Habit }
+
+// A wording that its author has shared with the household.
+pub data Regular { author_id: Text, wording: Wording }

@@ -8,6 +8,10 @@ pub fn keeps_names(before: State, after: State, user_id: Str) -> Bool {
   after.names.all_changes(before.names, (id, old_name, _) => id == user_id and old_name is none)
 }
 
+pub fn keeps_regulars(before: State, after: State, user_id: Str) -> Bool {
+  after.regulars.all_old_rows(before.regulars, regular => regular.author_id == user_id)
+}
+
 pub fn keeps_what_is_hers(before: State, after: State) -> Bool {
   after.answers.all_changes(before.answers, (_, _, _) => false)
     and after.arrangements.all_changes(before.arrangements, (_, _, _) => false)

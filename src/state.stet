@@ -6,13 +6,14 @@ import server/saved_state
 import server/store
 import ../share/pace { Pace }
 import ./roles { Role }
-import ./rows { Answer, Arrangement, Question, QuestionIndexes, Topic, UserName }
+import ./rows { Answer, Arrangement, Question, QuestionIndexes, Regular, Topic, UserName }
 import ./rules
 
 pub type State {
   pub names: store.Table<Text, UserName> = store.Table(),  // by user id
   pub answerer_id: Text? = none,  // This is none until she has been invited.
   pub questions: store.Table<Text, Question, store.InMemory, QuestionIndexes> = store.Table(),
+  pub regulars: store.Table<Text, Regular> = store.Table(),  // by the `key_of` its prompt
 
   // By question id. Each belongs to the person who asked.
   pub answers: store.Table<Text, Private<Answer>> = store.Table(),
@@ -51,7 +52,17 @@ pub State is saved_state.Stored {
   // also has `stet prove` show that no mutation can break that rule.
   fn rules(before: State, after: State, edit tx: saved_state.Tx) {
     // A new table won't compile until it's listed here.
-    State { names: _, answerer_id, questions, answers, arrangements: _, topics: _, pace: _ } = after
+    State {
+      names: _,
+      answerer_id,
+      questions,
+      regulars: _,
+      answers,
+      arrangements: _,
+      topics: _,
+      pace: _,
+    } = after
+
     is_organizer = tx.role >= Role.organizer.rank()
     is_answerer = before.answerer_id == tx.user_id
 
@@ -62,6 +73,10 @@ pub State is saved_state.Stored {
     tx.guard_rule(
       "an organizer says who answers, and nobody takes her place once she has",
       answerer_id == before.answerer_id or (is_organizer and before.answers.size() == 0),
+    )
+    tx.guard_rule(
+      "a regular question is its author's",
+      is_organizer or rules.keeps_regulars(before, after, tx.user_id),
     )
 
     hers_alone = tx.keeps_rule(

@@ -11,6 +11,7 @@ fn household() -> State {
   var db = State { answerer_id: "maya" }
   db.names.insert("ann", "Ann")
   for id in ["waiting", "open", "answered"] { db.questions.insert(id, question_from("ann")) }
+  db.regulars.insert("a drink", Regular { author_id: "ann", wording: drink })
   force_open(edit db, "open", :left)
   force_answer(edit db, "answered", "ann", "Tea")
   db
@@ -48,6 +49,11 @@ test "an organizer says who answers, and nobody takes her place once she has" {
   expect is_allowed("organizer", State {}, db => db.answerer_id = "ann")
   expect not is_allowed("ann", State {}, db => db.answerer_id = "ann")
   expect not is_allowed("organizer", db => db.answerer_id = "ann")
+}
+
+test "a regular question is its author's" {
+  expect is_allowed(each("ann", "organizer"), db => db.regulars.remove("a drink"))
+  expect not is_allowed("bo", db => db.regulars.remove("a drink"))
 }
 
 test "only she answers, or changes what's hers" {

@@ -1,5 +1,6 @@
 // The form in which someone writes a question.
 import widgets/combobox { MultiSelect, Option }
+import widgets/toasts
 import ../../share/patience { Patience }
 import ../../share/wording { Wording }
 import ../../src/asking
@@ -21,6 +22,7 @@ pub view AskForm() {
     on.submit={
       // allow(unchecked-edit): this adds a question, and replaces none.
       _ = await Server.asking.ask(form)
+      toasts.show("It's in her inbox.", kind: :success)
       form.reset()
       @prompt = ""
       @choices = []
@@ -44,6 +46,9 @@ pub view AskForm() {
       <select name="patience" value="day">
         for option in Patience.all { <option value={option.name}>{option.label}</option> }
       </select>
+    </label>
+    <label>
+      <input type="checkbox" name="is_shared"/>"Share the wording as a regular question"
     </label>
     <button class="primary">"Send question"</button>
   </form>

@@ -2,11 +2,11 @@
 import widgets/relative_time { RelativeTime }
 import ../../share/wording { Wording }
 import ../../src/asking { SentQuestion }
+import ../../src/regulars { ListedRegular }
 import ./ask_form { AskForm }
+import ./regular_questions { RegularQuestions }
 
-pub view AskerHome(her_name: Str) {
-  live sent = Server.asking.mine()
-
+pub view AskerHome(her_name: Str, sent: [SentQuestion], regulars: [ListedRegular]) {
   <title>"Ask {her_name}"</title>
   <main class="flow">
     <hgroup>
@@ -15,18 +15,17 @@ pub view AskerHome(her_name: Str) {
         "Her usual answers take the fewest presses, so ask a regular question in the same words."
       </p>
     </hgroup>
+    <RegularQuestions listed={regulars} on.pick={ask_form.start_from(value)}/>
     <div class="columns asking">
       <AskForm/>
       <div class="stack">
         <hgroup><h2>"Your questions"</h2><p>"Only you are shown these answers."</p></hgroup>
-        if @sent is some(questions) {
-          if questions.is_empty() { <p class="empty">"You haven't asked anything yet."</p> }
-          <ul class="sent stack" tabindex="-1">
-            for question in questions {
-              <SentCard question={question} on.repeat={ask_form.start_from(value)}/>
-            }
-          </ul>
-        }
+        if sent.is_empty() { <p class="empty">"You haven't asked anything yet."</p> }
+        <ul class="sent stack" tabindex="-1">
+          for question in sent {
+            <SentCard question={question} on.repeat={ask_form.start_from(value)}/>
+          }
+        </ul>
       </div>
     </div>
   </main>

@@ -1,11 +1,15 @@
 // The first screen, which depends on who has signed in.
 import router
 import ../../src/account
+import ../../src/asking
+import ../../src/regulars
 import ./asker_home { AskerHome }
 import ./layout { Shell }
 
 view HomeScreen() at "/" in Shell {
   live me = await Server.account.me()
+  live sent = await Server.asking.mine()
+  live shared = await Server.regulars.list()
 
   task go_to_inbox {
     run while @me.is_answerer
@@ -16,7 +20,7 @@ view HomeScreen() at "/" in Shell {
   if @me.is_answerer {
     <main class="flow"><a href="/inbox">"Go to your inbox"</a></main>
   } else if @me.answerer_name is some(her_name) {
-    <AskerHome her_name={her_name}/>
+    <AskerHome her_name={her_name} sent={@sent} regulars={@shared}/>
   } else {
     <Welcome is_organizer={@me.is_organizer}/>
   }
