@@ -99,17 +99,26 @@ export mutation set_role(staff: Staff, edit _db: State, edit tx: Tx, id: Text, r
   members.set_role(edit tx, id, role.rank(), members.as_staff(staff), database)
 }
 
-// For someone who has left. They're signed out and can't sign in, and their rows stay.
+// For someone who has left. They're signed out and can't sign in, and their answers stay.
 export mutation set_disabled(
   staff: Staff,
-  edit _db: State,
+  edit db: State,
   edit tx: Tx,
   id: Text,
   is_disabled: Bool,
 ) {
   if is_disabled {
     members.disable(edit tx, id, members.as_staff(staff), database)
+    take_back_questions(edit db, id)
   } else {
     members.enable(edit tx, id, members.as_staff(staff), database)
+  }
+}
+
+// She shouldn't spend presses on an answer that nobody will read.
+fn take_back_questions(edit db: State, asker_id: Str) {
+  for id in db.questions.all_with_key(it => it.asker, asker_id).keys() {
+    question = db.questions.get(id) else continue
+    if not question.is_answered and not db.is_open(id) { db.questions.remove(id) }
   }
 }

@@ -1,6 +1,7 @@
 import test_tabs { css }
 import server/scenarios { TestClient, anonymous, checkpoint }
-import ./account { mailed_code, signed_in }
+import ./account { joined, mailed_code, signed_in }
+import ./answering { ask_dinner, reply_to }
 import ./asking { ask_with }
 import ./main { play, play_on_new_server }
 import ./people
@@ -98,5 +99,18 @@ test "once she has accepted, an organizer can't put anyone in her place" with sc
     expect organizer.send(Server.people.withdraw(id_of(organizer, "maya"))) fails _
     expect organizer.send(Server.people.invite("Maya", "maya@example.com", :answer)) fails _
     expect signed_in("maya").send(Server.account.me()).is_answerer
+  })
+}
+
+test "disabling someone takes back their questions, apart from one that she has open"
+    with scenarios {
+  play(() => {
+    (maya, (aide, aide_id)) = (signed_in("maya"), invited("aide"))
+    reply_to(maya, ask_dinner(aide), "Soup")
+    (open_id, mums_id) = (ask_dinner(aide), ask_dinner(joined("mum")))
+    _ = ask_with(aide, "Tea?", ["Yes", "No"])
+    maya.send(Server.answering.open(open_id))
+    signed_in("admin").send(Server.people.set_disabled(aide_id, true))
+    expect maya.send(Server.answering.inbox()).waiting.map(it => copy it.id) == [open_id, mums_id]
   })
 }

@@ -38,10 +38,12 @@ pub fn holds_still(before: State, after: State) -> Bool {
   })
 }
 
-pub fn keeps_questions(before: State, after: State, user_id: Str) -> Bool {
+// An organizer takes back the questions of someone whom they disable.
+pub fn keeps_questions(before: State, after: State, user_id: Str, is_organizer: Bool) -> Bool {
   after.questions.all_changes(before.questions, (id, old_row, new_row) => match (old_row, new_row) {
-    (none, some(question)) | (some(question), none) =>
-      question.asker_id == user_id and not question.is_answered
+    (none, some(added)) => added.asker_id == user_id and not added.is_answered
+    (some(removed), none) =>
+      (removed.asker_id == user_id or is_organizer) and not removed.is_answered
     (some(asked), some(changed)) =>
       changed == Question { ..asked, is_answered: true } and after.answers.has(id)
     (none, none) => true
