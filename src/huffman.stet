@@ -28,6 +28,7 @@ pub fn routes_for(weights: [Int], easier: Side) -> List<Route> {
   place = rest.partition_point(weight => weight <= joined)
   rest.insert(place, joined)
 
+  // allow(deep-input): there's one call for each reply, and a question has at most 13.
   var routes = routes_for(rest, easier)
   fork = routes.remove(place)
   [fork + [easier.other()], fork + [easier]] + routes

@@ -3,7 +3,6 @@
   display: grid;
   gap: 0.45em;
   width: 100%;
-  font-size: min(9cqw, 6cqh);
   line-height: 1.15;
 }
 
@@ -20,12 +19,11 @@
 
 .replies .tile { display: flex; flex-wrap: wrap; align-items: center; justify-content: space-between }
 .replies :global(.marks) { font-size: 0.7em }
-.replies.alone { font-size: min(13cqw, 13cqh) }
+.replies.alone b { font-size: min(13cqw, 13cqh) }
 .replies.alone .tile { justify-content: center; padding: 0; background: none; color: inherit; text-align: center }
 .replies.alone :global(.marks) { display: none }
 
-.questions { font-size: min(10cqw, 6.5cqh) }
-.from, .effort { font-size: max(0.6em, 0.7rem); font-weight: 500 }
+.from, .effort { font-size: clamp(0.65em, 0.8rem, 0.9em); font-weight: 500 }
 .from { color: #57534e }
 .effort { display: flex; flex-wrap: wrap; align-items: center; gap: 0.2em 0.5em }
 .dots { display: inline-flex; flex-wrap: wrap; gap: 0.2em }
@@ -33,12 +31,16 @@
 .dots .full { background: currentColor }
 .aside { grid-column: 1 / -1; font-size: 0.9em; font-weight: 600 }
 
-.tiles.many { gap: 0.3em; font-size: min(8cqw, 2.6cqh) }
-.many .tile { gap: 0.1em; padding: 0.3em 0.5em }
+.tiles.many { gap: 0.3em }
+.many .tile { gap: 0.2em; padding: 0.4em 0.6em }
 
 @container (aspect-ratio > 0.8) {
-  .tiles.many { grid-template-columns: 1fr 1fr; font-size: min(4.2cqw, 4.6cqh) }
-  .many .tile { gap: 0.2em; padding: 0.45em 0.6em }
+  .tiles.many { grid-template-columns: 1fr 1fr }
+}
+
+@container (aspect-ratio <= 0.8) {
+  .replies.many :global(.marks) { display: none }
+  .replies.many b { font-size: 1.1em }
 }
 
 .verdict {

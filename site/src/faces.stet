@@ -9,6 +9,10 @@ import ./walk { Walk, half_of, presses_to_open }
 // She can't scroll, so any more than this are counted, and come into view as she presses.
 const max_questions_shown = 6
 
+// A tile's padding, marks and small print take about as much room as this many characters.
+const reply_trimmings = 25
+const question_trimmings = 70
+
 pub view Face(place: Walk, side: Side) {
   match place.stage() {
     :idle => {}
@@ -34,8 +38,22 @@ pub view Face(place: Walk, side: Side) {
   }
 }
 
+// The percentage of full size at which tiles fit on a button. `load` is the room that they need, in
+// characters.
+fn text_scale(load: Int) -> Int {
+  roomy_load = 220.0
+  (100.0 * (roomy_load / F64(max(load, 1))).sqrt()).to_int_clamped(1, 100)
+}
+
 view Replies(slots: [Slot], pressed: Size) {
-  <span class="tiles replies" class.alone={slots.size == 1} class.many={slots.size > 5}>
+  live load = slots.sum(slot => slot.reply.char_count() + reply_trimmings)
+
+  <span
+    class="tiles replies"
+    class.alone={slots.size == 1}
+    class.many={slots.size > 5}
+    style.font-size="{text_scale(@load)}%"
+  >
     for slot in slots key slot.reply {
       <span class="tile">
         <b>{slot.reply}</b>
@@ -47,9 +65,15 @@ view Replies(slots: [Slot], pressed: Size) {
 
 view Questions(questions: [WaitingQuestion], side: Side) {
   live half = half_of(questions, side)
+  live shown: List<WaitingQuestion> = @half[..min(@half.size, max_questions_shown)]
+  live load = @shown.sum(question => question.prompt.char_count() + question_trimmings)
 
-  <span class="tiles questions" class.many={questions.size > 4}>
-    for question in @half[..min(@half.size, max_questions_shown)] {
+  <span
+    class="tiles questions"
+    class.many={questions.size > 6}
+    style.font-size="{text_scale(@load)}%"
+  >
+    for question in @shown {
       <span class="tile">
         <span class="from">
           "{question.asker} · {presses_text(presses_to_open(questions, question.id))} to open"

@@ -5,7 +5,7 @@
   gap: 1.25rem;
 }
 
-header { display: flex; align-items: baseline; justify-content: space-between; gap: 1rem }
+header { display: flex; flex-wrap: nowrap; align-items: baseline; justify-content: space-between; gap: 1rem }
 header button { flex: none }
 h2 { margin: 0 }
 ol { display: grid; gap: 0.375rem; margin: 1rem 0 0; padding: 0 }

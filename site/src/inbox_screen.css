@@ -37,13 +37,15 @@ h1, p { margin: 0 }
 
 .big.held { box-shadow: inset 0 0.4rem rgb(0 0 0 / 0.25); filter: brightness(0.9) }
 
-.face { display: grid; place-items: center; container-type: size }
+.face { display: grid; align-items: center; container-type: size }
+.face > span { display: grid; font-size: min(10cqw, 6.5cqh, 3cqw + 2.5cqh) }
 .arrow { display: grid; justify-items: center }
 .arrow :global(svg) { width: 2rem; height: 2rem; stroke-width: 3 }
 
 footer { flex-wrap: nowrap; line-height: 1.2 }
+footer .end { margin-inline-start: auto; text-align: end }
 footer button { flex: none }
-.countdown { display: grid; gap: 0.3rem; width: max(49%, 15rem); font-size: clamp(1rem, 1.7vw, 1.3rem); font-weight: 600; text-align: center }
+footer .countdown { display: grid; gap: 0.3rem; width: max(49%, 15rem); font-size: clamp(1rem, 1.7vw, 1.3rem); font-weight: 600; text-align: center }
 .countdown progress { width: 100% }
 .problem { position: absolute; inset: auto 1rem 0.5rem; justify-content: center; font-size: 1.1rem }
 

@@ -95,7 +95,7 @@ view BigButton(side: Side, input: switches, children: view()) {
       }
     }
   >
-    <span class="face">children()</span>
+    <span class="face"><span>children()</span></span>
     <span class="arrow"><Arrow side={side}/></span>
   </button>
 }

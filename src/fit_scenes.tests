@@ -1,0 +1,69 @@
+// She can't scroll, so a choice that doesn't fit on its button is as good as missing.
+import test_tabs { BrowserTab, css }
+import server/scenarios { TestClient }
+import ../share/wording { Choices }
+import ./account { joined, signed_in }
+import ./answering { ask_dinner, reply_to }
+import ./asking { ask_with }
+import ./inbox_scenes { heading, press }
+import ./main { play }
+
+const long_prompt = "Granny and Grandad are coming over on Saturday evening, so what would you like us all to eat then?"
+
+const long_choices: Choices = [
+  "Spaghetti with meatballs and parmesan",
+  "Chicken tikka masala with pilau rice",
+  "Fish fingers and chips and mushy peas",
+  "Jacket potato with cheese and beans",
+  "Vegetable stir fry with egg noodles",
+  "Tomato soup with a cheese toastie",
+  "Sausages and mash with onion gravy",
+  "Margherita pizza with garlic bread",
+  "Macaroni cheese with crispy bacon",
+  "Shepherd's pie with green beans",
+  "Falafel wraps with hummus and salad",
+  "Scrambled eggs on wholemeal toast",
+]
+
+// Leaves 13 questions waiting. The oldest has one favorite, and 12 replies on the other button.
+pub fn crowd_inbox(maya: TestClient, mum: TestClient) {
+  reply_to(maya, ask_with(mum, long_prompt, long_choices), long_choices[3])
+  _ = ask_with(mum, long_prompt, long_choices)
+  for name in ["Priya", "Dad", "Robert", "Sam"] {
+    asker = joined(name)
+    _ = ask_dinner(asker)
+    _ = ask_with(asker, "Shall we go out this afternoon?", ["Yes", "No"])
+    _ = ask_with(asker, long_prompt, long_choices)
+  }
+}
+
+fn expect_all_in_view(tab: BrowserTab, window_height: Int) {
+  contents = tab.bounding_boxes(css(".face > span"))
+  for i, button in tab.bounding_boxes(css(".big")) {
+    expect button.y <= contents[i].y
+    expect contents[i].y + contents[i].height <= button.y + button.height <= F64(window_height)
+    expect not tab.bounding_box(css("h1")).overlaps(button)
+  }
+
+  expect not tab.overflows_horizontally(css("html"))
+}
+
+test "a crowded inbox and the longest question fit on a phone, a tablet and a laptop"
+    with scenarios, test_tabs {
+  set_time_limit(5m)
+  (width, height) = each((390, 800), (844, 390), (768, 1024), (1024, 700), (1280, 800))
+  play(() => {
+    maya = signed_in("maya")
+    crowd_inbox(maya, joined("mum"))
+    tab = maya.open_tab("/inbox")
+    tab.resize(width, height)
+    expect tab.texts(css(".aside")) == ["and 1 more"]
+    for step in 0..8 {
+      expect_all_in_view(tab, height)
+      press(tab, [if step < 4 { :left } else { :right }])
+    }
+
+    expect heading(tab).starts_with("Tell mum")
+    expect_all_in_view(tab, height)
+  })
+}
