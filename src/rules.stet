@@ -1,4 +1,7 @@
-// What `State.rules` asks of each change. Each function compares the State before it and after.
+// What `State.rules` asks of each change.
+import ../share/arrangement { Slot }
+import ../share/wording { Wording, none_of_these }
+import ./habit { Habit }
 import ./rows { Question }
 import ./state { State }
 
@@ -48,4 +51,10 @@ pub fn keeps_questions(before: State, after: State, user_id: Str, is_organizer: 
       changed == Question { ..asked, is_answered: true } and after.answers.has(id)
     (none, none) => true
   })
+}
+
+pub fn follows_habit(slots: [Slot], wording: Wording, habit: Habit) -> Bool {
+  wording.choices.all(choice => slots.any(slot => slot.reply == choice))
+    and slots.any(slot => slot.reply == none_of_these)
+    and slots.all(slot => slot.times == habit.times(slot.reply))
 }

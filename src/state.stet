@@ -5,6 +5,8 @@ import server/private_rows { Private }
 import server/saved_state
 import server/store
 import ../share/pace { Pace }
+import ../share/wording { key_of }
+import ./habit { Habit }
 import ./roles { Role }
 import ./rows { Answer, Arrangement, Question, QuestionIndexes, Regular, Topic, UserName }
 import ./rules
@@ -58,8 +60,8 @@ pub State is saved_state.Stored {
       questions,
       regulars: _,
       answers,
-      arrangements: _,
-      topics: _,
+      arrangements,
+      topics,
       pace: _,
     } = after
 
@@ -112,5 +114,18 @@ pub State is saved_state.Stored {
 
     offered = tx.keeps_rule("an answer is one of its question's choices", is_offered)
     proved require offered
+
+    is_by_habit = arrangements.all_changes(before.arrangements, (id, _, opened) => {
+      stored = opened else return true
+      question = questions.get(id) else return false
+      reader = private_rows.read_as(stored.owner)
+      topic = topics.get(key_of(question.wording.prompt))
+      habit = (if topic is some(saved) { saved.read(reader)?.habit } else { none }) else Habit {}
+      stored.read(reader) is some(arrangement)
+        and rules.follows_habit(arrangement.slots, question.wording, habit)
+    })
+
+    by_habit = tx.keeps_rule("a question opens with every reply, weighed by her habit", is_by_habit)
+    proved require by_habit
   }
 }

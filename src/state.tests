@@ -96,3 +96,18 @@ test "an answer is one of its question's choices" {
   expect is_allowed("maya", db => force_answer(edit db, "open", "ann", "None of these"))
   expect not is_allowed("maya", db => force_answer(edit db, "open", "ann", "Gin"))
 }
+
+test "a question opens with every reply, weighed by her habit" {
+  var slots = Habit {}.arrange(drink.choices, :left), before = household()
+  before.arrangements.remove("open")
+  fault = each("none", "a choice is missing", "“None of these” is missing", "a count is made up")
+  match fault {
+    "none" => {}
+    "a count is made up" => slots[0].times = 5
+    "a choice is missing" => _ = slots.remove(1)
+    else => _ = slots.remove(2)
+  }
+
+  opened = Private("maya", Arrangement { slots })
+  expect is_allowed("maya", before, db => db.arrangements.put("open", opened)) == (fault == "none")
+}
