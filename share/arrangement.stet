@@ -32,7 +32,9 @@ pub fn is_reachable(slots: [Slot]) -> Bool {
 
 pub fn is_fair(slots: [Slot]) -> Bool {
   claim result != any usual in slots {
-    any rare in slots { usual.times > rare.times and usual.route.size > rare.route.size }
+    any rare in slots {
+      usual.times > rare.times and usual.route.size > rare.route.size
+    }
   }
 
   slots.all(a => slots.all(b => a.times <= b.times or a.route.size <= b.route.size))

@@ -14,13 +14,7 @@ import ./account
 import ./rows { Answer, Arrangement, Question, Topic }
 import ./state { State }
 
-pub data WaitingQuestion {
-  key id: Text,
-  asker: Text,
-  prompt: Text,
-  asked_at: Moment,
-  slots: List<Slot>,
-}
+pub data WaitingQuestion { key id: Text, asker: Text, prompt: Text, slots: List<Slot> }
 
 // `waiting` has the oldest first.
 pub data Inbox { open: WaitingQuestion? = none, waiting: List<WaitingQuestion> = [] }
@@ -39,7 +33,6 @@ fn describe(db: State, her: Answerer, id: Str, question: Question) -> WaitingQue
     id,
     asker: account.name_of(db, question.asker_id),
     prompt: question.wording.prompt,
-    asked_at: question.asked_at,
     slots: (access.arrangement(db, her, id) else arrange(db, her, question)).slots,
   }
 }

@@ -82,7 +82,9 @@ test "she sees the effort of each waiting question, and picks one" {
     expect tab.count(css(".left .dots span")) == 4 + 2
       and tab.count(css(".left .dots .full")) == 1 + 2
     press(tab, [:left, :right])
-    expect heading(tab) == "Film?" and tab.is_visible("mum asks")
+    expect heading(tab) == "Film?"
+      and tab.is_visible("mum asks")
+      and tab.is_visible("2 more waiting")
   })
 }
 

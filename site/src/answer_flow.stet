@@ -33,6 +33,7 @@ pub helper answer_flow(inbox: Inbox) {
 
     @problem = ""
     await carry_out(move) catch error {
+      if error.fault is some(:page_out_of_date) { Nav.reload() }
       @problem = error.message
       @delivery = none
       if error.kind is :invalid | :not_found { @begun = none }
@@ -72,7 +73,7 @@ pub helper answer_flow(inbox: Inbox) {
 // Returns false if the server couldn't be reached, in which case nothing was saved.
 fn try_to_answer(id: Str, reply: Label) -> Bool fails CallError {
   await Server.answering.answer(id, reply) catch error {
-    if error.kind is :unreachable { return false }
+    if error.kind is :unreachable and error.fault is none { return false }
     fail error
   }
 

@@ -1,7 +1,7 @@
 // Her screen, which is a heading and two large buttons.
 import icons { Icon }
 import ../../share/route { Side }
-import ../../src/answering
+import ../../src/answering { WaitingQuestion }
 import ../../src/preferences
 import ./answer_flow { Delivery, answer_flow }
 import ./faces { Face }
@@ -49,7 +49,7 @@ view InboxScreen() at "/inbox" in Shell {
         <p>"New questions appear here by themselves."</p>
       </div>
     } else {
-      <Heading stage={@flow.stage} waiting={@inbox.waiting.size}/>
+      <Heading stage={@flow.stage} waiting={@inbox.waiting}/>
       <div class="pair">
         for side in Side.all {
           <BigButton side={side} input={@input}><Face place={@flow.place} side={side}/></BigButton>
@@ -100,16 +100,20 @@ view BigButton(side: Side, input: switches, children: view()) {
   </button>
 }
 
-view Heading(stage: Stage, waiting: Int) {
+view Heading(stage: Stage, waiting: [WaitingQuestion]) {
   <div class="heading" aria-live="polite">
     match stage {
       :idle => {}
       :picking(_) => {
-        <p>"{waiting.with_noun("question is", "questions are")} waiting"</p>
+        <p>"{waiting.size.with_noun("question is", "questions are")} waiting"</p>
         <h1>"What will you take on?"</h1>
       }
       :choosing(question) => {
-        <p>"{question.asker} asks"</p>
+        others = waiting.count(other => other.id != question.id)
+        <p>
+          <span>"{question.asker} asks"</span>
+          if others > 0 { <span class="badge">"{others} more waiting"</span> }
+        </p>
         <h1>{question.prompt}</h1>
       }
       :checking(question, reply) => {

@@ -7,7 +7,7 @@ fn tea(id: Int) -> WaitingQuestion {
     Slot { reply: "None of these", times: 0, route: [:right, :right] },
   ]
 
-  WaitingQuestion { id: "{id}", asker: "Mum", prompt: "Tea?", asked_at: Moment.epoch(), slots }
+  WaitingQuestion { id: "{id}", asker: "Mum", prompt: "Tea?", slots }
 }
 
 fn answering(presses: [Side]) -> Walk { Walk { inbox: Inbox { open: tea(0) }, presses } }
