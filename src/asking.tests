@@ -68,6 +68,8 @@ test "an asker follows a question to its answer, and asks it again" with test_ta
     expect becomes_true(5s, () => tab.texts(css(".sent .status")) == ["She has it open"])
     maya.send(Server.answering.answer(id, "Curry"))
     expect becomes_true(5s, () => tab.texts(css(".sent .reply")) == ["Curry"])
+    tab.resize(390, 800)
+    expect tab.texts(css(".latest")) == ["What's for dinner? Curry"]
 
     wait(1s)
     tab.click("Ask again: What's for dinner?")

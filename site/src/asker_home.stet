@@ -15,6 +15,12 @@ pub view AskerHome(her_name: Str, sent: [SentQuestion], regulars: [ListedRegular
         "Her usual answers take the fewest presses, so ask a regular question in the same words."
       </p>
     </hgroup>
+    // On a phone, the list of answers is below the form.
+    if sent.first() is some(latest) and latest.progress is :answered(reply, _) {
+      <p class="alert success narrow-only latest">
+        <span>"{latest.wording.prompt} " <b>{reply}</b></span>
+      </p>
+    }
     <RegularQuestions listed={regulars} on.pick={ask_form.start_from(value)}/>
     <div class="columns asking">
       <AskForm/>
