@@ -128,3 +128,13 @@ test "nobody can crowd her inbox, and she can't ask herself" {
     expect ask_dinner(signed_in("maya")) fails e and e.kind is :forbidden
   })
 }
+
+test "an asker sees their latest 50 questions, and any older one that's still waiting" {
+  play(() => {
+    (maya, mum) = (signed_in("maya"), joined("mum"))
+    oldest_id = ask_with(mum, "A party?", ["Yes", "No"], :week)
+    for _ in 0..52 { reply_to(maya, ask_dinner(mum), "Soup") }
+    listed = mum.send(Server.asking.mine())
+    expect listed.size == 51 and listed[50].id == oldest_id
+  })
+}

@@ -153,3 +153,28 @@ test "her second device drops its presses when the first answers" {
     expect halves(tab) == "Fig, Pear | Plum, None of these"
   })
 }
+
+test "her old presses don't come back when another device reopens the question" {
+  play(() => {
+    (maya, mum) = (signed_in("maya"), joined("mum"))
+    id = ask_with(mum, "Film?", ["Up", "Coco", "Soul"])
+    tab = maya.open_tab("/inbox")
+    press(tab, [:left, :left, :left])
+    maya.send(Server.answering.leave(id))
+    wait(3s)
+    maya.send(Server.answering.open(id))
+    wait(1m)
+    expect halves(tab) == "Up, Coco | Soul, None of these" and latest_reply(mum) is none
+  })
+}
+
+test "partway, the marks show the presses that she has made and those that are left" {
+  play(() => {
+    _ = ask_with(joined("mum"), "Day?", ["Mon", "Tue", "Wed", "Thu", "Fri", "Sat", "Sun"])
+    tab = signed_in("maya").open_tab("/inbox")
+    press(tab, [:left, :right, :left])
+    expect halves(tab) == "Fri | Sat" and tab.name_of(css("footer .marks")) == "right, left"
+    tab.click("Back")
+    expect tab.name_of(css(".big.left .tile:last-child .marks")) == "left, right"
+  })
+}

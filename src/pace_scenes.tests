@@ -1,11 +1,14 @@
 // How her buttons treat tremors, long presses and waiting.
+import calls { Edit }
 import test_tabs { BrowserTab, css }
 import server/scenarios { TestClient, wait }
+import ../share/pace { Pace }
 import ./account { joined, signed_in }
 import ./asking { ask_with }
 import ./inbox_scenes { halves, heading, latest_reply, press }
 import ./main { play }
 import ./answering
+import ./preferences
 
 with scenarios, test_tabs
 
@@ -119,5 +122,35 @@ test "either switch brings her back from another screen" {
     tab.click("Your account")
     tab.press(each("space", "enter", "left", "2"))
     expect tab.address() == "/inbox" and halves(tab) == all_films
+  })
+}
+
+test "with every press counted, a click or a key still counts just once" {
+  play(() => {
+    quick = Edit.of(Pace {}, Pace { settling: :off })
+    _ = signed_in("maya").send(Server.preferences.set_pace(quick))
+    (_, tab) = open_film_question()
+    tab.click(css(".big.left"))
+    expect halves(tab) == "Up | Coco"
+    tab.press("enter")
+    expect heading(tab) == "Tell mum “Coco”?"
+    tab.press("space")
+    expect heading(tab) == "Nothing was sent"
+  })
+}
+
+test "her switches work from one question to the next, with no touch" {
+  play(() => {
+    (mum, tab) = (joined("mum"), signed_in("maya").open_tab("/"))
+    for prompt in ["Tea?", "Toast?"] {
+      _ = ask_with(mum, prompt, ["Yes", "No"])
+      wait(3s)
+      tab.press("space")
+      expect halves(tab) == "No, None of these | Yes"
+      wait(1s)
+      tab.press("enter")
+      wait(15s)
+      expect latest_reply(mum) == "Yes"
+    }
   })
 }

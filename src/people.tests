@@ -77,7 +77,8 @@ test "an organizer can disable another, even the first, but not themselves" with
 test "a mistyped invitation to the answerer can be put right" with scenarios, test_tabs {
   play_on_new_server(() => {
     organizer = signed_in("admin")
-    tab = organizer.open_tab("/people")
+    tab = organizer.open_tab("/")
+    tab.click("Set up the household")
     tab.type("Their name", "Maya")
     tab.type("Their email", "mya@example.com")
     tab.type("They will", "Answer questions with two buttons")
