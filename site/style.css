@@ -10,6 +10,7 @@
 
 .logo { width: 2.25rem; height: auto; flex: none }
 .logo circle { fill: var(--side) }
+.shell { outline: none }
 .account-link { color: inherit; text-decoration: none }
 main { overflow-wrap: anywhere }
 .columns { align-items: start }

@@ -119,7 +119,7 @@ test "either switch brings her back from another screen" {
   play(() => {
     (_, tab) = open_film_question()
     tab.click("Buttons")
-    tab.click("Your account")
+    tab.click(each("Your account", "Buttons", css("h1")))
     tab.press(each("space", "enter", "left", "2"))
     expect tab.address() == "/inbox" and halves(tab) == all_films
   })
@@ -152,5 +152,15 @@ test "her switches work from one question to the next, with no touch" {
       wait(15s)
       expect latest_reply(mum) == "Yes"
     }
+  })
+}
+
+test "a stray touch on the top bar doesn't cut off her switches" {
+  play(() => {
+    (_, tab) = open_film_question()
+    tab.click(each("Inbox", "Fewest Presses"))
+    wait(1s)
+    tab.press("enter")
+    expect halves(tab) == "Soul | None of these"
   })
 }

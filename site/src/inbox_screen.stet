@@ -39,7 +39,14 @@ view InboxScreen() at "/inbox" in Shell {
   }
 
   <title>"Inbox ({@inbox.waiting.size})"</title>
-  <main class="board" tabindex="0" autofocus on.keydown={key_down(event)} on.keyup={key_up(event)}>
+  <main
+    id="hears-switches"
+    class="board"
+    tabindex="0"
+    autofocus
+    on.keydown={key_down(event)}
+    on.keyup={key_up(event)}
+  >
     if @flow.delivery is some(delivery) {
       <DeliveryNote delivery={delivery}/>
     } else if @flow.stage is :idle {

@@ -30,8 +30,13 @@ pub view Shell(children: view()) in Layout {
 
   task live { await Server.follow_changes() }
 
-  <div class="shell">
-    <header>
+  // Her switches are keys, so they'd stop working if a stray touch left the focus anywhere else.
+  fn return_focus() {
+    if @me.is_answerer { Window.focus("hears-switches") }
+  }
+
+  <div class="shell" tabindex="-1" on.focus={return_focus()}>
+    <header on.click={return_focus()}>
       <a class="brand" href="/"><Logo/>"Fewest Presses"</a>
       <nav>
         if @me.is_answerer {
@@ -59,6 +64,7 @@ pub view Shell(children: view()) in Layout {
 // A stray touch can take her to another screen, so either of her buttons brings her back.
 view WayBack() {
   <button
+    id="hears-switches"
     class="primary way-back"
     autofocus
     on.click={router.push("/inbox")}
