@@ -4,6 +4,8 @@
 - **Is a question the same one when someone else asks it?** We say yes, since that saves her the most presses. What she has told Mum about dinner shapes the buttons when Dad asks. So no asker is ever shown an arrangement or a count of her presses, which would give away what she told the others.
 - **May a parent read the answers that she gave to an aide?** We say no, even if the parent is an organizer.
 - **Who holds her email address?** Whoever reads that mailbox can reset her password, and whoever holds her tablet can press her buttons. The app can't tell them from her.
+- **How far are organizers trusted?** They choose everyone's name, so they could mislead her about who is asking. They can also disable her account, as they would if her tablet were lost.
+- **Should old answers fade?** We say no, since the brief ranks them by frequency. She can have a question's counts forgotten instead.
 
 ## Rules that must always hold
 One server is one household, and nobody gets in without an invitation.
@@ -11,8 +13,8 @@ One server is one household, and nobody gets in without an invitation.
 | Who | May | May not |
 |-|-|-|
 | The answerer, who is the teenager | See every waiting question and its effort, answer, see what she usually answers, and set up her buttons | Ask |
-| An asker, who is anyone else | Ask, take back their own question, and read the answers to their own | Answer, or see anyone else's questions and answers |
-| An organizer | Also invite, rename and disable people, and make other organizers | See or answer any more than they otherwise could |
+| An asker, who is anyone else | Ask, take back their own question, read the answers to their own, and share a wording | Answer, or see anyone else's questions and answers |
+| An organizer | Also invite, rename and disable people, make other organizers, and remove any shared wording | See or answer any more than they otherwise could |
 
 1. Only she can answer, and nobody can take her place once she has.
 2. Each answer goes only to the person who asked. Nothing that anyone else is shown depends on what she chose.
@@ -23,3 +25,16 @@ One server is one household, and nobody gets in without an invitation.
 7. Only she can change how her buttons behave, or what the app has learned about her.
 
 ## Other rules
+- A question has up to 100 characters, and 2 to 12 different choices of up to 40.
+- Two questions, or two choices, are the same if they differ only in case, spacing, apostrophes or a closing `?`, `!` or `.`.
+- Among choices that she has given equally often, an earlier one never takes more presses, and "None of these" counts as last.
+- Each asker may have three questions waiting, and not the same one twice. They see their latest 50, and any older one that's waiting.
+- A question leaves her inbox after the time that its asker chose, from an hour to a week. If she has it open by then, she can still finish.
+- She has one question open at a time, on all her devices, and its asker can see that. If she leaves it for later, it's arranged afresh when she comes back.
+- A reload keeps the open question and its arrangement, but she starts its presses again.
+- The inbox holds still from her first press. Each button shows up to six questions, and any others come into view as she presses.
+- The effort that's shown leaves out "Send it", which she only has to press if she has turned off sending by waiting.
+- An answer that can't reach the server is sent again by itself, for as long as her page is open.
+- Sharing a regular question shows the household its words and choices, and never an answer. If someone else has shared the same question, theirs stays.
+- Disabling someone takes back their unanswered questions, apart from one that she has open.
+- A session lasts a year, or until it has gone unused for 30 days.
