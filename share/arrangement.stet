@@ -40,6 +40,33 @@ pub fn is_fair(slots: [Slot]) -> Bool {
   slots.all(a => slots.all(b => a.times <= b.times or a.route.size <= b.route.size))
 }
 
+pub fn is_easiest_first(slots: [Slot]) -> Bool {
+  claim result == every j in 0..slots.size {
+    every i in 0..j {
+      slots[i].route.size <= slots[j].route.size and slots[i].times >= slots[j].times
+    }
+  }
+
+  for j, later in slots {
+    for earlier in slots[..j] {
+      if earlier.route.size > later.route.size or earlier.times < later.times { return false }
+    }
+  }
+
+  true
+}
+
+// Of two replies that she has given equally often, the easier is the one that was listed earlier.
+pub spec fn breaks_ties_in_order(slots: [Slot], listed: [Label]) -> Bool {
+  every easier in slots {
+    every harder in slots {
+      if easier.times == harder.times and easier.route.size < harder.route.size {
+        appears_before(listed, easier.reply, harder.reply)
+      }
+    }
+  }
+}
+
 // This is what `is_reachable` means for her. However far she is along a reply's route, that reply
 // is still on offer and no other has been picked. At the route's end, she has picked it.
 pub proof fn route_leads_to_its_reply(slots: [Slot], index: Size, pressed: Size) {

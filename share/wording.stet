@@ -18,6 +18,16 @@ pub fn Wording.offers(self, reply: Str) -> Bool {
   reply == none_of_these or @choices.any(choice => choice == reply)
 }
 
+// What she can reply, in the asker's order.
+pub fn replies_to(choices: Choices) -> List<Label> {
+  claim result.size == choices.size + 1
+  claim result[..choices.size] == choices and result[choices.size] == none_of_these
+
+  var replies: List<Label> = choices
+  replies.push(none_of_these)
+  replies
+}
+
 pub fn has_words(text: Str, max_characters: Int) -> Bool {
   not unicode.trim(text).is_empty() and text.char_count() <= max_characters
 }

@@ -1,7 +1,7 @@
 // What she has answered to one recurring question, and the arrangement that follows from it.
-import ../share/arrangement { Slot, is_fair, is_reachable }
+import ../share/arrangement { Slot, breaks_ties_in_order, is_easiest_first, is_fair, is_reachable }
 import ../share/route { Side }
-import ../share/wording { Choices, Label, key_of, none_of_these }
+import ../share/wording { Choices, key_of, none_of_these, replies_to }
 import ./huffman
 
 // How often she has given each reply, by its `key_of`.
@@ -29,17 +29,31 @@ pub fn Habit.arrange(self, choices: Choices, easier: Side) -> List<Slot> {
   }
 
   claim any slot in result { slot.reply == none_of_these }
+  claim every slot in result { slot.reply == none_of_these or choices.has(slot.reply) }
   claim every slot in result { slot.times == @times(slot.reply) }
   claim is_reachable(result) and is_fair(result)
+  claim is_easiest_first(result)
+  claim breaks_ties_in_order(result, replies_to(choices))
 
   // Nothing is ever picked for her before she has pressed.
   claim every slot in result { not slot.route.is_empty() }
 
-  var replies: List<Label> = choices
-  replies.push(none_of_these)
+  var replies = replies_to(choices)
+  spec listed = replies
   replies.sort_by(reply => -Int(@times(reply)))
+  prove every j in 0..replies.size {
+    every i in 0..j {
+      if @times(replies[i]) == @times(replies[j]) { appears_before(listed, replies[i], replies[j]) }
+    }
+  }
 
   weights = replies.map(reply => Int(@times(reply)))
   routes = huffman.routes_for(weights.reversed(), easier).reversed()
+  prove every j in 0..replies.size {
+    every i in 0..j {
+      weights[i] >= weights[j] and routes[i].size <= routes[j].size
+    }
+  }
+
   List.filled_by(replies.size, i => Slot { reply: replies[i], times: weights[i], route: routes[i] })
 }

@@ -3,6 +3,7 @@ import icons { Icon }
 import ../../share/arrangement { Slot, behind }
 import ../../share/route { Side }
 import ../../src/answering { WaitingQuestion }
+import ./effort { Effort, effort_of }
 import ./route_marks { RouteMarks, presses_text }
 import ./walk { Walk, half_of, presses_to_open }
 
@@ -79,7 +80,7 @@ view Questions(questions: [WaitingQuestion], side: Side) {
           "{question.asker} · {presses_text(presses_to_open(questions, question.id))} to open"
         </span>
         <b>{question.prompt}</b>
-        <Effort slots={question.slots}/>
+        <EffortNote slots={question.slots}/>
       </span>
     }
     if @half.size > max_questions_shown {
@@ -90,10 +91,8 @@ view Questions(questions: [WaitingQuestion], side: Side) {
 }
 
 // A full dot for each press that the easiest reply takes, and a ring for each more that any could.
-view Effort(slots: [Slot]) {
-  easiest = slots.first() else return
-  least = easiest.route.size
-  most = slots.last()?.route.size else least
+view EffortNote(slots: [Slot]) {
+  Effort { least, most, favorite } = effort_of(slots) else return
 
   <span class="effort">
     <span class="dots" aria-hidden="true">
@@ -101,8 +100,8 @@ view Effort(slots: [Slot]) {
     </span>
     if least == most {
       "{presses_text(least)} to answer"
-    } else if easiest.times > 0 {
-      "{presses_text(least)} for {easiest.reply}, {most} at most"
+    } else if favorite is some(reply) {
+      "{presses_text(least)} for {reply}, {most} at most"
     } else {
       "{least} to {most} presses to answer"
     }
