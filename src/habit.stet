@@ -2,7 +2,7 @@
 import ../share/arrangement { Slot, breaks_ties_in_order, is_easiest_first, is_fair, is_reachable }
 import ../share/route { Side }
 import ../share/wording { Choices, key_of, none_of_these, replies_to }
-import ./huffman
+import ./huffman { takes_fewest_presses }
 
 // How often she has given each reply, by its `key_of`.
 pub data Habit { counts: Map<Text, u32> = Map() }
@@ -33,6 +33,7 @@ pub fn Habit.arrange(self, choices: Choices, easier: Side) -> List<Slot> {
   claim every slot in result { slot.times == @times(slot.reply) }
   claim is_reachable(result) and is_fair(result)
   claim is_easiest_first(result)
+  claim takes_fewest_presses(result.map(slot => slot.times), result.map(slot => slot.route))
   claim breaks_ties_in_order(result, replies_to(choices))
 
   // Nothing is ever picked for her before she has pressed.
@@ -55,5 +56,14 @@ pub fn Habit.arrange(self, choices: Choices, easier: Side) -> List<Slot> {
     }
   }
 
-  List.filled_by(replies.size, i => Slot { reply: replies[i], times: weights[i], route: routes[i] })
+  proof huffman.least_is_fewest(weights, routes)
+
+  slots = List.filled_by(replies.size, i => Slot {
+    reply: replies[i],
+    times: weights[i],
+    route: routes[i],
+  })
+
+  prove slots.map(slot => slot.times) == weights, slots.map(slot => slot.route) == routes
+  slots
 }
