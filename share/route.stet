@@ -18,3 +18,16 @@ pub fn part_ways(a: [Side], b: [Side]) -> Bool {
 
   false
 }
+
+// Wherever a route takes one button, another route takes the other.
+pub spec fn has_no_dead_end(routes: [Route]) -> Bool {
+  every i in 0..routes.size {
+    every step in 0..routes[i].size {
+      any j in 0..routes.size { forks_at(routes[i], routes[j], step) }
+    }
+  }
+}
+
+pub spec fn forks_at(a: [Side], b: [Side], step: Int) -> Bool {
+  0 <= step < min(a.size, b.size) and a[..step] == b[..step] and a[step] != b[step]
+}

@@ -1,6 +1,6 @@
 // What she has answered to one recurring question, and the arrangement that follows from it.
 import ../share/arrangement { Slot, breaks_ties_in_order, is_easiest_first, is_fair, is_reachable }
-import ../share/route { Side }
+import ../share/route { Side, has_no_dead_end }
 import ../share/wording { Choices, key_of, none_of_these, replies_to }
 import ./huffman { takes_fewest_presses }
 
@@ -32,6 +32,7 @@ pub fn Habit.arrange(self, choices: Choices, easier: Side) -> List<Slot> {
   claim every slot in result { slot.reply == none_of_these or choices.has(slot.reply) }
   claim every slot in result { slot.times == @times(slot.reply) }
   claim is_reachable(result) and is_fair(result)
+  claim has_no_dead_end(result.map(slot => slot.route))
   claim is_easiest_first(result)
   claim takes_fewest_presses(result.map(slot => slot.times), result.map(slot => slot.route))
   claim breaks_ties_in_order(result, replies_to(choices))
@@ -57,6 +58,7 @@ pub fn Habit.arrange(self, choices: Choices, easier: Side) -> List<Slot> {
   }
 
   proof huffman.least_is_fewest(weights, routes)
+  proof huffman.reversing_leaves_no_dead_end(routes)
 
   slots = List.filled_by(replies.size, i => Slot {
     reply: replies[i],

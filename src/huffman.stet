@@ -1,7 +1,7 @@
 // Huffman's algorithm. The tree is given as the route from its root to each leaf.
 part proofs/huffman
 
-import ../share/route { Route, Side, part_ways }
+import ../share/route { Route, Side, forks_at, has_no_dead_end, part_ways }
 
 // Returns a route for each weight. The two lightest are joined under one fork, which then stands in
 // for both, until only the root is left. At each fork, the heavier half is on the `easier` side.
@@ -10,6 +10,7 @@ pub fn routes_for(weights: [Int], easier: Side) -> List<Route> {
   claim terminates
   claim result.size == weights.size
   claim all_part_ways(result)
+  claim has_no_dead_end(result)
 
   // No tree takes fewer than this, as `no_tree_is_cheaper` shows.
   claim total_presses(weights, result) == least_presses(weights)
@@ -39,12 +40,10 @@ pub fn routes_for(weights: [Int], easier: Side) -> List<Route> {
   var routes = routes_for(rest, easier)
   spec shorter = routes
   fork = routes.remove(place)
-  proof splitting_costs_a_press(
-    weights,
-    shorter,
-    [fork + [easier.other()], fork + [easier]] + routes,
-  )
-  [fork + [easier.other()], fork + [easier]] + routes
+  split: List<Route> = [fork + [easier.other()], fork + [easier]] + routes
+  proof splitting_costs_a_press(weights, shorter, split)
+  proof splitting_leaves_no_dead_end(shorter, place, split)
+  split
 }
 
 pub spec fn is_rising(weights: [Int]) -> Bool {

@@ -1,4 +1,4 @@
-// The proof that no tree takes fewer presses than Huffman's.
+// The proofs that no tree takes fewer presses than Huffman's, and that it has no dead end.
 part of huffman
 
 // An arrangement has its heaviest weight first, and `routes_for` has it last.
@@ -170,4 +170,51 @@ proof fn presses_reversed(weights: [Int], routes: [Route]) {
   presses_without(weights.reversed(), routes.reversed(), last)
   prove weights.reversed().without(last) == weights[1..].reversed()
   prove routes.reversed().without(last) == routes[1..].reversed()
+}
+
+proof fn splitting_leaves_no_dead_end(shorter: [Route], place: Int, routes: [Route]) {
+  require 0 <= place < shorter.size, has_no_dead_end(shorter)
+  require routes.size == shorter.size + 1, routes[2..] == shorter.without(place)
+
+  spec fork = shorter[place]
+
+  require routes[0].size == fork.size + 1, routes[1].size == fork.size + 1
+  require routes[0][..fork.size] == fork, forks_at(routes[0], routes[1], fork.size)
+
+  claim has_no_dead_end(routes)
+
+  prove every i in 0..routes.size {
+    every step in 0..routes[i].size {
+      any j in 0..routes.size { forks_at(routes[i], routes[j], step) }
+    }
+  } by {
+    if i < 2 and step == fork.size {
+      prove forks_at(routes[i], routes[1 - i], step)
+    } else {
+      was = if i < 2 { place } else if i - 2 < place { i - 2 } else { i - 1 }
+      prove shorter[was].is_prefix_of(routes[i]), step < shorter[was].size
+      if shorter.find_where(other => forks_at(shorter[was], other, step)) is some(found) {
+        now = if found == place { 0 } else if found < place { found + 2 } else { found + 1 }
+        prove shorter[found].is_prefix_of(routes[now])
+        prove forks_at(routes[i], routes[now], step)
+      }
+    }
+  }
+}
+
+pub proof fn reversing_leaves_no_dead_end(routes: [Route]) {
+  require has_no_dead_end(routes.reversed())
+  claim has_no_dead_end(routes)
+
+  last = routes.size - 1
+  prove every i in 0..routes.size {
+    every step in 0..routes[i].size {
+      any j in 0..routes.size { forks_at(routes[i], routes[j], step) }
+    }
+  } by {
+    prove routes.reversed()[last - i] == routes[i]
+    if routes.reversed().find_where(other => forks_at(routes[i], other, step)) is some(found) {
+      prove forks_at(routes[i], routes[last - found], step)
+    }
+  }
 }
