@@ -77,15 +77,23 @@ Invitation is backend.Change {
       fail calls.forbidden("Only one person answers, and that's {account.name_of(db, her_id)}.")
     }
 
-    db.answerer_id = member.id
+    set_answerer(edit db, member.id)
   }
+}
+
+fn set_answerer(edit db: State, id: Text?) {
+  if db.answerer_id != id and db.answers.size() > 0 {
+    fail calls.forbidden("She has begun answering, so nobody can take her place.")
+  }
+
+  db.answerer_id = id
 }
 
 // Removes someone who hasn't accepted, which ends their link and frees their address.
 export mutation withdraw(staff: Staff, edit db: State, edit tx: Tx, id: Text) {
   members.withdraw_invitation(edit tx, id, members.as_staff(staff), database)
   db.names.remove(id)
-  if db.answerer_id == id { db.answerer_id = none }
+  if db.answerer_id == id { set_answerer(edit db, none) }
 }
 
 export mutation rename(_: Staff, edit db: State, id: Text, name: Edit<UserName>) -> UserName {

@@ -1,5 +1,5 @@
 // What `State.rules` asks of each change.
-import ../share/arrangement { Slot }
+import ../share/arrangement { Slot, is_easiest_first }
 import ../share/wording { Wording, none_of_these }
 import ./habit { Habit }
 import ./rows { Question }
@@ -22,11 +22,31 @@ pub fn keeps_what_is_hers(before: State, after: State) -> Bool {
     and after.pace == before.pace
 }
 
+// Whoever owns a row can read it, and these would tell them what she has said to others.
+pub fn keeps_habits_private(before: State, after: State) -> Bool {
+  after.topics.all_new_values(before.topics, row => row.owner, id => before.answerer_id == id)
+    and after.arrangements.all_new_values(
+      before.arrangements,
+      row => row.owner,
+      id => before.answerer_id == id,
+    )
+}
+
 pub fn delivers_answers(before: State, after: State) -> Bool {
   after.answers.all_changes(before.answers, (id, old_answer, new_answer) => {
     question = after.questions.get(id) else return false
     old_answer is none and new_answer?.owner == question.asker_id and question.is_answered
   })
+}
+
+pub fn answers_only_while_open(before: State, after: State) -> Bool {
+  after.answers.all_changes(
+    before.answers,
+    (id, _, _) => before.is_open(id) and not after.is_open(id),
+  )
+    and after.arrangements.all_changes(before.arrangements, (id, _, opened) => {
+      opened is none or not after.answers.has(id)
+    })
 }
 
 // An arrangement is never edited, and its question doesn't vanish. Nor is a second one opened,
@@ -56,5 +76,8 @@ pub fn keeps_questions(before: State, after: State, user_id: Str, is_organizer: 
 pub fn follows_habit(slots: [Slot], wording: Wording, habit: Habit) -> Bool {
   wording.choices.all(choice => slots.any(slot => slot.reply == choice))
     and slots.any(slot => slot.reply == none_of_these)
+    and slots.size == wording.choices.size + 1
+    and slots.all(slot => wording.offers(slot.reply))
     and slots.all(slot => slot.times == habit.times(slot.reply))
+    and is_easiest_first(slots)
 }

@@ -73,19 +73,33 @@ pub State is saved_state.Stored {
       is_organizer or rules.keeps_names(before, after, tx.user_id),
     )
     tx.guard_rule(
-      "an organizer says who answers, and nobody takes her place once she has",
-      answerer_id == before.answerer_id or (is_organizer and before.answers.size() == 0),
-    )
-    tx.guard_rule(
       "a regular question is its author's",
       is_organizer or rules.keeps_regulars(before, after, tx.user_id),
     )
+
+    in_her_place = tx.keeps_rule(
+      "an organizer says who answers, and nobody takes her place once she has",
+      answerer_id == before.answerer_id or (is_organizer and before.answers.size() == 0),
+    )
+    proved require in_her_place
 
     hers_alone = tx.keeps_rule(
       "only she answers, or changes what's hers",
       is_answerer or rules.keeps_what_is_hers(before, after),
     )
     proved require hers_alone
+
+    kept_private = tx.keeps_rule(
+      "her habits and arrangements are saved as hers",
+      rules.keeps_habits_private(before, after),
+    )
+    proved require kept_private
+
+    while_open = tx.keeps_rule(
+      "only an open question is answered, which closes it for good",
+      rules.answers_only_while_open(before, after),
+    )
+    proved require while_open
 
     delivered = tx.keeps_rule(
       "an answer goes to its asker, and never changes",
@@ -125,7 +139,8 @@ pub State is saved_state.Stored {
         and rules.follows_habit(arrangement.slots, question.wording, habit)
     })
 
-    by_habit = tx.keeps_rule("a question opens with every reply, weighed by her habit", is_by_habit)
+    by_habit =
+      tx.keeps_rule("a question opens with just its own replies, weighed by her habit", is_by_habit)
     proved require by_habit
   }
 }

@@ -97,17 +97,56 @@ test "an answer is one of its question's choices" {
   expect not is_allowed("maya", db => force_answer(edit db, "open", "ann", "Gin"))
 }
 
-test "a question opens with every reply, weighed by her habit" {
+test "her habits and arrangements are saved as hers" {
+  owner = each("maya", "ann")
+  var before = household()
+  before.arrangements.remove("open")
+  opened = Private(owner, Arrangement { slots: Habit {}.arrange(drink.choices, :left) })
+  expect is_allowed("maya", before, db => db.arrangements.put("open", opened)) == (owner == "maya")
+
+  topic = Private(owner, Topic { wording: drink, habit: Habit {} })
+  expect is_allowed("maya", db => db.topics.put("a drink", topic)) == (owner == "maya")
+}
+
+test "only an open question is answered, which closes it for good" {
+  expect not is_allowed("maya", db => force_answer(edit db, "waiting", "ann", "Tea"))
+  expect not is_allowed("maya", db => {
+    force_answer(edit db, "open", "ann", "Tea")
+    force_open(edit db, "open", :left)
+  })
+
+  var before = household()
+  before.arrangements.remove("open")
+  expect is_allowed("maya", before, db => force_open(edit db, "waiting", :left))
+  expect not is_allowed("maya", before, db => force_open(edit db, "answered", :left))
+}
+
+type Flaw =
+  | sound
+  | missing_choice
+  | missing_none_of_these
+  | extra_reply
+  | repeated_reply
+  | made_up_count
+  | hardest_first
+
+test "a question opens with just its own replies, weighed by her habit" (flaw: Flaw) {
   var slots = Habit {}.arrange(drink.choices, :left), before = household()
   before.arrangements.remove("open")
-  fault = each("none", "a choice is missing", "“None of these” is missing", "a count is made up")
-  match fault {
-    "none" => {}
-    "a count is made up" => slots[0].times = 5
-    "a choice is missing" => _ = slots.remove(1)
-    else => _ = slots.remove(2)
+  match flaw {
+    :sound => {}
+    :missing_choice => if each(true, false) { slots[1].reply = "Tea" } else { _ = slots.remove(1) }
+    :missing_none_of_these => if each(true, false) {
+      slots[2].reply = "Tea"
+    } else {
+      _ = slots.remove(2)
+    }
+    :extra_reply => slots = Habit {}.arrange(["Tea", "Juice", "Gin"], :left)
+    :repeated_reply => slots = Habit {}.arrange(["Tea", "Juice", "Tea"], :left)
+    :made_up_count => slots[0].times = 5
+    :hardest_first => slots.reverse()
   }
 
   opened = Private("maya", Arrangement { slots })
-  expect is_allowed("maya", before, db => db.arrangements.put("open", opened)) == (fault == "none")
+  expect is_allowed("maya", before, db => db.arrangements.put("open", opened)) == (flaw is :sound)
 }
