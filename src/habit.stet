@@ -17,6 +17,10 @@ pub fn Habit.record(edit self, reply: Str) {
     if key_of(other) != key_of(reply) { @times(other) == (old self).times(other) }
   }
 
+  claim every key: Text {
+    key == key_of(reply) or @counts.get(key) == (old @counts).get(key)
+  }
+
   @counts.get_or_insert(key_of(reply), 0) += 1
 }
 

@@ -1,6 +1,7 @@
 // What `State.rules` asks of each change.
+import server/private_rows { Reader }
 import ../share/arrangement { Slot, is_easiest_first }
-import ../share/wording { Wording, none_of_these }
+import ../share/wording { Wording, key_of, none_of_these }
 import ./habit { Habit }
 import ./rows { Question }
 import ./state { State }
@@ -80,4 +81,29 @@ pub fn follows_habit(slots: [Slot], wording: Wording, habit: Habit) -> Bool {
     and slots.all(slot => wording.offers(slot.reply))
     and slots.all(slot => slot.times == habit.times(slot.reply))
     and is_easiest_first(slots)
+}
+
+pub fn saved_habit(db: State, wording: Wording, reader: Reader) -> Habit {
+  stored = db.topics.get(key_of(wording.prompt)) else return Habit {}
+  stored.read(reader)?.habit else Habit {}
+}
+
+pub fn adds_one(before: Habit, after: Habit, reply: Str) -> Bool {
+  given = key_of(reply)
+  Int(after.counts.get(given) else 0) == Int(before.counts.get(given) else 0) + 1
+    and after.counts.all((key, count) => key == given or before.counts.get(key) == count)
+    and before.counts.all((key, _) => after.counts.has(key))
+}
+
+// She may also have a whole topic forgotten.
+pub fn learns_only_from_answers(before: State, after: State) -> Bool {
+  after.topics.all_changes(before.topics, (key, _, topic) => {
+    if topic is none { return after.answers.size() == before.answers.size() }
+    before.arrangements.all().keys().any(id => {
+      question = after.questions.get(id) else return false
+      key_of(question.wording.prompt) == key
+        and after.answers.has(id)
+        and not before.answers.has(id)
+    })
+  })
 }

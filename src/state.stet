@@ -61,7 +61,7 @@ pub State is saved_state.Stored {
       regulars: _,
       answers,
       arrangements,
-      topics,
+      topics: _,
       pace: _,
     } = after
 
@@ -129,12 +129,32 @@ pub State is saved_state.Stored {
     offered = tx.keeps_rule("an answer is one of its question's choices", is_offered)
     proved require offered
 
+    is_counted = answers.all_changes(before.answers, (id, _, new_answer) => {
+      stored = new_answer else return true
+      question = questions.get(id) else return false
+      hers = private_rows.read_as(tx.user_id)
+      stored.read(private_rows.read_as(stored.owner)) is some(answer)
+        and rules.adds_one(
+          rules.saved_habit(before, question.wording, hers),
+          rules.saved_habit(after, question.wording, hers),
+          answer.reply,
+        )
+    })
+
+    counted = tx.keeps_rule("an answer adds one to its reply's count, and to no other", is_counted)
+    proved require counted
+
+    learned = tx.keeps_rule(
+      "a question's counts change only when she answers it, or has them forgotten",
+      rules.learns_only_from_answers(before, after),
+    )
+    proved require learned
+
     is_by_habit = arrangements.all_changes(before.arrangements, (id, _, opened) => {
       stored = opened else return true
       question = questions.get(id) else return false
       reader = private_rows.read_as(stored.owner)
-      topic = topics.get(key_of(question.wording.prompt))
-      habit = (if topic is some(saved) { saved.read(reader)?.habit } else { none }) else Habit {}
+      habit = rules.saved_habit(after, question.wording, reader)
       stored.read(reader) is some(arrangement)
         and rules.follows_habit(arrangement.slots, question.wording, habit)
     })

@@ -6,6 +6,10 @@ import ./habit { Habit }
 
 const drink = Wording { prompt: "A drink?", choices: ["Tea", "Juice"] }
 
+const tea_once = habit_of([("tea", 1)])
+
+fn habit_of(counts: [(Text, u32)]) -> Habit { Habit { counts: Map.of(counts, pair => pair) } }
+
 // Maya answers. Of Ann's three questions, one is waiting, one is open and one is answered.
 fn household() -> State {
   var db = State { answerer_id: "maya" }
@@ -22,7 +26,7 @@ fn question_from(asker_id: Str) -> Question {
 }
 
 fn force_open(edit db: State, id: Str, easier: Side) {
-  slots = Habit {}.arrange(drink.choices, easier)
+  slots = tea_once.arrange(drink.choices, easier)
   db.arrangements.put(id, Private("maya", Arrangement { slots }))
 }
 
@@ -30,6 +34,14 @@ fn force_answer(edit db: State, id: Str, recipient: Str, reply: Label) {
   db.answers.put(id, Private(recipient, Answer { reply, given_at: Moment.epoch() }))
   db.questions.put(id, Question { ..question_from("ann"), is_answered: true })
   db.arrangements.remove(id)
+
+  var habit = rules.saved_habit(db, drink, private_rows.read_as("maya"))
+  habit.record(reply)
+  force_habit(edit db, "a drink", habit)
+}
+
+fn force_habit(edit db: State, key: Str, habit: Habit, owner: Str = "maya") {
+  db.topics.put(key, Private(owner, Topic { wording: drink, habit }))
 }
 
 fn is_allowed(user_id: Str, before: State = household(), make_edit: fn(edit State)) -> Bool {
@@ -59,10 +71,9 @@ test "a regular question is its author's" {
 test "only she answers, or changes what's hers" {
   user = each("maya", "ann", "organizer")
   is_her = user == "maya"
-  topic = Private("maya", Topic { wording: drink, habit: Habit {} })
   expect is_allowed(user, db => force_answer(edit db, "open", "ann", "Tea")) == is_her
   expect is_allowed(user, db => db.arrangements.remove("open")) == is_her
-  expect is_allowed(user, db => db.topics.put("a drink", topic)) == is_her
+  expect is_allowed(user, db => db.topics.remove("a drink")) == is_her
   expect is_allowed(user, db => db.pace.easier = :right) == is_her
 }
 
@@ -101,11 +112,12 @@ test "her habits and arrangements are saved as hers" {
   owner = each("maya", "ann")
   var before = household()
   before.arrangements.remove("open")
-  opened = Private(owner, Arrangement { slots: Habit {}.arrange(drink.choices, :left) })
+  opened = Private(owner, Arrangement { slots: tea_once.arrange(drink.choices, :left) })
   expect is_allowed("maya", before, db => db.arrangements.put("open", opened)) == (owner == "maya")
 
-  topic = Private(owner, Topic { wording: drink, habit: Habit {} })
-  expect is_allowed("maya", db => db.topics.put("a drink", topic)) == (owner == "maya")
+  var after = copy before
+  force_habit(edit after, "a drink", tea_once, owner: owner)
+  expect rules.keeps_habits_private(before, after) == (owner == "maya")
 }
 
 test "only an open question is answered, which closes it for good" {
@@ -121,6 +133,38 @@ test "only an open question is answered, which closes it for good" {
   expect not is_allowed("maya", before, db => force_open(edit db, "answered", :left))
 }
 
+fn may_count_juice_as(counts: [(Text, u32)]) -> Bool {
+  is_allowed("maya", db => {
+    force_answer(edit db, "open", "ann", "Juice")
+    force_habit(edit db, "a drink", habit_of(counts))
+  })
+}
+
+test "an answer adds one to its reply's count, and to no other" {
+  expect may_count_juice_as([("tea", 1), ("juice", 1)])
+  expect not may_count_juice_as([("tea", 1)])
+  expect not may_count_juice_as([("tea", 2)])
+  expect not may_count_juice_as([("juice", 1)])
+  expect not may_count_juice_as([("tea", 1), ("juice", 2)])
+  expect not may_count_juice_as([("tea", 2), ("juice", 1)])
+  expect not may_count_juice_as([("tea", 1), ("juice", 1), ("gin", 1)])
+}
+
+test "a question's counts change only when she answers it, or has them forgotten" {
+  expect not is_allowed("maya", db => force_habit(edit db, "a drink", habit_of([("tea", 2)])))
+
+  var before = household()
+  force_habit(edit before, "a snack", tea_once)
+  snacks = each("kept", "edited", "lost")
+  is_saved = is_allowed("maya", before, db => {
+    force_answer(edit db, "open", "ann", "Tea")
+    if snacks == "edited" { force_habit(edit db, "a snack", habit_of([("tea", 2)])) }
+    if snacks == "lost" { db.topics.remove("a snack") }
+  })
+
+  expect is_saved == (snacks == "kept")
+}
+
 type Flaw =
   | sound
   | missing_choice
@@ -131,7 +175,7 @@ type Flaw =
   | hardest_first
 
 test "a question opens with just its own replies, weighed by her habit" (flaw: Flaw) {
-  var slots = Habit {}.arrange(drink.choices, :left), before = household()
+  var slots = tea_once.arrange(drink.choices, :left), before = household()
   before.arrangements.remove("open")
   match flaw {
     :sound => {}
@@ -141,8 +185,8 @@ test "a question opens with just its own replies, weighed by her habit" (flaw: F
     } else {
       _ = slots.remove(2)
     }
-    :extra_reply => slots = Habit {}.arrange(["Tea", "Juice", "Gin"], :left)
-    :repeated_reply => slots = Habit {}.arrange(["Tea", "Juice", "Tea"], :left)
+    :extra_reply => slots = tea_once.arrange(["Tea", "Juice", "Gin"], :left)
+    :repeated_reply => slots = tea_once.arrange(["Tea", "Juice", "Tea"], :left)
     :made_up_count => slots[0].times = 5
     :hardest_first => slots.reverse()
   }
