@@ -22,7 +22,19 @@ pub fn is_answerer(db: State, user: User) -> Bool { db.answerer_id == user.id }
 
 // The unanswered questions that still have time, with their ids, oldest first.
 fn waiting_at(db: State, now: Moment) -> List<(Text, Question)> {
-  db.questions.all_by(it => it.unanswered).after(now).to_list().sorted_by(row => row.0)
+  claim every (id, question) in result {
+    db.questions.row(id) == question and db.is_waiting(id, now)
+  }
+
+  claim every id: Text {
+    if db.is_waiting(id, now) {
+      any row in result { row.0 == id }
+    }
+  }
+
+  rows = db.questions.all_by(it => it.unanswered).after(now).to_list()
+  prove every (id, question) in rows { db.questions.row(id) == question and db.is_waiting(id, now) }
+  rows.sorted_by(row => row.0)
 }
 
 // ## Askers
