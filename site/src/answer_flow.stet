@@ -13,7 +13,7 @@ pub helper answer_flow(inbox: Inbox) {
   pub var delivery: Delivery? = none
   pub var problem = ""
 
-  pub live place = if @begun is some(begun) and begun.fits(inbox) { begun } else { Walk { inbox } }
+  pub live place = Walk.resume(@begun, inbox)
   pub live stage = @place.stage()
   pub live can_go_back = inbox.open is not none or not @place.presses.is_empty()
 

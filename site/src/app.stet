@@ -2,6 +2,7 @@
 // import that file here.
 import calls { CallError }
 import site
+import ../../src/answering
 import ./layout { Lobby }
 import ./account_screen
 import ./favorites_screen
@@ -11,6 +12,19 @@ import ./pace_screen
 import ./people_screen
 import ./reset_screens
 import ./sign_in { SignInForm }
+import ./walk { Walk }
+
+// No screen answers or opens a question, except as one of her presses has said to. Waiting out the
+// countdown counts as a press.
+claim before Server.answering.answer(id: id, reply: reply) {
+  any Walk.press(_, _) returned move {
+    move is :send(question, shown) and question.id == id and shown == reply
+  }
+}
+
+claim before Server.answering.open(id: id) {
+  any Walk.press(_, _) returned move { move is :open(picked) and picked == id }
+}
 
 // The page's settings, which an ordinary app leaves as they are.
 const config = site.Config {}

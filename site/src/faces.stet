@@ -1,6 +1,6 @@
 // What's written on each of her two buttons.
 import icons { Icon }
-import ../../share/arrangement { Slot, behind }
+import ../../share/arrangement { Slot }
 import ../../share/route { Side }
 import ../../src/answering { WaitingQuestion }
 import ./effort { Effort, effort_of }
@@ -18,10 +18,7 @@ pub view Face(place: Walk, side: Side) {
   match place.stage() {
     :idle => {}
     :picking(questions) => <Questions questions={questions} side={side}/>
-    :choosing(question) => <Replies
-      slots={behind(question.slots, place.presses + [side])}
-      pressed={place.presses.size}
-    />
+    :choosing(_) => <Replies slots={place.replies_on(side)} pressed={place.presses.size}/>
     :checking(_, _) => {
       if side is :left {
         <span class="verdict"><Icon name={icons.x}/>"No, not that"</span>
