@@ -6,7 +6,7 @@ import server/private_rows { Private }
 import ../share/wording { key_of }
 import ./habit { Habit }
 import ./roles
-import ./rows { Answer, Arrangement, Question, Regular, Topic }
+import ./rows { Answer, Arrangement, Question, Questions, Regular, Topic, is_waiting }
 import ./state { State }
 
 // Returns none if the row is someone else's.
@@ -21,19 +21,22 @@ pub fn is_organizer(user: User) -> Bool { roles.with_rank(user.role) is :organiz
 pub fn is_answerer(db: State, user: User) -> Bool { db.answerer_id == user.id }
 
 // The unanswered questions that still have time, with their ids, oldest first.
-fn waiting_at(db: State, now: Moment) -> List<(Text, Question)> {
+fn waiting_at(questions: Questions, now: Moment) -> List<(Text, Question)> {
   claim every (id, question) in result {
-    db.questions.row(id) == question and db.is_waiting(id, now)
+    questions.row(id) == question and is_waiting(questions, id, now)
   }
 
   claim every id: Text {
-    if db.is_waiting(id, now) {
+    if is_waiting(questions, id, now) {
       any row in result { row.0 == id }
     }
   }
 
-  rows = db.questions.all_by(it => it.unanswered).after(now).to_list()
-  prove every (id, question) in rows { db.questions.row(id) == question and db.is_waiting(id, now) }
+  rows = questions.all_by(it => it.unanswered).after(now).to_list()
+  prove every (id, question) in rows {
+    questions.row(id) == question and is_waiting(questions, id, now)
+  }
+
   rows.sorted_by(row => row.0)
 }
 
@@ -50,12 +53,16 @@ pub fn check_may_ask(db: State, user: User) {
 }
 
 // The user's latest questions with their ids, newest first.
-pub fn own_questions(db: State, user: User, limit: Size) -> List<(Text, Question)> {
-  db.questions.all_with_key(it => it.asker, user.id).reversed().limit(limit).to_list()
+pub fn own_questions(questions: Questions, user: User, limit: Size) -> List<(Text, Question)> {
+  questions.all_with_key(it => it.asker, user.id).reversed().limit(limit).to_list()
 }
 
-pub fn own_waiting_questions(db: State, user: User, now: Moment) -> List<(Text, Question)> {
-  waiting_at(db, now).filter(((_, question)) => question.asker_id == user.id)
+pub fn own_waiting_questions(
+  questions: Questions,
+  user: User,
+  now: Moment,
+) -> List<(Text, Question)> {
+  waiting_at(questions, now).filter(((_, question)) => question.asker_id == user.id)
 }
 
 pub fn own_question(db: State, user: User, id: Str) -> Question {
@@ -88,7 +95,7 @@ pub fn answerer(db: State, user: User) -> Answerer {
 }
 
 pub fn waiting_questions(db: State, _her: Answerer, now: Moment) -> List<(Text, Question)> {
-  waiting_at(db, now)
+  waiting_at(db.questions, now)
 }
 
 pub fn open_question(db: State, _her: Answerer) -> (Text, Question)? {

@@ -39,6 +39,32 @@ test "only the person who asked can tell what she answered" {
   })
 }
 
+// One reply of each pair is what an outsider was told before, makes a new favorite, or has never
+// been given.
+test "nor can anyone who has had answers of their own, before it and after" {
+  set_time_limit(5m)
+  (first, second) = each(("Pasta", "Soup"), ("Soup", "Fish"), ("None of these", "Curry"))
+  two_worlds.run(play, worlds => {
+    (maya, mum, dad, organizer) =
+      (signed_in("maya"), joined("mum"), joined("dad"), signed_in("admin"))
+    reply_to(maya, ask_dinner(dad), "Pasta")
+    reply_to(maya, ask_dinner(organizer), "Soup")
+    reply_to(maya, ask_dinner(mum), "Curry")
+
+    id = ask_dinner(mum)
+    maya.send(Server.answering.open(id))
+    _ = worlds.secretly_either(
+      owner: mum,
+      outsiders: [copy dad, copy organizer, anonymous()],
+      () => maya.post_call(Server.answering.answer(id, first)),
+      () => maya.post_call(Server.answering.answer(id, second)),
+    )
+
+    reply_to(maya, ask_dinner(organizer), "Soup")
+    maya.send(Server.answering.open(ask_dinner(dad)))
+  })
+}
+
 test "no other asker can tell what was asked, unless it's shared" {
   set_time_limit(5m)
   two_worlds.run(play, worlds => {

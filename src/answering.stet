@@ -12,7 +12,7 @@ import ./access
 import ./access { Answerer }
 import ./account
 import ./habit { Habit }
-import ./rows { Answer, Arrangement, Question, Topic }
+import ./rows { Answer, Arrangement, Question, Topic, is_waiting }
 import ./rules
 import ./state { State }
 
@@ -41,13 +41,13 @@ export query inbox(user: User, db: State, now: Now) -> Inbox {
 
   // She's sent each question that's waiting, and no other.
   claim every id: Text {
-    if succeeds and db.is_waiting(id, now) {
+    if succeeds and is_waiting(db.questions, id, now) {
       any shown in result.waiting { shown.id == id }
     }
   }
 
   claim if succeeds {
-    every shown in result.waiting { db.is_waiting(shown.id, now) }
+    every shown in result.waiting { is_waiting(db.questions, shown.id, now) }
   }
 
   her = access.answerer(db, user)

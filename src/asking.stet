@@ -6,7 +6,7 @@ import ../share/patience { Patience }
 import ../share/wording { Wording, key_of, none_of_these }
 import ./access
 import ./regulars
-import ./rows { Question }
+import ./rows { Question, Questions }
 import ./state { State }
 
 pub type Progress = waiting(until: Moment) | open | answered(reply: Text, at: Moment) | out_of_time
@@ -19,19 +19,23 @@ const max_waiting = 3
 const listed_count = 50
 
 export query mine(user: User, db: State, now: Now) -> List<SentQuestion> {
-  var listed = access.own_questions(db, user, listed_count)
-
-  // One that's still waiting is listed however old it is, so that it can be taken back.
-  for row in access.own_waiting_questions(db, user, now) {
-    if not listed.has(row) { listed.push(row) }
-  }
-
-  listed.map(((id, question)) => SentQuestion {
+  listed_questions(db.questions, user, now).map(((id, question)) => SentQuestion {
     id,
     wording: question.wording,
     asked_at: question.asked_at,
     progress: progress_of(db, user, id, question.deadline, now),
   })
+}
+
+fn listed_questions(questions: Questions, user: User, now: Moment) -> List<(Text, Question)> {
+  var listed = access.own_questions(questions, user, listed_count)
+
+  // One that's still waiting is listed however old it is, so that it can be taken back.
+  for row in access.own_waiting_questions(questions, user, now) {
+    if not listed.has(row) { listed.push(row) }
+  }
+
+  listed
 }
 
 fn progress_of(db: State, user: User, id: Str, deadline: Moment, now: Moment) -> Progress {
@@ -54,7 +58,7 @@ export mutation ask(
 ) -> Text {
   access.check_may_ask(db, user)
   check_distinct(wording)
-  check_room(access.own_waiting_questions(db, user, tx.now), wording)
+  check_room(access.own_waiting_questions(db.questions, user, tx.now), wording)
   if is_shared { regulars.share(edit db, user, wording) }
 
   id = tx.new_id()

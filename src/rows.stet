@@ -25,6 +25,12 @@ pub QuestionIndexes is store.Indexes<Text, Question> {
   }
 }
 
+pub type Questions = store.Table<Text, Question, store.InMemory, QuestionIndexes>
+
+pub spec fn is_waiting(questions: Questions, id: Text, now: Moment) -> Bool {
+  questions.row(id) is some(question) and not question.is_answered and now < question.deadline
+}
+
 pub data Answer { reply: Label, given_at: Moment }
 
 // No arrangement can be saved that hides a reply, or makes a usual one harder than a rare one.

@@ -31,10 +31,6 @@ pub State is store.Tables
 
 pub fn State.is_open(self, question_id: Str) -> Bool { @arrangements.has(question_id) }
 
-pub spec fn State.is_waiting(self, id: Text, now: Moment) -> Bool {
-  @questions.row(id) is some(question) and not question.is_answered and now < question.deadline
-}
-
 pub const database = saved_state.Database<State>.new()
 
 // Users sign in with an email address that they've shown is theirs. Their session is in a cookie.

@@ -1,0 +1,205 @@
+// Proves that what an asker is sent doesn't depend on what she has told anyone else. Nothing calls
+// this code. Each function makes a call in two households that `look_alike` to that asker.
+import server/backend { Now, Tx, User }
+import ../share/patience { Patience }
+import ../share/wording { Label, Prompt, Wording }
+import ./account
+import ./answering
+import ./asking
+import ./preferences
+import ./regulars
+import ./state { State }
+
+// The two may differ in her answers to everyone else, in her habits, and in how the open question
+// is arranged.
+spec fn look_alike(a: State, b: State, viewer: User) -> Bool {
+  // A new table won't compile until it's listed here.
+  State { names, answerer_id, questions, regulars, answers, arrangements, topics: _, pace: _ } = a
+
+  answerer_id != viewer.id
+    and answerer_id == b.answerer_id
+    and identical(names, b.names)
+    and identical(questions, b.questions)
+    and identical(regulars, b.regulars)
+    and arrangements.size() == b.arrangements.size()
+    and (every id: Text { arrangements.has(id) == b.arrangements.has(id) })
+    and (every id: Text { answers.has(id) == b.answers.has(id) })
+    and every id: Text {
+      if answers.row(id)?.owner == viewer.id or b.answers.row(id)?.owner == viewer.id {
+        answers.row(id) == b.answers.row(id)
+      }
+    }
+}
+
+type Outcome<T, E> = replied(T) | refused(E)
+
+fn outcome<T, E>(call: fn() -> T fails E) -> Outcome<T, E> {
+  :replied(call() catch refusal { return :refused(refusal) })
+}
+
+pub fn reads_agree(a: State, b: State, viewer: User, now: Now) -> ProofOnly<Bool> fails nothing {
+  proved require look_alike(a, b, viewer)
+  claim result
+
+  first = (
+    outcome(() => account.me(viewer, a)),
+    outcome(() => regulars.list(viewer, a)),
+    outcome(() => answering.inbox(viewer, a, now)),
+    outcome(() => preferences.favorites(viewer, a)),
+    outcome(() => preferences.pace(viewer, a)),
+  )
+  second = (
+    outcome(() => account.me(viewer, b)),
+    outcome(() => regulars.list(viewer, b)),
+    outcome(() => answering.inbox(viewer, b, now)),
+    outcome(() => preferences.favorites(viewer, b)),
+    outcome(() => preferences.pace(viewer, b)),
+  )
+  proof_only(identical(first, second))
+}
+
+pub fn own_questions_agree(a: State, b: State, viewer: User, now: Now) -> ProofOnly<Bool>
+    fails nothing {
+  proved require look_alike(a, b, viewer)
+  claim result
+
+  first = outcome(() => asking.mine(viewer, a, now))
+  second = outcome(() => asking.mine(viewer, b, now))
+  proof_only(identical(first, second))
+}
+
+// She may give a different reply in each, unless it's the viewer's question.
+pub fn answering_agrees(
+  edit a: State,
+  edit b: State,
+  edit tx: Tx,
+  viewer: User,
+  caller: User,
+  id: Text,
+  reply_a: Label,
+  reply_b: Label,
+) -> ProofOnly<Bool> fails nothing {
+  proved require look_alike(a, b, viewer)
+  proved require reply_a == reply_b
+    or (a.questions.row(id) is some(asked)
+      and asked.asker_id != viewer.id
+      and asked.wording.offers(reply_a)
+      and asked.wording.offers(reply_b))
+  claim result
+
+  prove a.is_open(id) == b.is_open(id), a.answers.has(id) == b.answers.has(id)
+  first = outcome(() => answering.answer(caller, edit a, edit tx, id, reply_a))
+  second = outcome(() => answering.answer(caller, edit b, edit tx, id, reply_b))
+  prove (first is :replied(_)) == (second is :replied(_))
+  prove identical(first, second)
+  prove identical(a.questions, b.questions)
+  prove identical(a.regulars, b.regulars)
+  prove a.arrangements.size() == b.arrangements.size()
+  prove every other: Text { a.is_open(other) == b.is_open(other) }
+  proof_only(identical(first, second) and look_alike(a, b, viewer))
+}
+
+pub fn opening_agrees(
+  edit a: State,
+  edit b: State,
+  edit tx: Tx,
+  viewer: User,
+  caller: User,
+  id: Text,
+) -> ProofOnly<Bool> fails nothing {
+  proved require look_alike(a, b, viewer)
+  claim result
+
+  prove a.is_open(id) == b.is_open(id), a.answers.has(id) == b.answers.has(id)
+  first = outcome(() => answering.open(caller, edit a, edit tx, id))
+  second = outcome(() => answering.open(caller, edit b, edit tx, id))
+  prove (first is :replied(_)) == (second is :replied(_))
+  prove identical(first, second)
+  prove identical(a.questions, b.questions)
+  prove identical(a.regulars, b.regulars)
+  prove a.arrangements.size() == b.arrangements.size()
+  prove every other: Text { a.is_open(other) == b.is_open(other) }
+  proof_only(identical(first, second) and look_alike(a, b, viewer))
+}
+
+pub fn leaving_agrees(
+  edit a: State,
+  edit b: State,
+  viewer: User,
+  caller: User,
+  id: Text,
+) -> ProofOnly<Bool> fails nothing {
+  proved require look_alike(a, b, viewer)
+  claim result
+
+  first = outcome(() => answering.leave(caller, edit a, id))
+  second = outcome(() => answering.leave(caller, edit b, id))
+  proof_only(identical(first, second) and look_alike(a, b, viewer))
+}
+
+pub fn forgetting_agrees(
+  edit a: State,
+  edit b: State,
+  viewer: User,
+  caller: User,
+  prompt: Prompt,
+) -> ProofOnly<Bool> fails nothing {
+  proved require look_alike(a, b, viewer)
+  claim result
+
+  first = outcome(() => preferences.forget(caller, edit a, prompt))
+  second = outcome(() => preferences.forget(caller, edit b, prompt))
+  proof_only(identical(first, second) and look_alike(a, b, viewer))
+}
+
+pub fn asking_agrees(
+  edit a: State,
+  edit b: State,
+  edit tx_a: Tx,
+  edit tx_b: Tx,
+  viewer: User,
+  caller: User,
+  wording: Wording,
+  patience: Patience,
+  is_shared: Bool,
+) -> ProofOnly<Bool> fails nothing {
+  proved require look_alike(a, b, viewer) and identical(tx_a, tx_b)
+  claim result
+
+  first = outcome(() => asking.ask(caller, edit a, edit tx_a, wording, patience, is_shared))
+  second = outcome(() => asking.ask(caller, edit b, edit tx_b, wording, patience, is_shared))
+  prove identical(first, second)
+  prove identical(a.questions, b.questions)
+  prove identical(a.regulars, b.regulars)
+  proof_only(identical(first, second) and look_alike(a, b, viewer))
+}
+
+pub fn taking_back_agrees(
+  edit a: State,
+  edit b: State,
+  viewer: User,
+  caller: User,
+  id: Text,
+) -> ProofOnly<Bool> fails nothing {
+  proved require look_alike(a, b, viewer)
+  claim result
+
+  first = outcome(() => asking.take_back(caller, edit a, id))
+  second = outcome(() => asking.take_back(caller, edit b, id))
+  proof_only(identical(first, second) and look_alike(a, b, viewer))
+}
+
+pub fn unsharing_agrees(
+  edit a: State,
+  edit b: State,
+  viewer: User,
+  caller: User,
+  prompt: Prompt,
+) -> ProofOnly<Bool> fails nothing {
+  proved require look_alike(a, b, viewer)
+  claim result
+
+  first = outcome(() => regulars.remove(caller, edit a, prompt))
+  second = outcome(() => regulars.remove(caller, edit b, prompt))
+  proof_only(identical(first, second) and look_alike(a, b, viewer))
+}
