@@ -32,6 +32,14 @@ const config = site.Config {}
 // This takes a screen's place if there's no such address, or if a query that the screen awaits is
 // refused.
 view ErrorPage(error: CallError) at else in Lobby {
+  // She can't reload the page herself. The pause is in case the new page is refused too.
+  task reload_when_outdated {
+    run while error.fault is some(:page_out_of_date)
+
+    await sleep(5s)
+    Nav.reload()
+  }
+
   // If a session has just ended, the layout is already offering a sign-in.
   if error.kind is :signed_out and not Server.session_ended {
     <SignInForm/>

@@ -1,5 +1,6 @@
 // Her screen, which is a heading and two large buttons.
 import icons { Icon }
+import notices
 import ../../share/route { Side }
 import ../../src/answering { WaitingQuestion }
 import ../../src/preferences
@@ -36,6 +37,16 @@ view InboxScreen() at "/inbox" in Shell {
     run while not @has_buttons
 
     @input.cancel()
+  }
+
+  // After a deploy, the server may refuse to send an old page her inbox, and she can't reload it.
+  // This waits until that would lose none of her presses.
+  task reload_when_outdated {
+    run while notices.all.any(notice => notice.is_page_out_of_date)
+      and @flow.delivery is none
+      and @flow.place.presses.is_empty()
+
+    Nav.reload()
   }
 
   <title>"Inbox ({@inbox.waiting.size})"</title>
