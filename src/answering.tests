@@ -1,4 +1,5 @@
 // These call the server directly, as anyone could.
+import tasks
 import server/scenarios { TestClient, anonymous, kill, start, wait }
 import ./account { joined, signed_in }
 import ./asking { ask_with }
@@ -104,5 +105,27 @@ test "an answer is counted once, even if the server crashes or its disk fails" {
     _ = ask_dinner(mum)
     favorite = copy maya.send(Server.answering.inbox()).waiting[0].slots[0]
     expect favorite.reply == "Pasta" and favorite.times == 1
+  })
+}
+
+test "if two of her devices answer at once, just one answer is delivered and counted" {
+  play(() => {
+    (maya, mum) = (signed_in("maya"), joined("mum"))
+    id = ask_dinner(mum)
+    maya.send(Server.answering.open(id))
+    simulate(only: [], () => {
+      replies: List<Label> = ["Fish", "Pasta"]
+      won = tasks.map_index(
+        2,
+        i => maya.post_call(Server.answering.answer(id, replies[i])).status() == 200,
+      )
+      expect won[0] != won[1]
+
+      winner = replies[if won[0] { 0 } else { 1 }]
+      expect mum.send(Server.asking.mine())[0].progress is :answered(reply, _) and reply == winner
+      _ = ask_dinner(mum)
+      slots = copy maya.send(Server.answering.inbox()).waiting[0].slots
+      expect slots.all(slot => slot.times == if slot.reply == winner { 1 } else { 0 })
+    })
   })
 }
