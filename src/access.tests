@@ -98,12 +98,12 @@ const only_for_organizers = "/_calls/people/*"
 // This is called for each of two askers, on one server.
 fn set_up_users(name: Str) -> Customer {
   (asker, maya, organizer) = (joined(name), signed_in("maya"), signed_in("admin"))
-  _ = ask_with(asker, "{name} snack?", ["{name} figs", "{name} nuts"])
+  _ = ask_with(asker, "{name} snack?", ["{name} figs", "{name} nuts"], :week)
 
   signed_out = joined("old-{name}")
   expect signed_out.post("/_calls/sign_out", "").status() == 204
   (leaver, leaver_id) = invited("left-{name}")
-  _ = ask_with(leaver, "{name} walk?", ["Yes", "No"])
+  _ = ask_with(leaver, "{name} walk?", ["Yes", "No"], :four_hours)
   reply_to(maya, ask_with(asker, "{name} drink?", ["{name} tea", "{name} juice"]), "{name} tea")
   Customer {
     people: [asker],

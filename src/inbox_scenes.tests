@@ -2,6 +2,7 @@
 import test_tabs { BrowserTab, css }
 import server/scenarios { TestClient, wait }
 import ../share/route { Side }
+import ../share/wording { Choices, replies_to }
 import ./account { joined, signed_in }
 import ./answering { ask_dinner, reply_to }
 import ./asking { ask_with }
@@ -62,6 +63,37 @@ test "each reply arrives by the presses that are drawn beside it" {
     expect tab.is_visible("Sent to mum, and nobody else.") and latest_reply(mum) == reply
     wait(3s)
     expect heading(tab) == "Nothing is waiting"
+  })
+}
+
+const months: Choices = [
+  "Jan", "Feb", "Mar", "Apr", "May", "Jun", "Jul", "Aug", "Sep", "Oct", "Nov", "Dec",
+]
+
+test "each of 13 replies is sent by the buttons that show it, within the effort that she was told" {
+  set_time_limit(5m)
+  wanted = copy replies_to(months)[each(0..13)]
+  play(() => {
+    (maya, mum) = (signed_in("maya"), joined("mum"))
+    for reply in ["Oct", "Oct", "Oct", "May"] {
+      reply_to(maya, ask_with(mum, "When?", months), reply)
+    }
+
+    _ = ask_with(mum, "When?", months)
+    tab = maya.open_tab("/inbox")
+    expect tab.texts(css(".effort")) == ["1 press for Oct, 6 at most"]
+    press(tab, [:left])
+
+    var presses = 0
+    while heading(tab) == "When?" {
+      sides = Side.all.filter(side => tab.texts(css(".big.{side.name} b")).has(wanted))
+      presses += 1
+      expect sides.size == 1 and presses <= 6
+      press(tab, sides)
+    }
+
+    press(tab, [:right])
+    expect latest_reply(mum) == wanted and (presses == 1) == (wanted == "Oct")
   })
 }
 
