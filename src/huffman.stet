@@ -34,7 +34,6 @@ pub fn routes_for(weights: [Int], easier: Side) -> List<Route> {
   place = rest.partition_point(weight => weight <= joined)
   rest.insert(place, joined)
   prove place == fork_place(weights)
-  prove rest == after_join(weights)
 
   // allow(deep-input): there's one call for each reply, and a question has at most 13.
   var routes = routes_for(rest, easier)

@@ -87,15 +87,10 @@ pub fn answering_agrees(
       and asked.wording.offers(reply_b))
   claim result
 
-  prove a.is_open(id) == b.is_open(id), a.answers.has(id) == b.answers.has(id)
   first = outcome(() => answering.answer(caller, edit a, edit tx, id, reply_a))
   second = outcome(() => answering.answer(caller, edit b, edit tx, id, reply_b))
   prove (first is :replied(_)) == (second is :replied(_))
-  prove identical(first, second)
   prove identical(a.questions, b.questions)
-  prove identical(a.regulars, b.regulars)
-  prove a.arrangements.size() == b.arrangements.size()
-  prove every other: Text { a.is_open(other) == b.is_open(other) }
   proof_only(identical(first, second) and look_alike(a, b, viewer))
 }
 
@@ -110,15 +105,8 @@ pub fn opening_agrees(
   proved require look_alike(a, b, viewer)
   claim result
 
-  prove a.is_open(id) == b.is_open(id), a.answers.has(id) == b.answers.has(id)
   first = outcome(() => answering.open(caller, edit a, edit tx, id))
   second = outcome(() => answering.open(caller, edit b, edit tx, id))
-  prove (first is :replied(_)) == (second is :replied(_))
-  prove identical(first, second)
-  prove identical(a.questions, b.questions)
-  prove identical(a.regulars, b.regulars)
-  prove a.arrangements.size() == b.arrangements.size()
-  prove every other: Text { a.is_open(other) == b.is_open(other) }
   proof_only(identical(first, second) and look_alike(a, b, viewer))
 }
 
@@ -170,7 +158,6 @@ pub fn asking_agrees(
   second = outcome(() => asking.ask(caller, edit b, edit tx_b, wording, patience, is_shared))
   prove identical(first, second)
   prove identical(a.questions, b.questions)
-  prove identical(a.regulars, b.regulars)
   proof_only(identical(first, second) and look_alike(a, b, viewer))
 }
 

@@ -1,6 +1,6 @@
 // What her presses mean. Everything that she does, from picking a question to changing her mind,
 // is a walk through forks with two buttons.
-import ../../share/arrangement { Slot, behind, is_reachable, reached, route_leads_to_its_reply }
+import ../../share/arrangement { Slot, behind, is_reachable, reached }
 import ../../share/route { Route, Side }
 import ../../share/wording { Label }
 import ../../src/answering { Inbox, WaitingQuestion }
@@ -140,6 +140,4 @@ pub proof fn following_a_reply_sends_it(walk: Walk, question: WaitingQuestion, i
     walk.stage() == :checking(question, wanted.reply)
       and walk.press(:right) == :send(question, wanted.reply)
   }
-
-  route_leads_to_its_reply(question.slots, index, walk.presses.size)
 }

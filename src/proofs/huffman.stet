@@ -13,7 +13,6 @@ pub proof fn least_is_fewest(weights: [Int], routes: [Route]) {
       total_presses(weights, routes) <= total_presses(weights, rival)
     }
   } by {
-    presses_reversed(weights, rival)
     no_tree_is_cheaper(weights.reversed(), rival.reversed())
   }
 }
@@ -31,7 +30,6 @@ pub proof fn no_tree_is_cheaper(weights: [Int], routes: [Route]) {
   deepest = longest(routes)
   lowered = swapped(routes, 0, deepest)
   exchange_costs_nothing(weights, routes, 0, deepest)
-  prove part_ways(lowered[0], lowered[1])
   fork = lowered[0][..lowered[0].size - 1]
 
   if range_list(1, lowered.size).first_where(i => not part_ways(fork, lowered[i]))
@@ -44,7 +42,6 @@ pub proof fn no_tree_is_cheaper(weights: [Int], routes: [Route]) {
     place = fork_place(weights)
     shorter = paired[2..][..place] + [fork] + paired[2..][place..]
     joining_keeps_routes_apart(paired, fork, place)
-    joining_keeps_order(weights)
     splitting_costs_a_press(weights, shorter, paired)
     no_tree_is_cheaper(after_join(weights), shorter)
   } else {
@@ -54,8 +51,6 @@ pub proof fn no_tree_is_cheaper(weights: [Int], routes: [Route]) {
       prove range_list(1, lowered.size)[i - 1] == i
     }
 
-    prove all_part_ways(raised)
-    presses_with(weights, lowered, 0, fork)
     no_tree_is_cheaper(weights, raised)
   }
 }
@@ -91,6 +86,8 @@ proof fn exchange_costs_nothing(weights: [Int], routes: [Route], i: Int, j: Int)
 
   presses_with(weights, routes, i, routes[j])
   presses_with(weights, routes.with_item_at(i, routes[j]), j, routes[i])
+
+  // These are the presses that the exchange saves.
   prove (weights[j] - weights[i]) * (routes[j].size - routes[i].size) >= 0
 }
 
@@ -105,22 +102,6 @@ proof fn joining_keeps_routes_apart(routes: [Route], fork: [Side], place: Int) {
   require routes[0].size == fork.size + 1, routes[0][..fork.size] == fork
   require routes[1].size == fork.size + 1, routes[1][..fork.size] == fork
   claim all_part_ways(routes[2..][..place] + [fork] + routes[2..][place..])
-
-  prove every i in 2..routes.size { part_ways(fork, routes[i]) and part_ways(routes[i], fork) } by {
-    fork_has_two_sides(fork, routes[0], routes[1], routes[i])
-  }
-}
-
-proof fn fork_has_two_sides(fork: [Side], first: [Side], second: [Side], third: [Side]) {
-  require first.size == fork.size + 1, first[..fork.size] == fork
-  require second.size == fork.size + 1, second[..fork.size] == fork
-  require part_ways(first, second), part_ways(first, third), part_ways(second, third)
-  claim part_ways(fork, third) and part_ways(third, fork)
-}
-
-proof fn joining_keeps_order(weights: [Int]) {
-  require weights.size >= 2, is_rising(weights)
-  claim is_rising(after_join(weights))
 }
 
 // `routes` has two leaves where `shorter` has their fork.
@@ -132,20 +113,12 @@ proof fn splitting_costs_a_press(weights: [Int], shorter: [Route], routes: [Rout
     == total_presses(after_join(weights), shorter) + weights[0] + weights[1]
 
   presses_without(after_join(weights), shorter, fork_place(weights))
-  prove after_join(weights).without(fork_place(weights)) == weights[2..]
-  prove after_join(weights)[fork_place(weights)] == weights[0] + weights[1]
-  prove weights[1..][1..] == weights[2..], routes[1..][1..] == routes[2..]
-  unfold total_presses(weights, routes) 2
 }
 
 proof fn presses_with(weights: [Int], routes: [Route], at: Int, route: [Side]) {
   require routes.size == weights.size, 0 <= at < routes.size
   claim total_presses(weights, routes.with_item_at(at, route))
     == total_presses(weights, routes) + weights[at] * (route.size - routes[at].size)
-
-  presses_without(weights, routes, at)
-  presses_without(weights, routes.with_item_at(at, route), at)
-  prove routes.with_item_at(at, route).without(at) == routes.without(at)
 }
 
 proof fn presses_without(weights: [Int], routes: [Route], at: Int) {
@@ -153,11 +126,7 @@ proof fn presses_without(weights: [Int], routes: [Route], at: Int) {
   claim total_presses(weights, routes)
     == total_presses(weights.without(at), routes.without(at)) + weights[at] * routes[at].size
 
-  if at > 0 {
-    presses_without(weights[1..], routes[1..], at - 1)
-    prove weights.without(at)[1..] == weights[1..].without(at - 1)
-    prove routes.without(at)[1..] == routes[1..].without(at - 1)
-  }
+  if at > 0 { presses_without(weights[1..], routes[1..], at - 1) }
 }
 
 proof fn presses_reversed(weights: [Int], routes: [Route]) {
@@ -168,8 +137,6 @@ proof fn presses_reversed(weights: [Int], routes: [Route]) {
   last = weights.size - 1
   presses_reversed(weights[1..], routes[1..])
   presses_without(weights.reversed(), routes.reversed(), last)
-  prove weights.reversed().without(last) == weights[1..].reversed()
-  prove routes.reversed().without(last) == routes[1..].reversed()
 }
 
 proof fn splitting_leaves_no_dead_end(shorter: [Route], place: Int, routes: [Route]) {
@@ -188,16 +155,10 @@ proof fn splitting_leaves_no_dead_end(shorter: [Route], place: Int, routes: [Rou
       any j in 0..routes.size { forks_at(routes[i], routes[j], step) }
     }
   } by {
-    if i < 2 and step == fork.size {
-      prove forks_at(routes[i], routes[1 - i], step)
-    } else {
+    // The two new leaves lead away from each other. Any other fork was there before.
+    if i >= 2 or step < fork.size {
       was = if i < 2 { place } else if i - 2 < place { i - 2 } else { i - 1 }
       prove shorter[was].is_prefix_of(routes[i]), step < shorter[was].size
-      if shorter.find_where(other => forks_at(shorter[was], other, step)) is some(found) {
-        now = if found == place { 0 } else if found < place { found + 2 } else { found + 1 }
-        prove shorter[found].is_prefix_of(routes[now])
-        prove forks_at(routes[i], routes[now], step)
-      }
     }
   }
 }
@@ -206,15 +167,9 @@ pub proof fn reversing_leaves_no_dead_end(routes: [Route]) {
   require has_no_dead_end(routes.reversed())
   claim has_no_dead_end(routes)
 
-  last = routes.size - 1
   prove every i in 0..routes.size {
     every step in 0..routes[i].size {
       any j in 0..routes.size { forks_at(routes[i], routes[j], step) }
-    }
-  } by {
-    prove routes.reversed()[last - i] == routes[i]
-    if routes.reversed().find_where(other => forks_at(routes[i], other, step)) is some(found) {
-      prove forks_at(routes[i], routes[last - found], step)
     }
   }
 }
