@@ -5,6 +5,7 @@
 - **May a parent read the answers that she gave to an aide?** We say no, even if the parent is an organizer.
 - **Who holds her email address?** Whoever reads that mailbox can reset her password, and whoever holds her tablet can press her buttons. The app can't tell them from her.
 - **How far are organizers trusted?** They choose everyone's name, so they could mislead her about who is asking. They can also disable her account, as they would if her tablet were lost.
+- **May an asker see how long she takes?** Today they see when she opens their question and when she answers it. A quick answer hints that it's a favorite, and so at what she has told the others. No check covers that.
 - **Should old answers fade?** We say no, since the brief ranks them by frequency. She can have a question's counts forgotten instead.
 
 ## Rules that must always hold
@@ -21,8 +22,9 @@ One server is one household, and nobody gets in without an invitation.
 3. Every choice, including "None of these", can be reached with her two buttons.
 4. An answer that she has given more often never needs more presses than one she has given less often.
 5. The arrangement stays fixed while she's answering. Nobody can reword a question, or take back the one that she has open.
-6. A question is answered at most once, with one of its own choices or "None of these", and the answer never changes.
+6. A question is answered at most once, while she has it open, with one of its own choices or "None of these", and the answer never changes.
 7. Only she can change how her buttons behave, or what the app has learned about her.
+8. An answer adds one to that reply's count for that question. Nothing else changes a count, unless she has it forgotten.
 
 ## Other rules
 - A question has up to 100 characters, and 2 to 12 different choices of up to 40.
@@ -32,6 +34,7 @@ One server is one household, and nobody gets in without an invitation.
 - A question leaves her inbox after the time that its asker chose, from an hour to a week. If she has it open by then, she can still finish.
 - She has one question open at a time, on all her devices, and its asker can see that. If she leaves it for later, it's arranged afresh when she comes back.
 - A reload keeps the open question and its arrangement, but she starts its presses again.
+- If a deploy leaves her page out of date, it reloads by itself. It first lets her finish an answer that she has begun, though if the deploy changed how answers are sent, she has to give that one again.
 - The inbox holds still from her first press. Each button shows up to six questions, and any others come into view as she presses.
 - The effort that's shown leaves out "Send it", which she only has to press if she has turned off sending by waiting.
 - An answer that can't reach the server is sent again by itself, for as long as her page is open.
