@@ -21,12 +21,12 @@ She can change those times under Buttons. That screen, Favorites and signing in 
 | Rule | Proved | Only tested |
 |-|-|-|
 | Only she can answer | No call from another account saves an answer, or changes her open question, her habits or her settings. Once she has answered anything, nobody is put in her place | Signing in. That nobody takes her place between her accepting and her first answer |
-| An answer is what she meant | The page only answers after a press of "Send it", with the reply that her presses led to, for the open question. The server accepts an answer just when its question is open and offers it, and saves it as given | That the screen draws that reply. Turning a touch, a key or the end of the countdown into a press |
-| An answer goes only to its asker | It's saved as that person's and never changes, and a query can only open it for them. After any history, no reply or refusal that an asker gets about questions depends on what she chose for the others | The same for the calls that manage accounts and set her buttons. A test plays four days twice, with a different answer each time, and compares all that the others are sent |
+| An answer is what she meant | The page only answers after a press of "Send it", with the reply that her presses led to, for the open question. The server accepts an answer just when its question is open and offers it, and saves it as given | That the screen draws that reply. Turning a touch, a key or the end of the countdown into a press, and remembering her presses so far |
+| An answer goes only to its asker | It's saved as that person's and never changes, and a query can only open it for them. After any history, no reply or refusal that an asker gets about questions depends on what she chose for the others | The same for the calls that manage accounts and set her buttons. For four pairs of answers, tests play the same day with each, and compare all that the others are sent |
 | Every choice stays reachable | A question opens with each choice, "None of these" and nothing else. At each step a reply is on just one button, following it sends it, and neither button is ever empty | That the page draws those buttons, and that they fit on five sizes of screen. That each of up to 17 waiting questions can be picked |
 | A more frequent answer never needs more presses | That holds for every question that she opens, by her counts at that moment. An answer adds one to that reply's count for that question, and nothing else changes a count unless she has it forgotten. Among equals, an earlier choice never takes more presses. No other tree would take fewer in all | Which wordings count as the same, and that a question with the same choice twice is refused |
 | She sees each question's effort | Her inbox is sent each waiting question and no other, arranged as it would open just then. The fewest and most presses, and the favorite, are worked out truly from that | The words and dots that show them, and the presses that it takes to pick a question |
-| The arrangement stays fixed | A saved arrangement is never edited, and its question can't be reworded or removed. Her inbox is sent the saved one. The page's place in it is kept while it stays open, and never carries over to another | That her screen holds still too |
+| The arrangement stays fixed | A saved arrangement is never edited, and its question can't be reworded or removed. Her inbox is sent the saved one. The page's place in it is kept while it stays open, and never carries over to another | That the screen is drawn from that place, and so holds still too |
 
 The proofs stop at these points:
 - **Some cover every route, and others only today's.** What's in `State.rules` is proved of any change, even one that's added later, and is also checked as each is saved. Ties, empty buttons and the fewest presses are proved of the arrangement that `open` saves, and privacy of the calls that src/privacy.stet lists.
