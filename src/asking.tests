@@ -138,3 +138,14 @@ test "an asker sees their latest 50 questions, and any older one that's still wa
     expect listed.size == 51 and listed[50].id == oldest_id
   })
 }
+
+test "an answer reaches its asker, even if they've asked 50 questions since" {
+  play(() => {
+    (maya, mum) = (signed_in("maya"), joined("mum"))
+    party_id = ask_with(mum, "A party?", ["Yes", "No"], :week)
+    for _ in 0..50 { reply_to(maya, ask_dinner(mum), "Soup") }
+    reply_to(maya, party_id, "Yes")
+    party = mum.send(Server.asking.mine()).first_where(it => it.id == party_id)
+    expect party?.progress is some(:answered("Yes", _))
+  })
+}
