@@ -149,3 +149,26 @@ test "an answer reaches its asker, even if they've asked 50 questions since" {
     expect party?.progress is some(:answered("Yes", _))
   })
 }
+
+type Fate = answered | ran_out
+
+test "however long a question waited, its answer is listed until she has given 50 more" {
+  set_time_limit(5m)
+  (asked_since, their_fate, is_late) =
+    (each(0, 49, 50, 60), each(Fate.answered, :ran_out), each(false, true))
+  play(() => {
+    (maya, mum) = (signed_in("maya"), joined("mum"))
+    id = ask_with(mum, "A party?", ["Yes", "No"], :week)
+    for _ in 0..asked_since {
+      later_id = ask_with(mum, "Tea?", ["Yes", "No"], :hour)
+      if their_fate is :answered { reply_to(maya, later_id, "No") } else { wait(1h) }
+    }
+
+    maya.send(Server.answering.open(id))
+    if is_late { wait(24h * 20) }
+    maya.send(Server.answering.answer(id, "Yes"))
+    for _ in 0..49 { reply_to(maya, ask_dinner(mum), "Soup") }
+    listed = mum.send(Server.asking.mine()).filter(it => it.id == id)
+    expect listed is [party] and party.progress is :answered("Yes", _)
+  })
+}
