@@ -30,7 +30,7 @@ One server is one household, and nobody gets in without an invitation.
 - A question has up to 100 characters, and 2 to 12 different choices of up to 40.
 - Two questions, or two choices, are the same if they differ only in case, spacing, apostrophes or a closing `?`, `!` or `.`.
 - Among choices that she has given equally often, an earlier one never takes more presses, and "None of these" counts as last.
-- Each asker may have three questions waiting, and not the same one twice. They see their latest 50, and any older one that's waiting.
+- Each asker may have three questions waiting, and not the same one twice. They see their latest 50 questions, the latest 50 that she has answered, and any other that's waiting.
 - A question leaves her inbox after the time that its asker chose, from an hour to a week. If she has it open by then, she can still finish.
 - She has one question open at a time, on all her devices, and its asker can see that. If she leaves it for later, it's arranged afresh when she comes back.
 - A reload keeps the open question and its arrangement, but she starts its presses again.

@@ -57,6 +57,15 @@ pub fn own_questions(questions: Questions, user: User, limit: Size) -> List<(Tex
   questions.all_with_key(it => it.asker, user.id).reversed().limit(limit).to_list()
 }
 
+// The user's questions that she answered last, however long ago they were asked.
+pub fn own_answered_questions(
+  questions: Questions,
+  user: User,
+  limit: Size,
+) -> List<(Text, Question)> {
+  questions.all_by(it => it.answered).under(user.id).reversed().limit(limit).to_list()
+}
+
 pub fn own_waiting_questions(
   questions: Questions,
   user: User,

@@ -130,7 +130,7 @@ export mutation answer(user: User, edit db: State, edit tx: Tx, id: Text, reply:
   db.topics.put(key_of(question.wording.prompt), Private(her.id, topic))
 
   db.answers.put(id, Private(question.asker_id, Answer { reply, given_at: tx.now }))
-  db.questions.put(id, Question { ..question, is_answered: true })
+  db.questions.put(id, Question { ..question, is_answered: true, answered_at: tx.now })
   db.arrangements.remove(id)
 }
 

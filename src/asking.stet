@@ -30,8 +30,9 @@ export query mine(user: User, db: State, now: Now) -> List<SentQuestion> {
 fn listed_questions(questions: Questions, user: User, now: Moment) -> List<(Text, Question)> {
   var listed = access.own_questions(questions, user, listed_count)
 
-  // One that's still waiting is listed however old it is, so that it can be taken back.
-  for row in access.own_waiting_questions(questions, user, now) {
+  // An older one is listed while it can be taken back, and then so that its answer is seen.
+  waiting = access.own_waiting_questions(questions, user, now)
+  for row in waiting + access.own_answered_questions(questions, user, listed_count) {
     if not listed.has(row) { listed.push(row) }
   }
 

@@ -13,15 +13,21 @@ pub data Question {
   asked_at: Moment,
   deadline: Moment,
   is_answered: Bool = false,
+  answered_at: Moment? = none,  // The first release didn't save this.
 }
 
 // `unanswered` is by deadline, so that her inbox skips those that have run out of time.
-pub data QuestionIndexes { asker: store.Index<Text>, unanswered: store.Index<Moment> }
+pub data QuestionIndexes {
+  asker: store.Index<Text>,
+  unanswered: store.Index<Moment>,
+  answered: store.Index<(Text, Moment)>,  // by asker, and then by when it was answered
+}
 
 pub QuestionIndexes is store.Indexes<Text, Question> {
   fn add_keys(edit self, _id: Text, question: Question) {
     @asker.add(question.asker_id)
     if not question.is_answered { @unanswered.add(question.deadline) }
+    if question.answered_at is some(time) { @answered.add((question.asker_id, time)) }
   }
 }
 

@@ -63,13 +63,19 @@ pub fn holds_still(before: State, after: State) -> Bool {
 }
 
 // An organizer takes back the questions of someone whom they disable.
-pub fn keeps_questions(before: State, after: State, user_id: Str, is_organizer: Bool) -> Bool {
+pub fn keeps_questions(
+  before: State,
+  after: State,
+  user_id: Str,
+  is_organizer: Bool,
+  now: Moment,
+) -> Bool {
   after.questions.all_changes(before.questions, (id, old_row, new_row) => match (old_row, new_row) {
     (none, some(added)) => added.asker_id == user_id and not added.is_answered
     (some(removed), none) =>
       (removed.asker_id == user_id or is_organizer) and not removed.is_answered
     (some(asked), some(changed)) =>
-      changed == Question { ..asked, is_answered: true } and after.answers.has(id)
+      changed == Question { ..asked, is_answered: true, answered_at: now } and after.answers.has(id)
     (none, none) => true
   })
 }

@@ -115,7 +115,7 @@ pub State is saved_state.Stored {
 
     as_asked = tx.keeps_rule(
       "a question is its asker's, and is never reworded",
-      rules.keeps_questions(before, after, tx.user_id, is_organizer),
+      rules.keeps_questions(before, after, tx.user_id, is_organizer, tx.now),
     )
     proved require as_asked
 

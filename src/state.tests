@@ -25,6 +25,12 @@ fn question_from(asker_id: Str) -> Question {
   Question { asker_id, wording: drink, asked_at: Moment.epoch(), deadline: Moment.epoch() + 1h }
 }
 
+const answered_question = Question {
+  ..question_from("ann"),
+  is_answered: true,
+  answered_at: Moment.epoch(),
+}
+
 fn force_open(edit db: State, id: Str, easier: Side) {
   slots = tea_once.arrange(drink.choices, easier)
   db.arrangements.put(id, Private("maya", Arrangement { slots }))
@@ -32,7 +38,7 @@ fn force_open(edit db: State, id: Str, easier: Side) {
 
 fn force_answer(edit db: State, id: Str, recipient: Str, reply: Label) {
   db.answers.put(id, Private(recipient, Answer { reply, given_at: Moment.epoch() }))
-  db.questions.put(id, Question { ..question_from("ann"), is_answered: true })
+  db.questions.put(id, answered_question)
   db.arrangements.remove(id)
 
   var habit = rules.saved_habit(db, drink, private_rows.read_as("maya"))
@@ -81,6 +87,10 @@ test "an answer goes to its asker, and never changes" {
   expect not is_allowed("maya", db => force_answer(edit db, "open", "bo", "Tea"))
   expect not is_allowed("maya", db => force_answer(edit db, "answered", "ann", "Juice"))
   expect not is_allowed("maya", db => db.answers.remove("answered"))
+  expect not is_allowed("maya", db => {
+    force_answer(edit db, "open", "ann", "Tea")
+    db.questions.put("open", Question { ..answered_question, answered_at: none })
+  })
 }
 
 test "the arrangement stays fixed while she's answering" {
@@ -97,7 +107,7 @@ test "a question is its asker's, and is never reworded" {
 
   changed = each(
     Question { ..question_from("ann"), wording: Wording { ..drink, prompt: "Poison?" } },
-    Question { ..question_from("ann"), is_answered: true },
+    answered_question,
     question_from("bo"),
   )
   expect not is_allowed(user, db => db.questions.put("open", changed))
