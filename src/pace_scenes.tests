@@ -164,3 +164,18 @@ test "a stray touch on the top bar doesn't cut off her switches" {
     expect halves(tab) == "Soul | None of these"
   })
 }
+
+test "a button that she goes straight back to stops the countdown too" {
+  play(() => {
+    (mum, tab) = open_film_question()
+    press(tab, [:left, :right])
+    wait(200ms)
+    tab.key_down("left")
+    wait(12s)
+    expect latest_reply(mum) is none
+
+    tab.key_up("left")
+    wait(9s)
+    expect latest_reply(mum) == "Coco"
+  })
+}
