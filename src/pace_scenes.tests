@@ -2,7 +2,8 @@
 import calls { Edit }
 import test_tabs { BrowserTab, css }
 import server/scenarios { TestClient, wait }
-import ../share/pace { Pace }
+import ../share/pace { Holding, Pace, Settling }
+import ../share/route { Side }
 import ./account { joined, signed_in }
 import ./asking { ask_with }
 import ./inbox_scenes { halves, heading, latest_reply, press }
@@ -177,5 +178,59 @@ test "a button that she goes straight back to stops the countdown too" {
     tab.key_up("left")
     wait(9s)
     expect latest_reply(mum) == "Coco"
+  })
+}
+
+table Pause | duration: Duration {
+  instant   | 100ms
+  moment    | 1500ms
+  long      | 10s
+}
+
+// Each puts a button down or lets it up, and then pauses.
+type Movements = List<(Side, Pause)> where 2 <= it.size <= 6
+
+test "however her hands move, waiting sends nothing while a button is down" (
+  settling: Settling,
+  holding: Holding,
+  movements: Movements,
+) {
+  set_time_limit(5m)
+  play(() => {
+    pace = Pace { settling, holding, sending: :quick }
+    _ = signed_in("maya").send(Server.preferences.set_pace(Edit.of(Pace {}, pace)))
+    (mum, tab) = open_film_question()
+    wait(3s)
+    tab.press("left")
+    wait(3s)
+
+    // This press reaches a reply when she lets it up.
+    tab.key_down("right")
+    var down = Set.of([Side.right])
+    for (side, pause) in movements {
+      if down.add(side) {
+        tab.key_down(side.name)
+      } else {
+        _ = down.swap_remove(side)
+        tab.key_up(side.name)
+      }
+
+      sent = latest_reply(mum)
+      wait(pause.duration)
+      expect down.is_empty() or latest_reply(mum) == sent
+    }
+  })
+}
+
+test "nor while the other button is still down from her last press" {
+  play(() => {
+    (mum, tab) = open_film_question()
+    press(tab, [:left])
+    wait(1s)
+    tab.key_down("right")
+    tab.key_down("left")
+    tab.key_up("right")
+    wait(1m)
+    expect heading(tab) == "Tell mum “Coco”?" and latest_reply(mum) is none
   })
 }
