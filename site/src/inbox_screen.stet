@@ -77,7 +77,7 @@ view InboxScreen() at "/inbox" in Shell {
         <Trail flow={@flow}/>
         // Nothing is sent while she has a button down, since she may be saying no.
         if @flow.stage is :checking(_, _)
-            and @input.held is none
+            and not @input.is_any_down
             and @flow.problem.is_empty()
             and @pace.sending.seconds is some(seconds) {
           <Countdown seconds={seconds} on.end={@flow.press(:right)}/>

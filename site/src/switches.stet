@@ -14,7 +14,12 @@ pub helper switches(pace: Pace, on.press: Side, on.hold) {
   pub var held: Side? = none
   var is_spent = false
 
+  // Unlike `held`, this includes a button that's taken for a tremor or a brush.
+  var touched = Set<Side>()
+  pub live is_any_down = not @touched.is_empty()
+
   pub fn down(side: Side) {
+    _ = @touched.add(side)
     if @held is not none or settle.running { return }
     @held = side
     @is_spent = false
@@ -22,13 +27,19 @@ pub helper switches(pace: Pace, on.press: Side, on.hold) {
   }
 
   pub fn up(side: Side) {
+    _ = @touched.swap_remove(side)
     if @held != side { return }
-    cancel()
+    end_hold()
     settle()
     if not @is_spent { on.press(side) }
   }
 
   pub fn cancel() {
+    @touched = Set()
+    end_hold()
+  }
+
+  fn end_hold() {
     time_hold.stop()
     @held = none
   }
