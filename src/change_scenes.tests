@@ -1,9 +1,10 @@
 // What's on her buttons can change without her. A press that she meant for one thing must never be
 // taken for another.
-import test_tabs { BrowserTab, css }
-import server/scenarios { TestClient, wait }
+import test_tabs { css }
+import server/scenarios { becomes_true, wait }
+import ../share/route { Side }
 import ./account { joined, signed_in }
-import ./answering
+import ./answering { reply_to }
 import ./asking { ask_with }
 import ./inbox_scenes { halves, heading, latest_reply, press }
 import ./main { play }
@@ -24,6 +25,53 @@ test "pressing again for a question that's slow to open doesn't answer it" {
     tab.set_network(:ok)
     wait(2500ms)
     tab.key_up("right")
+    wait(1m)
+    expect latest_reply(mum) is none and heading(tab) == "Tea?"
+  })
+}
+
+type Change = asked | taken_back | opened_elsewhere | left_elsewhere | answered_elsewhere
+
+test "a press that began before her buttons changed, or just as they did, does nothing" {
+  set_time_limit(5m)
+  (change, side) = (Change.all[each(0..5)], each(Side.left, :right))
+  began_before = each(true, false)
+  play(() => {
+    (maya, mum, dad) = (signed_in("maya"), joined("mum"), joined("dad"))
+    ids = ["One?", "Two?", "Three?"].map(prompt => ask_with(mum, prompt, ["Yes", "No"]))
+    if change is :left_elsewhere | :answered_elsewhere { maya.send(Server.answering.open(ids[0])) }
+    tab = maya.open_tab("/inbox")
+    wait(1s)
+    earlier = halves(tab)
+    if began_before { tab.key_down(side.name) }
+    match change {
+      :asked => _ = ask_with(dad, "Four?", ["Yes", "No"])
+      :taken_back => mum.send(Server.asking.take_back(ids[0]))
+      :opened_elsewhere => maya.send(Server.answering.open(ids[0]))
+      :left_elsewhere => maya.send(Server.answering.leave(ids[0]))
+      :answered_elsewhere => reply_to(maya, ids[0], "No")
+    }
+
+    expect becomes_true(2s, () => halves(tab) != earlier)
+    later = halves(tab)
+    if began_before { wait(500ms) } else { tab.key_down(side.name) }
+    tab.key_up(side.name)
+    expect halves(tab) == later
+
+    wait(1s)
+    tab.press(side.name)
+    expect halves(tab) != later
+  })
+}
+
+test "nor does a tremor after the press that brings her back to her inbox" {
+  play(() => {
+    (maya, mum) = (signed_in("maya"), joined("mum"))
+    maya.send(Server.answering.open(ask_with(mum, "Tea?", ["Yes", "No"])))
+    tab = maya.open_tab("/favorites")
+    tab.press("enter")
+    wait(150ms)
+    tab.press("enter")
     wait(1m)
     expect latest_reply(mum) is none and heading(tab) == "Tea?"
   })
