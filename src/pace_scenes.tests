@@ -19,7 +19,9 @@ const all_films = "Up, Coco | Soul, None of these"
 fn open_film_question() -> (TestClient, BrowserTab) {
   (maya, mum) = (signed_in("maya"), joined("mum"))
   maya.send(Server.answering.open(ask_with(mum, "Film?", ["Up", "Coco", "Soul"])))
-  (mum, maya.open_tab("/inbox"))
+  tab = maya.open_tab("/inbox")
+  wait(1s)
+  (mum, tab)
 }
 
 test "she answers with switches, and the reply goes with no further press" {
@@ -97,6 +99,7 @@ test "her settings take effect, but the open question keeps its sides" {
     tab.click("Back to my inbox")
     expect halves(tab) == all_films
 
+    wait(3s)
     tab.key_down("space")
     wait(10s)
     tab.key_up("space")

@@ -39,6 +39,12 @@ view InboxScreen() at "/inbox" in Shell {
     @input.cancel()
   }
 
+  task notice_new_buttons {
+    restart on @flow.stage, @has_buttons
+
+    @input.ignore_early_press()
+  }
+
   // After a deploy, the server may refuse to send an old page her inbox, and she can't reload it.
   // This waits until that would lose none of her presses.
   task reload_when_outdated {

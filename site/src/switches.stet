@@ -39,6 +39,12 @@ pub helper switches(pace: Pace, on.press: Side, on.hold) {
     end_hold()
   }
 
+  // A press that's under way, or comes before she could have looked, was meant for the old buttons.
+  pub fn ignore_early_press() {
+    @is_spent = true
+    settle()
+  }
+
   fn end_hold() {
     time_hold.stop()
     @held = none
