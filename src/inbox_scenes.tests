@@ -1,4 +1,5 @@
 // Her screen, played against the real server.
+import test_server { every_time }
 import test_tabs { BrowserTab, css }
 import server/scenarios { TestClient, wait }
 import ../share/route { Side }
@@ -165,6 +166,21 @@ test "a bad connection costs her no extra presses" {
     tab = signed_in("maya").open_tab("/inbox")
     press(tab, [:left, :left, :right])
     tab.set_network(each(:offline, :lost_reply(1), :lost_request(1)))
+    press(tab, [:right])
+    wait(2m)
+    tab.set_network(:ok)
+    wait(1m)
+    expect latest_reply(mum) == "Coco" and heading(tab) == "Nothing is waiting"
+  })
+}
+
+test "an answer whose fate isn't known is sent again by itself" {
+  play(() => {
+    mum = joined("mum")
+    _ = ask_with(mum, "Film?", ["Up", "Coco", "Soul"])
+    tab = signed_in("maya").open_tab("/inbox")
+    press(tab, [:left, :left, :right])
+    tab.set_network(:lost_request(every_time))
     press(tab, [:right])
     wait(2m)
     tab.set_network(:ok)
