@@ -1,13 +1,14 @@
 // Her screen, played against the real server.
 import test_server { every_time }
 import test_tabs { BrowserTab, css }
-import server/scenarios { TestClient, wait }
+import server/scenarios { TestClient, kill, start, wait }
 import ../share/route { Side }
 import ../share/wording { Choices, replies_to }
 import ./account { joined, signed_in }
 import ./answering { ask_dinner, reply_to }
 import ./asking { ask_with }
 import ./main { play }
+import ./preferences
 
 with scenarios, test_tabs
 
@@ -186,6 +187,32 @@ test "an answer whose fate isn't known is sent again by itself" {
     tab.set_network(:ok)
     wait(1m)
     expect latest_reply(mum) == "Coco" and heading(tab) == "Nothing is waiting"
+  })
+}
+
+type Trouble = offline | lost_requests | lost_replies | late_request | server_down
+
+test "after any trouble of any length, her answer arrives and is counted once" {
+  set_time_limit(5m)
+  (trouble, length) = (Trouble.all[each(0..5)], each(10s, 45s, 5m))
+  play(() => {
+    (maya, mum) = (signed_in("maya"), joined("mum"))
+    _ = ask_with(mum, "Film?", ["Up", "Coco", "Soul"])
+    tab = maya.open_tab("/inbox")
+    press(tab, [:left, :left, :right])
+    match trouble {
+      :offline => tab.set_network(:offline)
+      :lost_requests => tab.set_network(:lost_request(every_time))
+      :lost_replies => tab.set_network(:lost_reply(every_time))
+      :late_request => tab.set_network(:late_request(length))
+      :server_down => kill()
+    }
+
+    wait(8s + length)
+    if trouble is :server_down { start([]) } else { tab.set_network(:ok) }
+    wait(1m)
+    expect latest_reply(mum) == "Coco" and heading(tab) == "Nothing is waiting"
+    expect maya.send(Server.preferences.favorites())[0].slots.sum(slot => slot.times) == 1
   })
 }
 
