@@ -70,10 +70,11 @@ pub helper answer_flow(inbox: Inbox) {
   }
 }
 
-// Returns false if the server couldn't be reached, in which case nothing was saved.
+// Returns false if the server wasn't heard from. Another try is safe even if this one was saved,
+// since a question is only ever answered once.
 fn try_to_answer(id: Str, reply: Label) -> Bool fails CallError {
   await Server.answering.answer(id, reply) catch error {
-    if error.kind is :unreachable and error.fault is none { return false }
+    if error.kind is :unreachable | :uncertain and error.fault is none { return false }
     fail error
   }
 
