@@ -76,3 +76,17 @@ test "nor does a tremor after the press that brings her back to her inbox" {
     expect latest_reply(mum) is none and heading(tab) == "Tea?"
   })
 }
+
+test "one press last night doesn't hide this morning's question" {
+  play(() => {
+    mum = joined("mum")
+    for prompt in ["One?", "Two?", "Three?"] { _ = ask_with(mum, prompt, ["Yes", "No"], :hour) }
+    tab = signed_in("maya").open_tab("/inbox")
+    press(tab, [:left])
+    wait(61m)
+    expect heading(tab) == "Nothing is waiting"
+    _ = ask_with(mum, "Toast?", ["Yes", "No"])
+    wait(5s)
+    expect halves(tab) == "Toast? | "
+  })
+}
