@@ -31,6 +31,11 @@ pub fn Walk.resume(begun: Walk?, latest: Inbox) -> Walk {
   // She walks the arrangement that the server has open, and no other.
   claim result.inbox.open?.id == latest.open?.id and result.inbox.open?.slots == latest.open?.slots
 
+  // She's never left picking among questions that have all gone.
+  claim if result.stage() is :picking(shown) {
+    any question in shown { latest.waiting.any(waiting => waiting.id == question.id) }
+  }
+
   // Nothing moves while that stays open, and her presses never carry over to another.
   claim if begun is some(walk)
       and walk.inbox.open?.id == latest.open?.id
