@@ -35,7 +35,7 @@ One server is one household, and nobody gets in without an invitation.
 - She has one question open at a time, on all her devices, and its asker can see that. If she leaves it for later, it's arranged afresh when she comes back.
 - A reload keeps the open question and its arrangement, but she starts its presses again.
 - If a deploy leaves her page out of date, it reloads by itself. It first lets her finish an answer that she has begun, though if the deploy changed how answers are sent, she has to give that one again.
-- The inbox holds still from her first press. Each button shows up to six questions, and any others come into view as she presses.
+- The inbox holds still from her first press, unless every question on her buttons has gone. Each button shows up to six questions, and any others come into view as she presses.
 - When her buttons appear or change without her, a press that's under way is ignored. So is one that follows as closely as a tremor would.
 - The countdown to sending stops while either button is down, even by a tremor, and then starts again.
 - The effort that's shown leaves out "Send it", which she only has to press if she has turned off sending by waiting.

@@ -21,9 +21,12 @@ pub type Move =
   | leave(Text)
   | send(question: WaitingQuestion, reply: Label)
 
-// A walk is over once its question has been opened, left or answered, even on another device.
+// A walk is over once its question has been opened, left or answered, even on another device, or
+// once it can't lead to a question that's still waiting.
 pub fn Walk.fits(self, latest: Inbox) -> Bool {
-  @inbox.open?.id == latest.open?.id and @inbox.open?.slots == latest.open?.slots
+  if @inbox.open?.id != latest.open?.id or @inbox.open?.slots != latest.open?.slots { return false }
+  :picking(shown) = @stage() else return true
+  shown.any(question => latest.waiting.any(waiting => waiting.id == question.id))
 }
 
 // Her place, now that the server has sent `latest`.
@@ -36,10 +39,14 @@ pub fn Walk.resume(begun: Walk?, latest: Inbox) -> Walk {
     any question in shown { latest.waiting.any(waiting => waiting.id == question.id) }
   }
 
-  // Nothing moves while that stays open, and her presses never carry over to another.
+  // Short of that, nothing moves while the same question is open, or none is. Her presses never
+  // carry over to another.
   claim if begun is some(walk)
       and walk.inbox.open?.id == latest.open?.id
-      and walk.inbox.open?.slots == latest.open?.slots {
+      and walk.inbox.open?.slots == latest.open?.slots
+      and (if latest.open is none and walk.stage() is :picking(shown) {
+        any question in shown { latest.waiting.any(waiting => waiting.id == question.id) }
+      }) {
     result == walk
   } else {
     result.presses.is_empty() and result.inbox == latest
