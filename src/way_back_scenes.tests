@@ -1,9 +1,11 @@
 // A stray touch can take her off her inbox, and she may have only her switches to get back with.
 import test_tabs { BrowserTab, css }
 import server/scenarios { wait }
+import ../share/pace { Pace }
 import ./account { joined, signed_in }
 import ./answering { ask_dinner, reply_to }
 import ./main { play }
+import ./preferences
 
 with scenarios, test_tabs
 
@@ -19,5 +21,44 @@ test "a switch brings her back after a touch on one of her favorites" {
     tab.click(css("article h2"))
     tab.press("space")
     expect tab.address() == "/inbox"
+  })
+}
+
+test "whatever she has touched on Favorites or Buttons, any switch brings her back and changes nothing" {
+  set_time_limit(5m)
+  (address, target) = each(
+    ("/favorites", css("article li:first-child")),
+    ("/favorites", "Start afresh: What's for dinner?"),
+    ("/buttons", css("kbd", text: "Space")),
+    ("/buttons", "Send my answer"),
+    ("/buttons", "Save"),
+  )
+  key = each("space", "enter", "1", "2", "left", "right")
+  play(() => {
+    tab = open_with_a_favorite(address)
+    tab.click(target)
+    wait(1s)
+    tab.press(key)
+    expect tab.address() == "/inbox"
+
+    maya = signed_in("maya")
+    expect maya.send(Server.preferences.favorites()).size == 1
+    expect maya.send(Server.preferences.pace()) == Pace {}
+  })
+}
+
+test "a helper can still work those screens by keyboard, and type her password" {
+  play(() => {
+    tab = open_with_a_favorite("/favorites")
+    for _ in 0..20 {
+      if not tab.is_focused("Start afresh: What's for dinner?") { tab.press("tab") }
+    }
+
+    for key in ["enter", "tab", "enter"] { tab.press(key) }
+    expect tab.is_visible("Once you've answered a question, it appears here.")
+
+    tab.click("Your account")
+    tab.type("New password", "1 2 buckle my shoe")
+    expect tab.value("New password") == "1 2 buckle my shoe"
   })
 }
