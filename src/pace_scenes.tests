@@ -1,6 +1,6 @@
 // How her buttons treat tremors, long presses and waiting.
 import calls { Edit }
-import test_tabs { BrowserTab, css }
+import test_tabs { BrowserTab, css, in_row }
 import server/scenarios { TestClient, wait }
 import ../share/pace { Holding, Pace, Settling }
 import ../share/route { Side }
@@ -91,10 +91,10 @@ test "her settings take effect, but the open question keeps its sides" {
   play(() => {
     (mum, tab) = open_film_question()
     tab.click("Buttons")
-    tab.type("Put the likelier half on my", "Right button")
-    tab.type("Ignore extra presses", "For 2 seconds")
-    tab.type("Send my answer", "Only when I press “Send it”")
-    tab.type("Go back when I hold a button", "Never. A long press is just a press")
+    tab.click(in_row("Put the likelier half on my", "Right button"))
+    tab.click(in_row("Ignore extra presses", "For 2 seconds"))
+    tab.click(in_row("Send my answer", "Only when I press “Send it”"))
+    tab.click(in_row("Go back when I hold a button", "Never. A long press is just a press"))
     tab.click("Save")
     tab.click("Back to my inbox")
     expect halves(tab) == all_films

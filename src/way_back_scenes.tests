@@ -30,7 +30,7 @@ test "whatever she has touched on Favorites or Buttons, any switch brings her ba
     ("/favorites", css("article li:first-child")),
     ("/favorites", "Start afresh: What's for dinner?"),
     ("/buttons", css("kbd", text: "Space")),
-    ("/buttons", "Send my answer"),
+    ("/buttons", "After 3 seconds"),
     ("/buttons", "Save"),
   )
   key = each("space", "enter", "1", "2", "left", "right")
@@ -50,11 +50,18 @@ test "whatever she has touched on Favorites or Buttons, any switch brings her ba
 test "a helper can still work those screens by keyboard, and type her password" {
   play(() => {
     tab = open_with_a_favorite("/favorites")
-    for _ in 0..20 {
-      if not tab.is_focused("Start afresh: What's for dinner?") { tab.press("tab") }
+    start_afresh = "Start afresh: What's for dinner?"
+    if each(true, false) {
+      for _ in 0..20 {
+        if not tab.is_focused(start_afresh) { tab.press("tab") }
+      }
+
+      tab.press("enter")
+    } else {
+      tab.click(start_afresh)
     }
 
-    for key in ["enter", "tab", "enter"] { tab.press(key) }
+    for key in ["tab", "enter"] { tab.press(key) }
     expect tab.is_visible("Once you've answered a question, it appears here.")
 
     tab.click("Your account")

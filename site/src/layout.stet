@@ -5,7 +5,7 @@ import router
 import widgets/toasts
 import ../../src/account
 import ./sign_in { SignInAgain }
-import ./switches { side_for_key }
+import ./way_back { WayBack }
 
 // Goes around every screen.
 pub view Layout(children: view()) {
@@ -35,7 +35,7 @@ pub view Shell(children: view()) in Layout {
     if @me.is_answerer { Window.focus("hears-switches") }
   }
 
-  <div class="shell" tabindex="-1" on.focus={return_focus()}>
+  <div class="shell" tabindex="-1" on.focus={return_focus()} on.keyup={if event.key == "Tab" { way_back.set_tabbing(true) }} on.pointerdown={way_back.set_tabbing(false)}>
     <header on.click={return_focus()}>
       <a class="brand" href="/"><Logo/>"Fewest Presses"</a>
       <nav>
@@ -59,24 +59,6 @@ pub view Shell(children: view()) in Layout {
     if @me.is_answerer and router.segments() != ["inbox"] { <WayBack key={router.shown_url()}/> }
     <toasts.ToastList/>
   </div>
-}
-
-// A stray touch can take her to another screen, so either of her buttons brings her back.
-view WayBack() {
-  <button
-    id="hears-switches"
-    class="primary way-back"
-    autofocus
-    on.click={router.push("/inbox")}
-    on.keydown={
-      if side_for_key(event.key) is none { return }
-      event.prevent_default()
-      router.push("/inbox")
-    }
-  >
-    <Icon name={icons.inbox}/>
-    "Back to my inbox"
-  </button>
 }
 
 view NavLink(section: Str, children: view()) {

@@ -23,31 +23,30 @@ view PaceScreen() at "/buttons" in Shell {
           toasts.show("Saved", kind: :success)
         }
       >
-        <label>
-          "Put the likelier half on my"
-          <select value={edit @draft.easier}>
-            <option value="left">"Left button"</option>
-            <option value="right">"Right button"</option>
-          </select>
-        </label>
-        <label>
-          "Ignore extra presses"
-          <select value={edit @draft.settling}>
-            for option in Settling.all { <option value={option.name}>{option.label}</option> }
-          </select>
-        </label>
-        <label>
-          "Send my answer"
-          <select value={edit @draft.sending}>
-            for option in Sending.all { <option value={option.name}>{option.label}</option> }
-          </select>
-        </label>
-        <label>
-          "Go back when I hold a button"
-          <select value={edit @draft.holding}>
-            for option in Holding.all { <option value={option.name}>{option.label}</option> }
-          </select>
-        </label>
+        // These aren't selects, since a select's open list would keep her switches from the page.
+        <fieldset>
+          <legend>"Put the likelier half on my"</legend>
+          <label><input type="radio" name="easier" value="left" checked={edit @draft.easier}/>"Left button"</label>
+          <label><input type="radio" name="easier" value="right" checked={edit @draft.easier}/>"Right button"</label>
+        </fieldset>
+        <fieldset>
+          <legend>"Ignore extra presses"</legend>
+          for option in Settling.all {
+            <label><input type="radio" name="settling" value={option.name} checked={edit @draft.settling}/>{option.label}</label>
+          }
+        </fieldset>
+        <fieldset>
+          <legend>"Send my answer"</legend>
+          for option in Sending.all {
+            <label><input type="radio" name="sending" value={option.name} checked={edit @draft.sending}/>{option.label}</label>
+          }
+        </fieldset>
+        <fieldset>
+          <legend>"Go back when I hold a button"</legend>
+          for option in Holding.all {
+            <label><input type="radio" name="holding" value={option.name} checked={edit @draft.holding}/>{option.label}</label>
+          }
+        </fieldset>
         <button class="primary">"Save"</button>
       </form>
       <KeyGuide/>

@@ -3,10 +3,12 @@ import ../../share/pace { Pace }
 import ../../share/route { Side }
 
 // Switch boxes usually send Space and Enter, or 1 and 2.
-pub table side_for_key(key: Str) -> Side? {
-  "ArrowLeft" or " " or "1"      => :left
-  "ArrowRight" or "Enter" or "2" => :right
-  else                           => none
+const left_keys: List<Text> = ["ArrowLeft", " ", "1"]
+const right_keys: List<Text> = ["ArrowRight", "Enter", "2"]
+pub const switch_keys = left_keys + right_keys
+
+pub fn side_for_key(key: Str) -> Side? {
+  if left_keys.has(key) { :left } else if right_keys.has(key) { :right } else { none }
 }
 
 // A press counts when she lets go, unless she has held it for long enough to mean "back".
