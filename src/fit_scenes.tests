@@ -1,7 +1,7 @@
 // She can't scroll, so a choice that doesn't fit on its button is as good as missing.
 import test_tabs { BrowserTab, css }
 import server/scenarios { TestClient }
-import ../share/wording { Choices }
+import ../share/wording { Choices, Label, Prompt }
 import ./account { joined, signed_in }
 import ./answering { ask_dinner, reply_to }
 import ./asking { ask_with }
@@ -65,5 +65,29 @@ test "a crowded inbox and the longest question fit on a phone, a tablet and a la
 
     expect heading(tab).starts_with("Tell mum")
     expect_all_in_view(tab, height)
+  })
+}
+
+// Repeats the sample until it's this many characters long.
+fn filled_with(sample: Str, length: Size) -> Text {
+  sample.repeat(length).chars.list()[..length].map(c => "{c}").join("")
+}
+
+// The longest question that's allowed, with the most and longest choices.
+fn largest_wording(sample: Str) -> (Prompt, Choices) {
+  choices = List<Label>.filled_by(12, i => filled_with("{i.zero_pad(2)} {sample.repeat(40)}", 40))
+  (filled_with(sample, 100), choices)
+}
+
+test "“None of these” is still in view below twelve choices in emoji" with scenarios, test_tabs {
+  set_time_limit(5m)
+  play(() => {
+    (maya, mum, (prompt, choices)) = (signed_in("maya"), joined("mum"), largest_wording("🍕🍝"))
+    reply_to(maya, ask_with(mum, prompt, choices), choices[0])
+    _ = ask_with(mum, prompt, choices)
+    tab = maya.open_tab("/inbox")
+    tab.resize(768, 1024)
+    press(tab, [:left])
+    expect_all_in_view(tab, 1024)
   })
 }
