@@ -1,4 +1,5 @@
 // She can't scroll, so a choice that doesn't fit on its button is as good as missing.
+import calls { Edit }
 import test_tabs { BrowserTab, css }
 import server/scenarios { TestClient }
 import ../share/wording { Choices, Label, Prompt }
@@ -7,6 +8,9 @@ import ./answering { ask_dinner, reply_to }
 import ./asking { ask_with }
 import ./inbox_scenes { heading, press }
 import ./main { play }
+import ./people { invited }
+
+const screens = [(390, 800), (844, 390), (768, 1024), (1024, 700), (1280, 800)]
 
 const long_prompt = "Granny and Grandad are coming over on Saturday evening, so what would you like us all to eat then?"
 
@@ -45,13 +49,14 @@ fn expect_all_in_view(tab: BrowserTab, window_height: Int) {
     expect not tab.bounding_box(css("h1")).overlaps(button)
   }
 
+  expect not tab.bounding_box(css(".heading p")).overlaps(tab.bounding_box(css("header")))
   expect not tab.overflows_horizontally(css("html"))
 }
 
 test "a crowded inbox and the longest question fit on a phone, a tablet and a laptop"
     with scenarios, test_tabs {
   set_time_limit(5m)
-  (width, height) = each((390, 800), (844, 390), (768, 1024), (1024, 700), (1280, 800))
+  (width, height) = screens[each(0..5)]
   play(() => {
     maya = signed_in("maya")
     crowd_inbox(maya, joined("mum"))
@@ -89,5 +94,37 @@ test "“None of these” is still in view below twelve choices in emoji" with s
     tab.resize(768, 1024)
     press(tab, [:left])
     expect_all_in_view(tab, 1024)
+  })
+}
+
+test "the longest names, questions and choices fit on each screen, however wide their letters"
+    with scenarios, test_tabs {
+  set_time_limit(5m)
+  sample = each(
+    "wholemeal ham and mushroom ",
+    "WHOLEMEAL HAM AND MUSHROOM ",
+    "ШОКОЛАДНОЕ МОРОЖЕНОЕ ",
+    "🍕🍝",
+  )
+  play(() => {
+    (maya, organizer, (prompt, choices)) =
+      (signed_in("maya"), signed_in("admin"), largest_wording(sample))
+    for index in 0..13 {
+      (asker, id) = invited("asker{index}")
+      _ = organizer.send(Server.people.rename(id, Edit.of("asker{index}", filled_with(sample, 30))))
+      if index == 0 { reply_to(maya, ask_with(asker, prompt, choices), choices[0]) }
+      _ = ask_with(asker, prompt, choices)
+    }
+
+    tab = maya.open_tab("/inbox")
+    for step in 0..9 {
+      for (width, height) in screens {
+        tab.resize(width, height)
+        expect_all_in_view(tab, height)
+      }
+
+      if step == 8 { expect heading(tab).starts_with("Tell ") }
+      press(tab, [if step < 4 or step == 7 { :left } else { :right }])
+    }
   })
 }
