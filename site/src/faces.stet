@@ -5,14 +5,16 @@ import ../../share/route { Side }
 import ../../src/answering { WaitingQuestion }
 import ./effort { Effort, effort_of }
 import ./route_marks { RouteMarks, presses_text }
+import ./text_fit { room_for, text_scale }
 import ./walk { Walk, half_of, presses_to_open }
 
 // She can't scroll, so any more than this are counted, and come into view as she presses.
 const max_questions_shown = 6
 
-// A tile's padding, marks and small print take about as much room as this many characters.
+// The room on a button, and what a tile's padding, marks and fixed words take of it, in letters.
+const button_room = 220
 const reply_trimmings = 25
-const question_trimmings = 70
+const question_trimmings = 60
 
 pub view Face(place: Walk, side: Side) {
   match place.stage() {
@@ -36,21 +38,14 @@ pub view Face(place: Walk, side: Side) {
   }
 }
 
-// The percentage of full size at which tiles fit on a button. `load` is the room that they need, in
-// characters.
-fn text_scale(load: Int) -> Int {
-  roomy_load = 220.0
-  (100.0 * (roomy_load / F64(max(load, 1))).sqrt()).to_int_clamped(1, 100)
-}
-
 view Replies(slots: [Slot], pressed: Size) {
-  live load = slots.sum(slot => slot.reply.char_count() + reply_trimmings)
+  live load = slots.sum(slot => room_for(slot.reply) + reply_trimmings)
 
   <span
     class="tiles replies"
     class.alone={slots.size == 1}
     class.many={slots.size > 5}
-    style.font-size="{text_scale(@load)}%"
+    style.font-size="{text_scale(@load, button_room)}%"
   >
     for slot in slots key slot.reply {
       <span class="tile">
@@ -64,12 +59,12 @@ view Replies(slots: [Slot], pressed: Size) {
 view Questions(questions: [WaitingQuestion], side: Side) {
   live half = half_of(questions, side)
   live shown: List<WaitingQuestion> = @half[..min(@half.size, max_questions_shown)]
-  live load = @shown.sum(question => question.prompt.char_count() + question_trimmings)
+  live load = @shown.sum(room_for_tile)
 
   <span
     class="tiles questions"
     class.many={questions.size > 6}
-    style.font-size="{text_scale(@load)}%"
+    style.font-size="{text_scale(@load, button_room)}%"
   >
     for question in @shown {
       <span class="tile">
@@ -85,6 +80,11 @@ view Questions(questions: [WaitingQuestion], side: Side) {
     }
     if @half.is_empty() { <span class="aside">"Either button opens it"</span> }
   </span>
+}
+
+fn room_for_tile(question: WaitingQuestion) -> Int {
+  favorite = effort_of(question.slots)?.favorite else ""
+  room_for(question.prompt) + room_for(question.asker) + room_for(favorite) + question_trimmings
 }
 
 // A full dot for each press that the easiest reply takes, and a ring for each more that any could.

@@ -13,8 +13,8 @@
 h1, p { margin: 0 }
 
 .heading { display: grid; align-content: center; gap: 0.25rem; text-align: center }
-.heading p { color: var(--muted-foreground); font-size: clamp(0.9rem, 1.7vw, 1.3rem); line-height: 1.2 }
-.heading h1 { font-size: clamp(1.3rem, 3vw, 2.4rem); line-height: 1.1 }
+.heading p { color: var(--muted-foreground); font-size: calc(clamp(0.9rem, 1.7vw, 1.3rem) * var(--scale)); line-height: 1.2 }
+.heading h1 { font-size: calc(clamp(1.3rem, 3vw, 2.4rem) * var(--scale)); line-height: 1.1 }
 .heading .badge { margin-inline-start: 0.75rem; vertical-align: middle }
 
 .pair { display: grid; grid-template-columns: 1fr 1fr; gap: clamp(0.5rem, 2vw, 1.5rem) }
@@ -58,6 +58,6 @@ footer .countdown { display: grid; gap: 0.3rem; width: max(49%, 15rem); font-siz
 
 @media (height < 32rem) {
   .board { grid-template-rows: 3.75rem minmax(0, 1fr) 2.25rem; gap: 0.25rem; padding-block: 0.25rem }
-  .heading h1 { font-size: 1rem }
+  .heading h1 { font-size: calc(1rem * var(--scale)) }
   .arrow { display: none }
 }

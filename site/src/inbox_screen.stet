@@ -9,6 +9,7 @@ import ./faces { Face }
 import ./layout { Shell }
 import ./route_marks { Arrow, RouteMarks }
 import ./switches { side_for_key, switches }
+import ./text_fit { room_for, text_scale }
 import ./walk { Stage }
 
 view InboxScreen() at "/inbox" in Shell {
@@ -124,8 +125,22 @@ view BigButton(side: Side, input: switches, children: view()) {
   </button>
 }
 
+// The room above her buttons, in letters of the large line. Those of the small line take half.
+const heading_room = 85
+
+fn room_for_heading(stage: Stage) -> Int {
+  match stage {
+    :idle | :picking(_) => 0
+    :choosing(question) => room_for(question.prompt) + room_for(question.asker) / 2
+    :checking(question, reply) => room_for(question.asker) + room_for(reply) + room_for(question.prompt) / 2
+    :reconsidering(question) => room_for(question.prompt) / 2
+  }
+}
+
 view Heading(stage: Stage, waiting: [WaitingQuestion]) {
-  <div class="heading" aria-live="polite">
+  live scale = text_scale(room_for_heading(stage), heading_room)
+
+  <div class="heading" aria-live="polite" style.--scale={F64(@scale) / 100.0}>
     match stage {
       :idle => {}
       :picking(_) => {
