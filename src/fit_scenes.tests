@@ -1,7 +1,7 @@
 // She can't scroll, so a choice that doesn't fit on its button is as good as missing.
 import calls { Edit }
 import test_tabs { BrowserTab, css }
-import server/scenarios { TestClient }
+import server/scenarios { TestClient, wait }
 import ../share/wording { Choices, Label, Prompt }
 import ./account { joined, signed_in }
 import ./answering { ask_dinner, reply_to }
@@ -126,5 +126,17 @@ test "the longest names, questions and choices fit on each screen, however wide 
       if step == 8 { expect heading(tab).starts_with("Tell ") }
       press(tab, [if step < 4 or step == 7 { :left } else { :right }])
     }
+  })
+}
+
+test "the notice of an outage doesn't lie over her buttons" with scenarios, test_tabs {
+  set_time_limit(5m)
+  play(() => {
+    _ = ask_dinner(joined("mum"))
+    tab = signed_in("maya").open_tab("/inbox")
+    tab.resize(844, 390)
+    tab.set_network(:offline)
+    wait(1m)
+    expect not tab.bounding_box("Dismiss").overlaps(tab.bounding_box(css(".big.right")))
   })
 }
