@@ -140,3 +140,23 @@ test "the notice of an outage doesn't lie over her buttons" with scenarios, test
     expect not tab.bounding_box("Dismiss").overlaps(tab.bounding_box(css(".big.right")))
   })
 }
+
+test "on each screen, a notice lies clear of the question, her buttons and the countdown"
+    with scenarios, test_tabs {
+  set_time_limit(5m)
+  play(() => {
+    maya = signed_in("maya")
+    maya.send(Server.answering.open(ask_with(joined("mum"), long_prompt, ["Yes", "No"])))
+    tab = maya.open_tab("/inbox")
+    tab.set_network(:offline)
+    wait(1m)
+    press(tab, [:right])
+    for notice in ["Dismiss", css(".notices")] {
+      for (width, height) in screens {
+        tab.resize(width, height)
+        needed = tab.bounding_boxes(css(".heading, .big, .countdown"))
+        expect not needed.any(box => box.overlaps(tab.bounding_box(notice)))
+      }
+    }
+  })
+}
