@@ -50,6 +50,11 @@ footer .countdown { display: grid; gap: 0.3rem; width: max(49%, 15rem); font-siz
 .countdown progress { width: 100% }
 .problem { position: absolute; inset: auto 1rem 0.5rem; justify-content: center; font-size: 1.1rem }
 
+/* They cover the top bar, which she has no need of. */
+.notices { position: fixed; z-index: 100; inset: 0 0 auto; max-height: 3.25rem; overflow-y: auto; background: var(--background); font-size: 0.85rem }
+.notices :global([role]) { display: flex; align-items: center; justify-content: center; gap: 1rem; min-height: 3.25rem; margin: 0; padding-inline: 1rem; line-height: 1.2 }
+.notices :global(button) { flex: none }
+
 .resting { display: grid; grid-row: 1 / -1; place-content: center; justify-items: center; gap: 0.75rem; text-align: center }
 .resting :global(svg) { width: 6rem; height: 6rem; color: var(--primary-text); stroke-width: 1.5 }
 .resting.delivered :global(svg) { color: var(--success) }

@@ -1,6 +1,6 @@
 // Her screen, which is a heading and two large buttons.
 import icons { Icon }
-import notices
+import notices { Notices }
 import ../../share/route { Side }
 import ../../src/answering { WaitingQuestion }
 import ../../src/preferences
@@ -96,6 +96,9 @@ view InboxScreen() at "/inbox" in Shell {
     if not @flow.problem.is_empty() {
       <p class="alert warning problem" role="alert">{@flow.problem}</p>
     }
+
+    // Left to themselves, these would lie over her buttons.
+    <div class="notices"><Notices/><Notices status/></div>
   </main>
 }
 
