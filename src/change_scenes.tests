@@ -90,3 +90,20 @@ test "one press last night doesn't hide this morning's question" {
     expect halves(tab) == "Toast? | "
   })
 }
+
+test "a refusal isn't left standing under a later question" {
+  play(() => {
+    mum = joined("mum")
+    ids = ["One?", "Two?", "Three?"].map(prompt => ask_with(mum, prompt, ["Yes", "No"], :hour))
+    tab = signed_in("maya").open_tab("/inbox")
+    press(tab, [:left])
+    mum.send(Server.asking.take_back(ids[0]))
+    press(tab, [:left])
+    expect tab.is_visible("That question was taken back.")
+
+    wait(2h)
+    _ = ask_with(mum, "Toast?", ["Yes", "No"])
+    wait(5s)
+    expect halves(tab) == "Toast? | " and not tab.is_visible("That question was taken back.")
+  })
+}
