@@ -1,5 +1,6 @@
 // What's on her buttons can change without her. A press that she meant for one thing must never be
 // taken for another.
+import test_server { every_time }
 import test_tabs { css }
 import server/scenarios { becomes_true, wait }
 import ../share/route { Side }
@@ -105,5 +106,26 @@ test "a refusal isn't left standing under a later question" {
     _ = ask_with(mum, "Toast?", ["Yes", "No"])
     wait(5s)
     expect halves(tab) == "Toast? | " and not tab.is_visible("That question was taken back.")
+  })
+}
+
+test "once trouble at any step is over, its message goes with no press of hers" {
+  set_time_limit(5m)
+  step = each(0..3)
+  trouble =
+    each(test_server.NetworkMode.offline, :lost_request(every_time), :lost_reply(every_time))
+  play(() => {
+    _ = ask_with(joined("mum"), "Tea?", ["Yes", "No"])
+    tab = signed_in("maya").open_tab("/inbox")
+    if step > 0 { press(tab, [:right]) }
+    if step > 1 { press(tab, [:right]) }
+
+    // She opens the question, leaves it or answers it.
+    tab.set_network(trouble)
+    if step == 1 { tab.press("escape") } else { press(tab, [:right]) }
+    expect becomes_true(2m, () => tab.is_visible(css(".problem")))
+    tab.set_network(:ok)
+    wait(2m)
+    expect not tab.is_visible(css(".problem"))
   })
 }
