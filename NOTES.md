@@ -38,6 +38,7 @@ One server is one household, and nobody gets in without an invitation.
 - The inbox holds still from her first press, unless every question on her buttons has gone. Each button shows up to six questions, and any others come into view as she presses.
 - When her buttons appear or change without her, a press that's under way is ignored. So is one that follows as closely as a tremor would.
 - Either switch brings her back to her inbox from Favorites or Buttons, whatever she has touched there. A helper who presses Tab has the keys until the next touch.
+- A refusal is shown to her until her next press, or for 20 seconds. If it's holding up a reply, it stays.
 - The countdown to sending stops while either button is down, even by a tremor, and then starts again.
 - The effort that's shown leaves out "Send it", which she only has to press if she has turned off sending by waiting.
 - An answer that can't reach the server is sent again by itself, for as long as her page is open.

@@ -24,6 +24,15 @@ pub helper answer_flow(inbox: Inbox) {
     if @begun is some(begun) and not begun.fits(inbox) { @begun = none }
   }
 
+  // It would otherwise seem to be about a later question. One that's about a reply stays, since it
+  // says why that hasn't gone.
+  task clear_old_problem {
+    run while not @problem.is_empty() and @stage is not :checking(_, _)
+
+    await sleep(20s)
+    @problem = ""
+  }
+
   pub fn press(side: Side) { make(@place.press(side)) }
   pub fn back() { make(@place.back()) }
 
