@@ -129,3 +129,13 @@ test "if two of her devices answer at once, just one answer is delivered and cou
     })
   })
 }
+
+test "her favorite is still easiest when a phone has typed the question's spaces and quotes" {
+  play(() => {
+    (maya, mum) = (signed_in("maya"), joined("mum"))
+    reply_to(maya, ask_with(mum, "Which 'toon?", ["Up", "Toy Story"]), "Toy Story")
+    _ = ask_with(mum, "Which ‘toon\u{a0}?", ["Up", "Toy\u{a0}Story"])
+    easiest = copy maya.send(Server.answering.inbox()).waiting[0].slots[0]
+    expect easiest.reply.starts_with("Toy") and easiest.times == 1
+  })
+}
