@@ -172,3 +172,22 @@ test "however long a question waited, its answer is listed until she has given 5
     expect listed is [party] and party.progress is :answered("Yes", _)
   })
 }
+
+test "no kind of space or apostrophe makes a new question, or a new choice" {
+  set_time_limit(5m)
+  var gaps = List<Text>()
+  for code in 0..=0x3000 {
+    if Char.of(code) is some(c) and c.is_space() { gaps.push("{c}") }
+  }
+
+  play(() => {
+    mum = joined("mum")
+    _ = ask_with(mum, "It's ice cream?", ["Yes", "No"])
+    respelled = gaps.map(gap => "It's{gap}ice {gap}cream{gap}?")
+      + ["‘", "’", "ʼ", "`", "´", ""].map(mark => "It{mark}s ice cream?")
+    for text in respelled {
+      expect ask_with(mum, text, ["Yes", "No"]) fails e and e.field == "prompt"
+      expect ask_with(mum, "Pudding?", ["It's ice cream", text]) fails e and e.field == "choices"
+    }
+  })
+}
