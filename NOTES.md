@@ -28,7 +28,7 @@ One server is one household, and nobody gets in without an invitation.
 
 ## Other rules
 - A question has up to 100 characters, and 2 to 12 different choices of up to 40.
-- Two questions, or two choices, are the same if they differ only in case, spacing, apostrophes or a closing `?`, `!` or `.`.
+- Two questions, or two choices, are the same if they differ only in case, spacing, apostrophes or a closing `?`, `!` or `.`. They're saved and shown with single, plain spaces and straight apostrophes.
 - Among choices that she has given equally often, an earlier one never takes more presses, and "None of these" counts as last.
 - Each asker may have three questions waiting, and not the same one twice. They see their latest 50 questions, the latest 50 that she has answered, and any other that's waiting.
 - A question leaves her inbox after the time that its asker chose, from an hour to a week. If she has it open by then, she can still finish.

@@ -32,6 +32,22 @@ pub fn has_words(text: Str, max_characters: Int) -> Bool {
   not unicode.trim(text).is_empty() and text.char_count() <= max_characters
 }
 
+// The same words with plain spaces and apostrophes, which are the ones that `key_of` knows. Rows
+// are saved under its keys, so it can't learn others without an upgrade.
+pub fn Wording.tidied(self) -> Wording {
+  Wording { prompt: tidy(@prompt), choices: @choices.map(choice => Label(tidy(choice))) }
+}
+
+fn tidy(text: Str) -> Text {
+  var plain = unicode.words(text).join(" ")
+  for mark in ["‘", "’", "ʼ", "`", "´"] { plain = plain.replace(mark, "'") }
+  plain
+}
+
+test "any wording can be tidied, and just once is enough" (wording: Wording) {
+  expect wording.tidied().tidied() == wording.tidied()
+}
+
 // Texts have the same key if they differ only in case, spacing, apostrophes or closing punctuation.
 // So what she told "What's for dinner?" also counts when someone types "whats for dinner".
 pub fn key_of(text: Str) -> Text {

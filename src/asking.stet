@@ -58,13 +58,14 @@ export mutation ask(
   is_shared: Bool,
 ) -> Text {
   access.check_may_ask(db, user)
-  check_distinct(wording)
-  check_room(access.own_waiting_questions(db.questions, user, tx.now), wording)
-  if is_shared { regulars.share(edit db, user, wording) }
+  tidy = wording.tidied()
+  check_distinct(tidy)
+  check_room(access.own_waiting_questions(db.questions, user, tx.now), tidy)
+  if is_shared { regulars.share(edit db, user, tidy) }
 
   id = tx.new_id()
   deadline = tx.now + patience.duration
-  db.questions.insert(id, Question { asker_id: user.id, wording, asked_at: tx.now, deadline })
+  db.questions.insert(id, Question { asker_id: user.id, wording: tidy, asked_at: tx.now, deadline })
   id
 }
 
