@@ -135,7 +135,8 @@ fn room_for_heading(stage: Stage) -> Int {
   match stage {
     :idle | :picking(_) => 0
     :choosing(question) => room_for(question.prompt) + room_for(question.asker) / 2
-    :checking(question, reply) => room_for(question.asker) + room_for(reply) + room_for(question.prompt) / 2
+    :checking(question, reply) =>
+      room_for(question.asker) + room_for(reply) + room_for(question.prompt) / 2
     :reconsidering(question) => room_for(question.prompt) / 2
   }
 }

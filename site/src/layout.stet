@@ -35,7 +35,13 @@ pub view Shell(children: view()) in Layout {
     if @me.is_answerer { Window.focus("hears-switches") }
   }
 
-  <div class="shell" tabindex="-1" on.focus={return_focus()} on.keyup={if event.key == "Tab" { way_back.set_tabbing(true) }} on.pointerdown={way_back.set_tabbing(false)}>
+  <div
+    class="shell"
+    tabindex="-1"
+    on.focus={return_focus()}
+    on.keyup={if event.key == "Tab" { way_back.set_tabbing(true) }}
+    on.pointerdown={way_back.set_tabbing(false)}
+  >
     <header on.click={return_focus()}>
       <a class="brand" href="/"><Logo/>"Fewest Presses"</a>
       <nav>

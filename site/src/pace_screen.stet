@@ -26,25 +26,45 @@ view PaceScreen() at "/buttons" in Shell {
         // These aren't selects, since a select's open list would keep her switches from the page.
         <fieldset>
           <legend>"Put the likelier half on my"</legend>
-          <label><input type="radio" name="easier" value="left" checked={edit @draft.easier}/>"Left button"</label>
-          <label><input type="radio" name="easier" value="right" checked={edit @draft.easier}/>"Right button"</label>
+          <label>
+            <input type="radio" name="easier" value="left" checked={edit @draft.easier}/>
+            "Left button"
+          </label>
+          <label>
+            <input type="radio" name="easier" value="right" checked={edit @draft.easier}/>
+            "Right button"
+          </label>
         </fieldset>
         <fieldset>
           <legend>"Ignore extra presses"</legend>
           for option in Settling.all {
-            <label><input type="radio" name="settling" value={option.name} checked={edit @draft.settling}/>{option.label}</label>
+            <label>
+              <input
+                type="radio"
+                name="settling"
+                value={option.name}
+                checked={edit @draft.settling}
+              />
+              {option.label}
+            </label>
           }
         </fieldset>
         <fieldset>
           <legend>"Send my answer"</legend>
           for option in Sending.all {
-            <label><input type="radio" name="sending" value={option.name} checked={edit @draft.sending}/>{option.label}</label>
+            <label>
+              <input type="radio" name="sending" value={option.name} checked={edit @draft.sending}/>
+              {option.label}
+            </label>
           }
         </fieldset>
         <fieldset>
           <legend>"Go back when I hold a button"</legend>
           for option in Holding.all {
-            <label><input type="radio" name="holding" value={option.name} checked={edit @draft.holding}/>{option.label}</label>
+            <label>
+              <input type="radio" name="holding" value={option.name} checked={edit @draft.holding}/>
+              {option.label}
+            </label>
           }
         </fieldset>
         <button class="primary">"Save"</button>
