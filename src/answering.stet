@@ -83,6 +83,8 @@ export mutation open(user: User, edit db: State, edit tx: Tx, id: Text) {
     db.is_open(id) and slots_of(db, user, id) == slots_of(old db, user, id)
   }
 
+  claim identical(db.topics, old db.topics)
+
   her = access.answerer(db, user)
   question = access.question_to_answer(db, her, id)
   if db.is_open(id) { return }
@@ -93,6 +95,13 @@ export mutation open(user: User, edit db: State, edit tx: Tx, id: Text) {
 
 // Puts the open question back among those that are waiting.
 export mutation leave(user: User, edit db: State, id: Text) {
+  claim if succeeds { not db.is_open(id) }
+  claim every other: Text {
+    if other != id { db.is_open(other) == (old db).is_open(other) }
+  }
+
+  claim identical(db.topics, old db.topics)
+
   _ = access.answerer(db, user)
   db.arrangements.remove(id)
 }

@@ -19,12 +19,23 @@ const max_waiting = 3
 const listed_count = 50
 
 export query mine(user: User, db: State, now: Now) -> List<SentQuestion> {
+  claim succeeds and every sent in result { shows_saved_answer(db, user, sent) }
+
   listed_questions(db.questions, user, now).map(((id, question)) => SentQuestion {
     id,
     wording: question.wording,
     asked_at: question.asked_at,
     progress: progress_of(db, user, id, question.deadline, now),
   })
+}
+
+// The asker is shown an answer just when one is saved for them, and it's that one.
+spec fn shows_saved_answer(db: State, user: User, sent: SentQuestion) -> Bool {
+  if db.answers.row(sent.id) is some(stored) and access.own(user, stored) is some(answer) {
+    return sent.progress == :answered(answer.reply, answer.given_at)
+  }
+
+  sent.progress is not :answered(_, _)
 }
 
 fn listed_questions(questions: Questions, user: User, now: Moment) -> List<(Text, Question)> {

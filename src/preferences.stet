@@ -15,6 +15,8 @@ export query pace(user: User, db: State) -> Pace {
 // A new easier side applies from the next question that she opens.
 // allow(mass-assignment): every field of a Pace is hers to set.
 export mutation set_pace(user: User, edit db: State, change: Edit<Pace>) -> Pace {
+  claim identical(db.topics, old db.topics) and identical(db.arrangements, old db.arrangements)
+
   _ = access.answerer(db, user)
   db.pace = change.over(db.pace)
   db.pace
@@ -35,6 +37,13 @@ export query favorites(user: User, db: State) -> List<Favorites> {
 
 // Tastes change, and a new favorite would otherwise have to outnumber years of the old one.
 export mutation forget(user: User, edit db: State, prompt: Prompt) {
+  claim if succeeds { not db.topics.has(key_of(prompt)) }
+  claim every key: Text {
+    if key != key_of(prompt) { db.topics.row(key) == (old db).topics.row(key) }
+  }
+
+  claim identical(db.arrangements, old db.arrangements)
+
   _ = access.answerer(db, user)
   db.topics.remove(key_of(prompt))
 }
