@@ -5,6 +5,7 @@ import ../share/pace { Pace }
 import ./account { joined, signed_in }
 import ./answering { ask_dinner, reply_to }
 import ./main { play }
+import ./people
 import ./preferences
 
 with scenarios, test_tabs
@@ -67,5 +68,18 @@ test "a helper can still work those screens by keyboard, and type her password" 
     tab.click("Your account")
     tab.type("New password", "1 2 buckle my shoe")
     expect tab.value("New password") == "1 2 buckle my shoe"
+  })
+}
+
+test "if her session ends on one of those screens, the keys go to the form that signs her in" {
+  play(() => {
+    (tab, organizer) = (open_with_a_favorite("/favorites"), signed_in("admin"))
+    her = organizer.send(Server.people.list()).first_where(it => it.is_answerer)
+      else panic("she's listed")
+    organizer.send(Server.people.set_disabled(her.id, true))
+    wait(10s)
+    tab.type("Password", "")
+    for key in ["1", "space", "2"] { tab.press(key) }
+    expect tab.value("Password") == "1 2"
   })
 }

@@ -9,11 +9,11 @@ var is_tabbing = false
 
 pub fn set_tabbing(is_so: Bool) { @is_tabbing = is_so }
 
-// These screens have fields to type in, where her keys can't be told from typing.
+// Like the form for signing in again, these have fields where her keys can't be told from typing.
 const typed_screens: List<Text> = ["account", "people"]
 
 pub view WayBack() {
-  live is_typed_in = typed_screens.has(router.segments().first() else "")
+  live is_typed_in = Server.session_ended or typed_screens.has(router.segments().first() else "")
 
   <button
     id="hears-switches"
