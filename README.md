@@ -14,26 +14,26 @@ That needs Node 22.15 or later. Sign in at http://127.0.0.1:8081, and under Peop
 | Send the reply that she has reached | Waits 8 seconds, or presses right |
 | Undo a press, or leave a question | Holds either button for 3 seconds, or says no to the reply that she has reached |
 
-She can change those times under Buttons. That screen, Favorites and signing in are ordinary pages, so she may need a helper there.
+She can change those times under Buttons. That screen, Favorites and signing in are ordinary pages, so she may need a helper there. On the first two, either switch takes her back to her inbox.
 
 ## What's proved and what's tested
 
 | Rule | Proved | Only tested |
 |-|-|-|
 | Only she can answer | No call from another account saves an answer, or changes her open question, her habits or her settings. Once she has answered anything, nobody is put in her place | Signing in. That nobody takes her place between her accepting and her first answer |
-| An answer is what she meant | The page only answers after a press of "Send it", with the reply that her presses led to, for the open question. The server accepts an answer just when its question is open and offers it, and saves it as given | That the screen draws that reply. Turning a touch, a key or the end of the countdown into a press, and remembering her presses so far |
-| An answer goes only to its asker | It's saved as that person's and never changes, and a query can only open it for them. After any history, no reply or refusal that an asker gets about questions depends on what she chose for the others | The same for the calls that manage accounts and set her buttons. For four pairs of answers, tests play the same day with each, and compare all that the others are sent |
-| Every choice stays reachable | A question opens with each choice, "None of these" and nothing else. At each step a reply is on just one button, following it sends it, and neither button is ever empty | That the page draws those buttons, and that they fit on five sizes of screen. That each of up to 17 waiting questions can be picked |
-| A more frequent answer never needs more presses | That holds for every question that she opens, by her counts at that moment. An answer adds one to that reply's count for that question, and nothing else changes a count unless she has it forgotten. Among equals, an earlier choice never takes more presses. No other tree would take fewer in all | Which wordings count as the same, and that a question with the same choice twice is refused |
-| She sees each question's effort | Her inbox is sent each waiting question and no other, arranged as it would open just then. The fewest and most presses, and the favorite, are worked out truly from that | The words and dots that show them, and the presses that it takes to pick a question |
-| The arrangement stays fixed | A saved arrangement is never edited, and its question can't be reworded or removed. Her inbox is sent the saved one. The page's place in it is kept while it stays open, and never carries over to another | That the screen is drawn from that place, and so holds still too |
+| An answer is what she meant | The page only answers after a press of "Send it", with the reply that her presses led to, for the open question. The server accepts an answer just when its question is open and offers it, and saves it as given | That the screen draws that reply. Turning a touch, a key or the end of the countdown into a press, ignoring one that was meant for an earlier screen, and remembering her presses so far |
+| An answer goes only to its asker | It's saved as that person's and never changes, and a query can only open it for them. Each question in their list shows its saved answer, and no other. After any history, no reply or refusal that an asker gets about questions depends on what she chose for the others, if she takes equally long | Which questions are in that list. Privacy for the calls that manage accounts and set her buttons. For four pairs of answers, tests play the same day with each, and compare all that the others are sent |
+| Every choice stays reachable | A question opens with each choice, "None of these" and nothing else. At each step a reply is on just one button, following it sends it, and neither button is ever empty | That the page draws those buttons, and that they fit on five sizes of screen, in four kinds of letter. That each of up to 17 waiting questions can be picked |
+| A more frequent answer never needs more presses | That holds for every question that she opens, by her counts at that moment. An answer adds one to that reply's count for that question, and nothing else changes a count unless she has that question forgotten. Among equals, an earlier choice never takes more presses. No other tree would take fewer in all | Which wordings count as the same, and that a question with the same choice twice is refused |
+| She sees each question's effort | Her inbox is sent each waiting question and no other, arranged as it would open just then. She's never left picking among questions that have all gone. The fewest and most presses, and the favorite, are worked out truly from that | The words and dots that show them, and the presses that it takes to pick a question |
+| The arrangement stays fixed | A saved arrangement is never edited, and its question can't be reworded or removed. Changing her settings or forgetting a question doesn't close it. Her inbox is sent the saved one. The page's place in it is kept while it stays open, and never carries over to another | That the screen is drawn from that place, and so holds still too |
 
 The proofs stop at these points:
-- **Some cover every route, and others only today's.** What's in `State.rules` is proved of any change, even one that's added later, and is also checked as each is saved. Ties, empty buttons and the fewest presses are proved of the arrangement that `open` saves, and privacy of the calls that src/privacy.stet lists.
+- **Some cover every route, and others only today's.** What's in `State.rules` is proved of any change, even one that's added later, and is also checked as each is saved. Ties, empty buttons and the fewest presses are proved of the arrangement that `open` saves, and privacy of the calls that src/privacy.stet lists. The rules let any call of hers forget a question's counts or close the open question, so it's proved of each of today's that it does that only when she asks.
 - **The server and the page are proved apart.** The page's claims suppose that it's sent a reachable arrangement with the easiest reply first. Scenes test the two together.
-- **They're about changes,** and not about rows that an earlier release saved. They take Stet's store at its word, and say nothing of a call that panics, or of how long anything takes.
+- **They're about changes,** and not about rows that an earlier release saved. They take Stet's store at its word, and say nothing of a call that panics, or of how long anything takes. An asker can learn something from how long she takes, as NOTES.md says.
 
-Two rules are only checked as each change is saved: that only an organizer changes a name, and that a shared wording is its author's. Limits, the lengths of deadlines and the timing of her buttons are only tested. So is her page's reload after a deploy, with a fake server. Nobody has tried it with real switches or a screen reader.
+Two rules are only checked as each change is saved: that only an organizer changes a name, and that a shared wording is its author's. Limits, the lengths of deadlines and the timing of her buttons are only tested. So are sending an answer again, getting back from another screen, and her page's reload after a deploy, which uses a fake server. Nobody has tried it with real switches or a screen reader.
 
 To check it all, run `stet prove --thorough` and `stet test --thorough --scripts`, which needs Chromium.
 
@@ -42,7 +42,7 @@ To check it all, run `stet prove --thorough` and `stet test --thorough --scripts
 - src/state.stet and src/rules.stet have the rules for saved data, and src/access.stet says who may see what. src/model.tests compares the whole server with a plain model.
 - site/src/walk.stet says what each press means, and site/src/inbox_screen.stet is her screen.
 
-The page uses Stet's look, MultiSelect, dialog, toasts, avatars, icons and relative times. It leaves widgets/shortcuts, which acts when a key goes down and can't tell a press from a hold. It leaves extra/data_table too, since its few short lists have nothing to sort or filter.
+The page uses Stet's look, MultiSelect, dialog, toasts, notices, avatars, icons and relative times. It leaves widgets/shortcuts, which acts when a key goes down and can't tell a press from a hold. It leaves extra/data_table too, since its few short lists have nothing to sort or filter.
 
 ## Putting it online
 Stet's pages are experimental, and `stet doc KNOWN.pages` lists their known bugs.
