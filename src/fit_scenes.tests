@@ -73,9 +73,10 @@ test "a crowded inbox and the longest question fit on a phone, a tablet and a la
   })
 }
 
-// Repeats the sample until it's this many characters long.
+// Repeats the sample until it's this many characters long. A closing space would be tidied away.
 fn filled_with(sample: Str, length: Size) -> Text {
-  sample.repeat(length).chars.list()[..length].map(c => "{c}").join("")
+  text = sample.repeat(length).chars.list()[..length].map(c => "{c}").join("")
+  if text.strip_suffix(" ") is some(start) { "{start}W" } else { text }
 }
 
 // The longest question that's allowed, with the most and longest choices.
