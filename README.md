@@ -29,7 +29,7 @@ She can change those times under Buttons. That screen, Favorites and signing in 
 | The arrangement stays fixed | A saved arrangement is never edited, and its question can't be reworded or removed. Changing her settings or forgetting a question doesn't close it. Her inbox is sent the saved one. The page's place in it is kept while it stays open, and never carries over to another | That the screen is drawn from that place, and so holds still too |
 
 The proofs stop at these points:
-- **Some cover every route, and others only today's.** What's in `State.rules` is proved of any change, even one that's added later, and is also checked as each is saved. Ties, empty buttons and the fewest presses are proved of the arrangement that `open` saves, and privacy of the calls that src/privacy.stet lists. The rules let any call of hers forget a question's counts or close the open question, so it's proved of each of today's that it does that only when she asks.
+- **Some cover every route, and others only today's.** What's in `State.rules` is proved of any change, even one that's added later, and is also checked as each is saved. Ties, empty buttons and the fewest presses are proved of the arrangement that `open` saves, and privacy of the calls that src/privacy.stet lists. The rules let any call of hers forget a question's counts or close the open question, so it's only proved of the five mutations that are hers alone that they don't do either unasked.
 - **The server and the page are proved apart.** The page's claims suppose that it's sent a reachable arrangement with the easiest reply first. Scenes test the two together.
 - **They're about changes,** and not about rows that an earlier release saved. They take Stet's store at its word, and say nothing of a call that panics, or of how long anything takes. An asker can learn something from how long she takes, as NOTES.md says.
 
