@@ -15,7 +15,7 @@ pub fn invited(name: Str, purpose: Purpose = :ask) -> (TestClient, Text) {
   (signed_in(name), id_of(organizer, name))
 }
 
-fn id_of(organizer: TestClient, name: Str) -> Text {
+pub fn id_of(organizer: TestClient, name: Str) -> Text {
   everyone = organizer.send(Server.people.list())
   copy (everyone.first_where(it => it.email == "{name.lower_ascii()}@example.com")
     else panic("not listed")).id
