@@ -1,7 +1,6 @@
 # Notes
 
 ## Open questions
-- **How far are organizers trusted?** They choose everyone's name, and two people may have the same one. So an organizer can take an aide's name, and her screen says "Sent to" the aide, "and nobody else". Names could instead be unique, and fixed once someone has joined. Organizers can also disable her account, as they would if her tablet were lost.
 - **Should her account's screen be kept from stray touches?** One touch opens it. A second can sign her out, or land in a password field where her switches only type, and then she needs a helper. It could ask for her password first, or go back to her inbox by itself.
 
 ## Rules that must always hold
@@ -22,11 +21,16 @@ One server is one household, and nobody gets in without an invitation. Whoever r
 7. Only she can change how her buttons behave, or what the app has learned about her.
 8. An answer adds one to that reply's count for that question. Nothing else changes a count, unless she has it forgotten, so counts don't fade.
 9. Her opening or leaving a question changes nothing that any asker is shown, apart from the refusal to take it back.
+10. A name that she has known one person by is never given to another.
 
 ## Other rules
 - A question has up to 100 characters, and 2 to 12 different choices of up to 40.
 - Two questions, or two choices, are the same if they differ only in case, spacing, apostrophes or a closing `?`, `!` or `.`. They're saved and shown with single, plain spaces and straight apostrophes.
 - U+00AD, U+200B, U+200E, U+200F, U+202A to U+202E, U+2060, U+2066 to U+2069 and U+FEFF are dropped from a new question, choice or name, before deciding whether it's empty or the same as another. Its length is counted as it was typed. Joined emoji and flags stay whole.
+- Names are compared as choices are. Inviting or renaming refuses, with the reason, a name that someone else has, even if they're invited or disabled.
+- Any name that a person has had since joining stays theirs, and only they can be given it again. A name that someone loses before joining is free, as when their invitation is withdrawn. The first release kept no record of renames, so names that were given up under it are free too.
+- An organizer who is added at startup gets the first free one of "Organizer", "Organizer 2" and so on.
+- People who already share a name keep it until they're renamed, and the People screen marks them. One who gives it up can't have it back, since she has known someone else by it.
 - A question is the same one whoever asks it, so what she has told Mum about dinner shapes the buttons when Dad asks.
 - Among choices that she has given equally often, an earlier one never takes more presses, and "None of these" counts as last.
 - Each asker may have three questions waiting, and not the same one twice. They see their latest 50 questions, the latest 50 that she has answered, and any other that's waiting.

@@ -38,7 +38,7 @@ pub fn Wording.tidied(self) -> Wording {
   Wording { prompt: tidy(@prompt), choices: @choices.map(choice => Label(tidy(choice))) }
 }
 
-fn tidy(text: Str) -> Text {
+pub fn tidy(text: Str) -> Text {
   var plain = unicode.words(text).join(" ")
   for mark in ["‘", "’", "ʼ", "`", "´"] { plain = plain.replace(mark, "'") }
   plain

@@ -112,7 +112,8 @@ test "the longest names, questions and choices fit on each screen, however wide 
       (signed_in("maya"), signed_in("admin"), largest_wording(sample))
     for index in 0..13 {
       (asker, id) = invited("asker{index}")
-      _ = organizer.send(Server.people.rename(id, Edit.of("asker{index}", filled_with(sample, 30))))
+      name = filled_with("{Char('A' + u8(index))}{sample.repeat(30)}", 30)
+      _ = organizer.send(Server.people.rename(id, Edit.of("asker{index}", name)))
       if index == 0 { reply_to(maya, ask_with(asker, prompt, choices), choices[0]) }
       _ = ask_with(asker, prompt, choices)
     }

@@ -10,6 +10,7 @@ import server/password_reset
 import ./account
 import ./account { UserName }
 import ./account_mail
+import ./names
 import ./roles
 import ./roles { Role }
 import ./state { database, State }
@@ -22,7 +23,10 @@ pub fn add_first_organizer() {
     "ADMIN_PASSWORD",
     database,
     Role.organizer.rank(),
-    (draft, organizer) => { draft.state.names.insert(organizer.id, "Organizer") },
+    (draft, organizer) => {
+      name = names.for_new_organizer(draft.state, organizer.id)
+      draft.state.names.insert(organizer.id, name)
+    },
   )
 }
 
@@ -34,6 +38,7 @@ pub data Person {
   is_answerer: Bool,
   is_invited: Bool,
   is_disabled: Bool,
+  shares_name: Bool,
   may_change: Bool,
 }
 
@@ -46,6 +51,7 @@ export query list(staff: Staff) -> List<Person> {
     is_answerer: database.state().answerer_id == member.id,
     is_invited: member.invited,
     is_disabled: member.disabled,
+    shares_name: names.is_shared(database.state(), account.name_of(database.state(), member.id)),
     may_change: member.id != staff.id,
   })
 }
@@ -71,7 +77,7 @@ data Invitation { name: UserName, email: Text, purpose: Purpose }
 Invitation is backend.Change {
   fn save(self, staff: Staff, edit db: State, edit tx: Tx) {
     member = password_reset.invite(edit tx, @email, members.as_staff(staff), database)
-    db.names.put(member.id, @name)
+    _ = names.give(edit db, tx.members, member.id, @name)
     if @purpose is :ask { return }
     if db.answerer_id is some(her_id) and her_id != member.id {
       fail calls.forbidden("Only one person answers, and that's {account.name_of(db, her_id)}.")
@@ -89,18 +95,22 @@ fn set_answerer(edit db: State, id: Text?) {
   db.answerer_id = id
 }
 
-// Removes someone who hasn't accepted, which ends their link and frees their address.
+// Removes someone who hasn't accepted, which ends their link and frees their address and name.
 export mutation withdraw(staff: Staff, edit db: State, edit tx: Tx, id: Text) {
   members.withdraw_invitation(edit tx, id, members.as_staff(staff), database)
   db.names.remove(id)
   if db.answerer_id == id { set_answerer(edit db, none) }
 }
 
-export mutation rename(_: Staff, edit db: State, id: Text, name: Edit<UserName>) -> UserName {
+export mutation rename(
+  _: Staff,
+  edit db: State,
+  edit tx: Tx,
+  id: Text,
+  name: Edit<UserName>,
+) -> UserName {
   saved = db.names.get(id) else fail calls.not_found("That person's invitation was withdrawn.")
-  new_name = name.over(saved)
-  db.names.put(id, new_name)
-  new_name
+  names.give(edit db, tx.members, id, name.over(saved))
 }
 
 export mutation set_role(staff: Staff, edit _db: State, edit tx: Tx, id: Text, role: Role) {

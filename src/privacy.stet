@@ -14,11 +14,12 @@ import ./state { State }
 // is arranged.
 spec fn look_alike(a: State, b: State, viewer: User) -> Bool {
   // A new table won't compile until it's listed here.
-  State { names, answerer_id, questions, regulars, answers, arrangements, topics: _, pace: _ } = a
+  State { names, former_names, answerer_id, questions, regulars, answers, arrangements, topics: _, pace: _ } = a
 
   answerer_id != viewer.id
     and answerer_id == b.answerer_id
     and identical(names, b.names)
+    and identical(former_names, b.former_names)
     and identical(questions, b.questions)
     and identical(regulars, b.regulars)
     and arrangements.size() == b.arrangements.size()

@@ -1,11 +1,21 @@
 // The rows that the server saves.
 import server/store
 import ../share/arrangement { Slot, is_fair, is_reachable }
-import ../share/wording { Label, Wording, has_words }
+import ../share/wording { Label, Wording, has_words, key_of, tidy }
 import ./habit { Habit }
 
 // It has to fit on one of her buttons.
 pub type UserName = Text where has_words(it, 30), "Enter a name of up to 30 characters."
+
+// Names are compared as choices are.
+pub fn name_key(name: Str) -> Text { key_of(tidy(name)) }
+
+// This isn't unique, since the first release let people share a name.
+pub data NameIndexes { name: store.Index<Text> }
+
+pub NameIndexes is store.Indexes<Text, UserName> {
+  fn add_keys(edit self, _id: Text, name: UserName) { @name.add(name_key(name)) }
+}
 
 pub data Question {
   asker_id: Text,

@@ -1,15 +1,37 @@
 // What `State.rules` asks of each change.
+import server/members { Members }
 import server/private_rows { Reader }
 import ../share/arrangement { Slot, is_easiest_first }
 import ../share/wording { Wording, key_of, none_of_these }
 import ./habit { Habit }
-import ./rows { Question }
+import ./names
+import ./rows { Question, name_key }
 import ./state { State }
 
 // She goes by a name to know who will hear an answer, so nobody may change their own. The first
 // organizer's account is made along with its name.
 pub fn keeps_names(before: State, after: State, user_id: Str) -> Bool {
   after.names.all_changes(before.names, (id, old_name, _) => id == user_id and old_name is none)
+}
+
+// The test of `after` is for a change that gives one name to two people at once.
+pub fn gives_free_names(before: State, after: State) -> Bool {
+  after.names.all_changes(before.names, (id, old_name, new_name) => {
+    name = new_name else return true
+    old_name == name or (names.is_free_for(before, id, name) and names.is_free_for(after, id, name))
+  })
+}
+
+// A name is only removed along with its invitation.
+pub fn remembers_names(before: State, after: State, accounts: Members) -> Bool {
+  are_kept = after.former_names.all_changes(before.former_names, (_, _, name) => name is not none)
+  are_kept and after.names.all_changes(before.names, (id, old_name, new_name) => {
+    former = old_name else return true
+    new_name is none
+      or new_name == former
+      or accounts.get(id)?.invited == true
+      or after.former_names.has((name_key(former), id))
+  })
 }
 
 pub fn keeps_regulars(before: State, after: State, user_id: Str) -> Bool {

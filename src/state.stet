@@ -8,11 +8,18 @@ import ../share/pace { Pace }
 import ../share/wording { key_of }
 import ./habit { Habit }
 import ./roles { Role }
-import ./rows { Answer, Arrangement, Question, QuestionIndexes, Regular, Topic, UserName }
+import ./rows {
+  Answer, Arrangement, NameIndexes, Question, QuestionIndexes, Regular, Topic, UserName,
+}
 import ./rules
 
 pub type State {
-  pub names: store.Table<Text, UserName> = store.Table(),  // by user id
+  // by user id
+  pub names: store.Table<Text, UserName, store.InMemory, NameIndexes> = store.Table(),
+
+  // What people were called before a rename, if they had joined. By `name_key`, and then user id.
+  pub former_names: store.Table<(Text, Text), UserName> = store.Table(),
+
   pub answerer_id: Text? = none,  // This is none until she has been invited.
   pub questions: store.Table<Text, Question, store.InMemory, QuestionIndexes> = store.Table(),
   pub regulars: store.Table<Text, Regular> = store.Table(),  // by the `key_of` its prompt
@@ -56,6 +63,7 @@ pub State is saved_state.Stored {
     // A new table won't compile until it's listed here.
     State {
       names: _,
+      former_names: _,
       answerer_id,
       questions,
       regulars: _,
@@ -76,6 +84,18 @@ pub State is saved_state.Stored {
       "a regular question is its author's",
       is_organizer or rules.keeps_regulars(before, after, tx.user_id),
     )
+
+    one_each = tx.keeps_rule(
+      "nobody is given a name that is, or was, someone else's",
+      rules.gives_free_names(before, after),
+    )
+    proved require one_each
+
+    remembered = tx.keeps_rule(
+      "a name that someone has had since joining stays theirs",
+      rules.remembers_names(before, after, tx.members),
+    )
+    proved require remembered
 
     in_her_place = tx.keeps_rule(
       "an organizer says who answers, and nobody takes her place once she has",

@@ -58,9 +58,32 @@ fn is_allowed(user_id: Str, before: State = household(), make_edit: fn(edit Stat
   tx.broken_rule is none
 }
 
+fn rename_ann(edit db: State) {
+  db.former_names.put(("ann", "ann"), "Ann")
+  db.names.put("ann", "Mum")
+}
+
 test "only an organizer changes a name" {
-  expect is_allowed("organizer", db => db.names.put("ann", "Mum"))
-  expect not is_allowed(each("ann", "bo"), db => db.names.put("ann", "Mum"))
+  expect is_allowed("organizer", db => rename_ann(edit db))
+  expect not is_allowed(each("ann", "bo"), db => rename_ann(edit db))
+}
+
+test "nobody is given a name that is, or was, someone else's" {
+  var before = household()
+  rename_ann(edit before)
+  expect is_allowed("organizer", before, db => db.names.put("bo", "Bo"))
+  expect not is_allowed("organizer", before, db => db.names.put("bo", each("mum", "ANN")))
+  expect not is_allowed("organizer", db => {
+    for id in ["bo", "cy"] { db.names.put(id, "Bo") }
+  })
+}
+
+test "a name that someone has had since joining stays theirs" {
+  expect not is_allowed("organizer", db => db.names.put("ann", "Mum"))
+
+  var before = household()
+  rename_ann(edit before)
+  expect not is_allowed("organizer", before, db => db.former_names.remove(("ann", "ann")))
 }
 
 test "an organizer says who answers, and nobody takes her place once she has" {

@@ -47,7 +47,7 @@ FakeServer is Server {
   }
 }
 
-fn json(status: Int, body: Str) -> TestResponse {
+pub fn json(status: Int, body: Str) -> TestResponse {
   TestResponse { status, body, headers: [("content-type", "application/json")] }
 }
 

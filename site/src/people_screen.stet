@@ -69,6 +69,9 @@ view PersonRow(person: Person) {
           if person.role is :organizer { <span class="badge">"Organizer"</span> }
           if person.is_invited { <span class="badge warning">"Invited"</span> }
           if person.is_disabled { <span class="badge danger">"Disabled"</span> }
+          if person.shares_name {
+            <span class="badge danger">"Same name as someone else"</span>
+          }
         </p>
         <small>{person.email}</small>
       </div>
