@@ -4,6 +4,7 @@ import server/scenarios { wait }
 import ../share/pace { Pace }
 import ./account { joined, signed_in }
 import ./answering { ask_dinner, reply_to }
+import ./inbox_scenes { heading }
 import ./main { play }
 import ./people
 import ./preferences
@@ -81,5 +82,39 @@ test "if her session ends on one of those screens, the keys go to the form that 
     tab.type("Password", "")
     for key in ["1", "space", "2"] { tab.press(key) }
     expect tab.value("Password") == "1 2"
+  })
+}
+
+test "she's back a minute after touching a password field, where her switches only type" {
+  play(() => {
+    _ = ask_dinner(joined("mum"))
+    tab = signed_in("maya").open_tab("/inbox")
+    tab.tap("Your account")
+    wait(20s)
+    tab.tap("New password")
+    for key in ["space", "1", "2", "enter", "1", "left", "right", "2", "enter", "space", "enter"] {
+      wait(5s)
+      tab.press(key)
+    }
+
+    wait(4500ms)
+    expect tab.address() == "/account"
+    wait(1s)
+    expect tab.address() == "/inbox"
+
+    wait(1s)
+    tab.press("space")
+    expect heading(tab) == "What's for dinner?"
+    expect signed_in("maya").send(Server.account.me()).is_answerer
+  })
+}
+
+test "a stray touch on “Sign out” leaves her signed in" {
+  play(() => {
+    tab = signed_in("maya").open_tab("/inbox")
+    tab.tap("Your account")
+    tab.tap("Sign out")
+    tab.visit("/inbox")
+    expect heading(tab) == "Nothing is waiting"
   })
 }
