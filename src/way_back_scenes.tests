@@ -6,7 +6,7 @@ import ./account { joined, signed_in }
 import ./answering { ask_dinner, reply_to }
 import ./inbox_scenes { heading }
 import ./main { play }
-import ./people
+import ./people { id_of }
 import ./preferences
 
 with scenarios, test_tabs
@@ -116,5 +116,67 @@ test "a stray touch on “Sign out” leaves her signed in" {
     tab.tap("Sign out")
     tab.visit("/inbox")
     expect heading(tab) == "Nothing is waiting"
+  })
+}
+
+// `screen` writes a button or a link as [Name] or [Name: text], and a field as <Name: "text">.
+fn controls_on(tab: BrowserTab) -> List<Text> {
+  var names = List<Text>()
+  for part in tab.screen().replace("<", "[").replace(">", "]").split('[') {
+    (written, some(_)) = part.cut(']') else continue
+    name = written.cut_last(':').0.cut(',').0
+    if tab.count(name) == 1 { names.push(name) }
+  }
+
+  names
+}
+
+table Switch | key: Str {
+  space      | "space"
+  enter      | "enter"
+  one        | "1"
+  two        | "2"
+  left       | "left"
+  right      | "right"
+}
+
+table Screen | address: Str | has_fields: Bool {
+  account    | "/account"   | true
+  people     | "/people"    | true
+  favorites  | "/favorites" | false
+  buttons    | "/buttons"   | false
+}
+
+// A touch picks its control by counting from the end of the screen.
+type Stray = touch(u8) | press(Switch)
+type Strays = List<Stray> where 1 <= it.size <= 8
+
+test "whatever she touches, she stays signed in, and gets back by waiting or with a switch" (
+  first: Screen,
+  strays: Strays,
+  switch: Switch,
+) {
+  set_time_limit(5m)
+  play(() => {
+    organizer = signed_in("admin")
+    organizer.send(Server.people.set_role(id_of(organizer, "maya"), :organizer))
+    tab = open_with_a_favorite(first.address)
+    for stray in strays {
+      wait(1s)
+      match stray {
+        :touch(number) => {
+          controls = controls_on(tab).reversed()
+          tab.click(controls[number % controls.size])
+        }
+        :press(pressed) => tab.press(pressed.key)
+      }
+    }
+
+    wait(61s)
+    if Screen.all.any(it => it.address == tab.address() and not it.has_fields) {
+      tab.press(switch.key)
+    }
+
+    expect tab.address() == "/inbox" and heading(tab) == "Nothing is waiting"
   })
 }
