@@ -1,7 +1,7 @@
 # Notes
 
 ## Open questions
-- **Should her account's screen be kept from stray touches?** One touch opens it. A second can sign her out, or land in a password field where her switches only type, and then she needs a helper. It could ask for her password first, or go back to her inbox by itself.
+None.
 
 ## Rules that must always hold
 One server is one household, and nobody gets in without an invitation. Whoever reads her mailbox, holds her tablet or runs the server is trusted.
@@ -22,6 +22,7 @@ One server is one household, and nobody gets in without an invitation. Whoever r
 8. An answer adds one to that reply's count for that question. Nothing else changes a count, unless she has it forgotten, so counts don't fade.
 9. Her opening or leaving a question changes nothing that any asker is shown, apart from the refusal to take it back.
 10. A name that she has known one person by is never given to another.
+11. No stray touches leave her signed out, or unable to get back to her inbox with her switches or by waiting.
 
 ## Other rules
 - A question has up to 100 characters, and 2 to 12 different choices of up to 40.
@@ -42,6 +43,8 @@ One server is one household, and nobody gets in without an invitation. Whoever r
 - The inbox holds still from her first press, unless every question on her buttons has gone. Each button shows up to six questions, and any others come into view as she presses.
 - When her buttons appear or change without her, a press that's under way is ignored. So is one that follows as closely as a tremor would.
 - Either switch brings her back to her inbox from Favorites or Buttons, whatever she has touched there. A helper who presses Tab has the keys until the next touch.
+- Her account's screen, and People if she's an organizer, go back to her inbox after 60 seconds with no touch and no key but her switches' keys. What was typed is dropped. They stay put while she's being signed in again.
+- Signing her out takes her password, which her browser is asked never to fill in there. Askers sign out with one click.
 - A refusal is shown to her until her next press, or for 20 seconds. If it's holding up a reply, it stays.
 - Waiting sends the reply that she has reached, unless she has turned that off.
 - The countdown to sending stops while either button is down, even by a tremor, and then starts again.

@@ -34,3 +34,10 @@ export mutation change_password(
 ) {
   backend.change_password(edit session, user, old_password, new_password, database, (_, _) => {})
 }
+
+// Her page calls this before it signs her out.
+export mutation confirm_password(edit session: Session, user: User, password: Password) {
+  safe to repeat
+
+  backend.confirm_password(session.request, user, password, database)
+}

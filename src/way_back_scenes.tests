@@ -119,6 +119,11 @@ test "a stray touch on “Sign out” leaves her signed in" {
   })
 }
 
+fn make_her_an_organizer() {
+  organizer = signed_in("admin")
+  organizer.send(Server.people.set_role(id_of(organizer, "maya"), :organizer))
+}
+
 // `screen` writes a button or a link as [Name] or [Name: text], and a field as <Name: "text">.
 fn controls_on(tab: BrowserTab) -> List<Text> {
   var names = List<Text>()
@@ -158,8 +163,7 @@ test "whatever she touches, she stays signed in, and gets back by waiting or wit
 ) {
   set_time_limit(5m)
   play(() => {
-    organizer = signed_in("admin")
-    organizer.send(Server.people.set_role(id_of(organizer, "maya"), :organizer))
+    make_her_an_organizer()
     tab = open_with_a_favorite(first.address)
     for stray in strays {
       wait(1s)
@@ -178,5 +182,77 @@ test "whatever she touches, she stays signed in, and gets back by waiting or wit
     }
 
     expect tab.address() == "/inbox" and heading(tab) == "Nothing is waiting"
+  })
+}
+
+test "a helper who keeps typing or touching isn't sent away, and what they leave is dropped" {
+  set_time_limit(5m)
+  (address, field) = each(("/account", "New password"), ("/people", "Their name"))
+  by_touch = each(false, true)
+  play(() => {
+    make_her_an_organizer()
+    tab = signed_in("maya").open_tab(address)
+    tab.type(field, "a")
+    for _ in 0..6 {
+      wait(30s)
+      if by_touch { tab.click(css("h1")) } else { tab.press("a") }
+    }
+
+    wait(59s)
+    expect tab.address() == address and tab.value(field) == if by_touch { "a" } else { "aaaaaaa" }
+    wait(2s)
+    expect tab.address() == "/inbox" and not tab.is_visible("Dismiss")
+
+    if each(true, false) { tab.back() } else { tab.visit(address) }
+    expect tab.value(field) == "" and not tab.is_visible("Dismiss")
+  })
+}
+
+test "a rename that's left half typed is dropped too" {
+  play(() => {
+    make_her_an_organizer()
+    tab = signed_in("maya").open_tab("/people")
+    tab.click("Rename Organizer")
+    tab.type("Name", "Grandad")
+    wait(61s)
+    expect tab.address() == "/inbox"
+    tab.click("People")
+    expect not tab.screen().contains("Grandad")
+    tab.click("Rename Organizer")
+    expect tab.value("Name") == "Organizer"
+  })
+}
+
+test "waiting sends nobody else away, nor her from a screen where her switches work" {
+  (name, address) = each(("admin", "/account"), ("admin", "/people"), ("maya", "/buttons"))
+  play(() => {
+    tab = signed_in(name).open_tab(address)
+    wait(5m)
+    expect tab.address() == address
+  })
+}
+
+test "nor a helper who is signing her in again" {
+  play(() => {
+    (tab, organizer) = (signed_in("maya").open_tab("/account"), signed_in("admin"))
+    organizer.send(Server.people.set_disabled(id_of(organizer, "maya"), true))
+    wait(10s)
+    tab.type("Email", "maya@example.com")
+    wait(5m)
+    expect tab.address() == "/account" and tab.value("Email") == "maya@example.com"
+  })
+}
+
+test "if her minute runs out in an outage, her switches work once that's over" {
+  play(() => {
+    _ = ask_dinner(joined("mum"))
+    tab = signed_in("maya").open_tab("/account")
+    tab.click("New password")
+    tab.set_network(:offline)
+    wait(3m)
+    tab.set_network(:ok)
+    wait(1m)
+    tab.press("space")
+    expect tab.address() == "/inbox" and heading(tab) == "What's for dinner?"
   })
 }

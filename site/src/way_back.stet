@@ -1,4 +1,6 @@
-// A stray touch can take her to another screen, so either of her buttons brings her back.
+// A stray touch can take her to another screen, so either of her buttons brings her back. Where they
+// can't, waiting does.
+import browser
 import icons { Icon }
 import router
 import ./switches { side_for_key, switch_keys }
@@ -9,11 +11,11 @@ var is_tabbing = false
 
 pub fn set_tabbing(is_so: Bool) { @is_tabbing = is_so }
 
-// Like the form for signing in again, these have fields where her keys can't be told from typing.
+// These have fields where her keys can't be told from typing.
 const typed_screens: List<Text> = ["account", "people"]
 
 pub view WayBack() {
-  live is_typed_in = Server.session_ended or typed_screens.has(router.segments().first() else "")
+  live is_typed_in = typed_screens.has(router.segments().first() else "")
 
   <button
     id="hears-switches"
@@ -29,8 +31,39 @@ pub view WayBack() {
     <Icon name={icons.inbox}/>
     "Back to my inbox"
   </button>
-  if not @is_tabbing and not @is_typed_in {
+  if Server.session_ended {
+    // The keys, and the time, belong to whoever is signing her in again.
+  } else if @is_typed_in {
+    <WaitingLeadsBack/>
+  } else if not @is_tabbing {
     for name in switch_keys key name { <KeyLeadsBack name={name}/> }
+  }
+}
+
+// Her switches don't put this off, since she'll be trying them.
+view WaitingLeadsBack() {
+  var signs_of_use = 0
+
+  task listen {
+    document.on_pointerdown(_ => @signs_of_use += 1, capture: true)
+    document.on_keydown(
+      event => if side_for_key(event.key) is none { @signs_of_use += 1 },
+      capture: true,
+    )
+    await until false
+  }
+
+  task go_back {
+    restart on @signs_of_use
+
+    await sleep(60s)
+
+    // What was typed would otherwise be quoted on her inbox, in a notice that she can't dismiss.
+    for element in document.query_selector_all("form").list() {
+      if element.as<HTMLFormElement>() is some(form) { await form.reset() }
+    }
+
+    router.push("/inbox")
   }
 }
 
