@@ -44,7 +44,7 @@ One server is one household, and nobody gets in without an invitation. Whoever r
 - When her buttons appear or change without her, a press that's under way is ignored. So is one that follows as closely as a tremor would.
 - Either switch brings her back to her inbox from Favorites or Buttons, whatever she has touched there. A helper who presses Tab has the keys until the next touch.
 - Her account's screen, and People if she's an organizer, go back to her inbox after 60 seconds with no touch and no key but her switches' keys. What was typed is dropped. They stay put while she's being signed in again.
-- Signing her out takes her password, which her browser is asked never to fill in there. Askers sign out with one click.
+- Signing her out takes her password, which her browser is asked never to fill in there. Someone who chooses their own password on her device is taken to that form. Askers sign out with one click.
 - A refusal is shown to her until her next press, or for 20 seconds. If it's holding up a reply, it stays.
 - Waiting sends the reply that she has reached, unless she has turned that off.
 - The countdown to sending stops while either button is down, even by a tremor, and then starts again.

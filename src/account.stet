@@ -20,6 +20,11 @@ export query me(user: User, db: State) -> Me {
   }
 }
 
+// Unlike `me`, this doesn't refuse a visitor.
+export query is_answerer(user: User?, db: State) -> Bool by anyone {
+  user is some(caller) and access.is_answerer(db, caller)
+}
+
 export mutation sign_in(edit session: Session, email: Text, password: Password) by anyone {
   safe to repeat
 

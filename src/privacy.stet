@@ -44,6 +44,7 @@ pub fn reads_agree(a: State, b: State, viewer: User, now: Now) -> ProofOnly<Bool
 
   first = (
     outcome(() => account.me(viewer, a)),
+    outcome(() => account.is_answerer(viewer, a)),
     outcome(() => regulars.list(viewer, a)),
     outcome(() => answering.inbox(viewer, a, now)),
     outcome(() => preferences.favorites(viewer, a)),
@@ -51,6 +52,7 @@ pub fn reads_agree(a: State, b: State, viewer: User, now: Now) -> ProofOnly<Bool
   )
   second = (
     outcome(() => account.me(viewer, b)),
+    outcome(() => account.is_answerer(viewer, b)),
     outcome(() => regulars.list(viewer, b)),
     outcome(() => answering.inbox(viewer, b, now)),
     outcome(() => preferences.favorites(viewer, b)),

@@ -1,5 +1,6 @@
 // A form that asks for a link by email, and the form that a reset link or an invitation opens.
 import router
+import ../../src/account
 import ../../src/reset
 import ./layout { Field, Lobby }
 
@@ -35,8 +36,7 @@ view ChoosePassword() at "/reset" in Lobby {
   <h1>"Choose a password"</h1>
   if @is_set and router.fragment().is_empty() {
     <p role="status">"Your password has been set."</p>
-    // Someone else may be signed in on this browser.
-    <button class="primary" autofocus on.click={Server.sign_out("/")}>"Sign in with it"</button>
+    <button class="primary" autofocus on.click={await make_way()}>"Sign in with it"</button>
   } else {
     <form
       class="card"
@@ -51,4 +51,9 @@ view ChoosePassword() at "/reset" in Lobby {
       <a href="/forgot-password">"Get a new link"</a>
     </form>
   }
+}
+
+// Someone else may be signed in on this browser. If it's her, signing out takes her password.
+fn make_way() {
+  if await Server.account.is_answerer() { router.push("/account") } else { Server.sign_out("/") }
 }
