@@ -65,6 +65,25 @@ test "nor can anyone who has had answers of their own, before it and after" {
   })
 }
 
+test "nobody can tell that she has opened or left a question, except by taking it back" {
+  set_time_limit(5m)
+  is_leaving = each(false, true)
+  two_worlds.run(play, except: ["POST /_calls/asking/take_back"], worlds => {
+    (maya, mum, dad, organizer) =
+      (signed_in("maya"), joined("mum"), joined("dad"), signed_in("admin"))
+    (id, _) = (ask_dinner(mum), ask_dinner(dad))
+    if is_leaving { maya.send(Server.answering.open(id)) }
+    call = if is_leaving { Server.answering.leave(id) } else { Server.answering.open(id) }
+    _ = worlds.secretly(
+      owner: copy maya,
+      outsiders: [copy mum, dad, organizer, anonymous()],
+      () => maya.post_call(call),
+    )
+
+    _ = ask_with(mum, "Tea?", ["Yes", "No"])
+  })
+}
+
 test "no other asker can tell what was asked, unless it's shared" {
   set_time_limit(5m)
   two_worlds.run(play, worlds => {

@@ -1,5 +1,6 @@
 // An asker's own questions. Nothing here depends on her habits, so no reply or refusal can give
-// away what she has told someone else.
+// away what she has told someone else. Only `take_back` looks at which question she has open, since
+// an asker who saw her open one could time her answer.
 import calls
 import server/backend { Now, Tx, User }
 import ../share/patience { Patience }
@@ -9,7 +10,7 @@ import ./regulars
 import ./rows { Question, Questions }
 import ./state { State }
 
-pub type Progress = waiting(until: Moment) | open | answered(reply: Text, at: Moment) | out_of_time
+pub type Progress = waiting(until: Moment) | answered(reply: Text, at: Moment) | out_of_time
 
 pub data SentQuestion { key id: Text, wording: Wording, asked_at: Moment, progress: Progress }
 
@@ -55,7 +56,6 @@ fn progress_of(db: State, user: User, id: Str, deadline: Moment, now: Moment) ->
     return :answered(answer.reply, answer.given_at)
   }
 
-  if db.is_open(id) { return :open }
   if now < deadline { :waiting(deadline) } else { :out_of_time }
 }
 

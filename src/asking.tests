@@ -65,7 +65,8 @@ test "an asker follows a question to its answer, and asks it again" with test_ta
     expect tab.texts(css(".sent .offered")) == ["Soup · Fish · Curry · Pasta"]
     expect tab.has_text(css(".sent .status"), "Waiting")
     maya.send(Server.answering.open(id))
-    expect becomes_true(5s, () => tab.texts(css(".sent .status")) == ["She has it open"])
+    wait(5s)
+    expect tab.has_text(css(".sent .status"), "Waiting")
     maya.send(Server.answering.answer(id, "Curry"))
     expect becomes_true(5s, () => tab.texts(css(".sent .reply")) == ["Curry"])
     tab.resize(390, 800)
@@ -81,6 +82,31 @@ test "an asker follows a question to its answer, and asks it again" with test_ta
     wait(2m)
     expect tab.texts(css(".sent .status"))
       == ["Ran out of time. Asked 1 hour ago", "Answered 1 hour ago"]
+  })
+}
+
+test "an asker can't see her open or leave a question, even as it runs out" with test_tabs {
+  play(() => {
+    (maya, dad) = (signed_in("maya"), joined("dad"))
+    id = ask_with(dad, "Dinner?", ["Pasta", "Soup"], :hour)
+    tab = dad.open_tab("/")
+    wait(5s)
+    (listed, shown, received) = (dad.send(Server.asking.mine()), tab.screen(), tab.received_text())
+    for call in [Server.answering.open(id), Server.answering.leave(id), Server.answering.open(id)] {
+      maya.send(call)
+      wait(2s)
+      expect dad.send(Server.asking.mine()) == listed
+      expect tab.screen() == shown and tab.received_text() == received
+    }
+
+    tab.click("Take back Dinner?")
+    expect tab.screen().contains("She's answering it now, so it can't be taken back.")
+    wait(61m)
+    expect tab.texts(css(".sent .status")) == ["Ran out of time. Asked 1 hour ago"]
+
+    maya.send(Server.answering.answer(id, "Pasta"))
+    expect dad.send(Server.asking.mine())[0].progress is :answered("Pasta", _)
+    expect becomes_true(1s, () => tab.texts(css(".sent .reply")) == ["Pasta"])
   })
 }
 

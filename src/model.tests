@@ -169,12 +169,10 @@ fn Model.check_asker(self, asker: Asker) {
   theirs = @asked.filter(it => it.asker == asker).reversed()
   expect sent.map(it => copy it.id) == theirs.map(it => copy it.id)
   for i, question in theirs {
-    is_open = @open_id == question.id
     expect match sent[i].progress {
       :answered(reply, _) => question.reply == reply
-      :open => is_open
-      :waiting(_) => not is_open and question.is_waiting()
-      :out_of_time => not is_open and question.reply is none and question.hours_left <= 0
+      :waiting(_) => question.is_waiting()
+      :out_of_time => question.reply is none and question.hours_left <= 0
     }
   }
 }

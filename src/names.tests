@@ -7,7 +7,6 @@ import server/scenarios { TestClient, anonymous, checkpoint, start }
 import ./account { joined, mailed_code, signed_in }
 import ./main { play }
 import ./people { id_of, invited }
-import ./reset
 
 with scenarios
 

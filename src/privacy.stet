@@ -1,5 +1,6 @@
-// Proves that what an asker is sent doesn't depend on what she has told anyone else. Nothing calls
-// this code. Each function makes a call in two households that `look_alike` to that asker.
+// Proves that what an asker is sent doesn't depend on what she has told anyone else, or on which
+// question she has open. Nothing calls this code. Each function makes a call in two households that
+// `look_alike` to that asker, and shows that they still do.
 import server/backend { Now, Tx, User }
 import ../share/patience { Patience }
 import ../share/wording { Label, Prompt, Wording }
@@ -10,11 +11,21 @@ import ./preferences
 import ./regulars
 import ./state { State }
 
-// The two may differ in her answers to everyone else, in her habits, and in how the open question
-// is arranged.
+// The two may differ in her answers to everyone else, in her habits, and in which question she has
+// open, if any.
 spec fn look_alike(a: State, b: State, viewer: User) -> Bool {
   // A new table won't compile until it's listed here.
-  State { names, former_names, answerer_id, questions, regulars, answers, arrangements, topics: _, pace: _ } = a
+  State {
+    names,
+    former_names,
+    answerer_id,
+    questions,
+    regulars,
+    answers,
+    arrangements: _,
+    topics: _,
+    pace: _,
+  } = a
 
   answerer_id != viewer.id
     and answerer_id == b.answerer_id
@@ -22,14 +33,18 @@ spec fn look_alike(a: State, b: State, viewer: User) -> Bool {
     and identical(former_names, b.former_names)
     and identical(questions, b.questions)
     and identical(regulars, b.regulars)
-    and arrangements.size() == b.arrangements.size()
-    and (every id: Text { arrangements.has(id) == b.arrangements.has(id) })
     and (every id: Text { answers.has(id) == b.answers.has(id) })
     and every id: Text {
       if answers.row(id)?.owner == viewer.id or b.answers.row(id)?.owner == viewer.id {
         answers.row(id) == b.answers.row(id)
       }
     }
+}
+
+// It may still be arranged differently in each.
+spec fn have_same_open(a: State, b: State) -> Bool {
+  a.arrangements.size() == b.arrangements.size()
+    and every id: Text { a.arrangements.has(id) == b.arrangements.has(id) }
 }
 
 type Outcome<T, E> = replied(T) | refused(E)
@@ -82,7 +97,7 @@ pub fn answering_agrees(
   reply_a: Label,
   reply_b: Label,
 ) -> ProofOnly<Bool> fails nothing {
-  proved require look_alike(a, b, viewer)
+  proved require look_alike(a, b, viewer) and have_same_open(a, b)
   proved require reply_a == reply_b
     or (a.questions.row(id) is some(asked)
       and asked.asker_id != viewer.id
@@ -94,7 +109,7 @@ pub fn answering_agrees(
   second = outcome(() => answering.answer(caller, edit b, edit tx, id, reply_b))
   prove (first is :replied(_)) == (second is :replied(_))
   prove identical(a.questions, b.questions)
-  proof_only(identical(first, second) and look_alike(a, b, viewer))
+  proof_only(identical(first, second) and look_alike(a, b, viewer) and have_same_open(a, b))
 }
 
 pub fn opening_agrees(
@@ -105,12 +120,12 @@ pub fn opening_agrees(
   caller: User,
   id: Text,
 ) -> ProofOnly<Bool> fails nothing {
-  proved require look_alike(a, b, viewer)
+  proved require look_alike(a, b, viewer) and have_same_open(a, b)
   claim result
 
   first = outcome(() => answering.open(caller, edit a, edit tx, id))
   second = outcome(() => answering.open(caller, edit b, edit tx, id))
-  proof_only(identical(first, second) and look_alike(a, b, viewer))
+  proof_only(identical(first, second) and look_alike(a, b, viewer) and have_same_open(a, b))
 }
 
 pub fn leaving_agrees(
@@ -120,12 +135,36 @@ pub fn leaving_agrees(
   caller: User,
   id: Text,
 ) -> ProofOnly<Bool> fails nothing {
-  proved require look_alike(a, b, viewer)
+  proved require look_alike(a, b, viewer) and have_same_open(a, b)
   claim result
 
   first = outcome(() => answering.leave(caller, edit a, id))
   second = outcome(() => answering.leave(caller, edit b, id))
-  proof_only(identical(first, second) and look_alike(a, b, viewer))
+  proof_only(identical(first, second) and look_alike(a, b, viewer) and have_same_open(a, b))
+}
+
+// Whether she opens or leaves a question, or neither, the household looks the same.
+pub fn opening_is_unseen(
+  edit db: State,
+  edit tx: Tx,
+  viewer: User,
+  caller: User,
+  id: Text,
+) -> ProofOnly<Bool> fails nothing {
+  proved require db.answerer_id != viewer.id
+  claim look_alike(old db, db, viewer)
+
+  _ = outcome(() => answering.open(caller, edit db, edit tx, id))
+  proof_only(true)
+}
+
+pub fn leaving_is_unseen(edit db: State, viewer: User, caller: User, id: Text) -> ProofOnly<Bool>
+    fails nothing {
+  proved require db.answerer_id != viewer.id
+  claim look_alike(old db, db, viewer)
+
+  _ = outcome(() => answering.leave(caller, edit db, id))
+  proof_only(true)
 }
 
 pub fn forgetting_agrees(
@@ -137,6 +176,7 @@ pub fn forgetting_agrees(
 ) -> ProofOnly<Bool> fails nothing {
   proved require look_alike(a, b, viewer)
   claim result
+  claim if have_same_open(old a, old b) { have_same_open(a, b) }
 
   first = outcome(() => preferences.forget(caller, edit a, prompt))
   second = outcome(() => preferences.forget(caller, edit b, prompt))
@@ -156,6 +196,7 @@ pub fn asking_agrees(
 ) -> ProofOnly<Bool> fails nothing {
   proved require look_alike(a, b, viewer) and identical(tx_a, tx_b)
   claim result
+  claim if have_same_open(old a, old b) { have_same_open(a, b) }
 
   first = outcome(() => asking.ask(caller, edit a, edit tx_a, wording, patience, is_shared))
   second = outcome(() => asking.ask(caller, edit b, edit tx_b, wording, patience, is_shared))
@@ -164,6 +205,7 @@ pub fn asking_agrees(
   proof_only(identical(first, second) and look_alike(a, b, viewer))
 }
 
+// This is the one call that tells an asker whether she has their question open.
 pub fn taking_back_agrees(
   edit a: State,
   edit b: State,
@@ -172,7 +214,9 @@ pub fn taking_back_agrees(
   id: Text,
 ) -> ProofOnly<Bool> fails nothing {
   proved require look_alike(a, b, viewer)
+  proved require a.is_open(id) == b.is_open(id) or a.questions.row(id)?.asker_id != caller.id
   claim result
+  claim if have_same_open(old a, old b) { have_same_open(a, b) }
 
   first = outcome(() => asking.take_back(caller, edit a, id))
   second = outcome(() => asking.take_back(caller, edit b, id))
@@ -188,6 +232,7 @@ pub fn unsharing_agrees(
 ) -> ProofOnly<Bool> fails nothing {
   proved require look_alike(a, b, viewer)
   claim result
+  claim if have_same_open(old a, old b) { have_same_open(a, b) }
 
   first = outcome(() => regulars.remove(caller, edit a, prompt))
   second = outcome(() => regulars.remove(caller, edit b, prompt))

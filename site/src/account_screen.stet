@@ -14,7 +14,9 @@ view AccountScreen() at "/account" in Shell {
   <main class="flow narrow">
     <header>
       <h1>"Your account"</h1>
-      if not @me.is_answerer { <button on.click={Server.sign_out("/")}>"Sign out"</button> }
+      if not @me.is_answerer {
+        <button on.click={Server.sign_out("/")}>"Sign out"</button>
+      }
     </header>
     <form
       class="card"

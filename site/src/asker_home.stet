@@ -54,7 +54,6 @@ view SentCard(question: SentQuestion, on.repeat: Wording) {
         >
           "Take back"
         </button>
-        :open => {}
         else => <button
           class="ghost small end"
           aria-label="Ask again: {@prompt}"
@@ -72,7 +71,6 @@ view Progress(question: SentQuestion) {
     :waiting(until) => <p class="status warning">
       <span>"Waiting. It runs out " <RelativeTime at={until}/></span>
     </p>
-    :open => <p class="status primary">"She has it open"</p>
     :answered(_, at) => <p class="status success">
       <span>"Answered " <RelativeTime at={at} is_past={true}/></span>
     </p>

@@ -1,5 +1,5 @@
-// A stray touch can take her to another screen, so either of her buttons brings her back. Where they
-// can't, waiting does.
+// A stray touch can take her to another screen, so either of her buttons brings her back. Where
+// they can't, waiting does.
 import browser
 import icons { Icon }
 import router
