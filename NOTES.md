@@ -52,5 +52,5 @@ One server is one household, and nobody gets in without an invitation. Whoever r
 - An answer that can't reach the server is sent again by itself, for as long as her page is open.
 - Sharing a regular question shows the household its words and choices, and never an answer. If someone else has shared the same question, theirs stays.
 - Each person may share 50 wordings. Asking with one more to be shared is refused, and nothing is asked. Replacing their own, or ticking the box where someone else's stays, doesn't count. Anyone who already has more keeps them.
-- Disabling someone takes back their unanswered questions, apart from one that she has open. If she leaves that for later, it waits like any other.
+- Disabling someone takes back their unanswered questions, apart from one that she has open. If she leaves that for later, it waits in her inbox like any other. If they're enabled again, it's as if that one had gone too, unless she answers it.
 - A session lasts a year, or until it has gone unused for 30 days.

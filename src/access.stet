@@ -52,9 +52,13 @@ pub fn check_may_ask(db: State, user: User) {
   }
 }
 
+fn may_see(user: User, question: Question) -> Bool {
+  question.asker_id == user.id and question.is_shown_to_asker()
+}
+
 // The user's latest questions with their ids, newest first.
 pub fn own_questions(questions: Questions, user: User, limit: Size) -> List<(Text, Question)> {
-  questions.all_with_key(it => it.asker, user.id).reversed().limit(limit).to_list()
+  questions.all_with_key(it => it.shown_to, user.id).reversed().limit(limit).to_list()
 }
 
 // The user's questions that she answered last, however long ago they were asked.
@@ -71,11 +75,11 @@ pub fn own_waiting_questions(
   user: User,
   now: Moment,
 ) -> List<(Text, Question)> {
-  waiting_at(questions, now).filter(((_, question)) => question.asker_id == user.id)
+  waiting_at(questions, now).filter(((_, question)) => may_see(user, question))
 }
 
 pub fn own_question(db: State, user: User, id: Str) -> Question {
-  if db.questions.get(id) is some(question) and question.asker_id == user.id { return question }
+  if db.questions.get(id) is some(question) and may_see(user, question) { return question }
   fail calls.not_found("That isn't one of your questions, or you've taken it back.")
 }
 

@@ -13,6 +13,7 @@ import ./account_mail
 import ./names
 import ./roles
 import ./roles { Role }
+import ./rows { Question }
 import ./state { database, State }
 
 // If the role went to whoever joined first, a stranger could take over a new server. If no
@@ -137,6 +138,11 @@ export mutation set_disabled(
 fn take_back_questions(edit db: State, asker_id: Str) {
   for id in db.questions.all_with_key(it => it.asker, asker_id).keys() {
     question = db.questions.get(id) else continue
-    if not question.is_answered and not db.is_open(id) { db.questions.remove(id) }
+    if question.is_answered { continue }
+    if db.is_open(id) {
+      db.questions.put(id, Question { ..question, is_orphaned: true })
+    } else {
+      db.questions.remove(id)
+    }
   }
 }

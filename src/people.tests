@@ -115,3 +115,29 @@ test "disabling someone takes back their questions, apart from one that she has 
     expect maya.send(Server.answering.inbox()).waiting.map(it => copy it.id) == [open_id, mums_id]
   })
 }
+
+test "someone who is enabled again can't tell that she had their question open" with scenarios {
+  (is_opened, is_left) = each((false, false), (true, false), (true, true))
+  play(() => {
+    (maya, organizer, (aide, aide_id)) = (signed_in("maya"), signed_in("admin"), invited("aide"))
+    id = ask_dinner(aide)
+    if is_opened { maya.send(Server.answering.open(id)) }
+    for is_disabled in [true, false] {
+      organizer.send(Server.people.set_disabled(aide_id, is_disabled))
+    }
+
+    if is_left { maya.send(Server.answering.leave(id)) }
+
+    back = signed_in("aide")
+    expect back.send(Server.asking.mine()).is_empty()
+    expect back.send(Server.asking.take_back(id)) fails e and e.kind is :not_found
+    for prompt in ["What's for dinner?", "Tea?", "Toast?"] {
+      _ = ask_with(back, prompt, ["Yes", "No"])
+    }
+
+    if is_opened {
+      reply_to(maya, id, "Soup")
+      expect back.send(Server.asking.mine()).last()?.progress is some(:answered("Soup", _))
+    }
+  })
+}

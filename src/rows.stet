@@ -24,11 +24,16 @@ pub data Question {
   deadline: Moment,
   is_answered: Bool = false,
   answered_at: Moment? = none,  // The first release didn't save this.
+  is_orphaned: Bool = false,  // She had it open when its asker was disabled.
 }
+
+// An asker who saw that one of their questions had been spared would know that she had it open.
+pub fn Question.is_shown_to_asker(self) -> Bool { @is_answered or not @is_orphaned }
 
 // `unanswered` is by deadline, so that her inbox skips those that have run out of time.
 pub data QuestionIndexes {
   asker: store.Index<Text>,
+  shown_to: store.Index<Text>,
   unanswered: store.Index<Moment>,
   answered: store.Index<(Text, Moment)>,  // by asker, and then by when it was answered
 }
@@ -36,6 +41,7 @@ pub data QuestionIndexes {
 pub QuestionIndexes is store.Indexes<Text, Question> {
   fn add_keys(edit self, _id: Text, question: Question) {
     @asker.add(question.asker_id)
+    if question.is_shown_to_asker() { @shown_to.add(question.asker_id) }
     if not question.is_answered { @unanswered.add(question.deadline) }
     if question.answered_at is some(time) { @answered.add((question.asker_id, time)) }
   }

@@ -84,7 +84,7 @@ pub fn holds_still(before: State, after: State) -> Bool {
   })
 }
 
-// An organizer takes back the questions of someone whom they disable.
+// An organizer takes back the questions of someone whom they disable, and orphans an open one.
 pub fn keeps_questions(
   before: State,
   after: State,
@@ -97,7 +97,8 @@ pub fn keeps_questions(
     (some(removed), none) =>
       (removed.asker_id == user_id or is_organizer) and not removed.is_answered
     (some(asked), some(changed)) =>
-      changed == Question { ..asked, is_answered: true, answered_at: now } and after.answers.has(id)
+      (changed == Question { ..asked, is_answered: true, answered_at: now } and after.answers.has(id))
+        or (changed == Question { ..asked, is_orphaned: true } and is_organizer and after.is_open(id))
     (none, none) => true
   })
 }

@@ -136,6 +136,13 @@ test "a question is its asker's, and is never reworded" {
   expect not is_allowed(user, db => db.questions.put("open", changed))
 }
 
+test "only an organizer orphans a question, and only the open one" {
+  (user, id) = (each("ann", "maya", "organizer"), each("open", "waiting"))
+  orphaned = Question { ..question_from("ann"), is_orphaned: true }
+  expect is_allowed(user, db => db.questions.put(id, orphaned))
+    == (user == "organizer" and id == "open")
+}
+
 test "an answer is one of its question's choices" {
   expect is_allowed("maya", db => force_answer(edit db, "open", "ann", "None of these"))
   expect not is_allowed("maya", db => force_answer(edit db, "open", "ann", "Gin"))
