@@ -16,10 +16,25 @@ export query list(user: User, db: State) -> List<ListedRegular> {
   })
 }
 
+// Every asker is sent the whole list.
+const max_shared = 50
+
 // If someone else has shared the same question, theirs stays as it is.
 pub fn share(edit db: State, user: User, wording: Wording) {
+  claim fails
+    == (not (old db).regulars.has(key_of(wording.prompt))
+      and (old db).regulars.count_by(it => it.author, user.id) >= 50)
+
   key = key_of(wording.prompt)
-  if db.regulars.get(key) is some(shared) and shared.author_id != user.id { return }
+  if db.regulars.get(key) is some(shared) {
+    if shared.author_id != user.id { return }
+  } else if db.regulars.count_by(it => it.author, user.id) >= max_shared {
+    fail calls.invalid(
+      "You can share up to {max_shared} wordings. Stop sharing one, or ask this without sharing it.",
+      field: "is_shared",
+    )
+  }
+
   db.regulars.put(key, Regular { author_id: user.id, wording })
 }
 

@@ -63,3 +63,9 @@ pub data Topic { wording: Wording, habit: Habit }
 
 // A wording that its author has shared with the household.
 pub data Regular { author_id: Text, wording: Wording }
+
+pub data RegularIndexes { author: store.Index<Text> }
+
+pub RegularIndexes is store.Indexes<Text, Regular> {
+  fn add_keys(edit self, _key: Text, regular: Regular) { @author.add(regular.author_id) }
+}

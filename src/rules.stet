@@ -38,6 +38,15 @@ pub fn keeps_regulars(before: State, after: State, user_id: Str) -> Bool {
   after.regulars.all_old_rows(before.regulars, regular => regular.author_id == user_id)
 }
 
+// Someone may have more from before there was a limit, and can still replace those.
+pub fn limits_regulars(before: State, after: State) -> Bool {
+  after.regulars.all_new_values(
+    before.regulars,
+    regular => regular.author_id,
+    id => after.regulars.count_by(it => it.author, id) <= 50,
+  )
+}
+
 pub fn keeps_what_is_hers(before: State, after: State) -> Bool {
   after.answers.all_changes(before.answers, (_, _, _) => false)
     and after.arrangements.all_changes(before.arrangements, (_, _, _) => false)

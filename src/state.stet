@@ -9,7 +9,8 @@ import ../share/wording { key_of }
 import ./habit { Habit }
 import ./roles { Role }
 import ./rows {
-  Answer, Arrangement, NameIndexes, Question, QuestionIndexes, Regular, Topic, UserName,
+  Answer, Arrangement, NameIndexes, Question, QuestionIndexes, Regular, RegularIndexes, Topic,
+  UserName,
 }
 import ./rules
 
@@ -22,7 +23,9 @@ pub type State {
 
   pub answerer_id: Text? = none,  // This is none until she has been invited.
   pub questions: store.Table<Text, Question, store.InMemory, QuestionIndexes> = store.Table(),
-  pub regulars: store.Table<Text, Regular> = store.Table(),  // by the `key_of` its prompt
+
+  // By the `key_of` its prompt.
+  pub regulars: store.Table<Text, Regular, store.InMemory, RegularIndexes> = store.Table(),
 
   // By question id. Each belongs to the person who asked.
   pub answers: store.Table<Text, Private<Answer>> = store.Table(),
@@ -96,6 +99,12 @@ pub State is saved_state.Stored {
       rules.remembers_names(before, after, tx.members),
     )
     proved require remembered
+
+    within_limit = tx.keeps_rule(
+      "nobody shares a new wording beyond their 50",
+      rules.limits_regulars(before, after),
+    )
+    proved require within_limit
 
     in_her_place = tx.keeps_rule(
       "an organizer says who answers, and nobody takes her place once she has",

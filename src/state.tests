@@ -97,6 +97,17 @@ test "a regular question is its author's" {
   expect not is_allowed("bo", db => db.regulars.remove("a drink"))
 }
 
+test "nobody shares a new wording beyond their 50" {
+  (count, regular) = (each(49, 50, 60), Regular { author_id: "ann", wording: drink })
+  var before = household()
+  for number in 1..count { before.regulars.insert("number {number}", regular) }
+  expect is_allowed("ann", before, db => db.regulars.put("new", regular)) == (count < 50)
+
+  replacement = Regular { ..regular, wording: Wording { ..drink, choices: ["Milk", "Cola"] } }
+  expect is_allowed("ann", before, db => db.regulars.put("a drink", replacement))
+  expect is_allowed("ann", before, db => db.regulars.remove("a drink"))
+}
+
 test "only she answers, or changes what's hers" {
   user = each("maya", "ann", "organizer")
   is_her = user == "maya"
