@@ -32,20 +32,36 @@ pub fn has_words(text: Str, max_characters: Int) -> Bool {
   not unicode.trim(text).is_empty() and text.char_count() <= max_characters
 }
 
-// The same words with plain spaces and apostrophes, which are the ones that `key_of` knows. Rows
-// are saved under its keys, so it can't learn others without an upgrade.
-pub fn Wording.tidied(self) -> Wording {
-  Wording { prompt: tidy(@prompt), choices: @choices.map(choice => Label(tidy(choice))) }
-}
-
+// The same words with plain spaces and apostrophes, which are the ones that `key_of` knows, and
+// nothing invisible. Rows are saved under its keys, so it can't learn others without an upgrade.
 pub fn tidy(text: Str) -> Text {
-  var plain = unicode.words(text).join(" ")
+  var plain = unicode.words(without_invisibles(text)).join(" ")
   for mark in ["‘", "’", "ʼ", "`", "´"] { plain = plain.replace(mark, "'") }
   plain
 }
 
-test "any wording can be tidied, and just once is enough" (wording: Wording) {
-  expect wording.tidied().tidied() == wording.tidied()
+test "tidying never lengthens a text, and just once is enough" (text: Text) {
+  expect tidy(text).char_count() <= text.char_count() and tidy(tidy(text)) == tidy(text)
+}
+
+pub fn without_invisibles(text: Str) -> Text {
+  var visible = ""
+  for c in text.chars {
+    if not is_invisible(c) { visible.push_char(c) }
+  }
+
+  visible
+}
+
+// This leaves out the joiners, selectors and tags that emoji, flags and some scripts are made with.
+table is_invisible(c: Char) -> Bool {
+  '\u{ad}'                 => true  // a soft hyphen
+  '\u{200b}'               => true  // a zero-width space
+  '\u{2060}' or '\u{feff}' => true  // word joiners
+  '\u{200e}'..='\u{200f}'  => true  // These three set the direction of text.
+  '\u{202a}'..='\u{202e}'  => true
+  '\u{2066}'..='\u{2069}'  => true
+  else                     => false
 }
 
 // Texts have the same key if they differ only in case, spacing, apostrophes or closing punctuation.

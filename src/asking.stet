@@ -4,7 +4,7 @@
 import calls
 import server/backend { Now, Tx, User }
 import ../share/patience { Patience }
-import ../share/wording { Wording, key_of, none_of_these }
+import ../share/wording { Label, Prompt, Wording, key_of, none_of_these, tidy }
 import ./access
 import ./regulars
 import ./rows { Question, Questions }
@@ -69,14 +69,20 @@ export mutation ask(
   is_shared: Bool,
 ) -> Text {
   access.check_may_ask(db, user)
-  tidy = wording.tidied()
-  check_distinct(tidy)
-  check_room(access.own_waiting_questions(db.questions, user, tx.now), tidy)
-  if is_shared { regulars.share(edit db, user, tidy) }
+  plain = tidied(wording)
+  check_distinct(plain)
+  check_room(access.own_waiting_questions(db.questions, user, tx.now), plain)
+  if is_shared { regulars.share(edit db, user, plain) }
 
   id = tx.new_id()
   deadline = tx.now + patience.duration
-  db.questions.insert(id, Question { asker_id: user.id, wording: tidy, asked_at: tx.now, deadline })
+  db.questions.insert(id, Question {
+    asker_id: user.id,
+    wording: plain,
+    asked_at: tx.now,
+    deadline,
+  })
+
   id
 }
 
@@ -88,6 +94,18 @@ export mutation take_back(user: User, edit db: State, id: Text) {
   }
 
   db.questions.remove(id)
+}
+
+// The types can't refuse a text that's only invisible, since one may already have been saved.
+fn tidied(wording: Wording) -> Wording {
+  Wording {
+    prompt: Prompt.of(tidy(wording.prompt))
+      else fail calls.invalid("That question is empty.", field: "prompt"),
+    choices: wording.choices.map(choice => {
+      Label.of(tidy(choice))
+        else fail calls.invalid("One of the choices is empty.", field: "choices")
+    }),
+  }
 }
 
 // Two choices that read alike would cost her a press to tell apart.

@@ -4,6 +4,7 @@ import server/scenarios { TestClient, becomes_true, kill, start, wait }
 import ../share/wording { Choices, Prompt }
 import ./account { joined, signed_in }
 import ./answering { ask_dinner, reply_to }
+import ./inbox_scenes { halves }
 import ./main { play }
 
 with scenarios
@@ -46,6 +47,8 @@ test "a mistake in a question is explained, and what was typed stays" with test_
     (choices, message) = each(
       ("Tea", "Give from 2 to 12 choices."),
       ("a/b/c/d/e/f/g/h/i/j/k/l/m", "Give from 2 to 12 choices."),
+      ("Yes/\u{200b}", "Give from 2 to 12 choices."),  // The field skips that one by itself.
+      ("Yes/\u{ad}", "One of the choices is empty."),
       ("Tea/tea!", "“tea!” is there twice."),
       ("Tea/none of these", "“None of these” is always added, so leave it out."),
       ("Tea/A very tall glass of very cold apple juice", "Give each choice 1 to 40 characters."),
@@ -215,5 +218,61 @@ test "no kind of space or apostrophe makes a new question, or a new choice" {
       expect ask_with(mum, text, ["Yes", "No"]) fails e and e.field == "prompt"
       expect ask_with(mum, "Pudding?", ["It's ice cream", text]) fails e and e.field == "choices"
     }
+  })
+}
+
+pub const invisibles: List<Text> = [
+  "\u{ad}", "\u{200b}", "\u{200e}", "\u{200f}", "\u{202a}", "\u{202b}", "\u{202c}", "\u{202d}",
+  "\u{202e}", "\u{2060}", "\u{2066}", "\u{2067}", "\u{2068}", "\u{2069}", "\u{feff}",
+]
+
+test "the listed characters are dropped, and no others" {
+  var dropped = List<Text>()
+  for code in 0..=0x10ffff {
+    if Char.of(code) is some(c) and wording.without_invisibles("a{c}b") != "a{c}b" {
+      dropped.push("{c}")
+    }
+  }
+
+  expect dropped == invisibles
+}
+
+test "an invisible character makes no question or choice, and no new one" {
+  play(() => {
+    mum = joined("mum")
+    expect ask_with(mum, "Tea?", ["Yes", "\u{200b}"]) fails e
+      and e.message == "One of the choices is empty."
+    for mark in invisibles {
+      blank = "{mark} \u{200b}"
+      expect ask_with(mum, blank, ["Yes", "No"]) fails e and e.message == "That question is empty."
+      expect ask_with(mum, "Tea?", ["Yes", blank]) fails e
+        and e.message == "One of the choices is empty."
+      expect ask_with(mum, "Tea?", ["Yes", "Y{mark}es"]) fails e
+        and e.message == "“Yes” is there twice."
+      expect ask_with(mum, "Tea?", ["Yes", "No{mark}ne of these"]) fails e and e.field == "choices"
+
+      id = ask_with(mum, "T{mark}ea?{mark}", ["{mark}Yes", "No {mark} thanks"])
+      expect mum.send(Server.asking.mine())[0].wording
+        == Wording { prompt: "Tea?", choices: ["Yes", "No thanks"] }
+      expect ask_with(mum, "Te{mark}a?", ["Yes", "No"]) fails e and e.field == "prompt"
+      mum.send(Server.asking.take_back(id))
+    }
+  })
+}
+
+test "flags and joined emoji reach her buttons whole, and come back whole" with test_tabs {
+  england = "🏴\u{e0067}\u{e0062}\u{e0065}\u{e006e}\u{e0067}\u{e007f}"
+  scotland = "🏴\u{e0067}\u{e0062}\u{e0073}\u{e0063}\u{e0074}\u{e007f}"
+  family = "👨\u{200d}👩\u{200d}👧"
+  play(() => {
+    (maya, mum) = (signed_in("maya"), joined("mum"))
+    tab = mum.open_tab("/")
+    fill_in(tab, "Who will win?", [england, scotland, family])
+    tab.click("Send question")
+    id = copy mum.send(Server.asking.mine())[0].id
+    maya.send(Server.answering.open(id))
+    expect halves(maya.open_tab("/inbox")) == "{england}, {scotland} | {family}, None of these"
+    maya.send(Server.answering.answer(id, scotland))
+    expect becomes_true(5s, () => tab.texts(css(".sent .reply")) == [scotland])
   })
 }

@@ -2,11 +2,14 @@
 // for one person, for good.
 import calls
 import server/members { Members }
+import ../share/wording { without_invisibles }
 import ./rows { UserName, name_key }
 import ./state { State }
 
 // Returns the name as it was saved.
-pub fn give(edit db: State, accounts: Members, id: Str, name: UserName) -> UserName {
+pub fn give(edit db: State, accounts: Members, id: Str, typed: UserName) -> UserName {
+  name = UserName.of(without_invisibles(typed))
+    else fail calls.invalid("That name is empty.", field: "name")
   old_name = db.names.get(id)
   if old_name == name { return name }
   if not is_free_for(db, id, name) {

@@ -5,6 +5,7 @@ import test_tabs { css }
 import server/saved_state
 import server/scenarios { TestClient, anonymous, checkpoint, start }
 import ./account { joined, mailed_code, signed_in }
+import ./asking { invisibles }
 import ./main { play }
 import ./people { id_of, invited }
 
@@ -31,8 +32,8 @@ fn rename(organizer: TestClient, id: Str, from: UserName, to: UserName) {
   _ = organizer.send(Server.people.rename(id, Edit.of(from, to)))
 }
 
-fn expect_refused_for_others(organizer: TestClient, name: UserName) {
-  reason = "“{name}” is, or used to be, someone else's name."
+fn expect_refused_for_others(organizer: TestClient, name: UserName, shown_as: Str? = none) {
+  reason = "“{shown_as else name}” is, or used to be, someone else's name."
   expect organizer.send(Server.people.invite(name, "new@example.com", :ask)) fails e
     and e.message.starts_with(reason)
   expect rename(organizer, id_of(organizer, "admin"), "Organizer", name) fails e
@@ -49,6 +50,24 @@ test "Sam's names stay Sam's, through a rename, being disabled and a restart" {
     for name in ["Sam", "Samira"] { expect_refused_for_others(organizer, name) }
     rename(organizer, sam_id, "Samira", "Sam")
     expect_refused_for_others(organizer, "Samira")
+  })
+}
+
+test "an invisible character makes no name, and no new one" {
+  play(() => {
+    ((_, sam_id), organizer) = (invited("Sam"), signed_in("admin"))
+    for mark in invisibles {
+      for name in ["Sam{mark}", "S{mark}am"] { expect_refused_for_others(organizer, name, "Sam") }
+      blank = "{mark} \u{200b}"
+      expect organizer.send(Server.people.invite(blank, "jo@example.com", :ask)) fails e
+        and e.message == "That name is empty."
+      expect rename(organizer, sam_id, "Sam", blank) fails e and e.message == "That name is empty."
+    }
+
+    rename(organizer, sam_id, "Sam", "Sa\u{ad}mi\u{202e}ra")
+    organizer.send(Server.people.invite("J\u{feff}o", "jo@example.com", :ask))
+    expect organizer.send(Server.people.list()).map(it => copy it.name)
+      == ["Organizer", "Maya", "Samira", "Jo"]
   })
 }
 
@@ -129,7 +148,7 @@ test "the People screen says why a name is refused" with test_tabs {
 test "people who already share a name keep it, and nobody gets it back once they've given it up" {
   var db = State {}
   db.names.insert("dad", "dad")
-  db.names.insert("mum", "Dad.")
+  db.names.insert("mum", "D\u{200b}ad.")
   accounts = saved_state.fake_tx("mum", Moment.epoch()).members
   expect is_shared(db, "dad") and is_shared(db, "Dad.")
   expect give(edit db, accounts, "dad", "dad") == "dad"
