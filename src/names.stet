@@ -37,11 +37,23 @@ pub fn is_free_for(db: State, id: Str, name: Str) -> Bool {
   }
 
   key = name_key(name)
-  holders = db.names.all_with_key(it => it.name, key).keys()
+  holders = holders_of(db, key)
   if holders.any(holder => holder != id) { return false }
 
   // The first release let people share a name. The last one left with it can still respell it.
-  not holders.is_empty() or db.former_names.all().under(key).keys().all(former => former.1 == id)
+  holders.has(id) or former_holders_of(db, key).all(holder => holder == id)
+}
+
+fn holders_of(db: State, key: Str) -> List<Text> {
+  claim every id: Text { result.has(id) == goes_by(db, id, key) }
+
+  db.names.all_with_key(it => it.name, key).keys()
+}
+
+fn former_holders_of(db: State, key: Str) -> List<Text> {
+  claim every id: Text { result.has(id) == db.former_names.has((key, id)) }
+
+  db.former_names.all().under(key).keys().map(((_, id)) => copy id)
 }
 
 spec fn goes_by(db: State, id: Str, key: Str) -> Bool {
