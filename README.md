@@ -14,7 +14,13 @@ That needs Node 22.15 or later. Sign in at http://127.0.0.1:8081, and under Peop
 | Send the reply that she has reached | Waits 8 seconds, or presses right |
 | Undo a press, or leave a question | Holds either button for 3 seconds, or says no to the reply that she has reached |
 
-She can change those times under Buttons. That screen, Favorites and signing in are ordinary pages, so she may need a helper there. On the first two, either switch takes her back to her inbox.
+She can change those times under Buttons. That screen, Favorites and signing in are ordinary pages, so she may need a helper there. On the first two, either switch takes her back to her inbox. Her account's screen and People go back by themselves after a minute, and signing her out takes her password.
+
+## Its limits
+- **An asker sees the moment that an answer arrives,** since none is held back. If they also know when she began, as by watching her, its speed hints at whether it's her favorite.
+- **An asker who tries to take back the question that she has open is refused,** and so learns that it's open.
+- **Other look-alikes aren't caught.** The invisible characters that NOTES.md lists are dropped, but a choice or a name can still look blank, or like another, as with a Cyrillic "а" for a Latin one.
+- **It's her page that asks for her password to sign out,** which guards against accidents and not against whoever holds her tablet. It can't guard the browser's own controls.
 
 ## What's proved and what's tested
 
@@ -23,6 +29,9 @@ She can change those times under Buttons. That screen, Favorites and signing in 
 | Only she can answer | No call from another account saves an answer, or changes her open question, her habits or her settings. Once she has answered anything, nobody is put in her place | Signing in. That nobody takes her place between her accepting and her first answer |
 | An answer is what she meant | The page only answers after a press of "Send it", with the reply that her presses led to, for the open question. The server accepts an answer just when its question is open and offers it, and saves it as given | That the screen draws that reply. Turning a touch, a key or the end of the countdown into a press, ignoring one that was meant for an earlier screen, and remembering her presses so far |
 | An answer goes only to its asker | It's saved as that person's and never changes, and a query can only open it for them. Each question in their list shows its saved answer, and no other. After any history, no reply or refusal that an asker gets about questions depends on what she chose for the others, if she takes equally long | Which questions are in that list. Privacy for the calls that manage accounts and set her buttons. For four pairs of answers, tests play the same day with each, and compare all that the others are sent |
+| Askers can't watch her | Opening or leaving a question changes no reply or refusal that an asker gets about questions, apart from the one for taking back that question | That nothing new reaches their page. That an asker who was disabled and enabled again can't tell either. When a question shows as waiting or out of time |
+| A name stands for one person | No change gives someone a name that another person has, or had before a rename. Every rename of someone who has joined keeps their old name, for good. Names that were already shared are left as they are | Which names count as the same, and that a free one is accepted. That a name is only removed along with an unused invitation. Numbering new organizers, and marking shared names |
+| Each person shares up to 50 wordings | No change gives someone a new one beyond 50. Sharing is refused just when the wording is new and they have 50 or more | That nothing is asked then |
 | Every choice stays reachable | A question opens with each choice, "None of these" and nothing else. At each step a reply is on just one button, following it sends it, and neither button is ever empty | That the page draws those buttons, and that they fit on five sizes of screen, in four kinds of letter. That each of up to 17 waiting questions can be picked |
 | A more frequent answer never needs more presses | That holds for every question that she opens, by her counts at that moment. An answer adds one to that reply's count for that question, and nothing else changes a count unless she has that question forgotten. Among equals, an earlier choice never takes more presses. No other tree would take fewer in all | Which wordings count as the same, and that a question with the same choice twice is refused |
 | She sees each question's effort | Her inbox is sent each waiting question and no other, arranged as it would open just then. She's never left picking among questions that have all gone. The fewest and most presses, and the favorite, are worked out truly from that | The words and dots that show them, and the presses that it takes to pick a question |
@@ -31,15 +40,15 @@ She can change those times under Buttons. That screen, Favorites and signing in 
 The proofs stop at these points:
 - **Some cover every route, and others only today's.** What's in `State.rules` is proved of any change, even one that's added later, and is also checked as each is saved. Ties, empty buttons and the fewest presses are proved of the arrangement that `open` saves, and privacy of the calls that src/privacy.stet lists. The rules let any call of hers forget a question's counts or close the open question, so it's only proved of the five mutations that are hers alone that they don't do either unasked.
 - **The server and the page are proved apart.** The page's claims suppose that it's sent a reachable arrangement with the easiest reply first. Scenes test the two together.
-- **They're about changes,** and not about rows that an earlier release saved. They take Stet's store at its word, and say nothing of a call that panics, or of how long anything takes. An asker can learn something from how long she takes, as NOTES.md says.
+- **They're about changes,** and not about rows that an earlier release saved. They take Stet's store at its word, and say nothing of a call that panics, or of how long anything takes.
 
-Two rules are only checked as each change is saved: that only an organizer changes a name, and that a shared wording is its author's. Limits, the lengths of deadlines and the timing of her buttons are only tested. So are sending an answer again, getting back from another screen, and her page's reload after a deploy, which uses a fake server. Nobody has tried it with real switches or a screen reader.
+Two rules are only checked as each change is saved: that only an organizer changes a name, and that a shared wording is its author's. The other limits, the lengths of deadlines and the timing of her buttons are only tested. So are dropping invisible characters, sending an answer again, getting back from another screen, staying signed in through stray touches, and her page's reload after a deploy, which uses a fake server. Nobody has tried it with real switches, a screen reader or a password manager.
 
 To check it all, run `stet prove --thorough` and `stet test --thorough --scripts`, which needs Chromium.
 
 ## Reading the code
 - src/huffman.stet builds the tree, src/habit.stet feeds it her counts, and share/arrangement.stet says what makes the result reachable and fair. src/proofs/huffman.stet shows that no tree is better.
-- src/state.stet and src/rules.stet have the rules for saved data, and src/access.stet says who may see what. src/model.tests compares the whole server with a plain model.
+- src/state.stet and src/rules.stet have the rules for saved data, and src/access.stet says who may see what. src/model.tests compares the whole server with a plain model. src/names.stet says who may have which name, and src/names_model.tests is its model.
 - site/src/walk.stet says what each press means, and site/src/inbox_screen.stet is her screen.
 
 The page uses Stet's look, MultiSelect, dialog, toasts, notices, avatars, icons and relative times. It leaves widgets/shortcuts, which acts when a key goes down and can't tell a press from a hold. It leaves extra/data_table too, since its few short lists have nothing to sort or filter.

@@ -24,7 +24,7 @@ pub data Question {
   deadline: Moment,
   is_answered: Bool = false,
   answered_at: Moment? = none,  // The first release didn't save this.
-  is_orphaned: Bool = false,  // She had it open when its asker was disabled.
+  is_orphaned: Bool = false,    // She had it open when its asker was disabled.
 }
 
 // An asker who saw that one of their questions had been spared would know that she had it open.

@@ -105,9 +105,10 @@ pub fn keeps_questions(
     (none, some(added)) => added.asker_id == user_id and not added.is_answered
     (some(removed), none) =>
       (removed.asker_id == user_id or is_organizer) and not removed.is_answered
-    (some(asked), some(changed)) =>
-      (changed == Question { ..asked, is_answered: true, answered_at: now } and after.answers.has(id))
-        or (changed == Question { ..asked, is_orphaned: true } and is_organizer and after.is_open(id))
+    (some(asked), some(changed)) => (changed
+          == Question { ..asked, is_answered: true, answered_at: now }
+        and after.answers.has(id))
+      or (changed == Question { ..asked, is_orphaned: true } and is_organizer and after.is_open(id))
     (none, none) => true
   })
 }
