@@ -1,15 +1,16 @@
 # Notes
 
 ## Open questions
-None.
+- How long should "Say something" hold her place once every question beside it has gone? For ever, and one stray press at night would hide the morning's questions. For now it's until two minutes after her last press.
+- Should a message that's still unacknowledged stay on show once 50 newer ones have reached the same person? For now it doesn't, and it leaves the count in their tab's title too.
 
 ## Rules that must always hold
 One server is one household, and nobody gets in without an invitation. Whoever reads her mailbox, holds her tablet or runs the server is trusted.
 
 | Who | May | May not |
 |-|-|-|
-| The answerer, who is the teenager | See every waiting question and its effort, answer, see what she usually answers, and set up her buttons | Ask |
-| An asker, who is anyone else | Ask, take back their own question, read the answers to their own, and share a wording | Answer, or see anyone else's questions and answers |
+| The answerer, who is the teenager | See every waiting question and its effort, answer, see what she usually answers, set up her buttons, send a message, and see and edit her phrases | Ask |
+| An asker, who is anyone else | Ask, take back their own question, read the answers to their own, share a wording, and read and acknowledge her messages to them | Answer, send a message, see her phrases, or see anyone else's questions, answers and messages |
 | An organizer | Also invite, rename and disable people, including her, make other organizers, and remove any shared wording | See or answer any more than they otherwise could. So no parent reads what she told an aide |
 
 1. Only she can answer, and nobody can take her place once she has.
@@ -23,6 +24,11 @@ One server is one household, and nobody gets in without an invitation. Whoever r
 9. Her opening or leaving a question changes nothing that any asker is shown, apart from the refusal to take it back.
 10. A name that she has known one person by is never given to another.
 11. No stray touches leave her signed out, or unable to get back to her inbox with her switches or by waiting.
+12. Only she sends a message, and it reaches just the person she confirmed, once, in the words she confirmed. Nothing that anyone else is shown or mailed, even an organizer, depends on whether she sent it.
+13. Every person and phrase can be reached, and one that she has used more often never needs more presses than a rarer one.
+14. Nothing that anyone else does moves her buttons while she's making a message.
+15. Nobody edits or removes a message. Only the person it went to acknowledges it, and only once.
+16. A sent message adds one to that person's count and one to that phrase's. Nothing else changes those, unless she starts them afresh, and they're apart from her answers' counts.
 
 ## Other rules
 - A question has up to 100 characters, and 2 to 12 different choices of up to 40.
@@ -39,11 +45,11 @@ One server is one household, and nobody gets in without an invitation. Whoever r
 - Its asker sees a question as waiting until its deadline, then as out of time, and as answered as soon as she answers.
 - She has one question open at a time, on all her devices. If she leaves it for later, it's arranged afresh when she comes back.
 - A reload, or a visit to another screen, keeps the open question and its arrangement, but she starts its presses again.
-- If a deploy leaves her page out of date, it reloads by itself. It first lets her finish an answer that she has begun, though if the deploy changed how answers are sent, she has to give that one again.
-- The inbox holds still from her first press, unless every question on her buttons has gone. Each button shows up to six questions, and any others come into view as she presses.
+- If a deploy leaves her page out of date, it reloads by itself. It first lets her finish an answer or a message that she has begun, though if the deploy changed how that's sent, she has to give that one again.
+- The inbox holds still from her first press, unless every question on her buttons has gone. If "Say something" is on one, it still holds until two minutes after her last press. Each button shows up to six questions, counting "Say something", and any others come into view as she presses.
 - When her buttons appear or change without her, a press that's under way is ignored. So is one that follows as closely as a tremor would.
 - Either switch brings her back to her inbox from Favorites or Buttons, whatever she has touched there. A helper who presses Tab has the keys until the next touch.
-- Her account's screen, and People if she's an organizer, go back to her inbox after 60 seconds with no touch and no key but her switches' keys. What was typed is dropped. They stay put while she's being signed in again.
+- Her account's screen, Phrases, and People if she's an organizer, go back to her inbox after 60 seconds with no touch and no key but her switches' keys. What was typed is dropped. They stay put while she's being signed in again.
 - Signing her out takes her password, which her browser is asked never to fill in there. Someone who chooses their own password on her device is taken to that form. Askers sign out with one click.
 - A refusal is shown to her until her next press, or for 20 seconds. If it's holding up a reply, it stays.
 - Waiting sends the reply that she has reached, unless she has turned that off.
@@ -54,3 +60,17 @@ One server is one household, and nobody gets in without an invitation. Whoever r
 - Each person may share 50 wordings. Asking with one more to be shared is refused, and nothing is asked. Replacing their own, or ticking the box where someone else's stays, doesn't count. Anyone who already has more keeps them.
 - Disabling someone takes back their unanswered questions, apart from one that she has open. If she leaves that for later, it waits in her inbox like any other. If they're enabled again, it's as if that one had gone too, unless she answers it.
 - A session lasts a year, or until it has gone unused for 30 days.
+
+### Messages
+- "Say something" is dealt as if it were the oldest question, so left presses alone reach it. With no question waiting, either button starts it. It isn't offered while she has a question open, or if there's nobody to tell.
+- She picks a person, and then a phrase. The people are all the others who have joined and aren't disabled, and with only one, that step is skipped. A button shows up to 12 names.
+- Each step is arranged as choices are, without "None of these". Ties go to whoever was invited first, and to the earlier phrase. Both arrangements, and the names in them, are fixed from the press that starts the message.
+- Confirming, sending by waiting, holding and tremors work as for an answer. Saying no offers "Choose again", which goes back to the people, and "Never mind".
+- An unsent message is dropped by a reload, by a visit to another screen, or after two minutes with no press. One that's waiting for a connection keeps trying for as long as her page is open.
+- If the person has been disabled or the phrase removed by the time it's sent, nothing is sent or counted, and she's back at her inbox with the reason. A phrase that has only been respelled is sent as she confirmed it.
+- A phrase's count is the same whoever it went to, and is kept if it's removed and put back. Favorites shows both arrangements, and she can start either afresh.
+- She has 2 to 12 phrases, with the lengths, tidying and sameness of choices. "None of these" may be one. They start as "I need help", "I'm in pain", "I need the toilet", "I'd like a drink", "Come and talk" and "I picked the wrong answer". Saving them takes her password, which her browser is asked never to fill in.
+- A person sees their latest 50 messages, newest first. Those of them that aren't acknowledged are at the top of their home screen, and are counted in the tab's title on each screen, even while the tab is hidden.
+- An acknowledgment is "Seen" or "On my way". A second one changes nothing.
+- They're emailed that a message is waiting, with a link and without its words, unless such a mail went to them in the last five minutes or is still to go. Failed mail is tried again for three days, and never stops or delays a message. It's dropped if they've been disabled.
+- For an hour after sending, her inbox shows who her latest message went to and any acknowledgment. That costs no press, moves no button and interrupts no press. Its words leave her screen as soon as she sends it.
