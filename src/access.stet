@@ -2,11 +2,12 @@
 // test the user themselves.
 import calls
 import server/backend { User }
+import server/members { Member }
 import server/private_rows { Private }
 import ../share/wording { key_of }
 import ./habit { Habit }
 import ./roles
-import ./rows { Answer, Arrangement, Question, Questions, Regular, Topic, is_waiting }
+import ./rows { Answer, Arrangement, Question, Questions, Regular, Speech, Topic, is_waiting }
 import ./state { State }
 
 // Returns none if the row is someone else's.
@@ -138,4 +139,13 @@ pub fn habit(db: State, her: Answerer, prompt: Str) -> Habit {
 
 pub fn topics(db: State, her: Answerer) -> List<Topic> {
   db.topics.all().values().filter_map(stored => some(copy (try own(her.user, stored))))
+}
+
+pub fn speech(db: State, her: Answerer) -> Speech {
+  stored = db.speech.get(her.id) else return Speech {}
+  copy (own(her.user, stored) else panic("her speech is saved as hers"))
+}
+
+pub fn may_tell(her: Answerer, account: Member) -> Bool {
+  account.id != her.id and not account.invited and not account.disabled
 }

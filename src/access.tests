@@ -111,7 +111,7 @@ test "only an organizer can tell what a member's email address is" {
   })
 }
 
-const only_for_her = "/_calls/answering/* /_calls/preferences/*"
+const only_for_her = "/_calls/answering/* /_calls/preferences/* /_calls/speaking/*"
 const only_for_organizers = "/_calls/people/*"
 
 // This is called for each of two askers, on one server.

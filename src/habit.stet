@@ -1,7 +1,8 @@
-// What she has answered to one recurring question, and the arrangement that follows from it.
+// What she has picked at one recurring choice, such as a question, and the arrangement that
+// follows.
 import ../share/arrangement { Slot, breaks_ties_in_order, is_easiest_first, is_fair, is_reachable }
 import ../share/route { Side, has_no_dead_end }
-import ../share/wording { Choices, key_of, none_of_these, replies_to }
+import ../share/wording { Choices, Label, key_of, none_of_these, replies_to }
 import ./huffman { takes_fewest_presses }
 
 // How often she has given each reply, by its `key_of`.
@@ -44,8 +45,27 @@ pub fn Habit.arrange(self, choices: Choices, easier: Side) -> List<Slot> {
   // Nothing is ever picked for her before she has pressed.
   claim every slot in result { not slot.route.is_empty() }
 
-  var replies = replies_to(choices)
-  spec listed = replies
+  @arrange_just(replies_to(choices), easier)
+}
+
+// The same with nothing added. If there's only one, it takes no press.
+pub fn Habit.arrange_just(self, listed: [Label], easier: Side) -> List<Slot> {
+  claim result.size == listed.size
+  claim every reply in listed {
+    any slot in result { slot.reply == reply }
+  }
+
+  claim every slot in result { listed.has(slot.reply) and slot.times == @times(slot.reply) }
+  claim is_reachable(result) and is_fair(result)
+  claim has_no_dead_end(result.map(slot => slot.route))
+  claim is_easiest_first(result)
+  claim takes_fewest_presses(result.map(slot => slot.times), result.map(slot => slot.route))
+  claim breaks_ties_in_order(result, listed)
+  claim every slot in result { slot.route.is_empty() == (listed.size == 1) }
+
+  if listed.is_empty() { return [] }
+
+  var replies: List<Label> = listed
   replies.sort_by(reply => -Int(@times(reply)))
   prove every j in 0..replies.size {
     every i in 0..j {

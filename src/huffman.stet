@@ -35,7 +35,7 @@ pub fn routes_for(weights: [Int], easier: Side) -> List<Route> {
   rest.insert(place, joined)
   prove place == fork_place(weights)
 
-  // allow(deep-input): there's one call for each reply, and a question has at most 13.
+  // allow(deep-input): there's one call for each reply, or for each person in the household.
   var routes = routes_for(rest, easier)
   spec shorter = routes
   fork = routes.remove(place)

@@ -25,6 +25,7 @@ spec fn look_alike(a: State, b: State, viewer: User) -> Bool {
     arrangements: _,
     topics: _,
     pace: _,
+    speech: _,
   } = a
 
   answerer_id != viewer.id

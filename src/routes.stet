@@ -9,6 +9,7 @@ import ./people
 import ./preferences
 import ./regulars
 import ./reset
+import ./speaking
 import ./state { database }
 
 // To keep one user from filling the server, add `calls_per_tenant` (`stet doc OVERLOAD`).
@@ -27,6 +28,7 @@ pub fn add(edit router: backend.Router) {
   preferences.add_routes(edit router)
   regulars.add_routes(edit router)
   reset.add_routes(edit router)
+  speaking.add_routes(edit router)
   backend.add_sign_out(edit router, database)
   router.background(() => account_mail.send_links(database))
 }

@@ -1,7 +1,7 @@
 // The rows that the server saves.
 import server/store
 import ../share/arrangement { Slot, is_fair, is_reachable }
-import ../share/wording { Label, Wording, has_words, key_of, tidy }
+import ../share/wording { Choices, Label, Wording, has_words, key_of, tidy }
 import ./habit { Habit }
 
 // It has to fit on one of her buttons.
@@ -68,4 +68,16 @@ pub data RegularIndexes { author: store.Index<Text> }
 
 pub RegularIndexes is store.Indexes<Text, Regular> {
   fn add_keys(edit self, _key: Text, regular: Regular) { @author.add(regular.author_id) }
+}
+
+const first_phrases: Choices = [
+  "I need help", "I'm in pain", "I need the toilet", "I'd like a drink", "Come and talk",
+  "I picked the wrong answer",
+]
+
+// What she can say, and how often she has picked each person and each phrase.
+pub data Speech {
+  phrases: Choices = first_phrases,
+  people: Habit = Habit {},  // by user id
+  said: Habit = Habit {},
 }

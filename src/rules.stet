@@ -51,12 +51,14 @@ pub fn keeps_what_is_hers(before: State, after: State) -> Bool {
   after.answers.all_changes(before.answers, (_, _, _) => false)
     and after.arrangements.all_changes(before.arrangements, (_, _, _) => false)
     and after.topics.all_changes(before.topics, (_, _, _) => false)
+    and after.speech.all_changes(before.speech, (_, _, _) => false)
     and after.pace == before.pace
 }
 
 // Whoever owns a row can read it, and these would tell them what she has said to others.
 pub fn keeps_habits_private(before: State, after: State) -> Bool {
   after.topics.all_new_values(before.topics, row => row.owner, id => before.answerer_id == id)
+    and after.speech.all_new_values(before.speech, row => row.owner, id => before.answerer_id == id)
     and after.arrangements.all_new_values(
       before.arrangements,
       row => row.owner,

@@ -9,8 +9,8 @@ import ../share/wording { key_of }
 import ./habit { Habit }
 import ./roles { Role }
 import ./rows {
-  Answer, Arrangement, NameIndexes, Question, QuestionIndexes, Regular, RegularIndexes, Topic,
-  UserName,
+  Answer, Arrangement, NameIndexes, Question, QuestionIndexes, Regular, RegularIndexes, Speech,
+  Topic, UserName,
 }
 import ./rules
 
@@ -35,6 +35,7 @@ pub type State {
   pub arrangements: store.Table<Text, Private<Arrangement>> = store.Table(),
   pub topics: store.Table<Text, Private<Topic>> = store.Table(),
   pub pace: Pace = Pace {},
+  pub speech: store.Table<Text, Private<Speech>> = store.Table(),  // by her user id
 }
 
 pub State is store.Tables
@@ -74,6 +75,7 @@ pub State is saved_state.Stored {
       arrangements,
       topics: _,
       pace: _,
+      speech: _,
     } = after
 
     is_organizer = tx.role >= Role.organizer.rank()

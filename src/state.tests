@@ -115,6 +115,7 @@ test "only she answers, or changes what's hers" {
   expect is_allowed(user, db => db.arrangements.remove("open")) == is_her
   expect is_allowed(user, db => db.topics.remove("a drink")) == is_her
   expect is_allowed(user, db => db.pace.easier = :right) == is_her
+  expect is_allowed(user, db => db.speech.put("maya", Private("maya", Speech {}))) == is_her
 }
 
 test "an answer goes to its asker, and never changes" {
@@ -165,6 +166,9 @@ test "her habits and arrangements are saved as hers" {
   before.arrangements.remove("open")
   opened = Private(owner, Arrangement { slots: tea_once.arrange(drink.choices, :left) })
   expect is_allowed("maya", before, db => db.arrangements.put("open", opened)) == (owner == "maya")
+
+  speech = Private(owner, Speech {})
+  expect is_allowed("maya", db => db.speech.put("maya", speech)) == (owner == "maya")
 
   var after = copy before
   force_habit(edit after, "a drink", tea_once, owner: owner)
