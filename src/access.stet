@@ -7,7 +7,9 @@ import server/private_rows { Private }
 import ../share/wording { key_of }
 import ./habit { Habit }
 import ./roles
-import ./rows { Answer, Arrangement, Question, Questions, Regular, Speech, Topic, is_waiting }
+import ./rows {
+  Answer, Arrangement, Message, Question, Questions, Regular, Speech, Topic, is_waiting,
+}
 import ./state { State }
 
 // Returns none if the row is someone else's.
@@ -87,6 +89,10 @@ pub fn own_question(db: State, user: User, id: Str) -> Question {
 pub fn own_answer(db: State, user: User, question_id: Str) -> Answer? {
   stored = try db.answers.get(question_id)
   copy (try own(user, stored))
+}
+
+pub fn own_message(db: State, user: User, number: Int) -> Message {
+  db.messages.get((user.id, number)) else fail calls.not_found("That isn't one of your messages.")
 }
 
 pub fn may_remove_regular(user: User, regular: Regular) -> Bool {

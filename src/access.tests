@@ -6,7 +6,8 @@ import ./account { joined, signed_in }
 import ./answering { ask_dinner, reply_to }
 import ./asking { ask_with }
 import ./main { play }
-import ./people { invited }
+import ./people { id_of, invited }
+import ./speaking { family, tell }
 
 with scenarios
 
@@ -84,6 +85,21 @@ test "nobody can tell that she has opened or left a question, except by taking i
   })
 }
 
+test "only the person she told can tell that she sent a message" {
+  set_time_limit(5m)
+  two_worlds.run(play, worlds => {
+    (home, (gran, gran_id)) = (family(), invited("Gran"))
+    tell(home.maya, home.mum_id, "I need help")
+    _ = worlds.secretly(
+      owner: home.dad,
+      outsiders: [copy home.mum, gran, anonymous()],
+      () => home.maya.post_call(Server.speaking.send(7, home.dad_id, "I'm in pain")),
+    )
+
+    for id in [copy home.mum_id, gran_id] { tell(home.maya, id, "I'm in pain") }
+  })
+}
+
 test "no other asker can tell what was asked, unless it's shared" {
   set_time_limit(5m)
   two_worlds.run(play, worlds => {
@@ -123,6 +139,7 @@ fn set_up_users(name: Str) -> Customer {
   expect signed_out.post("/_calls/sign_out", "").status() == 204
   (leaver, leaver_id) = invited("left-{name}")
   _ = ask_with(leaver, "{name} walk?", ["Yes", "No"], :four_hours)
+  for id in [id_of(organizer, name), copy leaver_id] { tell(maya, id, "I need help") }
   reply_to(maya, ask_with(asker, "{name} drink?", ["{name} tea", "{name} juice"]), "{name} tea")
   Customer {
     people: [asker],

@@ -22,6 +22,7 @@ spec fn look_alike(a: State, b: State, viewer: User) -> Bool {
     questions,
     regulars,
     answers,
+    messages: _,
     arrangements: _,
     topics: _,
     pace: _,

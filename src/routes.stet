@@ -5,6 +5,7 @@ import ./account
 import ./account_mail
 import ./answering
 import ./asking
+import ./messages
 import ./people
 import ./preferences
 import ./regulars
@@ -24,6 +25,7 @@ pub fn add(edit router: backend.Router) {
   account.add_routes(edit router)
   answering.add_routes(edit router)
   asking.add_routes(edit router)
+  messages.add_routes(edit router)
   people.add_routes(edit router)
   preferences.add_routes(edit router)
   regulars.add_routes(edit router)

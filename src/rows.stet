@@ -1,5 +1,7 @@
 // The rows that the server saves.
+import server/private_rows { Private }
 import server/store
+import ../share/acknowledgment { Acknowledgment }
 import ../share/arrangement { Slot, is_fair, is_reachable }
 import ../share/wording { Choices, Label, Wording, has_words, key_of, tidy }
 import ./habit { Habit }
@@ -80,4 +82,24 @@ pub data Speech {
   phrases: Choices = first_phrases,
   people: Habit = Habit {},  // by user id
   said: Habit = Habit {},
+}
+
+pub fn Speech.offers(self, phrase: Str) -> Bool {
+  @phrases.any(listed => key_of(listed) == key_of(phrase))
+}
+
+pub data Words { phrase: Label }
+
+// Her page makes up the `token`, and sends the same one with each try.
+pub data Message {
+  token: Int,
+  words: Private<Words>,
+  sent_at: Moment,
+  acknowledgment: Acknowledgment? = none,
+}
+
+pub data MessageIndexes { token: store.Index<Int> }
+
+pub MessageIndexes is store.Indexes<(Text, Int), Message> {
+  fn add_keys(edit self, _key: (Text, Int), message: Message) { @token.add(message.token) }
 }

@@ -5,7 +5,7 @@ import ../share/arrangement { Slot, is_easiest_first }
 import ../share/wording { Wording, key_of, none_of_these }
 import ./habit { Habit }
 import ./names
-import ./rows { Question, name_key }
+import ./rows { Message, Question, Speech, name_key }
 import ./state { State }
 
 // She goes by a name to know who will hear an answer, so nobody may change their own. The first
@@ -147,4 +147,26 @@ pub fn learns_only_from_answers(before: State, after: State) -> Bool {
         and not before.answers.has(id)
     })
   })
+}
+
+pub fn keeps_messages(before: State, after: State, user_id: Str) -> Bool {
+  after.messages.all_changes(before.messages, (key, old_row, new_row) => match (old_row, new_row) {
+    (none, some(added)) => before.answerer_id == user_id
+      and added.acknowledgment is none
+      and after.messages.size() == before.messages.size() + 1
+      and before.messages.count_by(it => it.token, added.token) == 0
+    (some(sent), some(changed)) => key.0 == user_id
+      and sent == Message { ..changed, acknowledgment: none }
+    (_, none) => false
+  })
+}
+
+pub fn saved_speech(db: State, reader: Reader) -> Speech {
+  stored = db.speech.get(reader.owner) else return Speech {}
+  copy (stored.read(reader) else return Speech {})
+}
+
+pub fn learns_nothing(before: Speech, after: Speech) -> Bool {
+  (after.people == before.people or after.people.counts.is_empty())
+    and (after.said == before.said or after.said.counts.is_empty())
 }

@@ -2,12 +2,15 @@
 //
 // Her page keeps the menu as it was when she started, so the server hears nothing of a message
 // until it's sent.
-import server/backend { User }
+import calls
+import server/backend { Tx, User }
 import server/members { Member }
+import server/private_rows { Private }
 import ../share/arrangement { Slot }
 import ../share/wording { Label }
 import ./access
 import ./account
+import ./rows { Message, Words }
 import ./state { database, State }
 
 // The slot's reply is their name, which two people may share.
@@ -26,7 +29,7 @@ pub fn menu_among(accounts: [Member], user: User, db: State) -> Menu {
   speech = access.speech(db, her)
   ids = accounts
     .filter(member => access.may_tell(her, member))
-    .map(member => Label.of(member.id) else panic("an id is 32 digits"))
+    .map(member => Label.of(member.id) else panic("an id has 33 characters"))
 
   Menu {
     people: speech.people.arrange_just(ids, db.pace.easier).map(slot => Contact {
@@ -35,4 +38,29 @@ pub fn menu_among(accounts: [Member], user: User, db: State) -> Menu {
     }),
     phrases: speech.said.arrange_just(speech.phrases, db.pace.easier),
   }
+}
+
+// The page sends the person and the words that she saw, and not her presses. A second try succeeds
+// even if they've gone since the first, or she'd be told that a message which arrived wasn't sent.
+export mutation send(user: User, edit db: State, edit tx: Tx, token: Int, to: Text, phrase: Label) {
+  her = access.answerer(db, user)
+  if db.messages.count_by(it => it.token, token) > 0 { return }
+
+  member = tx.members.get(to) else fail calls.not_found("There's no such person.")
+  if not access.may_tell(her, member) {
+    reason = if member.disabled { "has been disabled" } else { "can't be sent messages" }
+    fail calls.invalid("Nothing was sent, because {account.name_of(db, to)} {reason}.")
+  }
+
+  var speech = access.speech(db, her)
+  if not speech.offers(phrase) {
+    fail calls.invalid("Nothing was sent, because that phrase has been removed.")
+  }
+
+  key = (copy to, db.messages.count_under(to))
+  db.messages.insert(key, Message { token, words: Private(to, Words { phrase }), sent_at: tx.now })
+
+  speech.people.record(to)
+  speech.said.record(phrase)
+  db.speech.put(her.id, Private(her.id, speech))
 }

@@ -1,8 +1,12 @@
 // These call the server directly, as anyone could.
 import calls { Edit }
-import server/scenarios { TestClient, anonymous, checkpoint }
+import tasks
+import server/scenarios { TestClient, anonymous, checkpoint, kill, start }
 import ./account { joined, mailed_code, signed_in }
+import ./answering
+import ./asking { ask_with }
 import ./main { play }
+import ./messages { heard_by }
 import ./people { id_of, invited }
 import ./reset
 
@@ -16,6 +20,29 @@ pub fn family() -> Family {
   (mum_id, (dad, dad_id)) = (id_of(mum, "admin"), invited("Dad"))
   _ = mum.send(Server.people.rename(mum_id, Edit.of("Organizer", "Mum")))
   Family { maya: signed_in("maya"), mum, dad, mum_id, dad_id }
+}
+
+pub fn tell(maya: TestClient, to: Str, phrase: Label) {
+  maya.send(Server.speaking.send(Random.below(1 << 50), to, phrase))
+}
+
+// How often she has picked each person, and then each phrase, that she has picked at all.
+pub fn counts(maya: TestClient) -> Text {
+  offered = maya.send(Server.speaking.menu())
+  slots = offered.people.map(contact => copy contact.slot) + offered.phrases
+  slots.filter(slot => slot.times > 0).map(slot => "{slot.reply} {slot.times}").join(", ")
+}
+
+// Gran joins, and is sent ten messages to Dad's five.
+pub fn teach_messages(home: Family) {
+  gran_id = invited("Gran").1
+  phrases = List<Label>.filled(8, "I'd like a drink")
+    + List<Label>.filled(4, "I need the toilet")
+    + List<Label>.filled(2, "Come and talk")
+    + List<Label>.filled(1, "I need help")
+  for i, phrase in phrases {
+    tell(home.maya, if i % 3 == 0 { home.dad_id } else { gran_id }, phrase)
+  }
 }
 
 fn presses(slots: [Slot]) -> Text {
@@ -56,5 +83,95 @@ test "she can tell anyone who has joined and isn't disabled, and ties go by who 
     }
 
     expect people_presses(maya) == ""
+  })
+}
+
+test "the people and phrases that she uses most take the fewest presses, and no question learns it" {
+  play(() => {
+    home = family()
+    teach_messages(home)
+    if each(false, true) {
+      kill()
+      start([])
+    }
+
+    expect people_presses(home.maya) == "Gran 1, Dad 2, Mum 2"
+    expect phrase_presses(home.maya)
+      == "I'd like a drink 1, I need the toilet 2, Come and talk 3, I need help 4, I'm in pain 5, I picked the wrong answer 5"
+
+    learned = counts(home.maya)
+    id = ask_with(home.mum, "What is it?", ["I need help", "Come and talk", "I'd like a drink"])
+    expect home.maya.send(Server.answering.inbox()).waiting[0].slots.all(slot => slot.times == 0)
+    answering.reply_to(home.maya, id, "I need help")
+    expect counts(home.maya) == learned
+  })
+}
+
+test "nobody else can see her menu or send a message" {
+  play(() => {
+    home = family()
+    for other in [copy home.mum, copy home.dad] {
+      expect other.send(Server.speaking.menu()) fails e and e.kind is :forbidden
+      expect tell(other, home.dad_id, "I need help") fails e and e.kind is :forbidden
+    }
+
+    expect heard_by(home.dad).is_empty()
+  })
+}
+
+test "a message for anyone or anything that isn't on her menu is refused, and isn't counted" {
+  play(() => {
+    home = family()
+    home.mum.send(Server.people.invite("Gran", "gran@example.com", :ask))
+    expect tell(home.maya, id_of(home.mum, "gran"), "I need help") fails e
+      and e.message == "Nothing was sent, because Gran can't be sent messages."
+    expect tell(home.maya, id_of(home.mum, "maya"), "I need help") fails e and e.kind is :invalid
+    expect tell(home.maya, "nobody", "I need help") fails e and e.kind is :not_found
+    expect tell(home.maya, home.dad_id, "I'm cold") fails e
+      and e.message == "Nothing was sent, because that phrase has been removed."
+
+    home.mum.send(Server.people.set_disabled(home.dad_id, true))
+    expect tell(home.maya, home.dad_id, "I need help") fails e
+      and e.message == "Nothing was sent, because Dad has been disabled."
+    home.mum.send(Server.people.set_disabled(home.dad_id, false))
+    expect counts(home.maya) == "" and heard_by(signed_in("dad")).is_empty()
+  })
+}
+
+test "a second try isn't refused because the person has gone since the first" {
+  play(() => {
+    home = family()
+    for is_disabled in [true, false] {
+      home.maya.send(Server.speaking.send(7, home.dad_id, "I need help"))
+      home.mum.send(Server.people.set_disabled(home.dad_id, is_disabled))
+    }
+
+    expect counts(home.maya) == "Dad 1, I need help 1"
+  })
+}
+
+test "a message arrives and is counted once, even if the server crashes or its disk fails" {
+  play(() => {
+    home = family()
+    sending = Server.speaking.send(7, home.dad_id, "I need help")
+    _ = simulate(() => home.maya.post_call(sending))
+    home.maya.send(sending)
+    expect heard_by(home.dad) == ["I need help"] and counts(home.maya) == "Dad 1, I need help 1"
+  })
+}
+
+test "if her devices send at once, each message arrives once" {
+  play(() => {
+    home = family()
+    simulate(only: [], () => {
+      phrases: List<Label> = ["I need help", "Come and talk"]
+      statuses = tasks.map_index(4, i => {
+        home.maya.post_call(Server.speaking.send(i % 2, home.dad_id, phrases[i % 2])).status()
+      })
+
+      expect statuses == [200, 200, 200, 200]
+      expect heard_by(home.dad).sorted() == ["Come and talk", "I need help"]
+      expect counts(home.maya) == "Dad 2, I need help 1, Come and talk 1"
+    })
   })
 }

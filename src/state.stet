@@ -9,8 +9,8 @@ import ../share/wording { key_of }
 import ./habit { Habit }
 import ./roles { Role }
 import ./rows {
-  Answer, Arrangement, NameIndexes, Question, QuestionIndexes, Regular, RegularIndexes, Speech,
-  Topic, UserName,
+  Answer, Arrangement, Message, MessageIndexes, NameIndexes, Question, QuestionIndexes, Regular,
+  RegularIndexes, Speech, Topic, UserName,
 }
 import ./rules
 
@@ -29,6 +29,9 @@ pub type State {
 
   // By question id. Each belongs to the person who asked.
   pub answers: store.Table<Text, Private<Answer>> = store.Table(),
+
+  // By the person it went to, who owns its words, and then by how many they'd had before it.
+  pub messages: store.Table<(Text, Int), Message, store.InMemory, MessageIndexes> = store.Table(),
 
   // These belong to her. An arrangement is under the id of the question that she has open, and a
   // topic is under the `key_of` its prompt.
@@ -72,6 +75,7 @@ pub State is saved_state.Stored {
       questions,
       regulars: _,
       answers,
+      messages,
       arrangements,
       topics: _,
       pace: _,
@@ -193,5 +197,34 @@ pub State is saved_state.Stored {
     by_habit =
       tx.keeps_rule("a question opens with just its own replies, weighed by her habit", is_by_habit)
     proved require by_habit
+
+    from_her = tx.keeps_rule(
+      "only she sends a message, and only once, and then only its recipient acknowledges it",
+      rules.keeps_messages(before, after, tx.user_id),
+    )
+    proved require from_her
+
+    her_reader = private_rows.read_as(tx.user_id)
+    (earlier, later) =
+      (rules.saved_speech(before, her_reader), rules.saved_speech(after, her_reader))
+    is_tallied = messages.all_changes(before.messages, (key, old_message, new_message) => {
+      message = new_message else return true
+      old_message is not none
+        or (message.words.read(private_rows.read_as(key.0)) is some(words)
+          and rules.adds_one(earlier.people, later.people, key.0)
+          and rules.adds_one(earlier.said, later.said, words.phrase))
+    })
+
+    tallied = tx.keeps_rule(
+      "a message's words are its recipient's, and it adds one to their count and its phrase's",
+      is_tallied,
+    )
+    proved require tallied
+
+    only_by_messages = tx.keeps_rule(
+      "those counts change only when she sends a message, or starts them afresh",
+      messages.size() > before.messages.size() or rules.learns_nothing(earlier, later),
+    )
+    proved require only_by_messages
   }
 }

@@ -3,6 +3,7 @@
 import ../share/route { Side }
 import ../share/wording { Label, Wording }
 import ./habit { Habit }
+import ./rows { Words }
 
 const drink = Wording { prompt: "A drink?", choices: ["Tea", "Juice"] }
 
@@ -248,4 +249,66 @@ test "a question opens with just its own replies, weighed by her habit" (flaw: F
 
   opened = Private("maya", Arrangement { slots })
   expect is_allowed("maya", before, db => db.arrangements.put("open", opened)) == (flaw is :sound)
+}
+
+fn message_to(owner: Str, token: Int = 1) -> Message {
+  Message { token, words: Private(owner, Words { phrase: "Tea" }), sent_at: Moment.epoch() }
+}
+
+fn force_speech(edit db: State, people: [(Text, u32)], said: [(Text, u32)]) {
+  db.speech.put("maya", Private("maya", Speech { people: habit_of(people), said: habit_of(said) }))
+}
+
+// She has sent Ann one message.
+fn after_a_message() -> State {
+  var db = household()
+  db.messages.put(("ann", 0), message_to("ann", token: 0))
+  force_speech(edit db, [("ann", 1)], [("tea", 1)])
+  db
+}
+
+fn may_send(user_id: Str, messages: [Message], to_ann: u32 = 2, of_tea: u32 = 2) -> Bool {
+  is_allowed(user_id, after_a_message(), db => {
+    for i, message in messages { db.messages.put(("ann", i + 1), message) }
+    force_speech(edit db, [("ann", to_ann)], [("tea", of_tea)])
+  })
+}
+
+test "only she sends a message, and only once" {
+  expect may_send("maya", [message_to("ann")])
+  expect not may_send("maya", [message_to("ann", token: 0)])
+  expect not may_send("maya", [message_to("ann"), message_to("ann")])
+  expect not may_send("maya", [Message { ..message_to("ann"), acknowledgment: :seen }])
+
+  var after = after_a_message()
+  after.messages.put(("ann", 1), message_to("ann"))
+  expect not rules.keeps_messages(after_a_message(), after, each("ann", "organizer"))
+}
+
+test "a message never changes, but for one acknowledgment by its recipient" {
+  user = each("ann", "maya", "organizer")
+  key: (Text, Int) = ("ann", 0)
+  seen = Message { ..message_to("ann", token: 0), acknowledgment: :seen }
+  var before = after_a_message()
+  expect is_allowed(user, before, db => db.messages.put(key, seen)) == (user == "ann")
+  expect not is_allowed(user, before, db => db.messages.remove(key))
+  reworded = Message { ..seen, words: Private("ann", Words { phrase: "Gin" }) }
+  expect not is_allowed(user, before, db => db.messages.put(key, reworded))
+
+  before.messages.put(key, seen)
+  second = Message { ..seen, acknowledgment: if each(true, false) { :on_my_way } else { none } }
+  expect not is_allowed(user, before, db => db.messages.put(key, second))
+}
+
+test "a message's words are its recipient's, and it adds one to their count and its phrase's" {
+  expect not may_send("maya", [message_to("bo")])
+  expect not may_send("maya", [message_to("ann")], to_ann: each(1, 3))
+  expect not may_send("maya", [message_to("ann")], of_tea: each(1, 3))
+}
+
+test "those counts change only when she sends a message, or starts them afresh" {
+  expect not may_send("maya", [], to_ann: 1)
+  expect not may_send("maya", [], of_tea: 1)
+  expect is_allowed("maya", after_a_message(), db => force_speech(edit db, [], [("tea", 1)]))
+  expect is_allowed("maya", after_a_message(), db => force_speech(edit db, [("ann", 1)], []))
 }
