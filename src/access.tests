@@ -135,6 +135,8 @@ fn set_up_users(name: Str) -> Customer {
   (asker, maya, organizer) = (joined(name), signed_in("maya"), signed_in("admin"))
   _ = ask_with(asker, "{name} snack?", ["{name} figs", "{name} nuts"], :week)
 
+  organizer.send(Server.people.invite("new-{name}", "new-{name}@example.com", :ask))
+
   signed_out = joined("old-{name}")
   expect signed_out.post("/_calls/sign_out", "").status() == 204
   (leaver, leaver_id) = invited("left-{name}")

@@ -2,13 +2,16 @@
 import widgets/relative_time { RelativeTime }
 import ../../share/wording { Wording }
 import ../../src/asking { SentQuestion }
+import ../../src/messages { Received }
 import ../../src/regulars { ListedRegular }
 import ./ask_form { AskForm }
+import ./received_messages { MessageHistory, NewMessages }
 import ./regular_questions { RegularQuestions }
 
-pub view AskerHome(her_name: Str, sent: [SentQuestion], regulars: [ListedRegular]) {
+pub view AskerHome(her_name: Str, sent: [SentQuestion], regulars: [ListedRegular], received: [Received]) {
   <title>"Ask {her_name}"</title>
   <main class="flow">
+    <NewMessages her_name={her_name} received={received}/>
     <hgroup>
       <h1>"Ask {her_name}"</h1>
       <p>
@@ -34,6 +37,7 @@ pub view AskerHome(her_name: Str, sent: [SentQuestion], regulars: [ListedRegular
         </ul>
       </div>
     </div>
+    <section class="stack"><MessageHistory received={received}/></section>
   </main>
 }
 

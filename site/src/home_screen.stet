@@ -2,6 +2,7 @@
 import router
 import ../../src/account
 import ../../src/asking
+import ../../src/messages
 import ../../src/regulars
 import ./asker_home { AskerHome }
 import ./layout { Shell }
@@ -10,6 +11,7 @@ view HomeScreen() at "/" in Shell {
   live me = await Server.account.me()
   live sent = await Server.asking.mine()
   live shared = await Server.regulars.list()
+  live received = await Server.messages.mine()
 
   task go_to_inbox {
     run while @me.is_answerer
@@ -20,7 +22,7 @@ view HomeScreen() at "/" in Shell {
   if @me.is_answerer {
     <main class="flow"><a href="/inbox">"Go to your inbox"</a></main>
   } else if @me.answerer_name is some(her_name) {
-    <AskerHome her_name={her_name} sent={@sent} regulars={@shared}/>
+    <AskerHome her_name={her_name} sent={@sent} regulars={@shared} received={@received}/>
   } else {
     <Welcome is_organizer={@me.is_organizer}/>
   }

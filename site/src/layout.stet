@@ -4,6 +4,7 @@ import icons { Icon }
 import router
 import widgets/toasts
 import ../../src/account
+import ./received_messages { NewMessagesTitle }
 import ./sign_in { SignInAgain }
 import ./way_back { WayBack }
 
@@ -63,6 +64,9 @@ pub view Shell(children: view()) in Layout {
     </header>
     children()
     if @me.is_answerer and router.segments() != ["inbox"] { <WayBack key={router.shown_url()}/> }
+    if not @me.is_answerer and @me.answerer_name is some(her_name) {
+      <NewMessagesTitle her_name={her_name}/>
+    }
     <toasts.ToastList/>
   </div>
 }
