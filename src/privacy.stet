@@ -23,6 +23,7 @@ spec fn look_alike(a: State, b: State, viewer: User) -> Bool {
     regulars,
     answers,
     messages: _,
+    mailed_at: _,
     arrangements: _,
     topics: _,
     pace: _,

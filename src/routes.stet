@@ -5,6 +5,7 @@ import ./account
 import ./account_mail
 import ./answering
 import ./asking
+import ./message_mail
 import ./messages
 import ./people
 import ./preferences
@@ -33,6 +34,7 @@ pub fn add(edit router: backend.Router) {
   speaking.add_routes(edit router)
   backend.add_sign_out(edit router, database)
   router.background(() => account_mail.send_links(database))
+  router.background(() => message_mail.send_notices())
 }
 
 // Says who sent each request.

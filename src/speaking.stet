@@ -10,6 +10,7 @@ import ../share/arrangement { Slot }
 import ../share/wording { Label }
 import ./access
 import ./account
+import ./message_mail
 import ./rows { Message, Words }
 import ./state { database, State }
 
@@ -63,4 +64,5 @@ export mutation send(user: User, edit db: State, edit tx: Tx, token: Int, to: Te
   speech.people.record(to)
   speech.said.record(phrase)
   db.speech.put(her.id, Private(her.id, speech))
+  message_mail.notify(db, edit tx, to)
 }

@@ -33,6 +33,9 @@ pub type State {
   // By the person it went to, who owns its words, and then by how many they'd had before it.
   pub messages: store.Table<(Text, Int), Message, store.InMemory, MessageIndexes> = store.Table(),
 
+  // When each person was last mailed that a message is waiting, by user id.
+  pub mailed_at: store.Table<Text, Moment> = store.Table(),
+
   // These belong to her. An arrangement is under the id of the question that she has open, and a
   // topic is under the `key_of` its prompt.
   pub arrangements: store.Table<Text, Private<Arrangement>> = store.Table(),
@@ -76,6 +79,7 @@ pub State is saved_state.Stored {
       regulars: _,
       answers,
       messages,
+      mailed_at: _,
       arrangements,
       topics: _,
       pace: _,
