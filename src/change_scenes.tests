@@ -83,12 +83,12 @@ test "one press last night doesn't hide this morning's question" {
     mum = joined("mum")
     for prompt in ["One?", "Two?", "Three?"] { _ = ask_with(mum, prompt, ["Yes", "No"], :hour) }
     tab = signed_in("maya").open_tab("/inbox")
-    press(tab, [:left])
+    press(tab, [each(Side.left, :right)])
     wait(61m)
     expect heading(tab) == "Nothing is waiting"
     _ = ask_with(mum, "Toast?", ["Yes", "No"])
     wait(5s)
-    expect halves(tab) == "Toast? | "
+    expect halves(tab) == "Say something | Toast?"
   })
 }
 
@@ -97,7 +97,7 @@ test "a refusal isn't left standing under a later question" {
     mum = joined("mum")
     ids = ["One?", "Two?", "Three?"].map(prompt => ask_with(mum, prompt, ["Yes", "No"], :hour))
     tab = signed_in("maya").open_tab("/inbox")
-    press(tab, [:left])
+    press(tab, [:right])
     mum.send(Server.asking.take_back(ids[0]))
     press(tab, [:left])
     expect tab.is_visible("That question was taken back.")
@@ -105,7 +105,8 @@ test "a refusal isn't left standing under a later question" {
     wait(2h)
     _ = ask_with(mum, "Toast?", ["Yes", "No"])
     wait(5s)
-    expect halves(tab) == "Toast? | " and not tab.is_visible("That question was taken back.")
+    expect halves(tab) == "Say something | Toast?"
+      and not tab.is_visible("That question was taken back.")
   })
 }
 

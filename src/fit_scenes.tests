@@ -62,10 +62,10 @@ test "a crowded inbox and the longest question fit on a phone, a tablet and a la
     crowd_inbox(maya, joined("mum"))
     tab = maya.open_tab("/inbox")
     tab.resize(width, height)
-    expect tab.texts(css(".aside")) == ["and 1 more"]
+    expect tab.texts(css(".aside")) == ["and 1 more", "and 1 more"]
     for step in 0..8 {
       expect_all_in_view(tab, height)
-      press(tab, [if step < 4 { :left } else { :right }])
+      press(tab, [if 1 <= step < 4 { :left } else { :right }])
     }
 
     expect heading(tab).starts_with("Tell mum")
@@ -93,7 +93,7 @@ test "“None of these” is still in view below twelve choices in emoji" with s
     _ = ask_with(mum, prompt, choices)
     tab = maya.open_tab("/inbox")
     tab.resize(768, 1024)
-    press(tab, [:left])
+    press(tab, [:right])
     expect_all_in_view(tab, 1024)
   })
 }
@@ -126,7 +126,7 @@ test "the longest names, questions and choices fit on each screen, however wide 
       }
 
       if step == 8 { expect heading(tab).starts_with("Tell ") }
-      press(tab, [if step < 4 or step == 7 { :left } else { :right }])
+      press(tab, [if 1 <= step < 4 or step == 7 { :left } else { :right }])
     }
   })
 }

@@ -84,7 +84,7 @@ test "each of 13 replies is sent by the buttons that show it, within the effort 
     _ = ask_with(mum, "When?", months)
     tab = maya.open_tab("/inbox")
     expect tab.texts(css(".effort")) == ["1 press for Oct, 6 at most"]
-    press(tab, [:left])
+    press(tab, [:right])
 
     var presses = 0
     while heading(tab) == "When?" {
@@ -108,14 +108,18 @@ test "she sees the effort of each waiting question, and picks one" {
     _ = ask_with(mum, "Film?", ["Up", "Coco", "Soul"])
     tab = maya.open_tab("/inbox")
     expect tab.is_visible("3 questions are waiting")
-    expect halves(tab) == "What's for dinner?, Film? | Walk?"
-    expect tab.texts(css(".from"))
-      == ["dad · 2 presses to open", "mum · 2 presses to open", "mum · 1 press to open"]
+    expect halves(tab) == "Say something, Walk? | What's for dinner?, Film?"
+    expect tab.texts(css(".from")) == [
+      "2 presses to start",
+      "mum · 2 presses to open",
+      "dad · 2 presses to open",
+      "mum · 2 presses to open",
+    ]
     expect tab.texts(css(".effort"))
-      == ["1 press for Pasta, 4 at most", "2 presses to answer", "1 to 2 presses to answer"]
-    expect tab.count(css(".left .dots span")) == 4 + 2
-      and tab.count(css(".left .dots .full")) == 1 + 2
-    press(tab, [:left, :right])
+      == ["1 to 2 presses to answer", "1 press for Pasta, 4 at most", "2 presses to answer"]
+    expect tab.count(css(".right .dots span")) == 4 + 2
+      and tab.count(css(".right .dots .full")) == 1 + 2
+    press(tab, [:right, :right])
     expect heading(tab) == "Film?"
       and tab.is_visible("mum asks")
       and tab.is_visible("2 more waiting")
@@ -127,16 +131,16 @@ test "questions that come and go don't move her buttons once she has begun" {
     (maya, mum) = (signed_in("maya"), joined("mum"))
     ids = ["One?", "Two?", "Three?"].map(prompt => ask_with(mum, prompt, ["Yes", "No"]))
     tab = maya.open_tab("/inbox")
-    press(tab, [:left])
+    press(tab, [:right])
     mum.send(Server.asking.take_back(ids[0]))
     _ = ask_dinner(mum)
     wait(5s)
     expect halves(tab) == "One? | Three?"
     press(tab, [:left])
     expect tab.is_visible("That question was taken back.")
-    expect halves(tab) == "Two?, What's for dinner? | Three?"
+    expect halves(tab) == "Say something, Three? | Two?, What's for dinner?"
 
-    press(tab, [:right, :left])
+    press(tab, [:left, :right, :left])
     mum.send(Server.asking.take_back(ids[1]))
     wait(5s)
     expect heading(tab) == "Three?" and halves(tab) == "No | None of these"
@@ -148,7 +152,7 @@ test "after a wrong press she chooses again, or leaves the question for later" {
     mum = joined("mum")
     _ = ask_with(mum, "Film?", ["Up", "Coco", "Soul"])
     tab = signed_in("maya").open_tab("/inbox")
-    press(tab, [:left, :left, :right, :left])
+    press(tab, [:right, :left, :right, :left])
     expect heading(tab) == "Nothing was sent"
     expect tab.texts(css(".big")) == ["Choose again", "Leave it for later"]
     press(tab, [:left])
@@ -165,7 +169,7 @@ test "a bad connection costs her no extra presses" {
     mum = joined("mum")
     _ = ask_with(mum, "Film?", ["Up", "Coco", "Soul"])
     tab = signed_in("maya").open_tab("/inbox")
-    press(tab, [:left, :left, :right])
+    press(tab, [:right, :left, :right])
     tab.set_network(each(:offline, :lost_reply(1), :lost_request(1)))
     press(tab, [:right])
     wait(2m)
@@ -180,7 +184,7 @@ test "an answer whose fate isn't known is sent again by itself" {
     mum = joined("mum")
     _ = ask_with(mum, "Film?", ["Up", "Coco", "Soul"])
     tab = signed_in("maya").open_tab("/inbox")
-    press(tab, [:left, :left, :right])
+    press(tab, [:right, :left, :right])
     tab.set_network(:lost_request(every_time))
     press(tab, [:right])
     wait(2m)
@@ -199,7 +203,7 @@ test "after any trouble of any length, her answer arrives and is counted once" {
     (maya, mum) = (signed_in("maya"), joined("mum"))
     _ = ask_with(mum, "Film?", ["Up", "Coco", "Soul"])
     tab = maya.open_tab("/inbox")
-    press(tab, [:left, :left, :right])
+    press(tab, [:right, :left, :right])
     match trouble {
       :offline => tab.set_network(:offline)
       :lost_requests => tab.set_network(:lost_request(every_time))
@@ -221,7 +225,7 @@ test "her second device drops its presses when the first answers" {
     (maya, mum) = (signed_in("maya"), joined("mum"))
     id = ask_with(mum, "Film?", ["Up", "Coco", "Soul"])
     tab = maya.open_tab("/inbox")
-    press(tab, [:left, :left])
+    press(tab, [:right, :left])
     reply_to(maya, id, "Soul")
     maya.send(Server.answering.open(ask_with(mum, "Fruit?", ["Fig", "Pear", "Plum"])))
     wait(5s)
@@ -234,7 +238,7 @@ test "her old presses don't come back when another device reopens the question" 
     (maya, mum) = (signed_in("maya"), joined("mum"))
     id = ask_with(mum, "Film?", ["Up", "Coco", "Soul"])
     tab = maya.open_tab("/inbox")
-    press(tab, [:left, :left, :left])
+    press(tab, [:right, :left, :left])
     maya.send(Server.answering.leave(id))
     wait(3s)
     maya.send(Server.answering.open(id))
@@ -247,7 +251,7 @@ test "partway, the marks show the presses that she has made and those that are l
   play(() => {
     _ = ask_with(joined("mum"), "Day?", ["Mon", "Tue", "Wed", "Thu", "Fri", "Sat", "Sun"])
     tab = signed_in("maya").open_tab("/inbox")
-    press(tab, [:left, :right, :left])
+    press(tab, [:right, :right, :left])
     expect halves(tab) == "Fri | Sat" and tab.name_of(css("footer .marks")) == "right, left"
     tab.click("Back")
     expect tab.name_of(css(".big.left .tile:last-child .marks")) == "left, right"

@@ -114,7 +114,7 @@ test "her settings take effect, but the open question keeps its sides" {
 
     _ = ask_with(mum, "Film?", ["Up", "Coco"])
     wait(5s)
-    press(tab, [:left])
+    press(tab, [:right])
     expect halves(tab) == "Up, None of these | Coco"
   })
 }
@@ -149,7 +149,7 @@ test "her switches work from one question to the next, with no touch" {
     for prompt in ["Tea?", "Toast?"] {
       _ = ask_with(mum, prompt, ["Yes", "No"])
       wait(3s)
-      tab.press("space")
+      tab.press("enter")
       expect halves(tab) == "No, None of these | Yes"
       wait(1s)
       tab.press("enter")

@@ -73,7 +73,11 @@ pub RegularIndexes is store.Indexes<Text, Regular> {
 }
 
 const first_phrases: Choices = [
-  "I need help", "I'm in pain", "I need the toilet", "I'd like a drink", "Come and talk",
+  "I need help",
+  "I'm in pain",
+  "I need the toilet",
+  "I'd like a drink",
+  "Come and talk",
   "I picked the wrong answer",
 ]
 

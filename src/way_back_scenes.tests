@@ -103,7 +103,7 @@ test "she's back a minute after touching a password field, where her switches on
     expect tab.address() == "/inbox"
 
     wait(1s)
-    tab.press("space")
+    tab.press("enter")
     expect heading(tab) == "What's for dinner?"
     expect signed_in("maya").send(Server.account.me()).is_answerer
   })
@@ -181,7 +181,10 @@ test "whatever she touches, she stays signed in, and gets back by waiting or wit
       tab.press(switch.key)
     }
 
-    expect tab.address() == "/inbox" and heading(tab) == "Nothing is waiting"
+    // Her strays may have started a message, which goes by itself.
+    expect tab.address() == "/inbox"
+    if tab.is_visible("Back") { wait(1m) }
+    expect heading(tab) == "Nothing is waiting"
   })
 }
 
@@ -252,7 +255,7 @@ test "if her minute runs out in an outage, her switches work once that's over" {
     wait(3m)
     tab.set_network(:ok)
     wait(1m)
-    tab.press("space")
+    tab.press("enter")
     expect tab.address() == "/inbox" and heading(tab) == "What's for dinner?"
   })
 }

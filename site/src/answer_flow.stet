@@ -1,33 +1,48 @@
-// Keeps her place, and tells the server when she opens, leaves or answers a question. Her other
-// presses stay on the page, so they never wait for the network.
+// Keeps her place, and tells the server when she opens, leaves or answers a question, or sends a
+// message. Her other presses stay on the page, so they never wait for the network.
 import calls { CallError }
 import ../../share/route { Side }
 import ../../share/wording { Label }
-import ../../src/answering { Inbox, WaitingQuestion }
+import ../../src/answering { Inbox }
+import ../../src/speaking { Menu }
 import ./walk { Move, Walk }
 
-pub data Delivery { reply: Label, asker: Text, is_sent: Bool = false }
+// A message has no `reply`, since its words don't stay on her screen.
+pub data Delivery { reply: Label?, to: Text, is_sent: Bool = false }
 
-pub helper answer_flow(inbox: Inbox) {
+pub helper answer_flow(inbox: Inbox, menu: Menu) {
   var begun: Walk? = none
+  var token = 0  // It stays the same for as long as she's confirming one message.
   pub var delivery: Delivery? = none
   pub var problem = ""
 
-  pub live place = Walk.resume(@begun, inbox)
+  live can_speak = not menu.people.is_empty()
+  pub live place = Walk.resume(@begun, inbox, @can_speak)
   pub live stage = @place.stage()
-  pub live can_go_back = inbox.open is not none or not @place.presses.is_empty()
+  pub live is_checking = @stage is :checking(_, _) | :speaking(:checking(_, _))
+  pub live has_begun = @place.menu is not none or not @place.presses.is_empty()
+  pub live can_go_back = inbox.open is not none or @has_begun
 
   // Without this, her old presses would come back if another device opened the same question again.
   task forget_old_walk {
-    restart on inbox.open?.id
+    restart on inbox.open?.id, @can_speak
 
-    if @begun is some(begun) and not begun.fits(inbox) { @begun = none }
+    if @begun is some(begun) and not begun.fits(inbox, @can_speak) { @begun = none }
+  }
+
+  // So that stray presses don't add up to a message.
+  task go_stale {
+    run while @begun?.is_stale == false and @delivery is none
+    restart on @begun
+
+    await sleep(2m)
+    if @begun is some(begun) { @begun = Walk { ..begun, is_stale: true } }
   }
 
   // It would otherwise seem to be about a later question. One that's about a reply stays, since it
   // says why that hasn't gone.
   task clear_old_problem {
-    run while not @problem.is_empty() and @stage is not :checking(_, _)
+    run while not @problem.is_empty() and not @is_checking
 
     await sleep(20s)
     @problem = ""
@@ -52,26 +67,42 @@ pub helper answer_flow(inbox: Inbox) {
   fn carry_out(move: Move) fails CallError {
     match move {
       :walk_on(presses) => {
-        @begun = if presses.is_empty() { none } else { Walk { ..@place, presses } }
+        is_at_start = presses.is_empty() and @place.menu is none
+        @begun = if is_at_start { none } else { Walk { ..@place, presses, is_stale: false } }
+        @token = Random.below(1 << 50)
         return
       }
+      :start_message => {
+        if not @can_speak { fail calls.invalid("There's nobody to tell.") }
+        @begun = Walk { inbox, menu }
+        return
+      }
+      :drop_message => {}
       :open(id) => await Server.answering.open(id)
       :leave(id) => await Server.answering.leave(id)
-      :send(question, reply) => await deliver(question, reply)
+      :send(question, reply) => await deliver(
+        Delivery { reply, to: question.asker },
+        () => await Server.answering.answer(question.id, reply),
+      )
+      :tell(to, phrase) => await deliver(
+        Delivery { reply: none, to: to.slot.reply },
+        () => await Server.speaking.send(@token, to.id, phrase),
+      )
     }
 
     @begun = none
   }
 
-  fn deliver(question: WaitingQuestion, reply: Label) fails CallError {
-    @delivery = Delivery { reply, asker: question.asker }
-    while not await try_to_answer(question.id, reply) {
-      @problem = "There's no connection. Your answer will go by itself when it's back."
+  fn deliver(outgoing: Delivery, send: fn() fails CallError) fails CallError {
+    @delivery = outgoing
+    while not await try_to(send) {
+      what = if outgoing.reply is none { "message" } else { "answer" }
+      @problem = "There's no connection. Your {what} will go by itself when it's back."
       await sleep(5s)
     }
 
     @problem = ""
-    @delivery = Delivery { reply, asker: question.asker, is_sent: true }
+    @delivery = Delivery { ..outgoing, is_sent: true }
 
     // A press that was already on its way is dropped here, and doesn't open the next question.
     await sleep(2s)
@@ -80,9 +111,9 @@ pub helper answer_flow(inbox: Inbox) {
 }
 
 // Returns false if the server wasn't heard from. Another try is safe even if this one was saved,
-// since a question is only ever answered once.
-fn try_to_answer(id: Str, reply: Label) -> Bool fails CallError {
-  await Server.answering.answer(id, reply) catch error {
+// since a question is only ever answered once, and a message's token is only ever used once.
+fn try_to(send: fn() fails CallError) -> Bool fails CallError {
+  await send() catch error {
     if error.kind is :unreachable | :uncertain and error.fault is none { return false }
     fail error
   }

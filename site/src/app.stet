@@ -3,6 +3,7 @@
 import calls { CallError }
 import site
 import ../../src/answering
+import ../../src/speaking
 import ./layout { Lobby }
 import ./account_screen
 import ./favorites_screen
@@ -14,8 +15,8 @@ import ./reset_screens
 import ./sign_in { SignInForm }
 import ./walk { Walk }
 
-// No screen answers or opens a question, except as one of her presses has said to. Waiting out the
-// countdown counts as a press.
+// No screen answers or opens a question, or sends a message, except as one of her presses has said
+// to. Waiting out the countdown counts as a press.
 claim before Server.answering.answer(id: id, reply: reply) {
   any Walk.press(_, _) returned move {
     move is :send(question, shown) and question.id == id and shown == reply
@@ -24,6 +25,12 @@ claim before Server.answering.answer(id: id, reply: reply) {
 
 claim before Server.answering.open(id: id) {
   any Walk.press(_, _) returned move { move is :open(picked) and picked == id }
+}
+
+claim before Server.speaking.send(to: id, phrase: phrase) {
+  any Walk.press(_, _) returned move {
+    move is :tell(to, shown) and to.id == id and shown == phrase
+  }
 }
 
 // The page's settings, which an ordinary app leaves as they are.

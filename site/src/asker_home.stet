@@ -8,7 +8,12 @@ import ./ask_form { AskForm }
 import ./received_messages { MessageHistory, NewMessages }
 import ./regular_questions { RegularQuestions }
 
-pub view AskerHome(her_name: Str, sent: [SentQuestion], regulars: [ListedRegular], received: [Received]) {
+pub view AskerHome(
+  her_name: Str,
+  sent: [SentQuestion],
+  regulars: [ListedRegular],
+  received: [Received],
+) {
   <title>"Ask {her_name}"</title>
   <main class="flow">
     <NewMessages her_name={her_name} received={received}/>

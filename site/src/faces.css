@@ -24,6 +24,8 @@
 .replies.alone :global(.marks) { display: none }
 
 .from, .effort { font-size: clamp(0.65em, 0.8rem, 0.9em); font-weight: 500 }
+.say { display: flex; align-items: center; gap: 0.3em }
+.say :global(svg) { flex: none; width: 1em; height: 1em }
 .from { color: #57534e }
 .effort { display: flex; flex-wrap: wrap; align-items: center; gap: 0.2em 0.5em }
 .dots { display: inline-flex; flex-wrap: wrap; gap: 0.2em }

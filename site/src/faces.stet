@@ -2,14 +2,15 @@
 import icons { Icon }
 import ../../share/arrangement { Slot }
 import ../../share/route { Side }
-import ../../src/answering { WaitingQuestion }
 import ./effort { Effort, effort_of }
+import ./message_walk { offered_on }
 import ./route_marks { RouteMarks, presses_text }
 import ./text_fit { room_for, text_scale }
-import ./walk { Walk, half_of, presses_to_open }
+import ./walk { Entry, Walk, half_of, presses_to_pick }
 
 // She can't scroll, so any more than this are counted, and come into view as she presses.
 const max_questions_shown = 6
+const max_replies_shown = 12  // Only people can be more.
 
 // The room on a button, and what a tile's padding, marks and fixed words take of it, in letters.
 const button_room = 220
@@ -19,18 +20,24 @@ const question_trimmings = 60
 pub view Face(place: Walk, side: Side) {
   match place.stage() {
     :idle => {}
-    :picking(questions) => <Questions questions={questions} side={side}/>
+    :picking(entries) => <Entries entries={entries} side={side}/>
     :choosing(_) => <Replies slots={place.replies_on(side)} pressed={place.presses.size}/>
-    :checking(_, _) => {
+    :speaking(:choosing_person | :choosing_phrase(_)) => {
+      menu = place.menu else return
+      <Replies slots={offered_on(menu, place.presses, side)} pressed={0}/>
+    }
+    :checking(_, _) | :speaking(:checking(_, _)) => {
       if side is :left {
         <span class="verdict"><Icon name={icons.x}/>"No, not that"</span>
       } else {
         <span class="verdict"><Icon name={icons.send}/>"Send it"</span>
       }
     }
-    :reconsidering(_) => {
+    :reconsidering(_) | :speaking(:reconsidering) => {
       if side is :left {
         <span class="verdict"><Icon name={icons.rotate_ccw}/>"Choose again"</span>
+      } else if place.menu is not none {
+        <span class="verdict"><Icon name={icons.x}/>"Never mind"</span>
       } else {
         <span class="verdict"><Icon name={icons.clock}/>"Leave it for later"</span>
       }
@@ -39,7 +46,8 @@ pub view Face(place: Walk, side: Side) {
 }
 
 view Replies(slots: [Slot], pressed: Size) {
-  live load = slots.sum(slot => room_for(slot.reply) + reply_trimmings)
+  live shown: List<Slot> = slots[..min(slots.size, max_replies_shown)]
+  live load = @shown.sum(slot => room_for(slot.reply) + reply_trimmings)
 
   <span
     class="tiles replies"
@@ -47,42 +55,56 @@ view Replies(slots: [Slot], pressed: Size) {
     class.many={slots.size > 5}
     style.font-size="{text_scale(@load, button_room)}%"
   >
-    for slot in slots key slot.reply {
+    for i, slot in @shown key i {
       <span class="tile">
         <b>{slot.reply}</b>
         <RouteMarks route={slot.route[pressed..]}/>
       </span>
     }
+    if slots.size > max_replies_shown {
+      <span class="aside">"and {slots.size - max_replies_shown} more"</span>
+    }
   </span>
 }
 
-view Questions(questions: [WaitingQuestion], side: Side) {
-  live half = half_of(questions, side)
-  live shown: List<WaitingQuestion> = @half[..min(@half.size, max_questions_shown)]
+view Entries(entries: [Entry], side: Side) {
+  live half = half_of(entries, side)
+  live shown: List<Entry> = @half[..min(@half.size, max_questions_shown)]
   live load = @shown.sum(room_for_tile)
 
   <span
     class="tiles questions"
-    class.many={questions.size > 6}
+    class.many={entries.size > 6}
     style.font-size="{text_scale(@load, button_room)}%"
   >
-    for question in @shown {
+    for i, entry in @shown key i {
+      presses = presses_text(presses_to_pick(entries, entry))
       <span class="tile">
-        <span class="from">
-          "{question.asker} · {presses_text(presses_to_open(questions, question.id))} to open"
-        </span>
-        <b>{question.prompt}</b>
-        <EffortNote slots={question.slots}/>
+        match entry {
+          :say_something => {
+            <span class="from">"{presses} to start"</span>
+            <b class="say"><Icon name={icons.message_circle}/>"Say something"</b>
+          }
+          :question(question) => {
+            <span class="from">"{question.asker} · {presses} to open"</span>
+            <b>{question.prompt}</b>
+            <EffortNote slots={question.slots}/>
+          }
+        }
       </span>
     }
     if @half.size > max_questions_shown {
       <span class="aside">"and {@half.size - max_questions_shown} more"</span>
     }
-    if @half.is_empty() { <span class="aside">"Either button opens it"</span> }
+    if @half.is_empty() {
+      verb = if entries is [:say_something] { "starts" } else { "opens" }
+      <span class="aside">"Either button {verb} it"</span>
+    }
   </span>
 }
 
-fn room_for_tile(question: WaitingQuestion) -> Int {
+fn room_for_tile(entry: Entry) -> Int {
+  :question(question) = entry else return question_trimmings
   favorite = effort_of(question.slots)?.favorite else ""
   room_for(question.prompt) + room_for(question.asker) + room_for(favorite) + question_trimmings
 }

@@ -4,6 +4,7 @@ import notices { Notices }
 import ../../share/route { Side }
 import ../../src/answering { WaitingQuestion }
 import ../../src/preferences
+import ../../src/speaking
 import ./answer_flow { Delivery, answer_flow }
 import ./faces { Face }
 import ./layout { Shell }
@@ -15,7 +16,8 @@ import ./walk { Stage }
 view InboxScreen() at "/inbox" in Shell {
   live inbox = await Server.answering.inbox()
   live pace = await Server.preferences.pace()
-  live flow = answer_flow(@inbox)
+  live menu = await Server.speaking.menu()
+  live flow = answer_flow(@inbox, @menu)
   live input = switches(@pace, on.press: @flow.press(value), on.hold: @flow.back())
   live has_buttons = @flow.delivery is none and @flow.stage is not :idle
 
@@ -51,7 +53,7 @@ view InboxScreen() at "/inbox" in Shell {
   task reload_when_outdated {
     run while notices.all.any(notice => notice.is_page_out_of_date)
       and @flow.delivery is none
-      and @flow.place.presses.is_empty()
+      and not @flow.has_begun
 
     Nav.reload()
   }
@@ -83,7 +85,7 @@ view InboxScreen() at "/inbox" in Shell {
       <footer class="row">
         <Trail flow={@flow}/>
         // Nothing is sent while she has a button down, since she may be saying no.
-        if @flow.stage is :checking(_, _)
+        if @flow.is_checking
             and not @input.is_any_down
             and @flow.problem.is_empty()
             and @pace.sending.seconds is some(seconds) {
@@ -131,6 +133,8 @@ view BigButton(side: Side, input: switches, children: view()) {
 // The room above her buttons, in letters of the large line. Those of the small line take half.
 const heading_room = 85
 
+const message_prompt = "What will you tell"
+
 fn room_for_heading(stage: Stage) -> Int {
   match stage {
     :idle | :picking(_) => 0
@@ -138,6 +142,9 @@ fn room_for_heading(stage: Stage) -> Int {
     :checking(question, reply) =>
       room_for(question.asker) + room_for(reply) + room_for(question.prompt) / 2
     :reconsidering(question) => room_for(question.prompt) / 2
+    :speaking(:choosing_person | :reconsidering) => 0
+    :speaking(:choosing_phrase(to)) => room_for(to.slot.reply) + room_for(message_prompt)
+    :speaking(:checking(to, phrase)) => room_for(to.slot.reply) + room_for(phrase)
   }
 }
 
@@ -147,6 +154,10 @@ view Heading(stage: Stage, waiting: [WaitingQuestion]) {
   <div class="heading" aria-live="polite" style.--scale={F64(@scale) / 100.0}>
     match stage {
       :idle => {}
+      :picking([:say_something]) => {
+        <p>"New questions appear here by themselves."</p>
+        <h1>"Nothing is waiting"</h1>
+      }
       :picking(_) => {
         <p>"{waiting.size.with_noun("question is", "questions are")} waiting"</p>
         <h1>"What will you take on?"</h1>
@@ -166,6 +177,17 @@ view Heading(stage: Stage, waiting: [WaitingQuestion]) {
       :reconsidering(question) => {
         <p>{question.prompt}</p>
         <h1>"Nothing was sent"</h1>
+      }
+      :speaking(step) => {
+        <p>"Say something"</p>
+        <h1>
+          match step {
+            :choosing_person => "Who will you tell?"
+            :choosing_phrase(to) => "{message_prompt} {to.slot.reply}?"
+            :checking(to, phrase) => "Tell {to.slot.reply} “{phrase}”?"
+            :reconsidering => "Nothing was sent"
+          }
+        </h1>
       }
     }
   </div>
@@ -204,12 +226,14 @@ view Countdown(seconds: Int, on.end) {
 view DeliveryNote(delivery: Delivery) {
   <div class="resting" class.delivered={delivery.is_sent} role="status">
     <Icon name={if delivery.is_sent { icons.circle_check } else { icons.send }}/>
-    <h1>"“{delivery.reply}”"</h1>
+    <h1>
+      if delivery.reply is some(reply) { "“{reply}”" } else { "Your message" }
+    </h1>
     <p>
       if delivery.is_sent {
-        "Sent to {delivery.asker}, and nobody else."
+        "Sent to {delivery.to}, and nobody else."
       } else {
-        "Sending to {delivery.asker}…"
+        "Sending to {delivery.to}…"
       }
     </p>
   </div>

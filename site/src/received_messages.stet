@@ -11,7 +11,9 @@ pub view NewMessages(her_name: Str, received: [Received]) {
     for message in @unread {
       <article class="card">
         <div>
-          <p class="muted">"From {her_name}, " <RelativeTime at={message.sent_at} is_past={true}/></p>
+          <p class="muted">
+            "From {her_name}, " <RelativeTime at={message.sent_at} is_past={true}/>
+          </p>
           <p class="phrase">{message.phrase}</p>
         </div>
         <div class="row">

@@ -4,62 +4,100 @@ import ../../share/arrangement { Slot, behind, is_reachable, reached }
 import ../../share/route { Route, Side }
 import ../../share/wording { Label }
 import ../../src/answering { Inbox, WaitingQuestion }
+import ../../src/speaking { Contact, Menu }
+import ./message_walk { MessageStage, message_stage }
 
-// `inbox` is as it was at her first press, so nothing that arrives later moves a button.
-pub data Walk { inbox: Inbox, presses: Route = [] }
+// `inbox` and `can_speak` are as they were at her first press, and `menu` as it was when she
+// started a message, so nothing that arrives later moves a button.
+pub data Walk {
+  inbox: Inbox,
+  can_speak: Bool = false,
+  menu: Menu? = none,
+  presses: Route = [],
+  is_stale: Bool = false,  // She hasn't pressed for two minutes.
+}
+
+// What she can pick from her inbox.
+pub type Entry = say_something | question(WaitingQuestion)
 
 pub type Stage =
   | idle
-  | picking(List<WaitingQuestion>)
+  | picking(List<Entry>)
   | choosing(WaitingQuestion)
   | checking(question: WaitingQuestion, reply: Label)  // Left says no, and right sends it.
   | reconsidering(WaitingQuestion)  // Left chooses again, and right leaves it for later.
+  | speaking(MessageStage)
 
 pub type Move =
   | walk_on(Route)
   | open(Text)
   | leave(Text)
   | send(question: WaitingQuestion, reply: Label)
+  | start_message
+  | drop_message
+  | tell(to: Contact, phrase: Label)
 
 // A walk is over once its question has been opened, left or answered, even on another device, or
-// once it can't lead to a question that's still waiting.
-pub fn Walk.fits(self, latest: Inbox) -> Bool {
+// once it can't lead to anything that's still on offer. Only time ends a message.
+pub fn Walk.fits(self, latest: Inbox, can_speak: Bool) -> Bool {
+  if @menu is not none { return not @is_stale }
   if @inbox.open?.id != latest.open?.id or @inbox.open?.slots != latest.open?.slots { return false }
   :picking(shown) = @stage() else return true
-  shown.any(question => latest.waiting.any(waiting => waiting.id == question.id))
+  shown.any(entry => match entry {
+    // This never goes, so one stray press could otherwise hide every later question.
+    :say_something => can_speak and not @is_stale
+    :question(question) => latest.waiting.any(waiting => waiting.id == question.id)
+  })
 }
 
 // Her place, now that the server has sent `latest`.
-pub fn Walk.resume(begun: Walk?, latest: Inbox) -> Walk {
+pub fn Walk.resume(begun: Walk?, latest: Inbox, can_speak: Bool) -> Walk {
   // She walks the arrangement that the server has open, and no other.
-  claim result.inbox.open?.id == latest.open?.id and result.inbox.open?.slots == latest.open?.slots
-
-  // She's never left picking among questions that have all gone.
-  claim if result.stage() is :picking(shown) {
-    any question in shown { latest.waiting.any(waiting => waiting.id == question.id) }
+  claim if result.menu is none {
+    result.inbox.open?.id == latest.open?.id and result.inbox.open?.slots == latest.open?.slots
   }
 
-  // Short of that, nothing moves while the same question is open, or none is. Her presses never
-  // carry over to another.
+  // She's never left picking among questions that have all gone, unless she may be on her way to
+  // saying something.
+  claim if result.stage() is :picking(shown) {
+    has_waiting(shown, latest) or (shown.has(:say_something) and can_speak and not result.is_stale)
+  }
+
+  // Nothing moves a message, whatever the server has sent, until it's stale. Nor does anything else
+  // move while the same question is open, or none is. Her presses never carry over to another.
   claim if begun is some(walk)
-      and walk.inbox.open?.id == latest.open?.id
-      and walk.inbox.open?.slots == latest.open?.slots
-      and (if latest.open is none and walk.stage() is :picking(shown) {
-        any question in shown { latest.waiting.any(waiting => waiting.id == question.id) }
+      and (if walk.menu is not none {
+        not walk.is_stale
+      } else {
+        walk.inbox.open?.id == latest.open?.id
+          and walk.inbox.open?.slots == latest.open?.slots
+          and (if latest.open is none and walk.stage() is :picking(shown) {
+            has_waiting(shown, latest)
+              or (shown.has(:say_something) and can_speak and not walk.is_stale)
+          })
       }) {
     result == walk
   } else {
-    result.presses.is_empty() and result.inbox == latest
+    result == Walk { inbox: latest, can_speak }
   }
 
-  if begun is some(walk) and walk.fits(latest) { walk } else { Walk { inbox: latest } }
+  if begun is some(walk) and walk.fits(latest, can_speak) { return walk }
+  Walk { inbox: latest, can_speak }
+}
+
+spec fn has_waiting(shown: [Entry], latest: Inbox) -> Bool {
+  any entry in shown {
+    entry is :question(question) and latest.waiting.any(waiting => waiting.id == question.id)
+  }
 }
 
 pub fn Walk.stage(self) -> Stage {
+  if @menu is some(menu) { return :speaking(message_stage(menu, @presses)) }
   question = @inbox.open else {
-    var questions = copy @inbox.waiting
-    for side in @presses { questions = half_of(questions, side) }
-    return if questions.is_empty() { :idle } else { :picking(questions) }
+    var entries = @inbox.waiting.map(waiting => Entry.question(waiting))
+    if @can_speak { entries.insert(0, :say_something) }
+    for side in @presses { entries = half_of(entries, side) }
+    return if entries.is_empty() { :idle } else { :picking(entries) }
   }
 
   if reached(question.slots, @presses) is some(reply) { return :checking(question, reply) }
@@ -86,47 +124,64 @@ pub fn Walk.press(self, side: Side) -> Move {
   claim if result is :open(id) {
     @stage() is :picking(shown)
       and (if shown.size == 1 { shown } else { half_of(shown, side) }) is [only]
-      and only.id == id
+      and only is :question(question)
+      and question.id == id
+  }
+
+  // It only tells the person and the phrase that her presses led to, and that she's being shown.
+  claim if result is :tell(to, phrase) {
+    side is :right
+      and @stage() == :speaking(:checking(to, phrase))
+      and @menu is some(menu)
+      and menu.people.has(to)
+      and any slot in menu.phrases {
+        slot.reply == phrase and @presses == to.slot.route + slot.route
+      }
   }
 
   match @stage() {
     :idle => :walk_on([])
-    :picking(questions) => {
-      rest = if questions.size == 1 { questions } else { half_of(questions, side) }
-      if rest is [only] { :open(only.id) } else { :walk_on(@presses + [side]) }
+    :picking(entries) => {
+      rest = if entries.size == 1 { entries } else { half_of(entries, side) }
+      [only] = rest else return :walk_on(@presses + [side])
+      if only is :question(question) { :open(question.id) } else { :start_message }
     }
     :checking(question, reply) if side is :right => :send(question, reply)
     :choosing(_) | :checking(_, _) => :walk_on(@presses + [side])
     :reconsidering(question) => if side is :left { :walk_on([]) } else { :leave(question.id) }
+    :speaking(:checking(to, phrase)) if side is :right => :tell(to, phrase)
+    :speaking(:reconsidering) => if side is :left { :walk_on([]) } else { :drop_message }
+    :speaking(_) => :walk_on(@presses + [side])
   }
 }
 
-// Undoes her last press, which may be the one that opened the question.
+// Undoes her last press, which may be the one that opened the question or started the message.
 pub fn Walk.back(self) -> Move {
-  claim result is :walk_on(_) | :leave(_)
+  claim result is :walk_on(_) | :leave(_) | :drop_message
 
   if not @presses.is_empty() { return :walk_on(@presses[..@presses.size - 1]) }
+  if @menu is not none { return :drop_message }
   if @inbox.open is some(question) { :leave(question.id) } else { :walk_on([]) }
 }
 
-// Questions are dealt to the two sides in turn, so a new one never moves an older one across.
-pub fn half_of(questions: [WaitingQuestion], side: Side) -> List<WaitingQuestion> {
+// Entries are dealt to the two sides in turn, so a new one never moves an older one across.
+pub fn half_of(entries: [Entry], side: Side) -> List<Entry> {
   spec first = if side is :left { 0 } else { 1 }
-  claim result.size == (questions.size + 1 - first) / 2
-  claim every i, question in result { question == questions[2 * i + first] }
+  claim result.size == (entries.size + 1 - first) / 2
+  claim every i, entry in result { entry == entries[2 * i + first] }
 
-  var half = List<WaitingQuestion>()
-  for i, question in questions {
-    if (i % 2 == 0) == (side is :left) { half.push(question) }
+  var half = List<Entry>()
+  for i, entry in entries {
+    if (i % 2 == 0) == (side is :left) { half.push(entry) }
   }
 
   half
 }
 
-pub fn presses_to_open(questions: [WaitingQuestion], id: Str) -> Int {
-  var rest: List<WaitingQuestion> = questions, presses = 0
+pub fn presses_to_pick(entries: [Entry], wanted: Entry) -> Int {
+  var rest: List<Entry> = entries, presses = 0
   loop {
-    is_on_left = half_of(rest, :left).any(question => question.id == id)
+    is_on_left = half_of(rest, :left).has(wanted)
     rest = half_of(rest, if is_on_left { :left } else { :right })
     presses += 1
     if rest.size <= 1 { return presses }
@@ -136,6 +191,7 @@ pub fn presses_to_open(questions: [WaitingQuestion], id: Str) -> Int {
 // Partway along a reply's route, it's on the next button and not on the other, and that press takes
 // her one step further. At the end she's shown that reply, and the right button sends it.
 pub proof fn following_a_reply_sends_it(walk: Walk, question: WaitingQuestion, index: Size) {
+  require walk.menu is none
   require walk.inbox.open == question, is_reachable(question.slots), index < question.slots.size
 
   spec wanted = question.slots[index]

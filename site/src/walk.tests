@@ -1,4 +1,5 @@
 import ../../share/arrangement { Slot }
+import ./message_walk { three_people }
 
 fn tea(id: Int) -> WaitingQuestion {
   slots: List<Slot> = [
@@ -12,18 +13,21 @@ fn tea(id: Int) -> WaitingQuestion {
 
 fn answering(presses: [Side]) -> Walk { Walk { inbox: Inbox { open: tea(0) }, presses } }
 
-test "each question opens by the side that shows it, in as many presses as she was told" {
-  count = each(1..=17)
+test "each entry is picked by the side that shows it, in as many presses as she was told" {
+  (count, can_speak) = (each(1..=17), each(false, true))
   waiting = List.filled_by(count, i => tea(i))
-  for wanted in waiting {
-    var walk = Walk { inbox: Inbox { waiting } }
-    for presses_left in reverse 0..presses_to_open(waiting, wanted.id) {
+  var entries = waiting.map(question => Entry.question(question))
+  if can_speak { entries.insert(0, :say_something) }
+  for wanted in entries {
+    var walk = Walk { inbox: Inbox { waiting }, can_speak }
+    picked = if wanted is :question(question) { Move.open(question.id) } else { :start_message }
+    for presses_left in reverse 0..presses_to_pick(entries, wanted) {
       :picking(shown) = walk.stage() else panic("she's still picking")
       side: Side = if half_of(shown, :left).has(wanted) { :left } else { :right }
       move = walk.press(side)
       walk.presses.push(side)
-      expect move
-        == if presses_left == 0 { Move.open(wanted.id) } else { Move.walk_on(walk.presses) }
+      expect move == if presses_left == 0 { picked } else { Move.walk_on(walk.presses) }
+      expect side is :left or wanted is :question(_)
     }
   }
 }
@@ -43,4 +47,22 @@ test "she can send a reply, choose again or leave it for later, with presses alo
 test "going back undoes one press, and then leaves the question" {
   expect answering([:right, :left]).back() == :walk_on([:right])
   expect answering([]).back() == :leave("0")
+}
+
+test "with nothing waiting, either button starts a message if there's someone to tell" (
+  side: Side,
+) {
+  expect Walk { inbox: Inbox {}, can_speak: true }.press(side) == :start_message
+  expect Walk { inbox: Inbox {} }.stage() is :idle
+}
+
+test "she can send a message, choose again, drop it or go back out of it" {
+  walk = Walk { inbox: Inbox {}, menu: three_people }
+  checking = Walk { ..walk, presses: [:right, :left] }
+  expect checking.press(:right) == :tell(three_people.people[0], "Help")
+  expect checking.back() == :walk_on([:right]) and walk.back() == :drop_message
+
+  reconsidering = Walk { ..walk, presses: [:right, :left, :left] }
+  expect checking.press(:left) == :walk_on(reconsidering.presses)
+  expect reconsidering.press(:left) == :walk_on([]) and reconsidering.press(:right) == :drop_message
 }
