@@ -11,7 +11,8 @@
 .logo { width: 2.25rem; height: auto; flex: none }
 .logo circle { fill: var(--side) }
 .shell { outline: none }
-.account-link { color: inherit; text-decoration: none }
+.account-link { flex-wrap: nowrap; min-width: 0; color: inherit; text-decoration: none }
+.account-link .wide-only { overflow: hidden; text-overflow: ellipsis; white-space: nowrap }
 main { overflow-wrap: anywhere }
 .columns { align-items: start }
 

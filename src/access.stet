@@ -152,6 +152,12 @@ pub fn speech(db: State, her: Answerer) -> Speech {
   copy (own(her.user, stored) else panic("her speech is saved as hers"))
 }
 
+// Returns it with the id of the person it went to.
+pub fn latest_message(db: State, her: Answerer) -> (Text, Message)? {
+  key = copy (try speech(db, her).latest)
+  (copy key.0, try db.messages.get(key))
+}
+
 pub fn may_tell(her: Answerer, account: Member) -> Bool {
   account.id != her.id and not account.invited and not account.disabled
 }

@@ -8,7 +8,9 @@ import ./answering { ask_dinner, reply_to }
 import ./asking { ask_with }
 import ./inbox_scenes { heading, press }
 import ./main { play }
-import ./people { invited }
+import ./people { id_of, invited }
+import ./speaking { family, tell }
+import ./messages
 
 const screens = [(390, 800), (844, 390), (768, 1024), (1024, 700), (1280, 800)]
 
@@ -160,5 +162,65 @@ test "on each screen, a notice lies clear of the question, her buttons and the c
         expect not needed.any(box => box.overlaps(tab.bounding_box(notice)))
       }
     }
+  })
+}
+
+test "twelve of the longest names fit on a button, and the rest come into view as she presses"
+    with scenarios, test_tabs {
+  set_time_limit(5m)
+  sample = each("wholemeal ham and mushroom ", "WHOLEMEAL HAM AND MUSHROOM ", "🍕🍝")
+  play(() => {
+    (maya, organizer) = (signed_in("maya"), signed_in("admin"))
+    names = List.filled_by(15, i => filled_with("{Char('A' + u8(i))}{sample.repeat(30)}", 30))
+    for index, name in names {
+      id = invited("asker{index}").1
+      _ = organizer.send(Server.people.rename(id, Edit.of("asker{index}", name)))
+      if index == 0 { tell(maya, id, "I need help") }
+    }
+
+    tab = maya.open_tab("/inbox")
+    press(tab, [:left])
+    expect tab.count(css(".big.right b")) == 12 and tab.texts(css(".aside")) == ["and 3 more"]
+    expect not tab.is_visible(names[14])
+    for step in 0..8 {
+      if step > 0 { press(tab, [:right]) }
+      if step == 1 {
+        expect tab.count(css(".big b")) == 15 and tab.is_visible(names[14])
+      }
+
+      for (width, height) in screens {
+        tab.resize(width, height)
+        expect_all_in_view(tab, height)
+      }
+    }
+
+    expect heading(tab).starts_with("Tell ")
+  })
+}
+
+test "on each screen, news of her message and changes to her account move neither button"
+    with scenarios, test_tabs {
+  set_time_limit(5m)
+  (width, height) = screens[each(0..5)]
+  play(() => {
+    home = family()
+    tab = home.maya.open_tab("/inbox")
+    tab.resize(width, height)
+    press(tab, [:left])
+    buttons = tab.bounding_boxes(css(".big"))
+
+    her_id = id_of(home.mum, "maya")
+    tell(home.maya, home.dad_id, "I need help")
+    home.dad.send(Server.messages.acknowledge(0, :on_my_way))
+    _ = home.mum.send(Server.people.rename(home.dad_id, Edit.of("Dad", filled_with("🍕🍝", 30))))
+    _ = home.mum.send(Server.people.rename(her_id, Edit.of("Maya", filled_with("WM ", 30))))
+    home.mum.send(Server.people.set_role(her_id, :organizer))
+    wait(3s)
+    expect tab.bounding_boxes(css(".big")) == buttons
+    expect_all_in_view(tab, height)
+
+    badge = tab.bounding_box(css(".receipt .badge"))
+    expect badge.x + badge.width <= F64(width)
+    expect not tab.bounding_boxes(css("header, .heading")).any(box => box.overlaps(badge))
   })
 }

@@ -14,7 +14,7 @@ import ./message_mail { mails_to }
 import ./messages { heard_by }
 import ./people { id_of, invited }
 import ./preferences
-import ./speaking { counts, family, teach_messages }
+import ./speaking { counts, family, teach_messages, tell }
 
 with scenarios, test_tabs
 
@@ -292,5 +292,51 @@ test "the same words sent three times are three messages and two mails" {
       expect counts(home.maya) == "Dad {sent + 1}, Come and talk {sent + 1}"
       expect mails_to("dad", since) == if sent < 2 { 1 } else { 2 }
     }
+  })
+}
+
+fn receipt(tab: BrowserTab) -> Text { tab.texts(css(".receipt > *")).join(": ") }
+
+test "for an hour her inbox shows where her latest message went and what came of it, but not its words" {
+  set_time_limit(5m)
+  play(() => {
+    home = family()
+    tell(home.maya, home.mum_id, "I'm in pain")
+    tell(home.maya, home.dad_id, "I need help")
+    (tab, dads_tab) = (home.maya.open_tab("/inbox"), home.dad.open_tab("/"))
+    home.mum.send(Server.messages.acknowledge(0, :seen))
+    wait(10s)
+    expect receipt(tab) == "Your message went to Dad"
+
+    dads_tab.click("On my way: I need help")
+    expect becomes_true(3s, () => receipt(tab) == "Your message went to Dad: On my way")
+    expect not tab.screen().contains("help")
+    dads_tab.close()
+    home.dad.send(Server.messages.acknowledge(0, :seen))
+    wait(59m + 40s)
+    expect receipt(tab) == "Your message went to Dad: On my way"
+    wait(15s)
+    expect receipt(tab) == ""
+  })
+}
+
+test "a press that's under way still counts if an acknowledgment comes, or someone joins" {
+  (is_open, reached) = each((false, "Who will you tell?"), (true, "Tell Mum “Yes”?"))
+  play(() => {
+    home = family()
+    tell(home.maya, home.dad_id, "I need help")
+    if is_open {
+      home.maya.send(Server.answering.open(ask_with(home.mum, "Tea?", ["Yes", "No"])))
+    }
+
+    tab = home.maya.open_tab("/inbox")
+    wait(1s)
+    tab.key_down("right")
+    home.dad.send(Server.messages.acknowledge(0, :seen))
+    _ = joined("Gran")
+    wait(2500ms)
+    expect receipt(tab) == "Your message went to Dad: Seen"
+    tab.key_up("right")
+    expect heading(tab) == reached
   })
 }

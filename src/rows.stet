@@ -86,6 +86,7 @@ pub data Speech {
   phrases: Choices = first_phrases,
   people: Habit = Habit {},  // by user id
   said: Habit = Habit {},
+  latest: (Text, Int)? = none,  // the key of her latest message
 }
 
 pub fn Speech.offers(self, phrase: Str) -> Bool {

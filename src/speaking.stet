@@ -3,9 +3,10 @@
 // Her page keeps the menu as it was when she started, so the server hears nothing of a message
 // until it's sent.
 import calls
-import server/backend { Tx, User }
+import server/backend { Now, Tx, User }
 import server/members { Member }
 import server/private_rows { Private }
+import ../share/acknowledgment { Acknowledgment }
 import ../share/arrangement { Slot }
 import ../share/wording { Label }
 import ./access
@@ -63,6 +64,18 @@ export mutation send(user: User, edit db: State, edit tx: Tx, token: Int, to: Te
 
   speech.people.record(to)
   speech.said.record(phrase)
+  speech.latest = key
   db.speech.put(her.id, Private(her.id, speech))
   message_mail.notify(db, edit tx, to)
+}
+
+// It doesn't have the words, since others may see her screen.
+pub data Receipt { to: Text, acknowledgment: Acknowledgment? }
+
+const receipt_time = 1h
+
+export query latest(user: User, db: State, now: Now) -> Receipt? {
+  (to, message) = try access.latest_message(db, access.answerer(db, user))
+  if message.sent_at + receipt_time <= now { return none }
+  Receipt { to: account.name_of(db, to), acknowledgment: message.acknowledgment }
 }

@@ -33,6 +33,7 @@ FakeServer is Server {
         `{"easier": "left", "settling": "off", "sending": "by_press", "holding": "medium"}`,
       )
       "/_calls/speaking/menu" => json(200, `{"people": [], "phrases": []}`)
+      "/_calls/speaking/latest" => json(200, "null")
       "/_calls/answering/inbox" => {
         open = if @tea is :open { tea } else { "null" }
         waiting = if @tea is :unasked { "" } else { tea }

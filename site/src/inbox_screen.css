@@ -3,14 +3,19 @@
   position: relative;
   display: grid;
   grid-template: 7rem minmax(0, 1fr) 2.5rem / minmax(0, 1fr);
-  gap: 0.75rem;
+  gap: 0.5rem;
   height: calc(100dvh - var(--look-bars));
   min-height: 18rem;
-  padding: 0.75rem clamp(0.5rem, 2vw, 1.5rem);
+  padding: 1.5rem clamp(0.5rem, 2vw, 1.5rem) 0.5rem;
   outline: none;
 }
 
 h1, p { margin: 0 }
+
+/* It lies in the board's padding, so that it moves nothing as it comes and goes. */
+.receipt { position: absolute; inset: 0.2rem 0.5rem auto; display: flex; align-items: center; justify-content: center; gap: 0.5rem; height: 1.3rem; line-height: 1.3; white-space: nowrap }
+.receipt .to { overflow: hidden; text-overflow: ellipsis }
+.receipt .badge { flex: none; padding-block: 0; font-size: inherit; line-height: inherit }
 
 .heading { display: grid; align-content: center; gap: 0.25rem; text-align: center }
 .heading p { color: var(--muted-foreground); font-size: calc(clamp(0.9rem, 1.7vw, 1.3rem) * var(--scale)); line-height: 1.2 }
@@ -62,7 +67,8 @@ footer .countdown { display: grid; gap: 0.3rem; width: max(49%, 15rem); font-siz
 .resting p { color: var(--muted-foreground); font-size: 1.4rem }
 
 @media (height < 32rem) {
-  .board { grid-template-rows: 3.75rem minmax(0, 1fr) 2.25rem; gap: 0.25rem; padding-block: 0.25rem }
+  .board { grid-template-rows: 3.75rem minmax(0, 1fr) 2.25rem; gap: 0.25rem; padding-block: 1.1rem 0.1rem }
+  .receipt { top: 0; height: 1.1rem; font-size: 0.8rem }
   .heading h1 { font-size: calc(1rem * var(--scale)) }
   .arrow { display: none }
 }

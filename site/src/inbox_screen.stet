@@ -4,7 +4,7 @@ import notices { Notices }
 import ../../share/route { Side }
 import ../../src/answering { WaitingQuestion }
 import ../../src/preferences
-import ../../src/speaking
+import ../../src/speaking { Receipt }
 import ./answer_flow { Delivery, answer_flow }
 import ./faces { Face }
 import ./layout { Shell }
@@ -17,6 +17,7 @@ view InboxScreen() at "/inbox" in Shell {
   live inbox = await Server.answering.inbox()
   live pace = await Server.preferences.pace()
   live menu = await Server.speaking.menu()
+  live latest = await Server.speaking.latest()
   live flow = answer_flow(@inbox, @menu)
   live input = switches(@pace, on.press: @flow.press(value), on.hold: @flow.back())
   live has_buttons = @flow.delivery is none and @flow.stage is not :idle
@@ -67,6 +68,7 @@ view InboxScreen() at "/inbox" in Shell {
     on.keydown={key_down(event)}
     on.keyup={key_up(event)}
   >
+    <ReceiptLine latest={@latest}/>
     if @flow.delivery is some(delivery) {
       <DeliveryNote delivery={delivery}/>
     } else if @flow.stage is :idle {
@@ -220,6 +222,15 @@ view Countdown(seconds: Int, on.end) {
   <p class="countdown end" role="timer">
     "Just wait, and it sends in {seconds - @elapsed}"
     <progress max={seconds} value={@elapsed} aria-hidden="true"></progress>
+  </p>
+}
+
+view ReceiptLine(latest: Receipt?) {
+  <p class="receipt" role="status">
+    if latest is some(receipt) {
+      <span class="to">"Your message went to {receipt.to}"</span>
+      if receipt.acknowledgment is some(given) { <b class="badge success">{given.label}</b> }
+    }
   </p>
 }
 
