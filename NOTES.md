@@ -69,7 +69,7 @@ One server is one household, and nobody gets in without an invitation. Whoever r
 - An unsent message is dropped by a reload, by a visit to another screen, or after two minutes with no press. One that's waiting for a connection keeps trying for as long as her page is open.
 - If the person has been disabled or the phrase removed by the time it's sent, nothing is sent or counted, and she's back at her inbox with the reason. A phrase that has only been respelled is sent as she confirmed it.
 - A phrase's count is the same whoever it went to, and is kept if it's removed and put back. Favorites shows both arrangements, and she can start either afresh.
-- She has 2 to 12 phrases, with the lengths, tidying and sameness of choices. "None of these" may be one. They start as "I need help", "I'm in pain", "I need the toilet", "I'd like a drink", "Come and talk" and "I picked the wrong answer". Saving them takes her password, which her browser is asked never to fill in.
+- She has 2 to 12 phrases, with the lengths, tidying and sameness of choices. They're edited one to a line, and blank lines are skipped. "None of these" may be one. They start as "I need help", "I'm in pain", "I need the toilet", "I'd like a drink", "Come and talk" and "I picked the wrong answer". Saving them takes her password, which her browser is asked never to fill in.
 - A person sees their latest 50 messages, newest first. Those of them that aren't acknowledged are at the top of their home screen, and are counted in the tab's title on each screen, even while the tab is hidden.
 - An acknowledgment is "Seen" or "On my way". A second one changes nothing.
 - They're emailed that a message is waiting, with a link and without its words, unless such a mail went to them in the last five minutes or is still to go. Failed mail is tried again for three days, and never stops or delays a message. It's dropped if they've been disabled.

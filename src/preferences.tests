@@ -44,7 +44,7 @@ test "forgetting doesn't move the question that she has open" {
 
 test "even an organizer is turned away from her screens" with test_tabs {
   play(() => {
-    tab = signed_in("admin").open_tab(each("/inbox", "/favorites", "/buttons"))
+    tab = signed_in("admin").open_tab(each("/inbox", "/favorites", "/phrases", "/buttons"))
     expect tab.is_visible("That's only for the person who answers.")
   })
 }

@@ -8,6 +8,7 @@ import ./asking
 import ./message_mail
 import ./messages
 import ./people
+import ./phrases
 import ./preferences
 import ./regulars
 import ./reset
@@ -28,6 +29,7 @@ pub fn add(edit router: backend.Router) {
   asking.add_routes(edit router)
   messages.add_routes(edit router)
   people.add_routes(edit router)
+  phrases.add_routes(edit router)
   preferences.add_routes(edit router)
   regulars.add_routes(edit router)
   reset.add_routes(edit router)

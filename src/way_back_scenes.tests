@@ -148,6 +148,7 @@ table Switch | key: Str {
 table Screen | address: Str | has_fields: Bool {
   account    | "/account"   | true
   people     | "/people"    | true
+  phrases    | "/phrases"   | true
   favorites  | "/favorites" | false
   buttons    | "/buttons"   | false
 }
@@ -190,7 +191,8 @@ test "whatever she touches, she stays signed in, and gets back by waiting or wit
 
 test "a helper who keeps typing or touching isn't sent away, and what they leave is dropped" {
   set_time_limit(5m)
-  (address, field) = each(("/account", "New password"), ("/people", "Their name"))
+  (address, field) =
+    each(("/account", "New password"), ("/people", "Their name"), ("/phrases", "Password, to save"))
   by_touch = each(false, true)
   play(() => {
     make_her_an_organizer()

@@ -4,7 +4,7 @@ import ./layout { Field, Shell }
 
 // If her browser filled in her saved password, a stray touch or press could send it. Browsers do
 // that even when they're told "off".
-const never_filled_in = "new-password"
+pub const never_filled_in = "new-password"
 
 view AccountScreen() at "/account" in Shell {
   live me = await Server.account.me()

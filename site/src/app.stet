@@ -11,6 +11,7 @@ import ./home_screen
 import ./inbox_screen
 import ./pace_screen
 import ./people_screen
+import ./phrases_screen
 import ./reset_screens
 import ./sign_in { SignInForm }
 import ./walk { Walk }

@@ -49,6 +49,7 @@ pub view Shell(children: view()) in Layout {
         if @me.is_answerer {
           <NavLink section="inbox"><Icon name={icons.inbox}/>"Inbox"</NavLink>
           <NavLink section="favorites"><Icon name={icons.heart}/>"Favorites"</NavLink>
+          <NavLink section="phrases"><Icon name={icons.message_circle}/>"Phrases"</NavLink>
           <NavLink section="buttons"><Icon name={icons.sliders_horizontal}/>"Buttons"</NavLink>
         } else {
           <NavLink section=""><Icon name={icons.message_circle}/>"Questions"</NavLink>

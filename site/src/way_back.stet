@@ -12,7 +12,7 @@ var is_tabbing = false
 pub fn set_tabbing(is_so: Bool) { @is_tabbing = is_so }
 
 // These have fields where her keys can't be told from typing.
-const typed_screens: List<Text> = ["account", "people"]
+const typed_screens: List<Text> = ["account", "people", "phrases"]
 
 pub view WayBack() {
   live is_typed_in = typed_screens.has(router.segments().first() else "")
