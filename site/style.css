@@ -13,6 +13,12 @@
 .shell { outline: none }
 .account-link { flex-wrap: nowrap; min-width: 0; color: inherit; text-decoration: none }
 .account-link .wide-only { overflow: hidden; text-overflow: ellipsis; white-space: nowrap }
+
+/* If she's an organizer, her five links would be too wide for a small tablet's top bar. */
+@media (48rem < width < 58rem) {
+  .shell nav:has(> :nth-child(5)) svg { display: none }
+}
+
 main { overflow-wrap: anywhere }
 .columns { align-items: start }
 

@@ -201,7 +201,7 @@ test "twelve of the longest names fit on a button, and the rest come into view a
 test "on each screen, news of her message and changes to her account move neither button"
     with scenarios, test_tabs {
   set_time_limit(5m)
-  (width, height) = screens[each(0..5)]
+  (width, height) = if each(true, false) { screens[each(0..5)] } else { (780, 1040) }
   play(() => {
     home = family()
     tab = home.maya.open_tab("/inbox")

@@ -5,6 +5,8 @@ import ./answering { ask_dinner, reply_to }
 import ./asking { ask_with }
 import ./inbox_scenes { latest_reply, teach_dinner }
 import ./main { play }
+import ./messages { heard_by }
+import ./speaking { counts, family, people_presses, teach_messages }
 
 with scenarios
 
@@ -16,18 +18,49 @@ test "she sees what the app has learned, and can have it forget" with test_tabs 
     reply_to(maya, ask_with(mum, "A walk?", ["Yes", "No"]), "No")
     teach_dinner(maya, mum)
     tab = maya.open_tab("/favorites")
-    expect tab.texts(css("article h2")) == ["What's for dinner?", "A walk?"]
-    expect tab.texts(css("article:first-child li"))
+    expect tab.texts(css(".for-answers article h2")) == ["What's for dinner?", "A walk?"]
+    expect tab.texts(css(".for-answers article:first-child li"))
       == ["Pasta 4 times", "Curry 2 times", "Soup 1 time", "Fish", "None of these"]
-    soup = "article:first-child li:nth-child(3)"
+    soup = ".for-answers article:first-child li:nth-child(3)"
     expect tab.name_of(css("{soup} .marks")) == "right, right, left"
     expect (tab.attribute(css("{soup} .bar"), "style") else "").contains("25%")
 
     tab.click("Start afresh: What's for dinner?")
     tab.click("Forget them")
-    expect tab.texts(css("article h2")) == ["A walk?"] and latest_reply(mum) == "Pasta"
+    expect tab.texts(css(".for-answers article h2")) == ["A walk?"] and latest_reply(mum) == "Pasta"
     _ = ask_dinner(mum)
     expect maya.send(Server.answering.inbox()).waiting[0].slots.all(slot => slot.times == 0)
+  })
+}
+
+test "she sees both arrangements of a message, and starts either afresh" with test_tabs {
+  (title, left) = each(
+    ("What you say", "Gran 10, Dad 5"),
+    ("Who you tell", "I'd like a drink 8, I need the toilet 4, Come and talk 2, I need help 1"),
+  )
+  play(() => {
+    home = family()
+    teach_messages(home)
+    tab = home.maya.open_tab("/favorites")
+    expect tab.texts(css(".for-messages li")) == [
+      "Gran 10 times",
+      "Dad 5 times",
+      "Mum",
+      "I'd like a drink 8 times",
+      "I need the toilet 4 times",
+      "Come and talk 2 times",
+      "I need help 1 time",
+      "I'm in pain",
+      "I picked the wrong answer",
+    ]
+    expect tab.name_of(css(".for-messages article:first-child li:nth-child(2) .marks"))
+      == "right, left"
+
+    tab.click("Start afresh: {title}")
+    tab.click("Forget them")
+    expect counts(home.maya) == left and heard_by(home.dad).size == 5
+    expect people_presses(home.maya)
+      .starts_with(if title == "What you say" { "Gran 1" } else { "Mum 1" })
   })
 }
 

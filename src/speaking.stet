@@ -11,6 +11,7 @@ import ../share/arrangement { Slot }
 import ../share/wording { Label }
 import ./access
 import ./account
+import ./habit { Habit }
 import ./message_mail
 import ./rows { Message, Words }
 import ./state { database, State }
@@ -78,4 +79,18 @@ export query latest(user: User, db: State, now: Now) -> Receipt? {
   (to, message) = try access.latest_message(db, access.answerer(db, user))
   if message.sent_at + receipt_time <= now { return none }
   Receipt { to: account.name_of(db, to), acknowledgment: message.acknowledgment }
+}
+
+pub type MessageStep = people | phrases
+
+// Starting the phrases afresh also forgets those that have been removed.
+export mutation forget(user: User, edit db: State, step: MessageStep) {
+  her = access.answerer(db, user)
+  var speech = access.speech(db, her)
+  match step {
+    :people => speech.people = Habit {}
+    :phrases => speech.said = Habit {}
+  }
+
+  db.speech.put(her.id, Private(her.id, speech))
 }

@@ -20,7 +20,7 @@ fn open_with_a_favorite(address: Str) -> BrowserTab {
 test "a switch brings her back after a touch on one of her favorites" {
   play(() => {
     tab = open_with_a_favorite("/favorites")
-    tab.click(css("article h2"))
+    tab.click(css(".for-answers article h2"))
     tab.press("space")
     expect tab.address() == "/inbox"
   })
@@ -29,7 +29,7 @@ test "a switch brings her back after a touch on one of her favorites" {
 test "whatever she has touched on Favorites or Buttons, any switch brings her back and changes nothing" {
   set_time_limit(5m)
   (address, target) = each(
-    ("/favorites", css("article li:first-child")),
+    ("/favorites", css(".for-answers article li:first-child")),
     ("/favorites", "Start afresh: What's for dinner?"),
     ("/buttons", css("kbd", text: "Space")),
     ("/buttons", "After 3 seconds"),

@@ -2,22 +2,28 @@
 import widgets/dialog
 import ../../share/arrangement { Slot }
 import ../../src/preferences { Favorites }
+import ../../src/speaking { MessageStep }
 import ./layout { Shell }
 import ./route_marks { RouteMarks }
 
 view FavoritesScreen() at "/favorites" in Shell {
   live topics = await Server.preferences.favorites()
+  live menu = await Server.speaking.menu()
 
   <title>"Your favorites"</title>
   <main class="flow">
     <hgroup>
       <h1>"Your favorites"</h1>
-      <p>"The answers that you give most get the fewest presses. Only you can see this."</p>
+      <p>"The people, phrases and answers that you pick most get the fewest presses. Only you can see this."</p>
     </hgroup>
+    <div class="topics for-messages">
+      <MessageCard step={:people} title="Who you tell" slots={@menu.people.map(contact => copy contact.slot)}/>
+      <MessageCard step={:phrases} title="What you say" slots={@menu.phrases}/>
+    </div>
     if @topics.is_empty() {
       <p class="empty">"Once you've answered a question, it appears here."</p>
     }
-    <div class="topics" tabindex="-1">
+    <div class="topics for-answers" tabindex="-1">
       for topic in @topics { <TopicCard topic={topic}/> }
     </div>
     <dialog.ConfirmDialog/>
@@ -25,32 +31,48 @@ view FavoritesScreen() at "/favorites" in Shell {
 }
 
 view TopicCard(topic: Favorites) {
-  live most_times = topic.slots.first()?.times else 0
+  <LearnedCard
+    title={topic.prompt}
+    slots={topic.slots}
+    on.forget={
+      detail = "Its choices will be spread evenly again. People keep the answers that you sent them."
+      if await confirm_forgetting("Forget your answers to “{topic.prompt}”", detail) {
+        await Server.preferences.forget(topic.prompt)
+      }
+    }
+  />
+}
+
+view MessageCard(step: MessageStep, title: Str, slots: [Slot]) {
+  <LearnedCard
+    title={title}
+    slots={slots}
+    on.forget={
+      detail = "They'll be spread evenly again. People keep the messages that you sent them."
+      if await confirm_forgetting("Forget which {step.name} you pick most", detail) {
+        await Server.speaking.forget(step)
+      }
+    }
+  />
+}
+
+fn confirm_forgetting(question: Str, detail: Str) -> Bool {
+  await dialog.confirm(question, detail: detail, accept: "Forget them", is_destructive: true)
+}
+
+view LearnedCard(title: Str, slots: [Slot], on.forget) {
+  live most_times = slots.first()?.times else 0
 
   <article class="card">
     <header>
-      <h2>{topic.prompt}</h2>
-      <button
-        class="ghost small"
-        aria-label="Start afresh: {topic.prompt}"
-        on.click={
-          detail =
-            "Its choices will be spread evenly again. People keep the answers that you sent them."
-          if await dialog.confirm(
-            "Forget your answers to “{topic.prompt}”",
-            detail: detail,
-            accept: "Forget them",
-            is_destructive: true,
-          ) {
-            await Server.preferences.forget(topic.prompt)
-          }
-        }
-      >
+      <h2>{title}</h2>
+      <button class="ghost small" aria-label="Start afresh: {title}" on.click={await on.forget()}>
         "Start afresh"
       </button>
     </header>
+    if slots.is_empty() { <p class="muted">"There's nobody to tell."</p> }
     <ol>
-      for slot in topic.slots key slot.reply { <ReplyRow slot={slot} most_times={@most_times}/> }
+      for i, slot in slots key i { <ReplyRow slot={slot} most_times={@most_times}/> }
     </ol>
   </article>
 }

@@ -28,7 +28,7 @@ view PhrasesScreen() at "/phrases" in Shell {
     >
       <label>
         "Phrases, one on each line"
-        <textarea rows="12" value={edit @draft} on.input={@is_saved = false}></textarea>
+        <textarea value={edit @draft} on.input={@is_saved = false}></textarea>
       </label>
       <Field
         label="Password, to save"
