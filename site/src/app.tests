@@ -13,6 +13,12 @@ const tea = """
     \{"reply": "None of these", "times": 0, "route": ["right", "right"]}]}
   """
 
+const menu = """
+  \{"people": [\{"id": "m", "slot": \{"reply": "Mum", "times": 0, "route": []}}], "phrases": [
+    \{"reply": "Help", "times": 0, "route": ["left"]},
+    \{"reply": "Drink", "times": 0, "route": ["right"]}]}
+  """
+
 type Tea = unasked | waiting | open
 
 // It can't tell a new page from an old one, so it refuses the `changed` call from both.
@@ -32,7 +38,7 @@ FakeServer is Server {
         200,
         `{"easier": "left", "settling": "off", "sending": "by_press", "holding": "medium"}`,
       )
-      "/_calls/speaking/menu" => json(200, `{"people": [], "phrases": []}`)
+      "/_calls/speaking/menu" => json(200, menu)
       "/_calls/speaking/latest" => json(200, "null")
       "/_calls/answering/inbox" => {
         open = if @tea is :open { tea } else { "null" }
@@ -61,7 +67,8 @@ fn has_reloaded(tab: BrowserTab) -> Bool { heading(tab) == outdated }
 test "an empty inbox reloads when one of its queries has changed"
     with test_tabs, Server = FakeServer { tea: :unasked } {
   tab = open_tab("/inbox")
-  Server.changed = each("answering/inbox", "preferences/pace", "account/me")
+  Server.changed =
+    each("answering/inbox", "preferences/pace", "account/me", "speaking/menu", "speaking/latest")
   wait(10s)
   expect has_reloaded(tab)
 
@@ -89,7 +96,7 @@ test "a press whose call has changed reloads the page, and her switches still wo
 test "so does a press that opens a question"
     with test_tabs, Server = FakeServer { tea: :waiting, changed: "answering/open" } {
   tab = open_tab("/inbox")
-  tab.press("1")
+  tab.press("2")
   wait(1s)
   expect tab.received_text().contains(outdated) and not tab.is_visible(outdated)
   expect heading(tab) == "What will you take on?"
@@ -108,7 +115,18 @@ test "a reload waits for the answer that she has begun"
   expect has_reloaded(tab)
 }
 
-test "and for one that she sent while the server was down"
+test "or for the message that she has started"
+    with test_tabs, Server = FakeServer { tea: :unasked } {
+  tab = open_tab("/inbox")
+  tab.press("2")
+  Server.changed = "answering/inbox"
+  wait(119s)
+  expect heading(tab) == "What will you tell Mum?"
+  wait(3s)
+  expect has_reloaded(tab)
+}
+
+test "and for an answer that she sent while the server was down"
     with test_tabs, Server = FakeServer { tea: :open } {
   tab = open_tab("/inbox")
   tab.set_network(:offline)
