@@ -91,8 +91,8 @@ pub fn own_answer(db: State, user: User, question_id: Str) -> Answer? {
   copy (try own(user, stored))
 }
 
-pub fn own_message(db: State, user: User, number: Int) -> Message {
-  db.messages.get((user.id, number)) else fail calls.not_found("That isn't one of your messages.")
+pub fn own_message(db: State, user: User, number: Int) -> Message? {
+  db.messages.get((user.id, number))
 }
 
 pub fn may_remove_regular(user: User, regular: Regular) -> Bool {

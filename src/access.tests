@@ -127,7 +127,9 @@ test "only an organizer can tell what a member's email address is" {
   })
 }
 
-const only_for_her = "/_calls/answering/* /_calls/phrases/* /_calls/preferences/* /_calls/speaking/*"
+const only_for_her =
+  "/_calls/answering/* /_calls/phrases/* /_calls/preferences/* /_calls/speaking/*"
+
 const only_for_organizers = "/_calls/people/*"
 
 // This is called for each of two askers, on one server.

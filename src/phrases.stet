@@ -4,6 +4,7 @@ import server/backend { After, Password, Request, Tx, User }
 import server/private_rows { Private }
 import ../share/wording { Choices, Label, key_of, max_choices, tidy }
 import ./access
+import ./speaking { speech_of }
 import ./state { database, State }
 
 export query list(user: User, db: State) -> Text {
@@ -28,6 +29,9 @@ data Saving { change: Edit<Text> }
 // The counts are left alone, so a phrase that's put back still has its own.
 Saving is backend.Change {
   fn save(self, user: User, edit db: State, edit _tx: Tx) -> Text {
+    claim speech_of(db, user).people == speech_of(old db, user).people
+    claim speech_of(db, user).said == speech_of(old db, user).said
+
     her = access.answerer(db, user)
     var speech = access.speech(db, her)
     speech.phrases = checked(@change.over(speech.phrases.join("\n")))

@@ -2,17 +2,23 @@
 // question she has open. Nothing calls this code. Each function makes a call in two households that
 // `look_alike` to that asker, and shows that they still do.
 import server/backend { Now, Tx, User }
+import server/members { Member }
+import ../share/acknowledgment { Acknowledgment }
 import ../share/patience { Patience }
 import ../share/wording { Label, Prompt, Wording }
 import ./account
 import ./answering
 import ./asking
+import ./messages
+import ./phrases
 import ./preferences
 import ./regulars
+import ./speaking
+import ./speaking { MessageStep }
 import ./state { State }
 
-// The two may differ in her answers to everyone else, in her habits, and in which question she has
-// open, if any.
+// The two may differ in her answers to everyone else, in her habits and phrases, in her messages,
+// and in which question she has open, if any.
 spec fn look_alike(a: State, b: State, viewer: User) -> Bool {
   // A new table won't compile until it's listed here.
   State {
@@ -240,4 +246,106 @@ pub fn unsharing_agrees(
   first = outcome(() => regulars.remove(caller, edit a, prompt))
   second = outcome(() => regulars.remove(caller, edit b, prompt))
   proof_only(identical(first, second) and look_alike(a, b, viewer))
+}
+
+// ## Messages
+
+// They may differ in her messages to everyone else.
+spec fn have_same_messages(a: State, b: State, viewer: User) -> Bool {
+  a.messages.count_in(:under(viewer.id)) == b.messages.count_in(:under(viewer.id))
+    and every number: Int {
+      a.messages.row((viewer.id, number)) == b.messages.row((viewer.id, number))
+    }
+}
+
+pub fn own_messages_agree(a: State, b: State, viewer: User) -> ProofOnly<Bool> fails nothing {
+  proved require have_same_messages(a, b, viewer)
+  claim result
+
+  first = outcome(() => messages.mine(viewer, a))
+  second = outcome(() => messages.mine(viewer, b))
+  proof_only(identical(first, second))
+}
+
+pub fn speech_reads_agree(
+  a: State,
+  b: State,
+  viewer: User,
+  accounts: [Member],
+  now: Now,
+) -> ProofOnly<Bool> fails nothing {
+  proved require look_alike(a, b, viewer)
+  claim result
+
+  first = (
+    outcome(() => phrases.list(viewer, a)),
+    outcome(() => speaking.menu_among(accounts, viewer, a)),
+    outcome(() => speaking.latest(viewer, a, now)),
+  )
+  second = (
+    outcome(() => phrases.list(viewer, b)),
+    outcome(() => speaking.menu_among(accounts, viewer, b)),
+    outcome(() => speaking.latest(viewer, b, now)),
+  )
+  proof_only(identical(first, second))
+}
+
+// Whether or not she sends someone else a message, the household looks the same.
+pub fn sending_is_unseen(
+  edit db: State,
+  edit tx: Tx,
+  viewer: User,
+  caller: User,
+  token: Int,
+  to: Text,
+  phrase: Label,
+) -> ProofOnly<Bool> fails nothing {
+  proved require db.answerer_id != viewer.id and to != viewer.id
+  claim look_alike(old db, db, viewer) and have_same_messages(old db, db, viewer)
+
+  _ = outcome(() => speaking.send(caller, edit db, edit tx, token, to, phrase))
+  proof_only(true)
+}
+
+pub fn starting_afresh_is_unseen(
+  edit db: State,
+  viewer: User,
+  caller: User,
+  step: MessageStep,
+) -> ProofOnly<Bool> fails nothing {
+  proved require db.answerer_id != viewer.id
+  claim look_alike(old db, db, viewer) and have_same_messages(old db, db, viewer)
+
+  _ = outcome(() => speaking.forget(caller, edit db, step))
+  proof_only(true)
+}
+
+pub fn acknowledging_is_unseen(
+  edit db: State,
+  viewer: User,
+  caller: User,
+  number: Int,
+  given: Acknowledgment,
+) -> ProofOnly<Bool> fails nothing {
+  proved require db.answerer_id != viewer.id and caller.id != viewer.id
+  claim look_alike(old db, db, viewer) and have_same_messages(old db, db, viewer)
+
+  _ = outcome(() => messages.acknowledge(caller, edit db, number, given))
+  proof_only(true)
+}
+
+pub fn acknowledging_agrees(
+  edit a: State,
+  edit b: State,
+  viewer: User,
+  number: Int,
+  given: Acknowledgment,
+) -> ProofOnly<Bool> fails nothing {
+  proved require look_alike(a, b, viewer) and have_same_messages(a, b, viewer)
+  claim result
+  claim look_alike(a, b, viewer) and have_same_messages(a, b, viewer)
+
+  first = outcome(() => messages.acknowledge(viewer, edit a, number, given))
+  second = outcome(() => messages.acknowledge(viewer, edit b, number, given))
+  proof_only(identical(first, second))
 }

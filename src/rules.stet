@@ -152,6 +152,7 @@ pub fn learns_only_from_answers(before: State, after: State) -> Bool {
 pub fn keeps_messages(before: State, after: State, user_id: Str) -> Bool {
   after.messages.all_changes(before.messages, (key, old_row, new_row) => match (old_row, new_row) {
     (none, some(added)) => before.answerer_id == user_id
+      and key.1 == before.messages.count_under(key.0)
       and added.acknowledgment is none
       and after.messages.size() == before.messages.size() + 1
       and before.messages.count_by(it => it.token, added.token) == 0

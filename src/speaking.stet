@@ -7,13 +7,15 @@ import server/backend { Now, Tx, User }
 import server/members { Member }
 import server/private_rows { Private }
 import ../share/acknowledgment { Acknowledgment }
-import ../share/arrangement { Slot }
-import ../share/wording { Label }
+import ../share/arrangement { Slot, is_fair, is_reachable }
+import ../share/route { has_no_dead_end }
+import ../share/wording { Label, key_of }
 import ./access
 import ./account
 import ./habit { Habit }
 import ./message_mail
-import ./rows { Message, Words }
+import ./rows { Message, Speech, Words }
+import ./rules
 import ./state { database, State }
 
 // The slot's reply is their name, which two people may share.
@@ -28,6 +30,36 @@ export query menu(user: User) -> Menu {
 
 // `accounts` are in the order that they were invited.
 pub fn menu_among(accounts: [Member], user: User, db: State) -> Menu {
+  claim succeeds == (db.answerer_id == user.id)
+
+  // She's offered everyone else who has joined and isn't disabled, by their own name, and no other.
+  claim every member in accounts {
+    if succeeds and can_hear(member, user) {
+      any contact in result.people { contact.id == member.id }
+    }
+  }
+
+  claim if succeeds {
+    every contact in result.people {
+      (any member in accounts { member.id == contact.id and can_hear(member, user) })
+        and (if db.names.row(contact.id) is some(name) { contact.slot.reply == name })
+        and contact.slot.times == speech_of(db, user).people.times(contact.id)
+    }
+  }
+
+  claim if succeeds {
+    (every phrase in speech_of(db, user).phrases {
+      any slot in result.phrases { slot.reply == phrase }
+    })
+      and every slot in result.phrases {
+        speech_of(db, user).phrases.has(slot.reply)
+          and slot.times == speech_of(db, user).said.times(slot.reply)
+      }
+  }
+
+  claim if succeeds { is_well_arranged(result.people.map(contact => contact.slot)) }
+  claim if succeeds { is_well_arranged(result.phrases) }
+
   her = access.answerer(db, user)
   speech = access.speech(db, her)
   ids = accounts
@@ -46,6 +78,42 @@ pub fn menu_among(accounts: [Member], user: User, db: State) -> Menu {
 // The page sends the person and the words that she saw, and not her presses. A second try succeeds
 // even if they've gone since the first, or she'd be told that a message which arrived wasn't sent.
 export mutation send(user: User, edit db: State, edit tx: Tx, token: Int, to: Text, phrase: Label) {
+  spec is_repeat = (old db).messages.count_by(it => it.token, token) > 0
+  spec position = (old db).messages.count_under(to)
+  claim succeeds
+    == ((old db).answerer_id == user.id
+      and (is_repeat
+        or ((old tx).members.get(to) is some(member)
+          and can_hear(member, user)
+          and speech_of(old db, user).phrases.any(listed => key_of(listed) == key_of(phrase)))))
+  claim if fails or is_repeat {
+    identical(db, old db)
+  } else {
+    db.messages.row((to, position))
+        == Message { token, words: Private(to, Words { phrase }), sent_at: tx.now }
+      and db.messages.differs_only_at((old db).messages, (to, position))
+      and speech_of(db, user).phrases == speech_of(old db, user).phrases
+  }
+
+  claim every other: Text {
+    if other != to {
+      db.messages.count_in(:under(other)) == (old db).messages.count_in(:under(other))
+    }
+  }
+
+  claim if succeeds and not is_repeat {
+    hers = private_rows.read_as(user.id)
+    rules.adds_one(rules.saved_speech(old db, hers).people, rules.saved_speech(db, hers).people, to)
+      and rules.adds_one(
+        rules.saved_speech(old db, hers).said,
+        rules.saved_speech(db, hers).said,
+        phrase,
+      )
+  }
+
+  // It leaves her questions and her answers' counts alone.
+  claim identical(db.topics, old db.topics) and identical(db.arrangements, old db.arrangements)
+
   her = access.answerer(db, user)
   if db.messages.count_by(it => it.token, token) > 0 { return }
 
@@ -56,6 +124,7 @@ export mutation send(user: User, edit db: State, edit tx: Tx, token: Int, to: Te
   }
 
   var speech = access.speech(db, her)
+  prove speech.phrases == speech_of(db, user).phrases
   if not speech.offers(phrase) {
     fail calls.invalid("Nothing was sent, because that phrase has been removed.")
   }
@@ -63,10 +132,14 @@ export mutation send(user: User, edit db: State, edit tx: Tx, token: Int, to: Te
   key = (copy to, db.messages.count_under(to))
   db.messages.insert(key, Message { token, words: Private(to, Words { phrase }), sent_at: tx.now })
 
+  spec earlier = speech
   speech.people.record(to)
   speech.said.record(phrase)
+  prove rules.adds_one(earlier.people, speech.people, to)
+  prove rules.adds_one(earlier.said, speech.said, phrase)
   speech.latest = key
   db.speech.put(her.id, Private(her.id, speech))
+  prove speech_of(db, user).phrases == earlier.phrases
   message_mail.notify(db, edit tx, to)
 }
 
@@ -85,6 +158,16 @@ pub type MessageStep = people | phrases
 
 // Starting the phrases afresh also forgets those that have been removed.
 export mutation forget(user: User, edit db: State, step: MessageStep) {
+  spec earlier = speech_of(old db, user)
+  claim if succeeds {
+    speech_of(db, user) == match step {
+      :people => Speech { ..earlier, people: Habit {} }
+      :phrases => Speech { ..earlier, said: Habit {} }
+    }
+  }
+
+  claim identical(db.topics, old db.topics) and identical(db.arrangements, old db.arrangements)
+
   her = access.answerer(db, user)
   var speech = access.speech(db, her)
   match step {
@@ -93,4 +176,22 @@ export mutation forget(user: User, edit db: State, step: MessageStep) {
   }
 
   db.speech.put(her.id, Private(her.id, speech))
+}
+
+// ## The words that the claims above use
+
+spec fn can_hear(member: Member, her: User) -> Bool {
+  member.id != her.id and not member.invited and not member.disabled
+}
+
+pub spec fn speech_of(db: State, her: User) -> Speech {
+  if db.speech.row(her.id) is some(stored) and access.own(her, stored) is some(speech) {
+    speech
+  } else {
+    Speech {}
+  }
+}
+
+spec fn is_well_arranged(slots: [Slot]) -> Bool {
+  is_reachable(slots) and is_fair(slots) and has_no_dead_end(slots.map(slot => slot.route))
 }

@@ -208,6 +208,7 @@ pub State is saved_state.Stored {
     )
     proved require from_her
 
+    // A change that isn't hers can't touch these, as `hers_alone` says.
     her_reader = private_rows.read_as(tx.user_id)
     (earlier, later) =
       (rules.saved_speech(before, her_reader), rules.saved_speech(after, her_reader))

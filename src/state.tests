@@ -283,6 +283,10 @@ test "only she sends a message, and only once" {
   var after = after_a_message()
   after.messages.put(("ann", 1), message_to("ann"))
   expect not rules.keeps_messages(after_a_message(), after, each("ann", "organizer"))
+
+  var with_gap = after_a_message()
+  with_gap.messages.put(("ann", 2), message_to("ann"))
+  expect not rules.keeps_messages(after_a_message(), with_gap, "maya")
 }
 
 test "a message never changes, but for one acknowledgment by its recipient" {

@@ -14,10 +14,16 @@ view FavoritesScreen() at "/favorites" in Shell {
   <main class="flow">
     <hgroup>
       <h1>"Your favorites"</h1>
-      <p>"The people, phrases and answers that you pick most get the fewest presses. Only you can see this."</p>
+      <p>
+        "The people, phrases and answers that you pick most get the fewest presses. Only you can see this."
+      </p>
     </hgroup>
     <div class="topics for-messages">
-      <MessageCard step={:people} title="Who you tell" slots={@menu.people.map(contact => copy contact.slot)}/>
+      <MessageCard
+        step={:people}
+        title="Who you tell"
+        slots={@menu.people.map(contact => copy contact.slot)}
+      />
       <MessageCard step={:phrases} title="What you say" slots={@menu.phrases}/>
     </div>
     if @topics.is_empty() {
@@ -35,7 +41,8 @@ view TopicCard(topic: Favorites) {
     title={topic.prompt}
     slots={topic.slots}
     on.forget={
-      detail = "Its choices will be spread evenly again. People keep the answers that you sent them."
+      detail =
+        "Its choices will be spread evenly again. People keep the answers that you sent them."
       if await confirm_forgetting("Forget your answers to “{topic.prompt}”", detail) {
         await Server.preferences.forget(topic.prompt)
       }

@@ -1,5 +1,5 @@
 // Where her presses have led in a message. They follow a person's route, and then a phrase's.
-import ../../share/arrangement { Slot, behind, reached }
+import ../../share/arrangement { Slot, behind, is_reachable, reached }
 import ../../share/route { Side }
 import ../../share/wording { Label }
 import ../../src/speaking { Contact, Menu }
@@ -40,4 +40,36 @@ pub fn offered_on(menu: Menu, presses: [Side], side: Side) -> List<Slot> {
 
 fn ahead(slots: [Slot], presses: [Side], side: Side) -> List<Slot> {
   behind(slots, presses + [side]).map(slot => Slot { ..slot, route: slot.route[presses.size..] })
+}
+
+// Partway along a person's route, they're on the next button. At its end she's at their phrases.
+pub proof fn following_a_person_picks_them(menu: Menu, index: Size, pressed: Size) {
+  require is_reachable(menu.people.map(contact => contact.slot)), index < menu.people.size
+
+  spec to = menu.people[index]
+
+  require pressed < to.slot.route.size
+
+  spec presses = to.slot.route[..pressed]
+  claim message_stage(menu, presses) == :choosing_person
+  claim offered_on(menu, presses, to.slot.route[pressed]).any(slot => slot.reply == to.slot.reply)
+}
+
+// The same for a phrase, at the end of which she's asked to confirm it for that person.
+pub proof fn following_a_phrase_picks_it(menu: Menu, person: Size, index: Size, presses: [Side]) {
+  require is_reachable(menu.people.map(contact => contact.slot)), person < menu.people.size
+  require is_reachable(menu.phrases), index < menu.phrases.size
+
+  spec to = menu.people[person]
+  spec wanted = menu.phrases[index]
+
+  require presses.starts_with(to.slot.route),
+    wanted.route.starts_with(presses[to.slot.route.size..])
+
+  claim if wanted.route.get(presses.size - to.slot.route.size) is some(next) {
+    message_stage(menu, presses) == :choosing_phrase(to)
+      and offered_on(menu, presses, next).any(slot => slot.reply == wanted.reply)
+  } else {
+    message_stage(menu, presses) == :checking(to, wanted.reply)
+  }
 }
