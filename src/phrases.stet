@@ -29,6 +29,7 @@ data Saving { change: Edit<Text> }
 // The counts are left alone, so a phrase that's put back still has its own.
 Saving is backend.Change {
   fn save(self, user: User, edit db: State, edit _tx: Tx) -> Text {
+    claim identical(db, State { ..old db, speech: db.speech })
     claim speech_of(db, user).people == speech_of(old db, user).people
     claim speech_of(db, user).said == speech_of(old db, user).said
 

@@ -300,8 +300,9 @@ pub fn sending_is_unseen(
   to: Text,
   phrase: Label,
 ) -> ProofOnly<Bool> fails nothing {
-  proved require db.answerer_id != viewer.id and to != viewer.id
-  claim look_alike(old db, db, viewer) and have_same_messages(old db, db, viewer)
+  proved require db.answerer_id != viewer.id
+  claim look_alike(old db, db, viewer)
+  claim if to != viewer.id { have_same_messages(old db, db, viewer) }
 
   _ = outcome(() => speaking.send(caller, edit db, edit tx, token, to, phrase))
   proof_only(true)
