@@ -1,3 +1,4 @@
+import calls { Edit }
 import server/access_test { Customer }
 import server/scenarios { anonymous }
 import server/two_worlds
@@ -8,6 +9,7 @@ import ./asking { ask_with }
 import ./main { play }
 import ./people { id_of, invited }
 import ./speaking { family, tell }
+import ./phrases
 
 with scenarios
 
@@ -77,11 +79,15 @@ test "nobody can tell that she has opened or left a question, except by taking i
     call = if is_leaving { Server.answering.leave(id) } else { Server.answering.open(id) }
     _ = worlds.secretly(
       owner: copy maya,
-      outsiders: [copy mum, dad, organizer, anonymous()],
+      outsiders: [copy mum, copy dad, copy organizer, anonymous()],
       () => maya.post_call(call),
     )
 
     _ = ask_with(mum, "Tea?", ["Yes", "No"])
+    for outsider in [copy mum, copy dad, copy organizer] {
+      _ = outsider.post_call(Server.speaking.send(7, id_of(organizer, "dad"), "I need help"))
+      _ = outsider.post_call(Server.phrases.save(Edit.of("", "Hot\nCold"), "a-password"))
+    }
   })
 }
 
