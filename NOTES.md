@@ -1,8 +1,7 @@
 # Notes
 
 ## Open questions
-- How long should "Say something" hold her place once every question beside it has gone? For ever, and one stray press at night would hide the morning's questions. For now it's until two minutes after her last press.
-- Should a message that's still unacknowledged stay on show once 50 newer ones have reached the same person? For now it doesn't, and it leaves the count in their tab's title too.
+- When her first phrase is brought within four presses, may it overtake phrases that she has used more? That would sometimes save presses: with counts of 20, 10, 8, 2 and 2, and 1 for the first phrase, 88 in all against 92. For now it doesn't, since rule 13 forbids it, so those phrases come within four presses too.
 
 ## Rules that must always hold
 One server is one household, and nobody gets in without an invitation. Whoever reads her mailbox, holds her tablet or runs the server is trusted.
@@ -29,6 +28,8 @@ One server is one household, and nobody gets in without an invitation. Whoever r
 14. Nothing that anyone else does moves her buttons while she's making a message.
 15. Nobody edits or removes a message. Only the person it went to acknowledges it, and only once.
 16. A sent message adds one to that person's count and one to that phrase's. Nothing else changes those, unless she starts them afresh, and they're apart from her answers' counts.
+17. The first phrase in her list never takes more than four presses, whatever she has sent. They're counted from when the phrases appear, without "Send it".
+18. Bringing it closer changes no count.
 
 ## Other rules
 - A question has up to 100 characters, and 2 to 12 different choices of up to 40.
@@ -64,13 +65,14 @@ One server is one household, and nobody gets in without an invitation. Whoever r
 ### Messages
 - "Say something" is dealt as if it were the oldest question, so left presses alone reach it. With no question waiting, either button starts it. It isn't offered while she has a question open, or if there's nobody to tell.
 - She picks a person, and then a phrase. The people are all the others who have joined and aren't disabled, and with only one, that step is skipped. A button shows up to 12 names.
-- Each step is arranged as choices are, without "None of these". Ties go to whoever was invited first, and to the earlier phrase. Both arrangements, and the names in them, are fixed from the press that starts the message.
+- Each step is arranged as choices are, without "None of these". Ties go to whoever was invited first, and to the earlier phrase. Both arrangements, and the names in them, are fixed from the press that starts the message, so a new first phrase applies from her next one.
+- If that would leave her first phrase more than four presses away, the phrases get the arrangement with the fewest presses in all that keeps rules 13 and 17. Ties still go to the earlier phrase, the other unused phrases are within one press of each other, and the likelier half is still on the button that she chose for it.
 - Confirming, sending by waiting, holding and tremors work as for an answer. Saying no offers "Choose again", which goes back to the people, and "Never mind".
 - An unsent message is dropped by a reload, by a visit to another screen, or after two minutes with no press. One that's waiting for a connection keeps trying for as long as her page is open.
 - If the person has been disabled or the phrase removed by the time it's sent, nothing is sent or counted, and she's back at her inbox with the reason. A phrase that has only been respelled is sent as she confirmed it.
-- A phrase's count is the same whoever it went to, and is kept if it's removed and put back. Favorites shows both arrangements, and she can start either afresh.
+- A phrase's count is the same whoever it went to, and is kept if it's removed and put back. Favorites shows both arrangements as she'll meet them, with her true counts, and she can start either afresh.
 - She has 2 to 12 phrases, with the lengths, tidying and sameness of choices. They're edited one to a line, and blank lines are skipped. "None of these" may be one. They start as "I need help", "I'm in pain", "I need the toilet", "I'd like a drink", "Come and talk" and "I picked the wrong answer". Saving them takes her password, which her browser is asked never to fill in.
-- A person sees their latest 50 messages, newest first. Those of them that aren't acknowledged are at the top of their home screen, and are counted in the tab's title on each screen, even while the tab is hidden.
+- A person sees their latest 50 messages, newest first, and an older one goes even if it's unacknowledged. Those of them that aren't acknowledged are at the top of their home screen, and are counted in the tab's title on each screen, even while the tab is hidden.
 - An acknowledgment is "Seen" or "On my way". A second one changes nothing.
 - They're emailed that a message is waiting, with a link and without its words, unless such a mail went to them in the last five minutes or is still to go. Failed mail is tried again for three days, and never stops or delays a message. It's dropped if they've been disabled.
-- For an hour after sending, her inbox shows who her latest message went to and any acknowledgment. That costs no press, moves no button and interrupts no press. Its words leave her screen as soon as she sends it.
+- For an hour after sending, her inbox shows who her latest message went to and any acknowledgment. That costs no press, moves no button and interrupts no press. On a tablet or a laptop it's clear of the top bar, and at least as large as the line above her heading. Its words leave her screen as soon as she sends it.

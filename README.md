@@ -23,6 +23,7 @@ She can change those times under Buttons. That screen, Favorites, Phrases and si
 - **An asker sees the moment that an answer arrives,** since none is held back. If they also know when she began, as by watching her, its speed hints at whether it's her favorite.
 - **An asker who tries to take back the question that she has open is refused,** and so learns that it's open.
 - **A message that's waiting for a connection is lost if her page is closed or reloaded.** Her inbox only names someone once it has reached the server.
+- **A message leaves its recipient's list once 50 newer ones have reached them,** whether or not they've acknowledged it.
 - **A hidden tab's title can be a minute behind,** and a phone may not update it at all.
 - **Other look-alikes aren't caught.** The invisible characters that NOTES.md lists are dropped, but a choice or a name can still look blank, or like another, as with a Cyrillic "а" for a Latin one.
 - **It's her page that asks for her password to sign out,** which guards against accidents and not against whoever holds her tablet. It can't guard the browser's own controls.
