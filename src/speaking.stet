@@ -12,6 +12,7 @@ import ../share/route { has_no_dead_end }
 import ../share/wording { Label, key_of }
 import ./access
 import ./account
+import ./first_phrase
 import ./habit { Habit }
 import ./message_mail
 import ./rows { Message, Speech, Words }
@@ -71,7 +72,7 @@ pub fn menu_among(accounts: [Member], user: User, db: State) -> Menu {
       id: slot.reply,
       slot: Slot { ..slot, reply: account.name_of(db, slot.reply) },
     }),
-    phrases: speech.said.arrange_just(speech.phrases, db.pace.easier),
+    phrases: first_phrase.keep_close(speech.said, speech.phrases, db.pace.easier),
   }
 }
 
