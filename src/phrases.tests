@@ -93,6 +93,9 @@ test "a phrase that's saved with her password is offered in her next message" wi
     home = family()
     tab = home.maya.open_tab("/inbox")
     tab.click("Phrases")
+    expect tab.is_visible(
+      "The phrase that you put first takes at most four presses, from your next message on."
+    )
     expect tab.attribute("Password, to save", "autocomplete") == "new-password"
     expect tab.value(list_field).starts_with("I need help\nI'm in pain\n")
     tab.type(list_field, "I'm cold\nim cold!")

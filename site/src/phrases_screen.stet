@@ -14,6 +14,7 @@ view PhrasesScreen() at "/phrases" in Shell {
     <hgroup>
       <h1>"Your phrases"</h1>
       <p>"You can have 2 to 12 to say in a message. Only you can see or change the list."</p>
+      <p>"The phrase that you put first takes at most four presses, from your next message on."</p>
     </hgroup>
     <form
       class="card"
