@@ -51,7 +51,8 @@ fn expect_all_in_view(tab: BrowserTab, window_height: Int) {
     expect not tab.bounding_box(css("h1")).overlaps(button)
   }
 
-  expect not tab.bounding_box(css(".heading p")).overlaps(tab.bounding_box(css("header")))
+  above = tab.bounding_boxes(css("header, .receipt"))
+  expect not above.any(box => box.overlaps(tab.bounding_box(css(".heading p"))))
   expect not tab.overflows_horizontally(css("html"))
 }
 
@@ -97,6 +98,24 @@ test "“None of these” is still in view below twelve choices in emoji" with s
     tab.resize(768, 1024)
     press(tab, [:right])
     expect_all_in_view(tab, 1024)
+  })
+}
+
+test "a few of the longest choices fit on a button, where they're in one column"
+    with scenarios, test_tabs {
+  set_time_limit(5m)
+  count = each(4, 5)
+  play(() => {
+    (maya, mum) = (signed_in("maya"), joined("mum"))
+    choices: Choices = largest_wording("wholemeal ham and mushroom ").1[..count]
+    reply_to(maya, ask_with(mum, "Dinner?", choices), choices[0])
+    maya.send(Server.answering.open(ask_with(mum, "Dinner?", choices)))
+    tab = maya.open_tab("/inbox")
+    expect tab.count(css(".big.right b")) == count
+    for (width, height) in screens {
+      tab.resize(width, height)
+      expect_all_in_view(tab, height)
+    }
   })
 }
 
@@ -222,5 +241,37 @@ test "on each screen, news of her message and changes to her account move neithe
     badge = tab.bounding_box(css(".receipt .badge"))
     expect badge.x + badge.width <= F64(width)
     expect not tab.bounding_boxes(css("header, .heading")).any(box => box.overlaps(badge))
+  })
+}
+
+test "on a tablet or a laptop, that news is large and clear of the top bar, and moves no button"
+    with scenarios, test_tabs {
+  set_time_limit(5m)
+  (width, height) = each((600, 960), (768, 1024), (1024, 500), (1024, 700), (1280, 800))
+  play(() => {
+    home = family()
+    tab = home.maya.open_tab("/inbox")
+    tab.resize(width, height)
+    buttons = tab.bounding_boxes(css(".big"))
+
+    tell(home.maya, home.dad_id, "I need help")
+    home.dad.send(Server.messages.acknowledge(0, :on_my_way))
+    wait(3s)
+    expect tab.texts(css(".receipt > *")) == ["Your message went to Dad", "On my way"]
+    expect tab.texts(css(".heading p")) == ["New questions appear here by themselves."]
+    expect tab.bounding_boxes(css(".big")) == buttons
+
+    // Both lines are 1.2 times as high as their letters.
+    (bar, small_line) = (tab.bounding_box(css("header")), tab.bounding_box(css(".heading p")))
+    for words in tab.bounding_boxes(css(".receipt > *")) {
+      expect words.height >= small_line.height and words.y >= bar.y + bar.height + 10.0
+      expect not words.overlaps(tab.bounding_box(css(".heading")))
+    }
+
+    tab.hide()
+    wait(1h)
+    tab.show()
+    wait(3s)
+    expect tab.count(css(".receipt > *")) == 0 and tab.bounding_boxes(css(".big")) == buttons
   })
 }

@@ -38,6 +38,10 @@
 
 @container (aspect-ratio > 0.8) {
   .tiles.many { grid-template-columns: 1fr 1fr }
+
+  /* There's no height to spare for marks on a line of their own. */
+  .replies:not(.many) .tile { flex-wrap: nowrap }
+  .replies:not(.many) :global(.marks) { flex: none }
 }
 
 @container (aspect-ratio <= 0.8) {

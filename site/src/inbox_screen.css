@@ -72,3 +72,9 @@ footer .countdown { display: grid; gap: 0.3rem; width: max(49%, 15rem); font-siz
   .heading h1 { font-size: calc(1rem * var(--scale)) }
   .arrow { display: none }
 }
+
+/* A tablet or a laptop, even in a short window, but not a phone on its side. */
+@media (width >= 60rem), (width >= 36rem) and (height >= 32rem) {
+  .board { padding-top: 2.75rem }
+  .receipt { top: 0.85rem; height: 1.7rem; font-size: 1.4rem; line-height: 1.2 }
+}
