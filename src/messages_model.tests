@@ -35,6 +35,7 @@ type Step =
   | acknowledge(Person, Number, Acknowledgment)
   | disable_or_enable(Person)
   | remove_or_add(Saying)
+  | put_first(Saying)
   | forget(MessageStep)
   | pass(Pause)
   | crash
@@ -50,6 +51,7 @@ type Model {
   askers: List<TestClient>,
   ids: List<Text>,
   since: Checkpoint,
+  unused: List<Text>,  // These end her list, and make it long enough for a phrase to sink.
   now: Int = 0,
   disabled: List<Person> = [],
   phrases: List<Saying> = [:hot, :cold, :tired],
@@ -83,6 +85,10 @@ fn Model.take_step(edit self, number: Int, step: Step) {
 
       @save_phrases()
     }
+    :put_first(saying) => {
+      @phrases.sort_by(other => other != saying)
+      @save_phrases()
+    }
     :forget(which) => {
       @maya.send(Server.speaking.forget(which))
       if which is :people { @told = [] } else { @said = [] }
@@ -99,7 +105,7 @@ fn Model.take_step(edit self, number: Int, step: Step) {
 }
 
 fn Model.save_phrases(self) {
-  save_phrases(@maya, @phrases.map(saying => Text(saying.label)))
+  save_phrases(@maya, @phrases.map(saying => Text(saying.label)) + @unused)
 }
 
 fn Model.send(edit self, token: Int, to: Person, saying: Saying, tries: Int = 1) {
@@ -161,8 +167,10 @@ fn Model.check(self) {
   check_step(menu.people.map(contact => copy contact.slot), people)
   check_step(
     menu.phrases,
-    @phrases.map(saying => (Text(saying.label), @said.count(it => it == saying))),
+    @phrases.map(saying => (Text(saying.label), @said.count(it => it == saying)))
+      + @unused.map(phrase => (copy phrase, 0)),
   )
+  expect menu.phrases.any(slot => slot.reply == @phrases[0].label and slot.route.size <= 4)
   expect @organizer.send(Server.messages.mine()).is_empty() and mails_to("admin", @since) == 0
 
   receipt = @maya.send(Server.speaking.latest())
@@ -173,7 +181,8 @@ fn Model.check(self) {
   }
 }
 
-test "messages agree with a plain model of the household" (steps: Steps) with scenarios {
+test "messages agree with a plain model of the household" (steps: Steps, is_long: Bool)
+    with scenarios {
   set_time_limit(5m)
   play(() => {
     joined = Person.all.map(person => invited(person.name))
@@ -183,6 +192,7 @@ test "messages agree with a plain model of the household" (steps: Steps) with sc
       askers: joined.map(pair => copy pair.0),
       ids: joined.map(pair => copy pair.1),
       since: checkpoint(),
+      unused: List.filled_by(if is_long { 8 } else { 0 }, i => "Unused {i}"),
     }
 
     model.save_phrases()
