@@ -1,6 +1,6 @@
 // The phrase that matters most is one that she seldom needs, so her counts alone would let it sink.
-import ../share/arrangement { Slot }
-import ../share/route { Side }
+import ../share/arrangement { Slot, breaks_ties_in_order, is_easiest_first, is_fair, is_reachable }
+import ../share/route { Side, has_no_dead_end }
 import ../share/wording { Choices }
 import ./habit { Habit }
 import ./trees
@@ -10,10 +10,35 @@ const max_presses = 4
 // Arranges her phrases, with the likeliest first. Those that she has used more than the first come
 // closer with it, since none may take more presses than a rarer one.
 pub fn keep_close(said: Habit, phrases: Choices, easier: Side) -> List<Slot> {
+  claim any slot in result { slot.reply == phrases[0] and slot.route.size <= 4 }
+
+  // Each phrase is there with its true count.
+  claim result.size == phrases.size
+  claim every phrase in phrases {
+    any slot in result { slot.reply == phrase }
+  }
+
+  claim every slot in result {
+    phrases.has(slot.reply) and slot.times == said.times(slot.reply)
+  }
+
+  claim is_reachable(result) and is_fair(result) and is_easiest_first(result)
+  claim has_no_dead_end(result.map(slot => slot.route))
+  claim breaks_ties_in_order(result, phrases)
+
+  // Nothing moves unless it has to.
+  spec by_counts = said.arrange_just(phrases, easier)
+  claim if every slot in by_counts { slot.reply != phrases[0] or slot.route.size <= 4 } {
+    result == by_counts
+  }
+
   usual = said.arrange_just(phrases, easier)
   first = usual.find_where(slot => slot.reply == phrases[0]) else panic("each phrase has a slot")
   if usual[first].route.size <= max_presses { return usual }
 
   routes = trees.routes_within(usual.map(slot => slot.times), first, max_presses, easier)
-  List.filled_by(usual.size, i => Slot { ..usual[i], route: routes[i] })
+  slots = List.filled_by(usual.size, i => Slot { ..usual[i], route: routes[i] })
+  prove slots.map(slot => slot.route) == routes
+  prove every i in 0..usual.size { slots[i].reply == usual[i].reply }
+  slots
 }

@@ -61,6 +61,7 @@ pub fn Habit.arrange_just(self, listed: [Label], easier: Side) -> List<Slot> {
   claim is_easiest_first(result)
   claim takes_fewest_presses(result.map(slot => slot.times), result.map(slot => slot.route))
   claim breaks_ties_in_order(result, listed)
+  claim lists_ties_in_order(result, listed)
   claim every slot in result { slot.route.is_empty() == (listed.size == 1) }
 
   if listed.is_empty() { return [] }
@@ -92,4 +93,14 @@ pub fn Habit.arrange_just(self, listed: [Label], easier: Side) -> List<Slot> {
 
   prove slots.map(slot => slot.times) == weights, slots.map(slot => slot.route) == routes
   slots
+}
+
+// Replies that she has given equally often are in the order that they were listed.
+spec fn lists_ties_in_order(slots: [Slot], listed: [Label]) -> Bool {
+  opaque
+  every j in 0..slots.size {
+    every i in 0..j {
+      if slots[i].times == slots[j].times { appears_before(listed, slots[i].reply, slots[j].reply) }
+    }
+  }
 }

@@ -61,19 +61,47 @@ pub fn menu_among(accounts: [Member], user: User, db: State) -> Menu {
   claim if succeeds { is_well_arranged(result.people.map(contact => contact.slot)) }
   claim if succeeds { is_well_arranged(result.phrases) }
 
+  // Whatever she has sent, her first phrase is within four presses.
+  claim if succeeds {
+    any slot in result.phrases {
+      slot.reply == speech_of(db, user).phrases[0] and slot.route.size <= 4
+    }
+  }
+
   her = access.answerer(db, user)
   speech = access.speech(db, her)
   ids = accounts
     .filter(member => access.may_tell(her, member))
     .map(member => Label.of(member.id) else panic("an id has 33 characters"))
 
-  Menu {
-    people: speech.people.arrange_just(ids, db.pace.easier).map(slot => Contact {
-      id: slot.reply,
-      slot: Slot { ..slot, reply: account.name_of(db, slot.reply) },
-    }),
-    phrases: first_phrase.keep_close(speech.said, speech.phrases, db.pace.easier),
+  by_id = speech.people.arrange_just(ids, db.pace.easier)
+  people = by_id.map(slot => Contact {
+    id: slot.reply,
+    slot: Slot { ..slot, reply: account.name_of(db, slot.reply) },
+  })
+
+  prove every member in accounts {
+    if can_hear(member, user) { ids.any(id => id == member.id) }
   }
+
+  prove every id in ids {
+    any member in accounts { member.id == id and can_hear(member, user) }
+  }
+
+  prove every i, slot in by_id { people[i].id == slot.reply }
+  prove every id in ids {
+    any contact in people { contact.id == id }
+  }
+
+  prove every member in accounts {
+    if can_hear(member, user) {
+      any contact in people { contact.id == member.id }
+    }
+  }
+
+  prove people.map(contact => contact.slot).map(slot => slot.route) == by_id.map(slot => slot.route)
+  prove is_well_arranged(people.map(contact => contact.slot))
+  Menu { people, phrases: first_phrase.keep_close(speech.said, speech.phrases, db.pace.easier) }
 }
 
 // The page sends the person and the words that she saw, and not her presses. A second try succeeds

@@ -1,7 +1,7 @@
 import ../share/route { part_ways }
 
 // These are the known numbers of ways to write 1 as a sum of that many powers of a half.
-expect all_trees.map(trees => Int(trees.size)) == [0, 1, 1, 1, 2, 3, 5, 9, 16, 28, 50, 89, 159]
+expect catalog.trees.map(trees => Int(trees.size)) == [0, 1, 1, 1, 2, 3, 5, 9, 16, 28, 50, 89, 159]
 
 fn lengths(weights: [Int], index: Size, limit: Int) -> List<Int> {
   routes_within(weights, index, limit, :left).map(route => Int(route.size))
