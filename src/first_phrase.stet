@@ -26,6 +26,15 @@ pub fn keep_close(said: Habit, phrases: Choices, easier: Side) -> List<Slot> {
   claim has_no_dead_end(result.map(slot => slot.route))
   claim breaks_ties_in_order(result, phrases)
 
+  // No other arrangement that keeps those rules takes fewer presses in all.
+  claim result.find_where(slot => slot.reply == phrases[0]) is some(first)
+    and trees.is_cheapest_within(
+      result.map(slot => slot.times),
+      result.map(slot => slot.route),
+      first,
+      4,
+    )
+
   // Nothing moves unless it has to.
   spec by_counts = said.arrange_just(phrases, easier)
   claim if every slot in by_counts { slot.reply != phrases[0] or slot.route.size <= 4 } {
@@ -39,6 +48,8 @@ pub fn keep_close(said: Habit, phrases: Choices, easier: Side) -> List<Slot> {
   routes = trees.routes_within(usual.map(slot => slot.times), first, max_presses, easier)
   slots = List.filled_by(usual.size, i => Slot { ..usual[i], route: routes[i] })
   prove slots.map(slot => slot.route) == routes
+  prove slots.map(slot => slot.times) == usual.map(slot => slot.times)
   prove every i in 0..usual.size { slots[i].reply == usual[i].reply }
+  prove slots.find_where(slot => slot.reply == phrases[0]) == first
   slots
 }

@@ -55,7 +55,7 @@ pub proof fn no_tree_is_cheaper(weights: [Int], routes: [Route]) {
   }
 }
 
-spec fn total_length(routes: [Route]) -> Int {
+pub spec fn total_length(routes: [Route]) -> Int {
   claim result >= 0
 
   routes.sum(route => route.size)
@@ -91,7 +91,7 @@ proof fn exchange_costs_nothing(weights: [Int], routes: [Route], i: Int, j: Int)
   prove (weights[j] - weights[i]) * (routes[j].size - routes[i].size) >= 0
 }
 
-proof fn clash_is_sibling(leaf: [Side], other: [Side]) {
+pub proof fn clash_is_sibling(leaf: [Side], other: [Side]) {
   require part_ways(leaf, other), other.size <= leaf.size
   require not part_ways(leaf[..leaf.size - 1], other)
   claim other.size == leaf.size and other[..other.size - 1] == leaf[..leaf.size - 1]
