@@ -1,6 +1,6 @@
 # Fewest Presses to Answer
 
-A question inbox for a teenager who finds each button press tiring. Her family and aides send multiple-choice questions. She picks one and answers it with two large buttons or switches, and a Huffman tree of her past answers gives her favorites the fewest presses. Each answer goes only to the person who asked. She can also speak first, by picking a person and one of her phrases with the same two buttons. [NOTES.md](NOTES.md) has the rules.
+A question inbox for a teenager who finds each button press tiring. Her family and aides send multiple-choice questions. She picks one and answers it with two large buttons or switches, and a Huffman tree of her past answers gives her favorites the fewest presses. Each answer goes only to the person who asked. She can also speak first, by picking a person and one of her phrases with the same two buttons. The phrase that she puts first in her list never takes more than four presses, once she has picked the person and before "Send it". [NOTES.md](NOTES.md) has the rules.
 
 **Her messages are no emergency alarm.** One needs her tablet, the network and the server to be working, and someone to be looking at their page or their email. Nothing rings, mail can be late or lost, and nobody else is told if a message goes unread. She needs another way to call for help.
 
@@ -43,12 +43,13 @@ She can change those times under Buttons. That screen, Favorites, Phrases and si
 | She sees each question's effort | Her inbox is sent each waiting question and no other, arranged as it would open just then. She's never left picking among questions that have all gone, unless "Say something" is beside them and her last press was recent. The fewest and most presses, and the favorite, are worked out truly from that | The words and dots that show them, the presses that it takes to pick a question, and the two minutes that count as recent |
 | The arrangement stays fixed | A saved arrangement is never edited, and its question can't be reworded or removed. Changing her settings or forgetting a question doesn't close it. Her inbox is sent the saved one. The page's place in it is kept while it stays open, and never carries over to another | That the screen is drawn from that place, and so holds still too |
 | A message is what she meant, and arrives once | No other account can save one. The page only sends after a press of "Send it", with the person and phrase that her presses led to. The server accepts a new one just when that person can be told and the phrase is on her list, and saves it as given. A second try with the same token succeeds and saves nothing. Nobody edits or removes a message, and only its recipient acknowledges it, once | That the page draws that person and phrase, keeps one token for each message, and keeps trying. Which phrases count as the same. That an acknowledgment is saved as it was given |
-| Only its recipient learns of a message | Its words are saved as theirs, and a query can only open them for them. Their list is their latest 50, newest first. Sending or acknowledging one changes no reply that anyone else gets about questions or messages, apart from her | The calls that manage accounts, for which a test plays the same day with a message and without. All that's about mail, the tab's title and the line on her inbox |
+| Only its recipient learns of a message | Its words are saved as theirs, and a query can only open them for them. Their list is their latest 50, newest first. Sending or acknowledging one changes no reply that anyone else gets about questions or messages, apart from her | The calls that manage accounts, for which a test plays the same day with a message and without. All that's about mail, the tab's title and the line on her inbox, including its size and place |
 | Every person and phrase can be reached, and a usual one never needs more presses | She's offered everyone else who has joined and isn't disabled, and each of her phrases, and nothing else. Each has a route that shows it at every step and ends at it, and no button is empty. By her counts when they're arranged, a more frequent one never needs more presses. A message adds one to its person's count and its phrase's, and otherwise those can only be started afresh. Saving her phrases keeps them | That ties go by who was invited first, that "Say something" can be reached, and that the names fit. The rules for her list, and that saving it takes her password |
+| Her first phrase is within four presses | That holds in every menu that she's sent, whatever her counts, and each phrase comes with its true count. If her counts already put it within four, the arrangement is the one that they give. Among equals, an earlier phrase never takes more presses. No arrangement that keeps it within four, with no phrase overtaking a more frequent one or an earlier equal, takes fewer in all | That unused phrases are evenly spread, and that the likelier half is on the button that she chose. That Favorites draws those presses and counts |
 | Nobody moves her buttons during a message | Her place in it is kept whatever the server sends, until it's marked as stale | That the screen is drawn from that place, and that only two minutes with no press mark it so |
 
 The proofs stop at these points:
-- **Some cover every route, and others only today's.** What's in `State.rules` is proved of any change, even one that's added later, and is also checked as each is saved. Ties, empty buttons and the fewest presses are proved of the arrangement that `open` saves, and privacy of the calls that src/privacy.stet lists. The rules let any call of hers forget a question's counts or close the open question, so it's only proved of the eight mutations that are hers alone that they don't do either unasked. They also let any call of hers start her messages' counts afresh or change her phrases.
+- **Some cover every route, and others only today's.** What's in `State.rules` is proved of any change, even one that's added later, and is also checked as each is saved. Ties, empty buttons and the fewest presses are proved of the arrangements that `open` saves and that her phrases are given, and privacy of the calls that src/privacy.stet lists. The rules let any call of hers forget a question's counts or close the open question, so it's only proved of the eight mutations that are hers alone that they don't do either unasked. They also let any call of hers start her messages' counts afresh or change her phrases.
 - **The server and the page are proved apart.** The page's claims suppose that it's sent a reachable arrangement with the easiest reply first. Scenes test the two together.
 - **They're about changes,** and not about rows that an earlier release saved. They take Stet's store at its word, and say nothing of a call that panics, or of how long anything takes.
 
@@ -58,6 +59,7 @@ To check it all, run `stet prove --thorough` and `stet test --thorough --scripts
 
 ## Reading the code
 - src/huffman.stet builds the tree, src/habit.stet feeds it her counts, and share/arrangement.stet says what makes the result reachable and fair. src/proofs/huffman.stet shows that no tree is better.
+- src/first_phrase.stet keeps her first phrase close. Where Huffman's tree won't do, src/trees.stet tries every shape of tree, and src/proofs/trees.stet shows that none is missed.
 - src/state.stet and src/rules.stet have the rules for saved data, and src/access.stet says who may see what. src/model.tests compares the whole server with a plain model. src/names.stet says who may have which name, and src/names_model.tests is its model.
 - src/speaking.stet arranges and sends her messages, src/messages.stet shows them, and src/message_mail.stet mails about them. src/messages_model.tests is their model.
 - site/src/walk.stet says what each press means, with site/src/message_walk.stet for a message, and site/src/inbox_screen.stet is her screen.
