@@ -29,31 +29,32 @@ She can change those times under Buttons. That screen, Favorites, Phrases and si
 - **It's her page that asks for her password to sign out,** which guards against accidents and not against whoever holds her tablet. It can't guard the browser's own controls.
 
 ## What's proved and what's tested
+The proofs cover what the server saves and sends, and what each press means. **What her screen draws, and what counts as a press, are only tested.** That includes touches, keys, holds, tremors and the countdown, whose end counts as a press of "Send it". It also includes remembering her presses so far, and ignoring one that was meant for an earlier screen. No test puts two fingers on a button, and nobody has tried real switches, a screen reader or a password manager. [REVIEWS.md](REVIEWS.md) has what reviews have found.
 
 | Rule | Proved | Only tested |
 |-|-|-|
-| Only she can answer | No call from another account saves an answer, or changes her open question, her habits or her settings. Once she has answered anything, nobody is put in her place | Signing in. That nobody takes her place between her accepting and her first answer |
-| An answer is what she meant | The page only answers after a press of "Send it", with the reply that her presses led to, for the open question. The server accepts an answer just when its question is open and offers it, and saves it as given | That the screen draws that reply. Turning a touch, a key or the end of the countdown into a press, ignoring one that was meant for an earlier screen, and remembering her presses so far |
-| An answer goes only to its asker | It's saved as that person's and never changes, and a query can only open it for them. Each question in their list shows its saved answer, and no other. After any history, no reply or refusal that an asker gets about questions depends on what she chose for the others, if she takes equally long | Which questions are in that list. Privacy for the calls that manage accounts and set her buttons. For four pairs of answers, tests play the same day with each, and compare all that the others are sent |
-| Askers can't watch her | Opening or leaving a question changes no reply or refusal that an asker gets about questions, apart from the one for taking back that question | That nothing new reaches their page. That an asker who was disabled and enabled again can't tell either. When a question shows as waiting or out of time |
-| A name stands for one person | No change gives someone a name that another person has, or had before a rename. Every rename of someone who has joined keeps their old name, for good. Names that were already shared are left as they are | Which names count as the same, and that a free one is accepted. That a name is only removed along with an unused invitation. Numbering new organizers, and marking shared names |
-| Each person shares up to 50 wordings | No change gives someone a new one beyond 50. Sharing is refused just when the wording is new and they have 50 or more | That nothing is asked then |
-| Every choice stays reachable | A question opens with each choice, "None of these" and nothing else. At each step a reply is on just one button, following it sends it, and neither button is ever empty | That the page draws those buttons, and that they fit on five sizes of screen, in four kinds of letter. That each of up to 17 waiting questions can be picked |
-| A more frequent answer never needs more presses | That holds for every question that she opens, by her counts at that moment. An answer adds one to that reply's count for that question, and nothing else changes a count unless she has that question forgotten. Among equals, an earlier choice never takes more presses. No other tree would take fewer in all | Which wordings count as the same, and that a question with the same choice twice is refused |
-| She sees each question's effort | Her inbox is sent each waiting question and no other, arranged as it would open just then. She's never left picking among questions that have all gone, unless "Say something" is beside them and her last press was recent. The fewest and most presses, and the favorite, are worked out truly from that | The words and dots that show them, the presses that it takes to pick a question, and the two minutes that count as recent |
-| The arrangement stays fixed | A saved arrangement is never edited, and its question can't be reworded or removed. Changing her settings or forgetting a question doesn't close it. Her inbox is sent the saved one. The page's place in it is kept while it stays open, and never carries over to another | That the screen is drawn from that place, and so holds still too |
-| A message is what she meant, and arrives once | No other account can save one. The page only sends after a press of "Send it", with the person and phrase that her presses led to. The server accepts a new one just when that person can be told and the phrase is on her list, and saves it as given. A second try with the same token succeeds and saves nothing. Nobody edits or removes a message, and only its recipient acknowledges it, once | That the page draws that person and phrase, keeps one token for each message, and keeps trying. Which phrases count as the same. That an acknowledgment is saved as it was given |
-| Only its recipient learns of a message | Its words are saved as theirs, and a query can only open them for them. Their list is their latest 50, newest first. Sending or acknowledging one changes no reply that anyone else gets about questions or messages, apart from her | The calls that manage accounts, for which a test plays the same day with a message and without. All that's about mail, the tab's title and the line on her inbox, including its size and place |
-| Every person and phrase can be reached, and a usual one never needs more presses | She's offered everyone else who has joined and isn't disabled, and each of her phrases, and nothing else. Each has a route that shows it at every step and ends at it, and no button is empty. By her counts when they're arranged, a more frequent one never needs more presses. A message adds one to its person's count and its phrase's, and otherwise those can only be started afresh. Saving her phrases keeps them | That ties go by who was invited first, that "Say something" can be reached, and that the names fit. The rules for her list, and that saving it takes her password |
-| Her first phrase is within four presses | That holds in every menu that she's sent, whatever her counts, and each phrase comes with its true count. If her counts already put it within four, the arrangement is the one that they give. Among equals, an earlier phrase never takes more presses. No arrangement that keeps it within four, with no phrase overtaking a more frequent one or an earlier equal, takes fewer in all | That unused phrases are evenly spread, and that the likelier half is on the button that she chose. That Favorites draws those presses and counts |
-| Nobody moves her buttons during a message | Her place in it is kept whatever the server sends, until it's marked as stale | That the screen is drawn from that place, and that only two minutes with no press mark it so |
+| Only she can answer | No other account can save an answer, open or close a question, or change her counts or settings. Once she has answered anything, nobody is put in her place | Signing in. That nobody takes her place between her accepting the invitation and her first answer |
+| An answer is what she meant | Her page only answers the open question, on a press of "Send it", and with the reply that her presses led to. The server accepts an answer exactly when the question is open and offers that reply, and saves it as given | Trying again when the connection is back |
+| An answer goes only to its asker | It's saved as theirs, never changes, and can only be read for them. Each question in their list shows its own saved answer. Nothing that the server tells an asker about questions depends on what she chose for someone else, apart from when she answered | Which questions are in that list. That managing accounts and setting up her buttons give nothing away. Tests play the same day with different answers, and compare all that the others are sent |
+| Askers can't watch her | Opening or leaving a question changes nothing that the server tells an asker about questions, except that it refuses to take back the open one | That nothing new reaches their page. That an asker who was disabled and enabled again can't tell either. When a question shows as waiting or out of time |
+| A name stands for one person | Nobody is given a name that someone else has, or has had since joining. The exception is names that the first release let people share or give up | Which names count as the same, and that a free one is accepted. That a name is only removed along with an unused invitation. Numbering new organizers, and marking shared names |
+| Each person shares up to 50 wordings | Sharing is refused exactly when the wording is new and they have 50 or more, and there's no other way to add one | That the question isn't asked either |
+| Every choice stays reachable | A question opens with each choice, "None of these" and nothing else. At each step a reply is on just one button, and following it leads to "Send it". Neither button is ever empty | That the choices fit on five sizes of screen. That each of up to 17 waiting questions can be picked |
+| A more frequent answer never needs more presses | That holds for every question, by her counts when she opens it. Among equals, an earlier choice never takes more presses. No other arrangement would take fewer presses over all her past answers. An answer adds one to that reply's count for that question, and nothing else changes a count unless she starts that question afresh | Which wordings count as the same, and that a question with the same choice twice is refused |
+| She sees each question's effort | Her page is sent every waiting question, arranged as it would open just then. Its fewest and most presses, and her favorite, are worked out correctly. Once she starts picking, her buttons hold still, so newer questions aren't on them. They start over if all their questions have gone, though not while "Say something" is on one and her last press was recent | The presses that it takes to pick a question, and that "recent" is two minutes |
+| The arrangement stays fixed | While a question is open, its arrangement can't be edited, and it can't be reworded or removed. Changing her settings or starting a question afresh doesn't close it. Her page is sent that arrangement, and no update to her inbox moves her place in it. Her presses never carry over to another question | That she keeps her place otherwise. A reload or a visit to another screen starts her presses again |
+| A message is what she meant, and arrives once | No other account can send one. Her page only sends one on a press of "Send it", with the person and phrase that her presses led to. The server accepts it exactly when that person has joined and isn't disabled and the phrase is on her list, and saves it as given. A repeat that's marked as the same message saves nothing more. Nobody edits or removes a message, and only its recipient acknowledges it, once | That her page keeps trying, and marks each try as the same message. Which phrases count as the same. That an acknowledgment is saved as it was given |
+| Only its recipient learns of a message | Its words are saved as theirs, and can only be read for them. Their list is their latest 50, newest first. Sending or acknowledging one changes nothing that the server tells any other asker about questions or messages | That managing accounts gives nothing away, for which a test plays the same day with a message and without. Mail, the tab's title, and the line on her inbox that says where a message went |
+| Every person and phrase can be reached, and a usual one never needs more presses | From the list of accounts, she's offered everyone else who has joined and isn't disabled. She's offered each of her phrases, and nothing else. Each can be followed to its end, and no button is empty. By her counts when they're arranged, a more frequent one never needs more presses. A message adds one to its person's count and its phrase's. Otherwise those counts can only be started afresh, and editing her phrases keeps them | That the list has every account, and that ties go by who was invited first. That "Say something" can be reached, and that the names fit. The rules for her phrases, and that saving them takes her password |
+| Her first phrase is within four presses | That holds whatever she has sent, counting from when the phrases appear and without "Send it". Each phrase keeps its true count. The code that arranges them moves nothing if the first is already within four, and among equally frequent phrases, an earlier one never takes more presses. No arrangement that keeps these rules, and favors her more frequent phrases, takes fewer presses in all | That her menu uses that code's arrangement unchanged. That her phrases are saved in the order that she typed them. That unused phrases are evenly spread, and that the likelier half is on the button that she chose |
+| Nobody moves her buttons during a message | No update to her inbox or her menu changes her place, the people or the phrases, until her page drops the message as abandoned | That it's only abandoned after two minutes with no press |
 
 The proofs stop at these points:
-- **Some cover every route, and others only today's.** What's in `State.rules` is proved of any change, even one that's added later, and is also checked as each is saved. Ties, empty buttons and the fewest presses are proved of the arrangements that `open` saves and that her phrases are given, and privacy of the calls that src/privacy.stet lists. The rules let any call of hers forget a question's counts or close the open question, so it's only proved of the eight mutations that are hers alone that they don't do either unasked. They also let any call of hers start her messages' counts afresh or change her phrases.
-- **The server and the page are proved apart.** The page's claims suppose that it's sent a reachable arrangement with the easiest reply first. Scenes test the two together.
-- **They're about changes,** and not about rows that an earlier release saved. They take Stet's store at its word, and say nothing of a call that panics, or of how long anything takes.
+- **Some cover only today's calls to the server.** The rules in `State.rules` are proved of any change, even one that's added later, and are also checked as each is saved. Ties, empty buttons, the fewest presses and privacy are proved only of the calls that exist now, and src/privacy.stet lists those for privacy. So is the promise that her answers' counts aren't forgotten, or her question closed, unless she asks. For her phrases and her messages' counts, it's proved that nobody else changes them, but not that one of her own calls couldn't change the phrases or clear the counts by mistake.
+- **The server and the page are proved apart.** The page's proofs assume that the server sends a reachable arrangement with the easiest reply first. Tests play the two together.
+- **They're about changes,** and not about data that an earlier release saved. They trust Stet's store, and say nothing of a call that crashes, or of how long anything takes.
 
-Two rules are only checked as each change is saved: that only an organizer changes a name, and that a shared wording is its author's. The other limits, the lengths of deadlines and the timing of her buttons are only tested. So are dropping invisible characters, sending an answer again, getting back from another screen, staying signed in through stray touches, and her page's reload after a deploy, which uses a fake server. Nobody has tried it with real switches, a screen reader or a password manager.
+Two rules aren't proved, but are checked as each change is saved: only an organizer changes a name, and only its author or an organizer changes a shared wording. Everything else is only tested, including the other limits, the lengths of deadlines, dropping invisible characters, getting back from another screen, and staying signed in through stray touches. Her page's reload after a deploy is tested against a fake server.
 
 To check it all, run `stet prove --thorough` and `stet test --thorough --scripts`, which needs Chromium.
 
