@@ -136,6 +136,7 @@ test "a button that has been down since her last message went still stops the co
     if lands_first { hand.land(tab) }
     Hand.enter.lift(tab)
     if not lands_first { hand.land(tab) }
+    expect heading(tab) == "Your message" and not tab.is_visible(css(".big"))
     wait(3s)
     for _ in 0..20 {
       if heading(tab).starts_with("Tell ") { break }
@@ -148,5 +149,16 @@ test "a button that has been down since her last message went still stops the co
     hand.lift(tab)
     wait(9s)
     expect heard_by(home.mum).size == 1
+  })
+}
+
+test "a key is heard to lift even if Shift has changed its name" {
+  play(() => {
+    tab = open_at_help_or_pain(family())
+    Hand.one.land(tab)
+    tab.key_down("shift")
+    Hand.one.lift(tab)
+    tab.key_up("shift")
+    expect heading(tab) == "Tell Dad “I need help”?" and tab.is_visible(css(".countdown"))
   })
 }

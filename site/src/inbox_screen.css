@@ -23,6 +23,7 @@ h1, p { margin: 0 }
 .heading .badge { margin-inline-start: 0.75rem; vertical-align: middle }
 
 .pair { display: grid; grid-template-columns: 1fr 1fr; gap: clamp(0.5rem, 2vw, 1.5rem) }
+.pair[hidden] { display: none }
 
 .big {
   display: grid;

@@ -9,7 +9,7 @@ import ./answer_flow { Delivery, answer_flow }
 import ./faces { Face }
 import ./layout { Shell }
 import ./route_marks { Arrow, RouteMarks }
-import ./switches { side_for_key, switches }
+import ./switches { Presser, side_for_key, switches }
 import ./text_fit { room_for, text_scale }
 import ./walk { Stage }
 
@@ -27,20 +27,19 @@ view InboxScreen() at "/inbox" in Shell {
     if event.key == "Escape" and not event.repeat { @flow.back() }
     side = side_for_key(event.key) else return
     event.prevent_default()
-    if @has_buttons and not event.repeat { @input.down(side) }
+    key = Presser.of_key(event.key, event.code)
+    if @has_buttons and not event.repeat { @input.down(key, side) } else { @input.rest(key, side) }
   }
 
   fn key_up(event: KeyEvent) {
-    side = side_for_key(event.key) else return
-    event.prevent_default()
-    @input.up(side)
+    if side_for_key(event.key) is not none { event.prevent_default() }
+    @input.up(Presser.of_key(event.key, event.code))
   }
 
-  // A button that goes from under her finger never hears it lift.
-  task release_lost_button {
+  task drop_press_on_lost_button {
     run while not @has_buttons
 
-    @input.cancel()
+    @input.end_hold()
   }
 
   task notice_new_buttons {
@@ -79,11 +78,17 @@ view InboxScreen() at "/inbox" in Shell {
       </div>
     } else {
       <Heading stage={@flow.stage} waiting={@inbox.waiting}/>
-      <div class="pair">
+    }
+
+    // A button that was removed from under her finger would never hear it lift.
+    if @has_buttons or @input.is_any_down {
+      <div class="pair" hidden={not @has_buttons}>
         for side in Side.all {
           <BigButton side={side} input={@input}><Face place={@flow.place} side={side}/></BigButton>
         }
       </div>
+    }
+    if @has_buttons {
       <footer class="row">
         <Trail flow={@flow}/>
         // Nothing is sent while she has a button down, since she may be saying no.
@@ -114,16 +119,16 @@ view BigButton(side: Side, input: switches, children: view()) {
     class.held={input.held == side}
     data-allow-double-press=""
     tabindex="-1"
-    on.pointerdown={input.down(side)}
+    on.pointerdown={input.down(Presser.of_pointer(event), side)}
     on.pointermove={}
-    on.pointerup={input.up(side)}
-    on.pointercancel={input.cancel()}
+    on.pointerup={input.up(Presser.of_pointer(event))}
+    on.pointercancel={input.cancel(Presser.of_pointer(event))}
+    on.lostpointercapture={input.cancel(Presser.of_pointer(event))}
     on.contextmenu.prevent={}
     on.click={
-      // Assistive software can click with no pointer.
       if event.click_count == 0 {
-        input.down(side)
-        input.up(side)
+        input.down(:software, side)
+        input.up(:software)
       }
     }
   >

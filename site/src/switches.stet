@@ -11,34 +11,56 @@ pub fn side_for_key(key: Str) -> Side? {
   if left_keys.has(key) { :left } else if right_keys.has(key) { :right } else { none }
 }
 
-// A press counts when she lets go, unless she has held it for long enough to mean "back".
+// Something that can be on a button. Assistive software can click with no pointer.
+pub type Presser = key(Text) | finger(Int) | mouse | software
+
+// A key's name can change while it's down, as Shift makes "1" into "!", but its code can't.
+pub fn Presser.of_key(name: Str, code: Str) -> Presser {
+  :key(if code.is_empty() { name } else { code })
+}
+
+pub fn Presser.of_pointer(event: PointerEvent) -> Presser {
+  if event.touch or event.pen { :finger(event.id) } else { :mouse }
+}
+
+// A button is down from when the first presser lands on it until the last one lifts. That counts as
+// a press, unless she has held it for long enough to mean "back".
 pub helper switches(pace: Pace, on.press: Side, on.hold) {
   pub var held: Side? = none
   var is_spent = false
 
   // Unlike `held`, this includes a button that's taken for a tremor or a brush.
-  var touched = Set<Side>()
-  pub live is_any_down = not @touched.is_empty()
+  var pressers = Map<Presser, Side>()
+  pub live is_any_down = @pressers.size > 0
 
-  pub fn down(side: Side) {
-    _ = @touched.add(side)
-    if @held is not none or settle.running { return }
+  fn is_down(side: Side) -> Bool { @pressers.any((_, pressed) => pressed == side) }
+
+  pub fn down(presser: Presser, side: Side) {
+    was_down = is_down(side)
+    rest(presser, side)
+    if was_down or @held is not none or settle.running { return }
     @held = side
     @is_spent = false
     time_hold()
   }
 
-  pub fn up(side: Side) {
-    _ = @touched.swap_remove(side)
-    if @held != side { return }
-    end_hold()
+  // This keeps the button down, and starts no press.
+  pub fn rest(presser: Presser, side: Side) { @pressers[presser] = side }
+
+  pub fn up(presser: Presser) {
+    side = release(presser) else return
     settle()
     if not @is_spent { on.press(side) }
   }
 
-  pub fn cancel() {
-    @touched = Set()
+  pub fn cancel(presser: Presser) { _ = release(presser) }
+
+  // Returns the button that she was holding, if this was the last presser on it.
+  fn release(presser: Presser) -> Side? {
+    side = try @pressers.swap_remove(presser)
+    if @held != side or is_down(side) { return none }
     end_hold()
+    side
   }
 
   // A press that's under way, or comes before she could have looked, was meant for the old buttons.
@@ -47,7 +69,7 @@ pub helper switches(pace: Pace, on.press: Side, on.hold) {
     settle()
   }
 
-  fn end_hold() {
+  pub fn end_hold() {
     time_hold.stop()
     @held = none
   }
@@ -67,11 +89,13 @@ pub helper switches(pace: Pace, on.press: Side, on.hold) {
     if pace.settling is not :off { await sleep(pace.settling.duration) }
   }
 
-  // A key that's let go in another window is never reported.
+  // A key or a mouse that's let go in another window may never be reported.
   task release_on_blur {
     loop {
       await Window.wait_for(["blur"])
-      cancel()
+      for presser in @pressers.keys() {
+        if presser is not :finger(_) { cancel(presser) }
+      }
     }
   }
 }
