@@ -24,7 +24,7 @@ table Pause | duration: Duration {
 const tick = 10ms
 
 // A hand that's up lands, and one that's down lifts.
-type Movement = move(Hand) | cancel_touches
+type Movement = move(Hand) | move_twice(Hand) | cancel_touches | escape | click_back
 type Movements = List<(Movement, Pause)> where 4 <= it.size <= 12
 
 type Outcome = undecided | sent | left_for_later
@@ -34,6 +34,7 @@ type Model {
   pace: Pace,
   presses: Route = [:left],
   outcome: Outcome = :undecided,
+  has_refused: Bool = false,  // She has said no, and hasn't picked a reply since.
   down: Set<Hand> = Set(),
   pressing: Side? = none,  // This leaves out a tremor, and a brush against the other button.
   is_spent: Bool = false,
@@ -46,7 +47,9 @@ fn Model.is_down(self, side: Side) -> Bool {
   Hand.all.any(hand => hand.side == side and @down.has(hand))
 }
 
-fn Model.is_counting_down(self) -> Bool { @presses.size == 2 and @down.is_empty() }
+fn Model.is_counting_down(self) -> Bool {
+  @presses.size == 2 and @down.is_empty() and not @has_refused
+}
 
 fn Model.land(edit self, hand: Hand) {
   if not @is_down(hand.side) and @pressing is none and @since_change >= @pace.settling.duration {
@@ -66,7 +69,10 @@ fn Model.lift(edit self, hand: Hand) {
     (2, :right) => @outcome = :sent
     (3, :left) => @presses = []
     (3, :right) => @outcome = :left_for_later
-    else => @presses.push(hand.side)
+    (made, side) => {
+      @presses.push(side)
+      @has_refused = made == 2
+    }
   }
 }
 
@@ -106,6 +112,11 @@ fn Model.make(edit self, tab: BrowserTab, movement: Movement) {
     :move(hand) => {
       hand.land(tab)
       @land(hand)
+    }
+    :move_twice(hand) => for _ in 0..2 { @make(tab, :move(hand)) }
+    :escape | :click_back => {
+      if movement is :escape { tab.press("escape") } else { tab.click("Back") }
+      @go_back()
     }
     :cancel_touches => {
       if Hand.all.any(hand => hand.key is none and @down.has(hand)) { tab.cancel_touch() }
@@ -158,4 +169,10 @@ test "and for any four movements of three switches, two of which share a button"
   pause = each(Pause.moment, :long)
   hands = List.filled_by(4, _ => each(Hand.enter, :two, :space))
   compare(:short, :medium, hands.map(hand => (Movement.move(hand), pause)))
+}
+
+test "and for any four presses or steps back, once she has reached a reply" {
+  set_time_limit(5m)
+  steps = List.filled_by(4, _ => each(Movement.move_twice(:space), :move_twice(:enter), :escape))
+  compare(:short, :medium, ([Movement.move_twice(:enter)] + steps).map(it => (it, Pause.moment)))
 }
