@@ -30,7 +30,7 @@ One server is one household, and nobody gets in without an invitation. Whoever r
 16. A sent message adds one to that person's count and one to that phrase's. Nothing else changes those, unless she starts them afresh, and they're apart from her answers' counts.
 17. The first phrase in her list never takes more than four presses, whatever she has sent. They're counted from when the phrases appear, without "Send it".
 18. Bringing it closer changes no count.
-19. Nothing is sent by waiting while she has a button down.
+19. Nothing is sent by waiting while she has a button down, or after she has refused it and not picked it afresh.
 
 ## Other rules
 - A question has up to 100 characters, and 2 to 12 different choices of up to 40.
@@ -55,6 +55,7 @@ One server is one household, and nobody gets in without an invitation. Whoever r
 - Signing her out takes her password, which her browser is asked never to fill in there. Someone who chooses their own password on her device is taken to that form. Askers sign out with one click.
 - A refusal is shown to her until her next press, or for 20 seconds. If it's holding up a reply, it stays.
 - Waiting sends the reply that she has reached, unless she has turned that off.
+- Going back to a reply that she has refused, by holding, "Back" or Escape, starts no countdown, so only "Send it" sends it. If she picks a reply afresh, even the same one, waiting sends it.
 - A button is down from when the first finger or key lands on it until the last one lifts. That's one press or one hold, timed from the first. A touch that the browser cancels lets go without pressing, and so do the keys and the mouse when her window loses the focus.
 - The countdown to sending stops while either button is down, even by a tremor or since before the buttons appeared, and then starts again.
 - The effort that's shown leaves out "Send it", which she only has to press if she has turned off sending by waiting.

@@ -19,7 +19,6 @@ pub helper answer_flow(inbox: Inbox, menu: Menu) {
   live can_speak = not menu.people.is_empty()
   pub live place = Walk.resume(@begun, inbox, @can_speak)
   pub live stage = @place.stage()
-  pub live is_checking = @stage is :checking(_, _) | :speaking(:checking(_, _))
   pub live has_begun = @place.menu is not none or not @place.presses.is_empty()
   pub live can_go_back = inbox.open is not none or @has_begun
 
@@ -42,7 +41,7 @@ pub helper answer_flow(inbox: Inbox, menu: Menu) {
   // It would otherwise seem to be about a later question. One that's about a reply stays, since it
   // says why that hasn't gone.
   task clear_old_problem {
-    run while not @problem.is_empty() and not @is_checking
+    run while not @problem.is_empty() and not @place.is_checking()
 
     await sleep(20s)
     @problem = ""
@@ -68,7 +67,7 @@ pub helper answer_flow(inbox: Inbox, menu: Menu) {
     match move {
       :walk_on(presses) => {
         is_at_start = presses.is_empty() and @place.menu is none
-        @begun = if is_at_start { none } else { Walk { ..@place, presses, is_stale: false } }
+        @begun = if is_at_start { none } else { @place.on_to(presses) }
         @token = Random.below(1 << 50)
         return
       }

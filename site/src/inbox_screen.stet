@@ -92,7 +92,7 @@ view InboxScreen() at "/inbox" in Shell {
       <footer class="row">
         <Trail flow={@flow}/>
         // Nothing is sent while she has a button down, since she may be saying no.
-        if @flow.is_checking
+        if @flow.place.sends_by_waiting()
             and not @input.is_any_down
             and @flow.problem.is_empty()
             and @pace.sending.seconds is some(seconds) {

@@ -14,7 +14,8 @@ pub data Walk {
   can_speak: Bool = false,
   menu: Menu? = none,
   presses: Route = [],
-  is_stale: Bool = false,  // She hasn't pressed for two minutes.
+  is_stale: Bool = false,       // She hasn't pressed for two minutes.
+  has_gone_back: Bool = false,  // Her last move undid a press.
 }
 
 // What she can pick from her inbox.
@@ -164,6 +165,16 @@ pub fn Walk.back(self) -> Move {
   if @inbox.open is some(question) { :leave(question.id) } else { :walk_on([]) }
 }
 
+// Her place after a move that stays on the page.
+pub fn Walk.on_to(self, presses: Route) -> Walk {
+  Walk { ..self, presses, is_stale: false, has_gone_back: presses.size < @presses.size }
+}
+
+pub fn Walk.is_checking(self) -> Bool { @stage() is :checking(_, _) | :speaking(:checking(_, _)) }
+
+// The only press that follows a reply is "No, not that", so one that she goes back to is refused.
+pub fn Walk.sends_by_waiting(self) -> Bool { @is_checking() and not @has_gone_back }
+
 // Entries are dealt to the two sides in turn, so a new one never moves an older one across.
 pub fn half_of(entries: [Entry], side: Side) -> List<Entry> {
   spec first = if side is :left { 0 } else { 1 }
@@ -207,5 +218,22 @@ pub proof fn following_a_reply_sends_it(walk: Walk, question: WaitingQuestion, i
   } else {
     walk.stage() == :checking(question, wanted.reply)
       and walk.press(:right) == :send(question, wanted.reply)
+  }
+}
+
+// Wherever she is, going back never leads to a countdown.
+pub proof fn going_back_starts_no_countdown(walk: Walk) {
+  claim if walk.back() is :walk_on(presses) { not walk.on_to(presses).sends_by_waiting() }
+}
+
+// Nor does "Choose again". A press that picks a reply always does, whatever she refused before.
+pub proof fn picking_afresh_starts_the_countdown(walk: Walk, side: Side) {
+  claim if walk.press(side) is :walk_on(presses) {
+    match walk.stage() {
+      :reconsidering(_) | :speaking(:reconsidering) => not walk.on_to(presses).sends_by_waiting()
+      :choosing(_) | :speaking(:choosing_phrase(_)) =>
+        walk.on_to(presses).sends_by_waiting() == walk.on_to(presses).is_checking()
+      else => true
+    }
   }
 }
