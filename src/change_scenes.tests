@@ -130,3 +130,17 @@ test "once trouble at any step is over, its message goes with no press of hers" 
     expect not tab.is_visible(css(".problem"))
   })
 }
+
+test "a press that's under way as a helper goes back does nothing" {
+  play(() => {
+    _ = ask_with(joined("mum"), "Film?", ["Up", "Coco", "Soul"])
+    tab = signed_in("maya").open_tab("/inbox")
+    press(tab, [:right, :left])
+    wait(1s)
+    tab.key_down("right")
+    tab.press("escape")
+    wait(1s)
+    tab.key_up("right")
+    expect halves(tab) == "Up, Coco | Soul, None of these"
+  })
+}
