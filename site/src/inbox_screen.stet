@@ -43,7 +43,7 @@ view InboxScreen() at "/inbox" in Shell {
   }
 
   task notice_new_buttons {
-    restart on @flow.stage, @has_buttons
+    restart on @flow.stage, @flow.place.presses, @has_buttons
 
     @input.ignore_early_press()
   }
