@@ -295,7 +295,7 @@ test "the same words sent three times are three messages and two mails" {
   })
 }
 
-fn receipt(tab: BrowserTab) -> Text { tab.texts(css(".receipt > *")).join(": ") }
+pub fn receipt(tab: BrowserTab) -> Text { tab.texts(css(".receipt > *")).join(": ") }
 
 test "for an hour her inbox shows where her latest message went and what came of it, but not its words" {
   set_time_limit(5m)
