@@ -1,12 +1,13 @@
 // The line on her inbox mustn't let her take an earlier message's news for a later one's.
+import test_server { every_time }
 import test_tabs { BrowserTab }
 import server/scenarios { becomes_true, wait }
 import ./inbox_scenes { heading, press }
 import ./main { play }
 import ./message_scenes { make_message, receipt }
 import ./messages { heard_by }
-import ./people
-import ./speaking { Family, family }
+import ./people { invited }
+import ./speaking { Family, family, tell }
 
 with scenarios, test_tabs
 
@@ -83,5 +84,62 @@ test "and after the new one is refused, though the earlier one is then acknowled
     expect receipt(tab) == ""
     for link in ["Favorites", "Inbox"] { tab.click(link) }
     expect heading(tab) == "Nothing is waiting" and receipt(tab) == ""
+  })
+}
+
+type Fate = arrives | lost | reply_lost | sent_elsewhere
+
+test "whatever becomes of each message, the line is about that one or nothing" {
+  set_time_limit(5m)
+  fates = List.filled_by(3, _ => Fate.all[each(0..Fate.all.size)])
+  play(() => {
+    home = family()
+    told = [("Mum", copy home.mum_id), ("Dad", copy home.dad_id), ("Gran", invited("Gran").1)]
+    tab = home.maya.open_tab("/inbox")
+    for i, fate in fates {
+      (name, id) = told[i]
+      line = "Your message went to {name}"
+      if fate is :sent_elsewhere {
+        tell(home.maya, id, "I need help")
+      } else {
+        make_message(tab, name, "I need help")
+        tab.set_network(match fate {
+          :lost => :offline
+          :reply_lost => :lost_reply(1)
+          else => :ok
+        })
+
+        press(tab, [:right])
+        expect receipt(tab) == "" or receipt(tab) == line
+        if fate is not :arrives { tab.reload() }
+        tab.set_network(:ok)
+      }
+
+      wait(3s)
+      expect receipt(tab) == if fate is :lost { "" } else { line }
+    }
+  })
+}
+
+test "an earlier message that reaches the server last doesn't take the line, in any of her tabs" {
+  set_time_limit(5m)
+  is_refused = each(false, true)
+  play(() => {
+    home = family()
+    (first, second) = (home.maya.open_tab("/inbox"), home.maya.open_tab("/inbox"))
+    first.set_network(:lost_request(every_time), only: "Come and talk")
+    send(first, "Mum", "Come and talk")
+    make_message(second, "Dad", "I need help")
+    if is_refused { home.mum.send(Server.people.set_disabled(home.dad_id, true)) }
+    press(second, [:right])
+    wait(3s)
+    expect heard_by(home.mum).is_empty()
+
+    first.set_network(:ok)
+    wait(1m)
+    expect heard_by(home.mum) == ["Come and talk"]
+    for tab in [first, second] {
+      expect receipt(tab) == if is_refused { "" } else { "Your message went to Dad" }
+    }
   })
 }
