@@ -31,6 +31,7 @@ One server is one household, and nobody gets in without an invitation. Whoever r
 17. The first phrase in her list never takes more than four presses, whatever she has sent. They're counted from when the phrases appear, without "Send it".
 18. Bringing it closer changes no count.
 19. Nothing is sent by waiting while she has a button down, or after she has refused it and not picked it afresh.
+20. Her inbox never shows an earlier message's news once she has confirmed a later one on that device.
 
 ## Other rules
 - A question has up to 100 characters, and 2 to 12 different choices of up to 40.
@@ -79,3 +80,5 @@ One server is one household, and nobody gets in without an invitation. Whoever r
 - An acknowledgment is "Seen" or "On my way". A second one changes nothing.
 - They're emailed that a message is waiting, with a link and without its words, unless such a mail went to them in the last five minutes or is still to go. Failed mail is tried again for three days, and never stops or delays a message. It's dropped if they've been disabled.
 - For an hour after sending, her inbox shows who her latest message went to and any acknowledgment. That costs no press, moves no button and interrupts no press. On a tablet or a laptop it's clear of the top bar, and at least as large as the line above her heading. Its words leave her screen as soon as she sends it.
+- That line goes as she confirms another message, by a press or by waiting, and the new one's appears when it has reached the server. The earlier one's stays away if the new one is refused or lost, and after a reload or a sign-out. A message that she drops without confirming leaves the line alone.
+- A later message from another of her devices takes the line. If this device's own was refused or lost, only one that arrives after its inbox has next heard from the server counts as later.

@@ -158,6 +158,12 @@ pub fn latest_message(db: State, her: Answerer) -> (Text, Message)? {
   (copy key.0, try db.messages.get(key))
 }
 
+// So does this.
+pub fn message_with_token(db: State, _her: Answerer, token: Int) -> (Text, Message)? {
+  key = copy (try db.messages.all_with_key(it => it.token, token).keys().first())
+  (copy key.0, try db.messages.get(key))
+}
+
 pub fn may_tell(her: Answerer, account: Member) -> Bool {
   account.id != her.id and not account.invited and not account.disabled
 }

@@ -2,7 +2,6 @@
 import test_tabs { BrowserTab, css }
 import server/scenarios { wait }
 import ../share/route { Side }
-import ./answering
 import ./asking { ask_with }
 import ./inbox_scenes { halves, heading, latest_reply, press }
 import ./main { play }

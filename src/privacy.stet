@@ -273,6 +273,7 @@ pub fn speech_reads_agree(
   viewer: User,
   accounts: [Member],
   now: Now,
+  token: Int,
 ) -> ProofOnly<Bool> fails nothing {
   proved require look_alike(a, b, viewer)
   claim result
@@ -281,11 +282,13 @@ pub fn speech_reads_agree(
     outcome(() => phrases.list(viewer, a)),
     outcome(() => speaking.menu_among(accounts, viewer, a)),
     outcome(() => speaking.latest(viewer, a, now)),
+    outcome(() => speaking.track(viewer, a, now, token)),
   )
   second = (
     outcome(() => phrases.list(viewer, b)),
     outcome(() => speaking.menu_among(accounts, viewer, b)),
     outcome(() => speaking.latest(viewer, b, now)),
+    outcome(() => speaking.track(viewer, b, now, token)),
   )
   proof_only(identical(first, second))
 }

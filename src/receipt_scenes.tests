@@ -2,9 +2,10 @@
 import test_server { every_time }
 import test_tabs { BrowserTab }
 import server/scenarios { becomes_true, wait }
+import ./account { sign_in_by_form }
 import ./inbox_scenes { heading, press }
 import ./main { play }
-import ./message_scenes { make_message, receipt }
+import ./message_scenes { make_message, pick, receipt }
 import ./messages { heard_by }
 import ./people { invited }
 import ./speaking { Family, family, tell }
@@ -115,8 +116,12 @@ test "whatever becomes of each message, the line is about that one or nothing" {
         tab.set_network(:ok)
       }
 
-      wait(3s)
-      expect receipt(tab) == if fate is :lost { "" } else { line }
+      // A reloaded page asks after its lost save within 10 seconds, which would use up the next
+      // fault.
+      for pause in [3s, 8s] {
+        wait(pause)
+        expect receipt(tab) == if fate is :lost { "" } else { line }
+      }
     }
   })
 }
@@ -141,5 +146,37 @@ test "an earlier message that reaches the server last doesn't take the line, in 
     for tab in [first, second] {
       expect receipt(tab) == if is_refused { "" } else { "Your message went to Dad" }
     }
+  })
+}
+
+test "nor does signing her out and in bring an earlier one back" {
+  play(() => {
+    home = family()
+    tab = open_with_dad_on_his_way(home)
+    make_message(tab, "Dad", "I'm in pain")
+    home.mum.send(Server.people.set_disabled(home.dad_id, true))
+    press(tab, [:right])
+    tab.click("Your account")
+    tab.type("Password, to sign out", "a-password")
+    tab.click("Sign out")
+    sign_in_by_form(tab, "maya", "a-password")
+    wait(3s)
+    expect heading(tab) == "Nothing is waiting" and receipt(tab) == ""
+  })
+}
+
+test "a device that can't store anything still takes the line away, and gives no notice" {
+  play(() => {
+    home = family()
+    tab = open_with_dad_on_his_way(home)
+    tab.set_storage_full(true)
+    make_message(tab, "Dad", "I'm in pain")
+    home.mum.send(Server.people.set_disabled(home.dad_id, true))
+    press(tab, [:right])
+    wait(3s)
+    expect receipt(tab) == "" and not tab.is_visible("Dismiss")
+    for wanted in ["Say something", "Come and talk"] { _ = pick(tab, wanted) }
+    wait(12s)
+    expect receipt(tab) == "Your message went to Mum"
   })
 }

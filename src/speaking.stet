@@ -173,14 +173,29 @@ export mutation send(user: User, edit db: State, edit tx: Tx, token: Int, to: Te
 }
 
 // It doesn't have the words, since others may see her screen.
-pub data Receipt { to: Text, acknowledgment: Acknowledgment? }
+pub data Receipt { token: Int, to: Text, sent_at: Moment, acknowledgment: Acknowledgment? }
 
 const receipt_time = 1h
 
+fn receipt_for(db: State, found: (Text, Message)?, now: Moment) -> Receipt? {
+  (to, Message { token, sent_at, acknowledgment, .. }) = try found
+  if sent_at + receipt_time <= now { return none }
+  Receipt { token, to: account.name_of(db, to), sent_at, acknowledgment }
+}
+
 export query latest(user: User, db: State, now: Now) -> Receipt? {
-  (to, message) = try access.latest_message(db, access.answerer(db, user))
-  if message.sent_at + receipt_time <= now { return none }
-  Receipt { to: account.name_of(db, to), acknowledgment: message.acknowledgment }
+  receipt_for(db, access.latest_message(db, access.answerer(db, user)), now)
+}
+
+// What has become of a message that she confirmed. The `cutoff` is when it arrived, or if it
+// hasn't, when her latest did.
+pub data Tracking { token: Int, receipt: Receipt?, cutoff: Moment }
+
+export query track(user: User, db: State, now: Now, token: Int) -> Tracking {
+  her = access.answerer(db, user)
+  found = access.message_with_token(db, her, token)
+  cutoff = found?.1.sent_at else access.latest_message(db, her)?.1.sent_at else Moment.from_ms(0)
+  Tracking { token, receipt: receipt_for(db, found, now), cutoff }
 }
 
 pub type MessageStep = people | phrases

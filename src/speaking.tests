@@ -113,6 +113,7 @@ test "nobody else can see her menu or send a message" {
     for other in [copy home.mum, copy home.dad] {
       expect other.send(Server.speaking.menu()) fails e and e.kind is :forbidden
       expect other.send(Server.speaking.latest()) fails e and e.kind is :forbidden
+      expect other.send(Server.speaking.track(0)) fails e and e.kind is :forbidden
       expect other.send(Server.speaking.forget(:people)) fails e and e.kind is :forbidden
       expect tell(other, home.dad_id, "I need help") fails e and e.kind is :forbidden
     }

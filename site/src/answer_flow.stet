@@ -5,6 +5,7 @@ import ../../share/route { Side }
 import ../../share/wording { Label }
 import ../../src/answering { Inbox }
 import ../../src/speaking { Menu }
+import ./receipt_line { note_confirmed }
 import ./walk { Move, Walk }
 
 // A message has no `reply`, since its words don't stay on her screen.
@@ -83,10 +84,14 @@ pub helper answer_flow(inbox: Inbox, menu: Menu) {
         Delivery { reply, to: question.asker },
         () => await Server.answering.answer(question.id, reply),
       )
-      :tell(to, phrase) => await deliver(
-        Delivery { reply: none, to: to.slot.reply },
-        () => await Server.speaking.send(@token, to.id, phrase),
-      )
+      :tell(to, phrase) => {
+        confirmed = @token
+        note_confirmed(confirmed)
+        await deliver(
+          Delivery { reply: none, to: to.slot.reply },
+          () => await Server.speaking.send(confirmed, to.id, phrase),
+        )
+      }
     }
 
     @begun = none

@@ -12,6 +12,7 @@ import ./inbox_screen
 import ./pace_screen
 import ./people_screen
 import ./phrases_screen
+import ./receipt_line { note_confirmed }
 import ./reset_screens
 import ./sign_in { SignInForm }
 import ./walk { Walk }
@@ -33,6 +34,9 @@ claim before Server.speaking.send(to: id, phrase: phrase) {
     move is :tell(to, shown) and to.id == id and shown == phrase
   }
 }
+
+// Nor does it send a message without first taking the line away from any earlier one.
+claim before Server.speaking.send(token: token) { note_confirmed(token) called }
 
 // The page's settings, which an ordinary app leaves as they are.
 const config = site.Config {}

@@ -12,11 +12,6 @@
 
 h1, p { margin: 0 }
 
-/* It lies in the board's padding, so that it moves nothing as it comes and goes. */
-.receipt { position: absolute; inset: 0.2rem 0.5rem auto; display: flex; align-items: center; justify-content: center; gap: 0.5rem; height: 1.3rem; line-height: 1.3; white-space: nowrap }
-.receipt .to { overflow: hidden; text-overflow: ellipsis }
-.receipt .badge { flex: none; padding-block: 0; font-size: inherit; line-height: inherit }
-
 .heading { display: grid; align-content: center; gap: 0.25rem; text-align: center }
 .heading p { color: var(--muted-foreground); font-size: calc(clamp(0.9rem, 1.7vw, 1.3rem) * var(--scale)); line-height: 1.2 }
 .heading h1 { font-size: calc(clamp(1.3rem, 3vw, 2.4rem) * var(--scale)); line-height: 1.1 }
@@ -69,7 +64,6 @@ footer .countdown { display: grid; gap: 0.3rem; width: max(49%, 15rem); font-siz
 
 @media (height < 32rem) {
   .board { grid-template-rows: 3.75rem minmax(0, 1fr) 2.25rem; gap: 0.25rem; padding-block: 1.1rem 0.1rem }
-  .receipt { top: 0; height: 1.1rem; font-size: 0.8rem }
   .heading h1 { font-size: calc(1rem * var(--scale)) }
   .arrow { display: none }
 }
@@ -77,5 +71,4 @@ footer .countdown { display: grid; gap: 0.3rem; width: max(49%, 15rem); font-siz
 /* A tablet or a laptop, even in a short window, but not a phone on its side. */
 @media (width >= 60rem), (width >= 36rem) and (height >= 32rem) {
   .board { padding-top: 2.75rem }
-  .receipt { top: 0.85rem; height: 1.7rem; font-size: 1.4rem; line-height: 1.2 }
 }

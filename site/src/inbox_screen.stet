@@ -4,10 +4,11 @@ import notices { Notices }
 import ../../share/route { Side }
 import ../../src/answering { WaitingQuestion }
 import ../../src/preferences
-import ../../src/speaking { Receipt }
+import ../../src/speaking
 import ./answer_flow { Delivery, answer_flow }
 import ./faces { Face }
 import ./layout { Shell }
+import ./receipt_line { ReceiptLine }
 import ./route_marks { Arrow, RouteMarks }
 import ./switches { Presser, side_for_key, switches }
 import ./text_fit { room_for, text_scale }
@@ -227,15 +228,6 @@ view Countdown(seconds: Int, on.end) {
   <p class="countdown end" role="timer">
     "Just wait, and it sends in {seconds - @elapsed}"
     <progress max={seconds} value={@elapsed} aria-hidden="true"></progress>
-  </p>
-}
-
-view ReceiptLine(latest: Receipt?) {
-  <p class="receipt" role="status">
-    if latest is some(receipt) {
-      <span class="to">"Your message went to {receipt.to}"</span>
-      if receipt.acknowledgment is some(given) { <b class="badge success">{given.label}</b> }
-    }
   </p>
 }
 
