@@ -66,3 +66,70 @@ test "a helper still reaches the top bar by Tab" {
     expect tab.address() == "/favorites"
   })
 }
+
+const parts: List<Text> = [
+  ".brand",
+  "nav a:nth-child(2)",
+  ".account-link",
+  "header",
+  "h1",
+  ".big.left",
+  "footer button",
+]
+
+// None of these is a whole click, which would be meant. The slides end on "Send it".
+type Slip = mouse_slides | mouse_stays | right_click | finger_slides | touch_is_canceled
+
+fn make(tab: BrowserTab, slip: Slip, target: Str) {
+  match slip {
+    :mouse_slides | :mouse_stays => {
+      tab.point_at(target, 10.0, 10.0)
+      tab.pointer_down()
+      tab.point_at(css(".big.right"), 50.0, 50.0)
+      if slip is :mouse_slides { tab.pointer_up() }
+    }
+    :right_click => tab.right_click(target)
+    :finger_slides | :touch_is_canceled => {
+      tab.finger_down(target, 10.0, 10.0)
+      tab.finger_move(css(".big.right"), 50.0, 50.0)
+      if slip is :finger_slides { tab.finger_up() } else { tab.cancel_touch() }
+    }
+  }
+}
+
+test "after any slip on any part of her inbox, a switch works, even one that she had begun to press" {
+  set_time_limit(5m)
+  slip = Slip.all[each(0..Slip.all.size)]
+  play(() => {
+    home = family()
+    tab = home.maya.open_tab("/inbox")
+    make_message(tab, "Dad", "I need help")
+    for part in parts {
+      for is_pressing in [false, true] {
+        // What lands on her button is a press of its own, unless she's already on it.
+        if part == ".big.left" and (not is_pressing or slip is :mouse_stays) { continue }
+
+        // A helper has been at the keyboard.
+        wait(400ms)
+        tab.press("shift+tab")
+        if is_pressing {
+          tab.click(css("h1"))
+          tab.key_down("space")
+        }
+
+        make(tab, slip, css(part))
+        if not is_pressing { tab.key_down("space") }
+        tab.key_up("space")
+        expect tab.address() == "/inbox" and heading(tab) == "Nothing was sent"
+        if slip is :mouse_stays { tab.pointer_up() }
+
+        for key in ["space", "enter", "enter", "space"] {
+          wait(400ms)
+          tab.press(key)
+        }
+
+        expect heading(tab) == "Tell Dad “I need help”?"
+      }
+    }
+  })
+}
