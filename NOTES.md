@@ -32,6 +32,7 @@ One server is one household, and nobody gets in without an invitation. Whoever r
 18. Bringing it closer changes no count.
 19. Nothing is sent by waiting while she has a button down, or after she has refused it and not picked it afresh.
 20. Her inbox never shows an earlier message's news once she has confirmed a later one on that device.
+21. No stray touch or click on her inbox stops her switches from working.
 
 ## Other rules
 - A question has up to 100 characters, and 2 to 12 different choices of up to 40.
@@ -51,6 +52,7 @@ One server is one household, and nobody gets in without an invitation. Whoever r
 - If a deploy leaves her page out of date, it reloads by itself. It first lets her finish an answer or a message that she has begun, though if the deploy changed how that's sent, she has to give that one again.
 - The inbox holds still from her first press, unless every question on her buttons has gone. If "Say something" is on one, it still holds until two minutes after her last press. Each button shows up to six questions, counting "Say something", and any others come into view as she presses.
 - When her buttons appear or change without her, a press that's under way is ignored. So is one that follows as closely as a tremor would.
+- On her inbox, a helper who tabs to the top bar has the keys until they tab back or the page is touched. Nothing there can be dragged. If a link is still loading, a switch works her inbox and keeps her there.
 - Either switch brings her back to her inbox from Favorites or Buttons, whatever she has touched there. A helper who presses Tab has the keys until the next touch.
 - Her account's screen, Phrases, and People if she's an organizer, go back to her inbox after 60 seconds with no touch and no key but her switches' keys. What was typed is dropped. They stay put while she's being signed in again.
 - Signing her out takes her password, which her browser is asked never to fill in there. Someone who chooses their own password on her device is taken to that form. Askers sign out with one click.

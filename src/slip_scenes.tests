@@ -5,6 +5,7 @@ import ./inbox_scenes { heading }
 import ./main { play }
 import ./message_scenes { make_message }
 import ./messages { heard_by }
+import ./people { id_of }
 import ./speaking { family }
 
 with scenarios, test_tabs
@@ -131,5 +132,17 @@ test "after any slip on any part of her inbox, a switch works, even one that she
         expect heading(tab) == "Tell Dad “I need help”?"
       }
     }
+  })
+}
+
+test "if her session ends on her inbox, the keys go to the form that signs her in" {
+  play(() => {
+    home = family()
+    tab = home.maya.open_tab("/inbox")
+    home.mum.send(Server.people.set_disabled(id_of(home.mum, "maya"), true))
+    wait(10s)
+    tab.type("Password", "")
+    for key in ["1", "space", "2"] { tab.press(key) }
+    expect tab.value("Password") == "1 2"
   })
 }

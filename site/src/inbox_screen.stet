@@ -1,4 +1,5 @@
 // Her screen, which is a heading and two large buttons.
+import browser
 import icons { Icon }
 import notices { Notices }
 import ../../share/route { Side }
@@ -13,6 +14,7 @@ import ./route_marks { Arrow, RouteMarks }
 import ./switches { Presser, side_for_key, switches }
 import ./text_fit { room_for, text_scale }
 import ./walk { Stage }
+import ./way_back
 
 view InboxScreen() at "/inbox" in Shell {
   live inbox = await Server.answering.inbox()
@@ -23,17 +25,30 @@ view InboxScreen() at "/inbox" in Shell {
   live input = switches(@pace, on.press: @flow.press(value), on.hold: @flow.back())
   live has_buttons = @flow.delivery is none and @flow.stage is not :idle
 
-  fn key_down(event: KeyEvent) {
-    if event.alt or event.ctrl or event.meta { return }
-    if event.key == "Escape" and not event.repeat { @flow.back() }
-    side = side_for_key(event.key) else return
-    event.prevent_default()
-    key = Presser.of_key(event.key, event.code)
-    if @has_buttons and not event.repeat { @input.down(key, side) } else { @input.rest(key, side) }
+  // Her switches are heard wherever a mouse or a finger has left the focus.
+  task hear_keys {
+    document.on_keydown(event => key_down(event), capture: true)
+    document.on_keyup(event => key_up(event), capture: true)
+
+    // The browser keeps the keys while a link or some text is being dragged.
+    document.on_dragstart(event => event.prevent_default())
+    await until false
   }
 
-  fn key_up(event: KeyEvent) {
-    if side_for_key(event.key) is not none { event.prevent_default() }
+  fn key_down(event: KeyboardEvent) {
+    if event.alt_key or event.ctrl_key or event.meta_key { return }
+    is_new = is_for_board(event) and not event.repeat
+    if event.key == "Escape" and is_new { @flow.back() }
+    side = side_for_key(event.key) else return
+    key = Presser.of_key(event.key, event.code)
+    if is_new and @has_buttons { @input.down(key, side) } else { @input.rest(key, side) }
+    if not is_for_board(event) { return }
+    event.prevent_default()
+    Window.focus("hears-switches")
+  }
+
+  fn key_up(event: KeyboardEvent) {
+    if side_for_key(event.key) is not none and is_for_board(event) { event.prevent_default() }
     @input.up(Presser.of_key(event.key, event.code))
   }
 
@@ -60,14 +75,7 @@ view InboxScreen() at "/inbox" in Shell {
   }
 
   <title>"Inbox ({@inbox.waiting.size})"</title>
-  <main
-    id="hears-switches"
-    class="board"
-    tabindex="0"
-    autofocus
-    on.keydown={key_down(event)}
-    on.keyup={key_up(event)}
-  >
+  <main id="hears-switches" class="board" tabindex="0" autofocus>
     <ReceiptLine latest={@latest}/>
     if @flow.delivery is some(delivery) {
       <DeliveryNote delivery={delivery}/>
@@ -110,6 +118,12 @@ view InboxScreen() at "/inbox" in Shell {
     // Left to themselves, these would lie over her buttons.
     <div class="notices"><Notices/><Notices status/></div>
   </main>
+}
+
+// The other keys are those of a helper, who has tabbed to the top bar or is signing her in again.
+fn is_for_board(event: KeyboardEvent) -> Bool {
+  is_in_top_bar = event.target?.as<Element>()?.closest("header") is not none
+  not (way_back.is_tabbing and is_in_top_bar) and not Server.session_ended
 }
 
 // A press belongs to the button that it landed on, wherever her hand has slid to when it lifts. The

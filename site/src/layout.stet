@@ -6,7 +6,7 @@ import widgets/toasts
 import ../../src/account
 import ./received_messages { NewMessagesTitle }
 import ./sign_in { SignInAgain }
-import ./way_back { WayBack }
+import ./way_back { KeyKeepsInbox, WayBack }
 
 // Goes around every screen.
 pub view Layout(children: view()) {
@@ -64,7 +64,13 @@ pub view Shell(children: view()) in Layout {
       </a>
     </header>
     children()
-    if @me.is_answerer and router.segments() != ["inbox"] { <WayBack key={router.shown_url()}/> }
+    if @me.is_answerer and router.segments() != ["inbox"] {
+      if router.shown_url().starts_with("/inbox") {
+        <KeyKeepsInbox/>
+      } else {
+        <WayBack key={router.shown_url()}/>
+      }
+    }
     if not @me.is_answerer and @me.answerer_name is some(her_name) {
       <NewMessagesTitle her_name={her_name}/>
     }

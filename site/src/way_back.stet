@@ -7,7 +7,7 @@ import ./switches { side_for_key, switch_keys }
 
 // This is true from a Tab until the next touch. She has no Tab, so a helper is at the keyboard, and
 // needs Space and Enter for the controls.
-var is_tabbing = false
+pub var is_tabbing = false
 
 pub fn set_tabbing(is_so: Bool) { @is_tabbing = is_so }
 
@@ -74,5 +74,17 @@ view KeyLeadsBack(name: Str) {
       await Window.wait_for_key(name)
       router.push("/inbox")
     }
+  }
+}
+
+// Her inbox shows until a link away from it has loaded. A press there counts, and calls the link
+// off.
+pub view KeyKeepsInbox() {
+  task listen {
+    document.on_keydown(event => {
+      if side_for_key(event.key) is not none and not event.repeat { router.replace("/inbox") }
+    })
+
+    await until false
   }
 }
