@@ -1,7 +1,9 @@
 // The links at the top of each screen, which are at the bottom on a phone.
 import test_tabs { css }
 import server/scenarios { wait }
+import ./account { signed_in }
 import ./main { play }
+import ./people { id_of }
 import ./speaking { family, tell }
 
 with scenarios, test_tabs
@@ -36,5 +38,32 @@ test "“Questions” leads to her messages, by mouse, keyboard or touch" {
     }
 
     expect tab.address() == "/" and tab.texts(css(".phrase")) == ["I need help"]
+  })
+}
+
+const screens = [
+  ("Questions", "/"),
+  ("Inbox", "/inbox"),
+  ("Favorites", "/favorites"),
+  ("Phrases", "/phrases"),
+  ("Buttons", "/buttons"),
+  ("People", "/people"),
+]
+
+test "whoever is signed in, each link that they're shown leads to its screen, and is marked there" {
+  name = each("maya", "dad", "admin")
+  play(() => {
+    home = family()
+    home.mum.send(Server.people.set_role(id_of(home.mum, "maya"), :organizer))
+    tab = signed_in(name).open_tab("/account")
+    labels = tab.texts(css("nav a"))
+    expect not labels.is_empty()
+    for label in labels {
+      tab.click(label)
+      expect screens.any(screen => screen.0 == label and screen.1 == tab.address())
+      expect tab.texts(css("nav [aria-current]")) == [copy label]
+      tab.click("Your account")
+      expect tab.address() == "/account" and tab.count(css("nav [aria-current]")) == 0
+    }
   })
 }
