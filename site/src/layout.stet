@@ -47,15 +47,15 @@ pub view Shell(children: view()) in Layout {
       <a class="brand" href="/"><Logo/>"Fewest Presses"</a>
       <nav>
         if @me.is_answerer {
-          <NavLink section="inbox"><Icon name={icons.inbox}/>"Inbox"</NavLink>
-          <NavLink section="favorites"><Icon name={icons.heart}/>"Favorites"</NavLink>
-          <NavLink section="phrases"><Icon name={icons.message_circle}/>"Phrases"</NavLink>
-          <NavLink section="buttons"><Icon name={icons.sliders_horizontal}/>"Buttons"</NavLink>
+          <NavLink to="/inbox"><Icon name={icons.inbox}/>"Inbox"</NavLink>
+          <NavLink to="/favorites"><Icon name={icons.heart}/>"Favorites"</NavLink>
+          <NavLink to="/phrases"><Icon name={icons.message_circle}/>"Phrases"</NavLink>
+          <NavLink to="/buttons"><Icon name={icons.sliders_horizontal}/>"Buttons"</NavLink>
         } else {
-          <NavLink section=""><Icon name={icons.message_circle}/>"Questions"</NavLink>
+          <NavLink to="/"><Icon name={icons.message_circle}/>"Questions"</NavLink>
         }
         if @me.is_organizer {
-          <NavLink section="people"><Icon name={icons.users}/>"People"</NavLink>
+          <NavLink to="/people"><Icon name={icons.users}/>"People"</NavLink>
         }
       </nav>
       <a class="row account-link" href="/account" aria-label="Your account">
@@ -78,10 +78,10 @@ pub view Shell(children: view()) in Layout {
   </div>
 }
 
-view NavLink(section: Str, children: view()) {
-  live is_current = (router.segments().first() else "") == section
+view NavLink(to: Href, children: view()) {
+  live is_current = to == "/{router.segments().first() else ""}"
 
-  <a href="/{section}" aria-current={if @is_current { "page" }}>
+  <a href={to} aria-current={if @is_current { "page" }}>
     children()
   </a>
 }
