@@ -2,6 +2,7 @@
 import test_tabs { BrowserTab, css }
 import server/scenarios { wait }
 import ../share/route { Side }
+import ./answering
 import ./asking { ask_with }
 import ./inbox_scenes { halves, heading, latest_reply, press }
 import ./main { play }
@@ -159,5 +160,22 @@ test "a key is heard to lift even if Shift has changed its name" {
     Hand.one.lift(tab)
     tab.key_up("shift")
     expect heading(tab) == "Tell Dad “I need help”?" and tab.is_visible(css(".countdown"))
+  })
+}
+
+test "the switch that brought her back to her inbox stops the countdown until she lets it go" {
+  address = each("/favorites", "/account")
+  play(() => {
+    home = family()
+    home.maya.send(Server.answering.open(ask_with(home.mum, "Bath?", ["Yes", "No"])))
+    tab = home.maya.open_tab(address)
+    Hand.space.land(tab)
+    wait(1s)
+    tab.press("enter")
+    wait(20s)
+    expect heading(tab) == "Tell Mum “Yes”?" and latest_reply(home.mum) is none
+    Hand.space.lift(tab)
+    wait(9s)
+    expect latest_reply(home.mum) == "Yes"
   })
 }
