@@ -11,7 +11,7 @@ import ./faces { Face }
 import ./layout { Shell }
 import ./receipt_line { ReceiptLine }
 import ./route_marks { Arrow, RouteMarks }
-import ./switches { Presser, side_for_key, switches }
+import ./switches { Presser, is_shortcut, side_for_key, switches }
 import ./text_fit { room_for, text_scale }
 import ./walk { Stage }
 import ./way_back
@@ -36,11 +36,11 @@ view InboxScreen() at "/inbox" in Shell {
   }
 
   fn key_down(event: KeyboardEvent) {
-    if event.alt_key or event.ctrl_key or event.meta_key { return }
+    if is_shortcut(event) { return }
     is_new = is_for_board(event) and not event.repeat
     if event.key == "Escape" and is_new { @flow.back() }
     side = side_for_key(event.key) else return
-    key = Presser.of_key(event.key, event.code)
+    key = Presser.of_key(event)
     if is_new and @has_buttons { @input.down(key, side) } else { @input.rest(key, side) }
     if not is_for_board(event) { return }
     event.prevent_default()
@@ -49,7 +49,7 @@ view InboxScreen() at "/inbox" in Shell {
 
   fn key_up(event: KeyboardEvent) {
     if side_for_key(event.key) is not none and is_for_board(event) { event.prevent_default() }
-    @input.up(Presser.of_key(event.key, event.code))
+    @input.up(Presser.of_key(event))
   }
 
   task drop_press_on_lost_button {

@@ -1,4 +1,5 @@
 // Turns the ups and downs of keys, switches and fingers into presses that she meant.
+import browser
 import ../../share/pace { Pace }
 import ../../share/route { Side }
 
@@ -11,16 +12,35 @@ pub fn side_for_key(key: Str) -> Side? {
   if left_keys.has(key) { :left } else if right_keys.has(key) { :right } else { none }
 }
 
+// These are the browser's, and a Mac never reports that one has lifted.
+pub fn is_shortcut(event: KeyboardEvent) -> Bool {
+  event.alt_key or event.ctrl_key or event.meta_key
+}
+
 // Something that can be on a button. Assistive software can click with no pointer.
 pub type Presser = key(Text) | finger(Int) | mouse | software
 
 // A key's name can change while it's down, as Shift makes "1" into "!", but its code can't.
-pub fn Presser.of_key(name: Str, code: Str) -> Presser {
-  :key(if code.is_empty() { name } else { code })
+pub fn Presser.of_key(event: KeyboardEvent) -> Presser {
+  :key(if event.code.is_empty() { event.key } else { event.code })
 }
 
 pub fn Presser.of_pointer(event: PointerEvent) -> Presser {
   if event.touch or event.pen { :finger(event.id) } else { :mouse }
+}
+
+// These are followed on every screen, since one may still be down when her inbox appears.
+var keys_down = Map<Presser, Side>()
+
+task follow_keys {
+  window.on_keydown(event => {
+    side = side_for_key(event.key) else return
+    if not is_shortcut(event) { @keys_down[Presser.of_key(event)] = side }
+  }, capture: true)
+
+  window.on_keyup(event => _ = @keys_down.swap_remove(Presser.of_key(event)), capture: true)
+  window.on_blur(_ => @keys_down = Map())
+  await until false
 }
 
 // A button is down from when the first presser lands on it until the last one lifts. That counts as
@@ -30,7 +50,7 @@ pub helper switches(pace: Pace, on.press: Side, on.hold) {
   var is_spent = false
 
   // Unlike `held`, this includes a button that's taken for a tremor or a brush.
-  var pressers = Map<Presser, Side>()
+  var pressers = @keys_down
   pub live is_any_down = @pressers.size > 0
 
   fn is_down(side: Side) -> Bool { @pressers.any((_, pressed) => pressed == side) }
