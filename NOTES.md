@@ -1,7 +1,7 @@
 # Notes
 
 ## Open questions
-- When her first phrase is brought within four presses, may it overtake phrases that she has used more? That would sometimes save presses: with counts of 20, 10, 8, 2 and 2, and 1 for the first phrase, 88 in all against 92. For now it doesn't, since rule 13 forbids it, so those phrases come within four presses too.
+None.
 
 ## Rules that must always hold
 One server is one household, and nobody gets in without an invitation. Whoever reads her mailbox, holds her tablet or runs the server is trusted.
@@ -36,7 +36,7 @@ One server is one household, and nobody gets in without an invitation. Whoever r
 
 ## Other rules
 - A question has up to 100 characters, and 2 to 12 different choices of up to 40.
-- Two questions, or two choices, are the same if they differ only in case, spacing, apostrophes or a closing `?`, `!` or `.`. They're saved and shown with single, plain spaces and straight apostrophes.
+- Two questions, or two choices, are the same if they differ only in case, spacing, apostrophes or a closing `?`, `!` or `.`. They're saved and shown with single, plain spaces and straight apostrophes. Counts that the first release saved for a question with ´ or a no-break space in it aren't found any more, and its shared wording can be listed twice.
 - U+00AD, U+200B, U+200E, U+200F, U+202A to U+202E, U+2060, U+2066 to U+2069 and U+FEFF are dropped from a new question, choice or name, before deciding whether it's empty or the same as another. Its length is counted as it was typed. Joined emoji and flags stay whole.
 - Names are compared as choices are. Inviting or renaming refuses, with the reason, a name that someone else has, even if they're invited or disabled.
 - Any name that a person has had since joining stays theirs, and only they can be given it again. A name that someone loses before joining is free, as when their invitation is withdrawn. The first release kept no record of renames, so names that were given up under it are free too.
@@ -49,11 +49,11 @@ One server is one household, and nobody gets in without an invitation. Whoever r
 - Its asker sees a question as waiting until its deadline, then as out of time, and as answered as soon as she answers.
 - She has one question open at a time, on all her devices. If she leaves it for later, it's arranged afresh when she comes back.
 - A reload, or a visit to another screen, keeps the open question and its arrangement, but she starts its presses again.
-- If a deploy leaves her page out of date, it reloads by itself. It first lets her finish an answer or a message that she has begun, though if the deploy changed how that's sent, she has to give that one again.
+- Her page only reloads by itself after a deploy if the server then refuses one of its calls as out of date. Otherwise it runs the old code until a helper reloads it. Before reloading, it lets her finish an answer or a message that she has begun, though if the deploy changed how that's sent, she has to give that one again.
 - The inbox holds still from her first press, unless every question on her buttons has gone. If "Say something" is on one, it still holds until two minutes after her last press. Each button shows up to six questions, counting "Say something", and any others come into view as she presses.
 - When her buttons appear or change without her, a press that's under way is ignored. So is one that follows as closely as a tremor would.
 - On her inbox, a helper who tabs to the top bar has the keys until they tab back or the page is touched. Nothing there can be dragged. If a link is still loading, a switch works her inbox and keeps her there.
-- Either switch brings her back to her inbox from Favorites or Buttons, whatever she has touched there. A helper who presses Tab has the keys until the next touch.
+- Either switch brings her back to her inbox from Favorites or Buttons, whatever she has touched there. If "Start afresh" was asking a question, that leaves a notice on her inbox until someone dismisses it. A helper who presses Tab has the keys until the next touch.
 - Her account's screen, Phrases, and People if she's an organizer, go back to her inbox after 60 seconds with no touch and no key but her switches' keys. What was typed is dropped. They stay put while she's being signed in again.
 - Signing her out takes her password, which her browser is asked never to fill in there. Someone who chooses their own password on her device is taken to that form. Askers sign out with one click.
 - A refusal is shown to her until her next press, or for 20 seconds. If it's holding up a reply, it stays.
@@ -72,7 +72,7 @@ One server is one household, and nobody gets in without an invitation. Whoever r
 - "Say something" is dealt as if it were the oldest question, so left presses alone reach it. With no question waiting, either button starts it. It isn't offered while she has a question open, or if there's nobody to tell.
 - She picks a person, and then a phrase. The people are all the others who have joined and aren't disabled, and with only one, that step is skipped. A button shows up to 12 names.
 - Each step is arranged as choices are, without "None of these". Ties go to whoever was invited first, and to the earlier phrase. Both arrangements, and the names in them, are fixed from the press that starts the message, so a new first phrase applies from her next one.
-- If that would leave her first phrase more than four presses away, the phrases get the arrangement with the fewest presses in all that keeps rules 13 and 17. Ties still go to the earlier phrase, the other unused phrases are within one press of each other, and the likelier half is still on the button that she chose for it.
+- If that would leave her first phrase more than four presses away, the phrases get the arrangement with the fewest presses in all that keeps rules 13 and 17. So it never overtakes a phrase that she has used more, even to save presses. Ties still go to the earlier phrase, the other unused phrases are within one press of each other, and the likelier half is still on the button that she chose for it.
 - Confirming, sending by waiting, holding and tremors work as for an answer. Saying no offers "Choose again", which goes back to the people, and "Never mind".
 - An unsent message is dropped by a reload, by a visit to another screen, or after two minutes with no press. One that's waiting for a connection keeps trying for as long as her page is open.
 - If the person has been disabled or the phrase removed by the time it's sent, nothing is sent or counted, and she's back at her inbox with the reason. A phrase that has only been respelled is sent as she confirmed it.
@@ -80,7 +80,8 @@ One server is one household, and nobody gets in without an invitation. Whoever r
 - She has 2 to 12 phrases, with the lengths, tidying and sameness of choices. They're edited one to a line, and blank lines are skipped. "None of these" may be one. They start as "I need help", "I'm in pain", "I need the toilet", "I'd like a drink", "Come and talk" and "I picked the wrong answer". Saving them takes her password, which her browser is asked never to fill in.
 - A person sees their latest 50 messages, newest first, and an older one goes even if it's unacknowledged. Those of them that aren't acknowledged are at the top of their home screen, and are counted in the tab's title on each screen, even while the tab is hidden.
 - An acknowledgment is "Seen" or "On my way". A second one changes nothing.
-- They're emailed that a message is waiting, with a link and without its words, unless such a mail went to them in the last five minutes or is still to go. Failed mail is tried again for three days, and never stops or delays a message. It's dropped if they've been disabled.
-- For an hour after sending, her inbox shows who her latest message went to and any acknowledgment. That costs no press, moves no button and interrupts no press. On a tablet or a laptop it's clear of the top bar, and at least as large as the line above her heading. Its words leave her screen as soon as she sends it.
+- They're emailed that a message is waiting, with a link and without its words, unless such a mail went to them in the last five minutes or is still to go, and then none follows later. Mail never stops or delays a message, and is dropped if they've been disabled.
+- Mail that fails for the time being is tried again for three days. Mail that the relay refuses for good, as for a full mailbox, is given up at once, though several such mails can then come together with a later one.
+- For an hour after it reaches the server, her inbox shows who her latest message went to and any acknowledgment. That costs no press, moves no button and interrupts no press. On a tablet or a laptop it's clear of the top bar, and at least as large as the line above her heading. Its words leave her screen as soon as she sends it.
 - That line goes as she confirms another message, by a press or by waiting, and the new one's appears when it has reached the server. The earlier one's stays away if the new one is refused or lost, and after a reload or a sign-out. A message that she drops without confirming leaves the line alone.
 - A later message from another of her devices takes the line. If this device's own was refused or lost, only one that arrives after its inbox has next heard from the server counts as later.

@@ -1,4 +1,5 @@
 # Reviews
+Each is as it was written. Since then, the first review's three bugs have been fixed, as have the "Questions" link and the long press after "No, not that". The other findings stand, and README.md gives those that could hurt her as limits.
 
 ## 2027-01-08, of 37cf099
 I played the built server in Chromium with keys, a mouse and emulated touch, called it directly, and wrote scenes that aren't committed. Below, Maya answers, and her settings are the usual ones.
