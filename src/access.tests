@@ -3,13 +3,15 @@ import server/access_test { Customer }
 import server/scenarios { anonymous }
 import server/two_worlds
 import ../share/wording { Wording }
-import ./account { joined, signed_in }
-import ./answering { ask_dinner, reply_to }
-import ./asking { ask_with }
+import ./answering
+import ./asking
+import ./helpers/household { family, id_of, invited, joined, signed_in }
+import ./helpers/questions { ask_dinner, ask_with, reply_to }
+import ./helpers/telling { tell }
 import ./main { play }
-import ./people { id_of, invited }
-import ./speaking { family, tell }
+import ./people
 import ./phrases
+import ./speaking
 
 with scenarios
 

@@ -1,20 +1,12 @@
 // These call the server directly, as anyone could.
 import tasks
-import server/scenarios { TestClient, anonymous, kill, start, wait }
-import ./account { joined, signed_in }
-import ./asking { ask_with }
+import server/scenarios { anonymous, kill, start, wait }
+import ./asking
+import ./helpers/household { joined, signed_in }
+import ./helpers/questions { ask_dinner, ask_with, reply_to }
 import ./main { play }
 
 with scenarios
-
-pub fn ask_dinner(asker: TestClient) -> Text {
-  ask_with(asker, "What's for dinner?", ["Soup", "Fish", "Curry", "Pasta"])
-}
-
-pub fn reply_to(maya: TestClient, id: Str, reply: Label) {
-  maya.send(Server.answering.open(id))
-  maya.send(Server.answering.answer(id, reply))
-}
 
 fn presses(question: WaitingQuestion) -> Text {
   question.slots.map(slot => "{slot.reply} {slot.route.size}").join(", ")

@@ -1,30 +1,14 @@
 import tasks
-import test_tabs { BrowserTab, css }
-import server/scenarios { TestClient, becomes_true, kill, start, wait }
-import ../share/wording { Choices, Prompt }
-import ./account { joined, signed_in }
-import ./answering { ask_dinner, reply_to }
-import ./inbox_scenes { halves }
+import test_tabs { css }
+import server/scenarios { becomes_true, kill, start, wait }
+import ../share/wording
+import ./answering
+import ./helpers/household { joined, signed_in }
+import ./helpers/questions { ask_dinner, ask_with, fill_in, invisibles, reply_to }
+import ./helpers/screen { halves }
 import ./main { play }
 
 with scenarios
-
-pub fn ask_with(
-  asker: TestClient,
-  prompt: Prompt,
-  choices: Choices,
-  patience: Patience = :day,
-) -> Text {
-  asker.send(Server.asking.ask(Wording { prompt, choices }, patience, false))
-}
-
-pub fn fill_in(tab: BrowserTab, prompt: Str, choices: [Str]) {
-  tab.type("Question", prompt)
-  for choice in choices {
-    tab.type("Choices", choice)
-    tab.press("enter")
-  }
-}
 
 test "a question is sent once whatever the network does, and outlasts a restart" with test_tabs {
   play(() => {
@@ -220,11 +204,6 @@ test "no kind of space or apostrophe makes a new question, or a new choice" {
     }
   })
 }
-
-pub const invisibles: List<Text> = [
-  "\u{ad}", "\u{200b}", "\u{200e}", "\u{200f}", "\u{202a}", "\u{202b}", "\u{202c}", "\u{202d}",
-  "\u{202e}", "\u{2060}", "\u{2066}", "\u{2067}", "\u{2068}", "\u{2069}", "\u{feff}",
-]
 
 test "the listed characters are dropped, and no others" {
   var dropped = List<Text>()

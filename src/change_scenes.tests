@@ -4,10 +4,11 @@ import test_server { every_time }
 import test_tabs { css }
 import server/scenarios { becomes_true, wait }
 import ../share/route { Side }
-import ./account { joined, signed_in }
-import ./answering { reply_to }
-import ./asking { ask_with }
-import ./inbox_scenes { halves, heading, latest_reply, press }
+import ./answering
+import ./asking
+import ./helpers/household { joined, signed_in }
+import ./helpers/questions { ask_with, latest_reply, reply_to }
+import ./helpers/screen { halves, heading, press }
 import ./main { play }
 
 with scenarios, test_tabs

@@ -4,15 +4,14 @@ import server/scenarios { TestClient, kill, start, wait }
 import ../share/arrangement { is_fair, is_reachable }
 import ../share/pace { Pace }
 import ../share/wording { Label, key_of }
-import ./answering { reply_to }
-import ./asking { ask_with }
-import ./inbox_scenes { halves, heading, press }
+import ./answering
+import ./helpers/household { Family, family }
+import ./helpers/questions { ask_with, reply_to }
+import ./helpers/screen { halves, heading, pick, press }
+import ./helpers/telling { counts, heard_by, phrase_presses, save_phrases, tell }
 import ./main { play }
-import ./message_scenes { pick }
-import ./messages { heard_by }
-import ./phrases { save_phrases }
 import ./preferences
-import ./speaking { Family, counts, family, phrase_presses, tell }
+import ./speaking
 
 const usual_phrases: Choices = [
   "I need help",

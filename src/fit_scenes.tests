@@ -3,14 +3,14 @@ import calls { Edit }
 import test_tabs { BrowserTab, css }
 import server/scenarios { TestClient, wait }
 import ../share/wording { Choices, Label, Prompt }
-import ./account { joined, signed_in }
-import ./answering { ask_dinner, reply_to }
-import ./asking { ask_with }
-import ./inbox_scenes { heading, press }
+import ./answering
+import ./helpers/household { family, id_of, invited, joined, signed_in }
+import ./helpers/questions { ask_dinner, ask_with, reply_to }
+import ./helpers/screen { heading, press }
+import ./helpers/telling { tell }
 import ./main { play }
-import ./people { id_of, invited }
-import ./speaking { family, tell }
 import ./messages
+import ./people
 
 const screens = [(390, 800), (844, 390), (768, 1024), (1024, 700), (1280, 800)]
 
@@ -32,7 +32,7 @@ const long_choices: Choices = [
 ]
 
 // Leaves 13 questions waiting. The oldest has one favorite, and 12 replies on the other button.
-pub fn crowd_inbox(maya: TestClient, mum: TestClient) {
+fn crowd_inbox(maya: TestClient, mum: TestClient) {
   reply_to(maya, ask_with(mum, long_prompt, long_choices), long_choices[3])
   _ = ask_with(mum, long_prompt, long_choices)
   for name in ["Priya", "Dad", "Robert", "Sam"] {

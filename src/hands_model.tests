@@ -4,11 +4,11 @@ import test_tabs { BrowserTab, css }
 import server/scenarios { wait }
 import ../share/pace { Holding, Pace, Settling }
 import ../share/route { Route, Side }
-import ./account { joined, signed_in }
 import ./answering
-import ./asking { ask_with }
-import ./hands_scenes { Hand }
-import ./inbox_scenes { heading, latest_reply }
+import ./helpers/hands { Hand }
+import ./helpers/household { joined, signed_in }
+import ./helpers/questions { ask_with, latest_reply }
+import ./helpers/screen { heading }
 import ./main { play }
 import ./preferences
 

@@ -1,39 +1,15 @@
 // Several fingers or keys can be on one button at once.
 import test_tabs { BrowserTab, css }
 import server/scenarios { wait }
-import ../share/route { Side }
 import ./answering
-import ./asking { ask_with }
-import ./inbox_scenes { halves, heading, latest_reply, press }
+import ./helpers/hands { Hand }
+import ./helpers/household { Family, family }
+import ./helpers/questions { ask_with, latest_reply }
+import ./helpers/screen { halves, heading, make_message, pick, press }
+import ./helpers/telling { heard_by }
 import ./main { play }
-import ./message_scenes { make_message, pick }
-import ./messages { heard_by }
-import ./speaking { Family, family }
 
 with scenarios, test_tabs
-
-pub table Hand | side: Side | key: Str? {
-  left_finger  | :left      | none
-  left_thumb   | :left      | none
-  right_finger | :right     | none
-  right_thumb  | :right     | none
-  space        | :left      | "space"
-  one          | :left      | "1"
-  enter        | :right     | "enter"
-  two          | :right     | "2"
-}
-
-pub fn Hand.land(self, tab: BrowserTab) {
-  if @key is some(key) {
-    tab.key_down(key)
-  } else {
-    tab.finger_down(css(".big.{@side.name}"), 60.0 * F64(Int(self) + 1), 80.0, Int(self) + 1)
-  }
-}
-
-pub fn Hand.lift(self, tab: BrowserTab) {
-  if @key is some(key) { tab.key_up(key) } else { tab.finger_up(Int(self) + 1) }
-}
 
 const help_or_pain = "I need help | I'm in pain"
 

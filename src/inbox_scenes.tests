@@ -1,43 +1,19 @@
 // Her screen, played against the real server.
 import test_server { every_time }
-import test_tabs { BrowserTab, css }
-import server/scenarios { TestClient, kill, start, wait }
+import test_tabs { css }
+import server/scenarios { start, wait }
 import ../share/route { Side }
 import ../share/wording { Choices, replies_to }
-import ./account { joined, signed_in }
-import ./answering { ask_dinner, reply_to }
-import ./asking { ask_with }
+import ./answering
+import ./asking
+import ./helpers/household { joined, signed_in }
+import ./helpers/questions { ask_dinner, ask_with, latest_reply, reply_to, teach_dinner }
+import ./helpers/screen { halves, heading, press }
+import ./helpers/trouble { Trouble }
 import ./main { play }
 import ./preferences
 
 with scenarios, test_tabs
-
-// Presses each button in turn, with a second's rest before each.
-pub fn press(tab: BrowserTab, sides: [Side]) {
-  for side in sides {
-    wait(1s)
-    tab.click(css(".big.{side.name}"))
-  }
-}
-
-// The questions or replies on the two buttons.
-pub fn halves(tab: BrowserTab) -> Text {
-  Side.all.map(side => tab.texts(css(".big.{side.name} b")).join(", ")).join(" | ")
-}
-
-pub fn heading(tab: BrowserTab) -> Text { tab.texts(css("h1")).join("") }
-
-pub fn latest_reply(asker: TestClient) -> Text? {
-  sent = asker.send(Server.asking.mine())
-  if sent[0].progress is :answered(reply, _) { reply } else { none }
-}
-
-// After this, Pasta is one press, Curry two, Soup three, and the other two are four.
-pub fn teach_dinner(maya: TestClient, asker: TestClient) {
-  for reply in ["Pasta", "Curry", "Pasta", "Soup", "Pasta", "Curry", "Pasta"] {
-    reply_to(maya, ask_dinner(asker), reply)
-  }
-}
 
 test "each reply arrives by the presses that are drawn beside it" {
   play(() => {
@@ -194,8 +170,6 @@ test "an answer whose fate isn't known is sent again by itself" {
   })
 }
 
-type Trouble = offline | lost_requests | lost_replies | late_request | server_down
-
 test "after any trouble of any length, her answer arrives and is counted once" {
   set_time_limit(5m)
   (trouble, length) = (Trouble.all[each(0..5)], each(10s, 45s, 5m))
@@ -204,17 +178,7 @@ test "after any trouble of any length, her answer arrives and is counted once" {
     _ = ask_with(mum, "Film?", ["Up", "Coco", "Soul"])
     tab = maya.open_tab("/inbox")
     press(tab, [:right, :left, :right])
-    match trouble {
-      :offline => tab.set_network(:offline)
-      :lost_requests => tab.set_network(:lost_request(every_time))
-      :lost_replies => tab.set_network(:lost_reply(every_time))
-      :late_request => tab.set_network(:late_request(length))
-      :server_down => kill()
-    }
-
-    wait(8s + length)
-    if trouble is :server_down { start([]) } else { tab.set_network(:ok) }
-    wait(1m)
+    trouble.sit_out(tab, length)
     expect latest_reply(mum) == "Coco" and heading(tab) == "Nothing is waiting"
     expect maya.send(Server.preferences.favorites())[0].slots.sum(slot => slot.times) == 1
   })

@@ -1,7 +1,6 @@
 // Scenes run the real main on a simulated network, disk and clock.
 import server/scenarios
-import ./account { joined }  // so that stet eval has it
-import ./people { invited }
+import ./helpers/household { invited, joined }  // `joined` is for stet eval.
 
 // Runs a scene in a household that has its first organizer, and Maya to answer.
 pub fn play(scene: fn()) {

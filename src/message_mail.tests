@@ -1,14 +1,10 @@
-import server/scenarios { Checkpoint, checkpoint, kill, set_peer, start, wait }
+import server/scenarios { checkpoint, kill, set_peer, start, wait }
+import ./helpers/household { family }
+import ./helpers/telling { heard_by, mails_to, tell }
 import ./main { play }
-import ./messages { heard_by }
 import ./people
-import ./speaking { family, tell }
 
 with scenarios
-
-pub fn mails_to(name: Str, since: Checkpoint) -> Size {
-  since.outgoing_calls("MAIL {name}@example.com").size
-}
 
 test "only the person she told is mailed, with a link and without her words" {
   play(() => {

@@ -1,42 +1,23 @@
 // Making a message with her two buttons, played against the real server.
 import calls { Edit }
 import test_server { every_time }
-import test_tabs { BrowserTab, css }
-import server/scenarios { becomes_true, checkpoint, kill, set_peer, start, wait }
+import test_tabs { css }
+import server/scenarios { becomes_true, checkpoint, set_peer, start, wait }
 import ../share/pace { Pace }
 import ../share/route { Side }
-import ./account { joined, signed_in }
 import ./answering
-import ./asking { ask_with }
-import ./inbox_scenes { halves, heading, press }
+import ./asking
+import ./helpers/household { family, id_of, invited, joined, signed_in }
+import ./helpers/questions { ask_with }
+import ./helpers/screen { halves, heading, make_message, pick, press, receipt }
+import ./helpers/telling { counts, heard_by, mails_to, teach_messages, tell }
+import ./helpers/trouble { Trouble }
 import ./main { play }
-import ./message_mail { mails_to }
-import ./messages { heard_by }
-import ./people { id_of, invited }
+import ./messages
+import ./people
 import ./preferences
-import ./speaking { counts, family, teach_messages, tell }
 
 with scenarios, test_tabs
-
-// Presses whichever button shows it until it's picked, and returns how many presses that took.
-pub fn pick(tab: BrowserTab, wanted: Str) -> Int {
-  var presses = 0
-  began_at = heading(tab)
-  while heading(tab) == began_at {
-    sides = Side.all.filter(side => tab.texts(css(".big.{side.name} b")).has(wanted))
-    presses += 1
-    expect sides.size == 1 and presses <= 12
-    press(tab, sides)
-  }
-
-  presses
-}
-
-// Leaves her at the question of whether to send it.
-pub fn make_message(tab: BrowserTab, name: Str, phrase: Str) {
-  for wanted in ["Say something", name, phrase] { _ = pick(tab, wanted) }
-  expect heading(tab) == "Tell {name} “{phrase}”?"
-}
 
 test "with nothing waiting, four presses and a wait tell Dad that she needs help" {
   play(() => {
@@ -234,8 +215,6 @@ test "an unsent message is dropped two minutes after her last press, or by a rel
   })
 }
 
-type Trouble = offline | lost_requests | lost_replies | late_request | server_down
-
 test "after any trouble of any length, her message arrives and is counted once" {
   set_time_limit(5m)
   (trouble, length) = (Trouble.all[each(0..5)], each(10s, 45s, 5m))
@@ -243,17 +222,7 @@ test "after any trouble of any length, her message arrives and is counted once" 
     home = family()
     tab = home.maya.open_tab("/inbox")
     make_message(tab, "Dad", "Come and talk")
-    match trouble {
-      :offline => tab.set_network(:offline)
-      :lost_requests => tab.set_network(:lost_request(every_time))
-      :lost_replies => tab.set_network(:lost_reply(every_time))
-      :late_request => tab.set_network(:late_request(length))
-      :server_down => kill()
-    }
-
-    wait(8s + length)
-    if trouble is :server_down { start([]) } else { tab.set_network(:ok) }
-    wait(1m)
+    trouble.sit_out(tab, length)
     expect heard_by(home.dad) == ["Come and talk"] and heading(tab) == "Nothing is waiting"
     expect counts(home.maya) == "Dad 1, Come and talk 1" and not tab.is_visible(css(".problem"))
   })
@@ -294,8 +263,6 @@ test "the same words sent three times are three messages and two mails" {
     }
   })
 }
-
-pub fn receipt(tab: BrowserTab) -> Text { tab.texts(css(".receipt > *")).join(": ") }
 
 test "for an hour her inbox shows where her latest message went and what came of it, but not its words" {
   set_time_limit(5m)

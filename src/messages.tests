@@ -1,14 +1,10 @@
-import server/scenarios { TestClient }
-import ./account { signed_in }
+import server/scenarios
+import ./helpers/household { family, signed_in }
+import ./helpers/telling { heard_by, tell }
 import ./main { play }
-import ./speaking { family, tell }
 import ./people
 
 with scenarios
-
-pub fn heard_by(person: TestClient) -> List<Text> {
-  person.send(Server.messages.mine()).map(message => copy message.phrase)
-}
 
 test "a message is acknowledged once, and only by the person it went to" {
   play(() => {

@@ -3,12 +3,11 @@ import server/scenarios { Checkpoint, TestClient, checkpoint, kill, start, wait 
 import ../share/acknowledgment { Acknowledgment }
 import ../share/arrangement { Slot }
 import ../share/wording { Label }
-import ./account { signed_in }
+import ./helpers/household { invited, signed_in }
+import ./helpers/telling { mails_to, save_phrases }
 import ./main { play }
-import ./message_mail { mails_to }
 import ./messages
-import ./people { invited }
-import ./phrases { save_phrases }
+import ./people
 import ./speaking { MessageStep }
 
 // In the order that they're invited.

@@ -2,9 +2,10 @@
 import server/scenarios { TestClient, kill, start, wait }
 import ../share/patience { Patience }
 import ../share/wording { Label, Prompt }
-import ./account { joined, signed_in }
 import ./answering
-import ./asking { ask_with }
+import ./asking
+import ./helpers/household { joined, signed_in }
+import ./helpers/questions { ask_with }
 import ./main { play }
 import ./preferences
 

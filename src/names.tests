@@ -3,11 +3,11 @@ import calls { Edit }
 import tasks
 import test_tabs { css }
 import server/saved_state
-import server/scenarios { TestClient, anonymous, checkpoint, start }
-import ./account { joined, mailed_code, signed_in }
-import ./asking { invisibles }
+import server/scenarios { TestClient, checkpoint, start }
+import ./helpers/household { id_of, invited, joined, mailed_code, signed_in }
+import ./helpers/questions { invisibles }
 import ./main { play }
-import ./people { id_of, invited }
+import ./people
 
 with scenarios
 

@@ -1,9 +1,9 @@
 // Whatever organizers do, each name that she has known stands for one person.
 import calls { Edit }
 import server/scenarios { TestClient, anonymous, checkpoint, start }
-import ./account { mailed_code, signed_in }
+import ./helpers/household { id_of, mailed_code, signed_in }
 import ./main { play }
-import ./people { id_of }
+import ./people
 import ./reset
 import ./rows { UserName }
 

@@ -4,11 +4,11 @@ import test_tabs { BrowserTab, css, in_row }
 import server/scenarios { TestClient, wait }
 import ../share/pace { Holding, Pace, Settling }
 import ../share/route { Side }
-import ./account { joined, signed_in }
-import ./asking { ask_with }
-import ./inbox_scenes { halves, heading, latest_reply, press }
-import ./main { play }
 import ./answering
+import ./helpers/household { joined, signed_in }
+import ./helpers/questions { ask_with, latest_reply }
+import ./helpers/screen { halves, heading, press }
+import ./main { play }
 import ./preferences
 
 with scenarios, test_tabs

@@ -1,25 +1,13 @@
 import test_tabs { css }
-import server/scenarios { TestClient, anonymous, checkpoint }
-import ./account { joined, mailed_code, signed_in }
-import ./answering { ask_dinner, reply_to }
-import ./asking { ask_with }
+import server/scenarios { anonymous, checkpoint }
+import ./account
+import ./answering
+import ./asking
+import ./helpers/household { id_of, invited, joined, mailed_code, signed_in }
+import ./helpers/questions { ask_dinner, ask_with, reply_to }
 import ./main { play, play_on_new_server }
 import ./people
 import ./reset
-
-// Returns someone whom the first organizer has invited, and their account's id.
-pub fn invited(name: Str, purpose: Purpose = :ask) -> (TestClient, Text) {
-  (organizer, since) = (signed_in("admin"), checkpoint())
-  organizer.send(Server.people.invite(name, "{name.lower_ascii()}@example.com", purpose))
-  anonymous().send(Server.reset.set_password(mailed_code(name, since), "a-password"))
-  (signed_in(name), id_of(organizer, name))
-}
-
-pub fn id_of(organizer: TestClient, name: Str) -> Text {
-  everyone = organizer.send(Server.people.list())
-  copy (everyone.first_where(it => it.email == "{name.lower_ascii()}@example.com")
-    else panic("not listed")).id
-}
 
 test "an organizer invites someone, promotes, demotes and disables them" with scenarios, test_tabs {
   play(() => {

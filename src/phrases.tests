@@ -1,18 +1,11 @@
 import test_tabs { BrowserTab, css }
-import server/scenarios { TestClient, wait }
-import ./account { signed_in }
-import ./inbox_scenes { heading, press }
+import server/scenarios { wait }
+import ./helpers/household { family, signed_in }
+import ./helpers/screen { heading, make_message, press }
+import ./helpers/telling { counts, heard_by, phrase_presses, save_phrases, tell }
 import ./main { play }
-import ./message_scenes { make_message }
-import ./messages { heard_by }
-import ./speaking { counts, family, phrase_presses, tell }
 
 with scenarios
-
-pub fn save_phrases(maya: TestClient, phrases: List<Text>, password: Str = "a-password") {
-  change = Edit.of(maya.send(Server.phrases.list()), phrases.join("\n"))
-  _ = maya.send(Server.phrases.save(change, password))
-}
 
 fn numbered(count: Size) -> List<Text> { List.filled_by(count, i => "Phrase {i}") }
 

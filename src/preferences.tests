@@ -1,12 +1,10 @@
 import test_tabs { css }
 import server/scenarios
-import ./account { joined, signed_in }
-import ./answering { ask_dinner, reply_to }
-import ./asking { ask_with }
-import ./inbox_scenes { latest_reply, teach_dinner }
+import ./answering
+import ./helpers/household { family, joined, signed_in }
+import ./helpers/questions { ask_dinner, ask_with, latest_reply, reply_to, teach_dinner }
+import ./helpers/telling { counts, heard_by, people_presses, teach_messages }
 import ./main { play }
-import ./messages { heard_by }
-import ./speaking { counts, family, people_presses, teach_messages }
 
 with scenarios
 

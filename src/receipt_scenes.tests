@@ -2,13 +2,12 @@
 import test_server { every_time }
 import test_tabs { BrowserTab }
 import server/scenarios { becomes_true, wait }
-import ./account { sign_in_by_form }
-import ./inbox_scenes { heading, press }
+import ./helpers/household { Family, family, invited, sign_in_by_form }
+import ./helpers/screen { heading, make_message, pick, press, receipt }
+import ./helpers/telling { heard_by, tell }
 import ./main { play }
-import ./message_scenes { make_message, pick, receipt }
-import ./messages { heard_by }
-import ./people { invited }
-import ./speaking { Family, family, tell }
+import ./messages
+import ./people
 
 with scenarios, test_tabs
 

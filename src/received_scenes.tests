@@ -1,8 +1,9 @@
 // What the person she has told sees.
 import test_tabs { css }
 import server/scenarios { becomes_true, wait }
+import ./helpers/household { family }
+import ./helpers/telling { tell }
 import ./main { play }
-import ./speaking { family, tell }
 
 with scenarios, test_tabs
 

@@ -1,12 +1,11 @@
 // Once she has said no to a reply, waiting doesn't send it unless she picks it again.
 import test_tabs { BrowserTab, css }
 import server/scenarios { wait }
-import ./asking { ask_with }
-import ./inbox_scenes { heading, latest_reply, press }
+import ./helpers/household { family }
+import ./helpers/questions { ask_with, latest_reply }
+import ./helpers/screen { heading, make_message, press }
+import ./helpers/telling { counts, heard_by }
 import ./main { play }
-import ./message_scenes { make_message }
-import ./messages { heard_by }
-import ./speaking { counts, family }
 
 with scenarios, test_tabs
 

@@ -1,8 +1,9 @@
 import tasks
 import test_tabs { css }
 import server/scenarios { TestClient }
-import ./account { joined, signed_in }
-import ./asking { ask_with, fill_in }
+import ./asking
+import ./helpers/household { joined, signed_in }
+import ./helpers/questions { ask_with, fill_in }
 import ./main { play }
 
 with scenarios, test_tabs

@@ -1,12 +1,11 @@
 // Whatever a mouse or a finger does on her inbox, her switches go on working.
 import test_tabs { BrowserTab, css }
 import server/scenarios { wait }
-import ./inbox_scenes { heading }
+import ./helpers/household { family, id_of }
+import ./helpers/screen { heading, make_message, tab_to }
+import ./helpers/telling { heard_by }
 import ./main { play }
-import ./message_scenes { make_message }
-import ./messages { heard_by }
-import ./people { id_of }
-import ./speaking { family }
+import ./people
 
 with scenarios, test_tabs
 
@@ -58,11 +57,7 @@ test "nor does a link that's held up by an outage take her switches" {
 test "a helper still reaches the top bar by Tab" {
   play(() => {
     tab = family().maya.open_tab("/inbox")
-    key = each("tab", "shift+tab")
-    for _ in 0..20 {
-      if not tab.is_focused("Favorites") { tab.press(key) }
-    }
-
+    tab_to(tab, "Favorites", key: each("tab", "shift+tab"))
     tab.press("enter")
     expect tab.address() == "/favorites"
   })

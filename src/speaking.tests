@@ -1,61 +1,15 @@
 // These call the server directly, as anyone could.
-import calls { Edit }
 import tasks
-import server/scenarios { TestClient, anonymous, checkpoint, kill, start }
-import ./account { joined, mailed_code, signed_in }
+import server/scenarios { anonymous, checkpoint, kill, start }
 import ./answering
-import ./asking { ask_with }
+import ./helpers/household { family, id_of, joined, mailed_code, signed_in }
+import ./helpers/questions { ask_with, reply_to }
+import ./helpers/telling { counts, heard_by, people_presses, phrase_presses, teach_messages, tell }
 import ./main { play }
-import ./messages { heard_by }
-import ./people { id_of, invited }
+import ./people
 import ./reset
 
 with scenarios
-
-pub data Family { maya: TestClient, mum: TestClient, dad: TestClient, mum_id: Text, dad_id: Text }
-
-// Mum is the organizer, and Dad was invited after her.
-pub fn family() -> Family {
-  mum = signed_in("admin")
-  (mum_id, (dad, dad_id)) = (id_of(mum, "admin"), invited("Dad"))
-  _ = mum.send(Server.people.rename(mum_id, Edit.of("Organizer", "Mum")))
-  Family { maya: signed_in("maya"), mum, dad, mum_id, dad_id }
-}
-
-pub fn tell(maya: TestClient, to: Str, phrase: Label) {
-  maya.send(Server.speaking.send(Random.below(1 << 50), to, phrase))
-}
-
-// How often she has picked each person, and then each phrase, that she has picked at all.
-pub fn counts(maya: TestClient) -> Text {
-  offered = maya.send(Server.speaking.menu())
-  slots = offered.people.map(contact => copy contact.slot) + offered.phrases
-  slots.filter(slot => slot.times > 0).map(slot => "{slot.reply} {slot.times}").join(", ")
-}
-
-// Gran joins, and is sent ten messages to Dad's five.
-pub fn teach_messages(home: Family) {
-  gran_id = invited("Gran").1
-  phrases = List<Label>.filled(8, "I'd like a drink")
-    + List<Label>.filled(4, "I need the toilet")
-    + List<Label>.filled(2, "Come and talk")
-    + List<Label>.filled(1, "I need help")
-  for i, phrase in phrases {
-    tell(home.maya, if i % 3 == 0 { home.dad_id } else { gran_id }, phrase)
-  }
-}
-
-fn presses(slots: [Slot]) -> Text {
-  slots.map(slot => "{slot.reply} {slot.route.size}").join(", ")
-}
-
-pub fn people_presses(maya: TestClient) -> Text {
-  presses(maya.send(Server.speaking.menu()).people.map(contact => copy contact.slot))
-}
-
-pub fn phrase_presses(maya: TestClient) -> Text {
-  presses(maya.send(Server.speaking.menu()).phrases)
-}
 
 test "she starts with six phrases, and the earlier ones take fewer presses" {
   play(() => {
@@ -102,7 +56,7 @@ test "the people and phrases that she uses most take the fewest presses, and no 
     learned = counts(home.maya)
     id = ask_with(home.mum, "What is it?", ["I need help", "Come and talk", "I'd like a drink"])
     expect home.maya.send(Server.answering.inbox()).waiting[0].slots.all(slot => slot.times == 0)
-    answering.reply_to(home.maya, id, "I need help")
+    reply_to(home.maya, id, "I need help")
     expect counts(home.maya) == learned
   })
 }

@@ -1,10 +1,11 @@
 // The links at the top of each screen, which are at the bottom on a phone.
 import test_tabs { css }
 import server/scenarios { wait }
-import ./account { signed_in }
+import ./helpers/household { family, id_of, signed_in }
+import ./helpers/screen { tab_to }
+import ./helpers/telling { tell }
 import ./main { play }
-import ./people { id_of }
-import ./speaking { family, tell }
+import ./people
 
 with scenarios, test_tabs
 
@@ -29,10 +30,7 @@ test "“Questions” leads to her messages, by mouse, keyboard or touch" {
       :mouse => tab.click("Questions")
       :touch => tab.tap("Questions")
       :keyboard => {
-        for _ in 0..20 {
-          if not tab.is_focused("Questions") { tab.press("tab") }
-        }
-
+        tab_to(tab, "Questions")
         tab.press("enter")
       }
     }

@@ -2,11 +2,12 @@
 import test_tabs { BrowserTab, css }
 import server/scenarios { wait }
 import ../share/pace { Pace }
-import ./account { joined, signed_in }
-import ./answering { ask_dinner, reply_to }
-import ./inbox_scenes { heading }
+import ./account
+import ./helpers/household { id_of, joined, signed_in }
+import ./helpers/questions { ask_dinner, reply_to }
+import ./helpers/screen { heading, press, tab_to }
 import ./main { play }
-import ./people { id_of }
+import ./people
 import ./preferences
 
 with scenarios, test_tabs
@@ -54,10 +55,7 @@ test "a helper can still work those screens by keyboard, and type her password" 
     tab = open_with_a_favorite("/favorites")
     start_afresh = "Start afresh: What's for dinner?"
     if each(true, false) {
-      for _ in 0..20 {
-        if not tab.is_focused(start_afresh) { tab.press("tab") }
-      }
-
+      tab_to(tab, start_afresh)
       tab.press("enter")
     } else {
       tab.click(start_afresh)
