@@ -46,7 +46,7 @@ test "only the person who asked can tell what she answered" {
 
 // One reply of each pair is what an outsider was told before, makes a new favorite, or has never
 // been given.
-test "nor can anyone who has had answers of their own, before it and after" {
+test "an asker's own answers, before and after, don't give away what she told someone else" {
   set_time_limit(5m)
   (first, second) = each(("Pasta", "Soup"), ("Soup", "Fish"), ("None of these", "Curry"))
   two_worlds.run(play, worlds => {

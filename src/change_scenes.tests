@@ -1,15 +1,16 @@
 // What's on her buttons can change without her. A press that she meant for one thing must never be
 // taken for another.
-import test_server { every_time }
-import test_tabs { css }
+import test_tabs
 import server/scenarios { becomes_true, wait }
 import ../share/route { Side }
 import ./answering
 import ./asking
-import ./helpers/household { joined, signed_in }
+import ./helpers/household { family, joined, signed_in }
 import ./helpers/questions { ask_with, latest_reply, reply_to }
-import ./helpers/screen { halves, heading, press }
+import ./helpers/screen { halves, heading, press, receipt }
+import ./helpers/telling { tell }
 import ./main { play }
+import ./messages
 
 with scenarios, test_tabs
 
@@ -66,7 +67,7 @@ test "a press that began before her buttons changed, or just as they did, does n
   })
 }
 
-test "nor does a tremor after the press that brings her back to her inbox" {
+test "a tremor after the press that brings her back to her inbox does nothing" {
   play(() => {
     (maya, mum) = (signed_in("maya"), joined("mum"))
     maya.send(Server.answering.open(ask_with(mum, "Tea?", ["Yes", "No"])))
@@ -111,27 +112,6 @@ test "a refusal isn't left standing under a later question" {
   })
 }
 
-test "once trouble at any step is over, its message goes with no press of hers" {
-  set_time_limit(5m)
-  step = each(0..3)
-  trouble =
-    each(test_server.NetworkMode.offline, :lost_request(every_time), :lost_reply(every_time))
-  play(() => {
-    _ = ask_with(joined("mum"), "Tea?", ["Yes", "No"])
-    tab = signed_in("maya").open_tab("/inbox")
-    if step > 0 { press(tab, [:right]) }
-    if step > 1 { press(tab, [:right]) }
-
-    // She opens the question, leaves it or answers it.
-    tab.set_network(trouble)
-    if step == 1 { tab.press("escape") } else { press(tab, [:right]) }
-    expect becomes_true(2m, () => tab.is_visible(css(".problem")))
-    tab.set_network(:ok)
-    wait(2m)
-    expect not tab.is_visible(css(".problem"))
-  })
-}
-
 test "a press that's under way as a helper goes back does nothing" {
   play(() => {
     _ = ask_with(joined("mum"), "Film?", ["Up", "Coco", "Soul"])
@@ -143,5 +123,26 @@ test "a press that's under way as a helper goes back does nothing" {
     wait(1s)
     tab.key_up("right")
     expect halves(tab) == "Up, Coco | Soul, None of these"
+  })
+}
+
+test "a press that's under way still counts if an acknowledgment comes, or someone joins" {
+  (is_open, reached) = each((false, "Who will you tell?"), (true, "Tell Mum “Yes”?"))
+  play(() => {
+    home = family()
+    tell(home.maya, home.dad_id, "I need help")
+    if is_open {
+      home.maya.send(Server.answering.open(ask_with(home.mum, "Tea?", ["Yes", "No"])))
+    }
+
+    tab = home.maya.open_tab("/inbox")
+    wait(1s)
+    tab.key_down("right")
+    home.dad.send(Server.messages.acknowledge(0, :seen))
+    _ = joined("Gran")
+    wait(2500ms)
+    expect receipt(tab) == "Your message went to Dad: Seen"
+    tab.key_up("right")
+    expect heading(tab) == reached
   })
 }

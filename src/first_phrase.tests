@@ -40,7 +40,7 @@ fn routes(maya: TestClient) -> List<Text> {
   slots.map(slot => "{slot.reply}: {slot.route.map(side => side.name).join(" ")}")
 }
 
-test "if it takes four presses already, each phrase keeps its route" with scenarios {
+test "if her first phrase takes four presses already, each phrase keeps its route" with scenarios {
   play(() => {
     expect routes(family_after(few_uses).maya) == [
       "I'd like a drink: left",
@@ -53,7 +53,7 @@ test "if it takes four presses already, each phrase keeps its route" with scenar
   })
 }
 
-test "it's brought to four presses, with the likelier half on the button that she chose"
+test "her first phrase is brought to four presses, with the likelier half on her chosen button"
     with scenarios {
   play(() => {
     home = family_after(many_uses)
@@ -78,7 +78,7 @@ fn favorites(tab: BrowserTab) -> List<Text> {
   })
 }
 
-test "Favorites shows those presses and her true counts, and she sends it by them"
+test "Favorites shows the presses that send her first phrase, and her true counts"
     with scenarios, test_tabs {
   play(() => {
     home = family_after(many_uses)
@@ -187,7 +187,7 @@ expect lengths([1, 20, 10, 8, 2, 2]) == [1, 3, 3, 3, 4, 4]
 data Use { count: Int, scale: Int } where 0 <= count <= 3 and 0 <= scale <= 10
 type Uses = List<Use> where 2 <= it.size <= 12
 
-test "whatever she has sent, it's within four presses, and nothing moves unless it has to" (
+test "her first phrase is always within four presses, and nothing moves unless it has to" (
   drawn: Uses,
   easier: Side,
 ) {

@@ -163,15 +163,15 @@ test "her presses, holds and countdown agree with a plain model, however her han
   compare(settling, holding, movements)
 }
 
-// Drawn movements seldom pile up on one button, so this tries every order.
-test "and for any four movements of three switches, two of which share a button" {
+// Drawn movements seldom pile up on one button, so this tries every order. Enter and 2 share one.
+test "her buttons agree with the model for any four movements of three switches" {
   set_time_limit(5m)
   pause = each(Pause.moment, :long)
   hands = List.filled_by(4, _ => each(Hand.enter, :two, :space))
   compare(:short, :medium, hands.map(hand => (Movement.move(hand), pause)))
 }
 
-test "and for any four presses or steps back, once she has reached a reply" {
+test "her buttons agree with the model for any four presses or steps back from a reply" {
   set_time_limit(5m)
   steps = List.filled_by(4, _ => each(Movement.move_twice(:space), :move_twice(:enter), :escape))
   compare(:short, :medium, ([Movement.move_twice(:enter)] + steps).map(it => (it, Pause.moment)))

@@ -39,7 +39,7 @@ test "no other tree would have cost her fewer presses" (drawn: Weights) {
   expect presses_taken(weights) == fewest_presses(weights)
 }
 
-test "nor for a question with as many replies as it may have" {
+test "no other tree costs fewer presses for a question with as many replies as it may have" {
   weights = each(
     [1; 13],
     [0, 0, 0, 0, 0, 0, 0, 0, 0, 0, 1, 1, 1],

@@ -1,5 +1,4 @@
 // Her screen, played against the real server.
-import test_server { every_time }
 import test_tabs { css }
 import server/scenarios { start, wait }
 import ../share/route { Side }
@@ -9,9 +8,7 @@ import ./asking
 import ./helpers/household { joined, signed_in }
 import ./helpers/questions { ask_dinner, ask_with, latest_reply, reply_to, teach_dinner }
 import ./helpers/screen { halves, heading, press }
-import ./helpers/trouble { Trouble }
 import ./main { play }
-import ./preferences
 
 with scenarios, test_tabs
 
@@ -137,50 +134,6 @@ test "after a wrong press she chooses again, or leaves the question for later" {
     expect tab.texts(css(".big")) == ["No, not that", "Send it"]
     press(tab, [:left, :right])
     expect tab.is_visible("1 question is waiting") and latest_reply(mum) is none
-  })
-}
-
-test "a bad connection costs her no extra presses" {
-  play(() => {
-    mum = joined("mum")
-    _ = ask_with(mum, "Film?", ["Up", "Coco", "Soul"])
-    tab = signed_in("maya").open_tab("/inbox")
-    press(tab, [:right, :left, :right])
-    tab.set_network(each(:offline, :lost_reply(1), :lost_request(1)))
-    press(tab, [:right])
-    wait(2m)
-    tab.set_network(:ok)
-    wait(1m)
-    expect latest_reply(mum) == "Coco" and heading(tab) == "Nothing is waiting"
-  })
-}
-
-test "an answer whose fate isn't known is sent again by itself" {
-  play(() => {
-    mum = joined("mum")
-    _ = ask_with(mum, "Film?", ["Up", "Coco", "Soul"])
-    tab = signed_in("maya").open_tab("/inbox")
-    press(tab, [:right, :left, :right])
-    tab.set_network(:lost_request(every_time))
-    press(tab, [:right])
-    wait(2m)
-    tab.set_network(:ok)
-    wait(1m)
-    expect latest_reply(mum) == "Coco" and heading(tab) == "Nothing is waiting"
-  })
-}
-
-test "after any trouble of any length, her answer arrives and is counted once" {
-  set_time_limit(5m)
-  (trouble, length) = (Trouble.all[each(0..5)], each(10s, 45s, 5m))
-  play(() => {
-    (maya, mum) = (signed_in("maya"), joined("mum"))
-    _ = ask_with(mum, "Film?", ["Up", "Coco", "Soul"])
-    tab = maya.open_tab("/inbox")
-    press(tab, [:right, :left, :right])
-    trouble.sit_out(tab, length)
-    expect latest_reply(mum) == "Coco" and heading(tab) == "Nothing is waiting"
-    expect maya.send(Server.preferences.favorites())[0].slots.sum(slot => slot.times) == 1
   })
 }
 

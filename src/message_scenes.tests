@@ -1,19 +1,16 @@
 // Making a message with her two buttons, played against the real server.
 import calls { Edit }
-import test_server { every_time }
 import test_tabs { css }
-import server/scenarios { becomes_true, checkpoint, set_peer, start, wait }
+import server/scenarios { checkpoint, set_peer, start, wait }
 import ../share/pace { Pace }
 import ../share/route { Side }
 import ./answering
 import ./asking
-import ./helpers/household { family, id_of, invited, joined, signed_in }
+import ./helpers/household { family, id_of, invited, signed_in }
 import ./helpers/questions { ask_with }
-import ./helpers/screen { halves, heading, make_message, pick, press, receipt }
-import ./helpers/telling { counts, heard_by, mails_to, teach_messages, tell }
-import ./helpers/trouble { Trouble }
+import ./helpers/screen { halves, heading, make_message, pick, press }
+import ./helpers/telling { counts, heard_by, mails_to, teach_messages }
 import ./main { play }
-import ./messages
 import ./people
 import ./preferences
 
@@ -58,7 +55,7 @@ test "beside one question, left starts a message and right opens the question" {
   })
 }
 
-test "it's dealt as the oldest question, and stays while questions go" {
+test "“Say something” is dealt as the oldest question, and stays while questions go" {
   (first, second, is_taken_back, reached) = each(
     (Side.left, Side.left, false, "Who will you tell?"),
     (Side.left, Side.right, false, "Film?"),
@@ -83,7 +80,7 @@ test "it's dealt as the oldest question, and stays while questions go" {
   })
 }
 
-test "it isn't offered if there's nobody to tell" {
+test "“Say something” isn't offered if there's nobody to tell" {
   play(() => {
     home = family()
     home.mum.send(Server.people.set_role(id_of(home.mum, "maya"), :organizer))
@@ -215,38 +212,7 @@ test "an unsent message is dropped two minutes after her last press, or by a rel
   })
 }
 
-test "after any trouble of any length, her message arrives and is counted once" {
-  set_time_limit(5m)
-  (trouble, length) = (Trouble.all[each(0..5)], each(10s, 45s, 5m))
-  play(() => {
-    home = family()
-    tab = home.maya.open_tab("/inbox")
-    make_message(tab, "Dad", "Come and talk")
-    trouble.sit_out(tab, length)
-    expect heard_by(home.dad) == ["Come and talk"] and heading(tab) == "Nothing is waiting"
-    expect counts(home.maya) == "Dad 1, Come and talk 1" and not tab.is_visible(css(".problem"))
-  })
-}
-
-test "a stray touch on the top bar doesn't lose one that's waiting for a connection" {
-  set_time_limit(5m)
-  (trouble, pause) =
-    (each(test_server.NetworkMode.offline, :lost_request(every_time)), each(10s, 45s))
-  play(() => {
-    home = family()
-    tab = home.maya.open_tab("/inbox")
-    make_message(tab, "Dad", "Come and talk")
-    tab.set_network(trouble)
-    wait(pause)
-    tab.click("Favorites")
-    wait(5m)
-    tab.set_network(:ok)
-    wait(1m)
-    expect heard_by(home.dad) == ["Come and talk"]
-  })
-}
-
-test "the same words sent three times are three messages and two mails" {
+test "the same words sent four times are four messages, and two mails if the last finds the relay down" {
   play(() => {
     (home, since) = (family(), checkpoint())
     tab = home.maya.open_tab("/inbox")
@@ -261,49 +227,5 @@ test "the same words sent three times are three messages and two mails" {
       expect counts(home.maya) == "Dad {sent + 1}, Come and talk {sent + 1}"
       expect mails_to("dad", since) == if sent < 2 { 1 } else { 2 }
     }
-  })
-}
-
-test "for an hour her inbox shows where her latest message went and what came of it, but not its words" {
-  set_time_limit(5m)
-  play(() => {
-    home = family()
-    tell(home.maya, home.mum_id, "I'm in pain")
-    tell(home.maya, home.dad_id, "I need help")
-    (tab, dads_tab) = (home.maya.open_tab("/inbox"), home.dad.open_tab("/"))
-    home.mum.send(Server.messages.acknowledge(0, :seen))
-    wait(10s)
-    expect receipt(tab) == "Your message went to Dad"
-
-    dads_tab.click("On my way: I need help")
-    expect becomes_true(3s, () => receipt(tab) == "Your message went to Dad: On my way")
-    expect not tab.screen().contains("help")
-    dads_tab.close()
-    home.dad.send(Server.messages.acknowledge(0, :seen))
-    wait(59m + 40s)
-    expect receipt(tab) == "Your message went to Dad: On my way"
-    wait(15s)
-    expect receipt(tab) == ""
-  })
-}
-
-test "a press that's under way still counts if an acknowledgment comes, or someone joins" {
-  (is_open, reached) = each((false, "Who will you tell?"), (true, "Tell Mum “Yes”?"))
-  play(() => {
-    home = family()
-    tell(home.maya, home.dad_id, "I need help")
-    if is_open {
-      home.maya.send(Server.answering.open(ask_with(home.mum, "Tea?", ["Yes", "No"])))
-    }
-
-    tab = home.maya.open_tab("/inbox")
-    wait(1s)
-    tab.key_down("right")
-    home.dad.send(Server.messages.acknowledge(0, :seen))
-    _ = joined("Gran")
-    wait(2500ms)
-    expect receipt(tab) == "Your message went to Dad: Seen"
-    tab.key_up("right")
-    expect heading(tab) == reached
   })
 }

@@ -1,4 +1,4 @@
-// Messages, compared after each step with a plain model that's written from the ticket.
+// Messages, compared after each step with a plain model of their rules in README.md and NOTES.md.
 import server/scenarios { Checkpoint, TestClient, checkpoint, kill, start, wait }
 import ../share/acknowledgment { Acknowledgment }
 import ../share/arrangement { Slot }

@@ -1,28 +1,16 @@
 // How her buttons treat tremors, long presses and waiting.
 import calls { Edit }
-import test_tabs { BrowserTab, css, in_row }
-import server/scenarios { TestClient, wait }
+import test_tabs { css, in_row }
+import server/scenarios { wait }
 import ../share/pace { Holding, Pace, Settling }
 import ../share/route { Side }
-import ./answering
 import ./helpers/household { joined, signed_in }
 import ./helpers/questions { ask_with, latest_reply }
-import ./helpers/screen { halves, heading, press }
+import ./helpers/screen { all_films, halves, heading, open_film_question, press }
 import ./main { play }
 import ./preferences
 
 with scenarios, test_tabs
-
-const all_films = "Up, Coco | Soul, None of these"
-
-// Returns the asker, and her page with their question open.
-fn open_film_question() -> (TestClient, BrowserTab) {
-  (maya, mum) = (signed_in("maya"), joined("mum"))
-  maya.send(Server.answering.open(ask_with(mum, "Film?", ["Up", "Coco", "Soul"])))
-  tab = maya.open_tab("/inbox")
-  wait(1s)
-  (mum, tab)
-}
 
 test "she answers with switches, and the reply goes with no further press" {
   play(() => {
@@ -119,16 +107,6 @@ test "her settings take effect, but the open question keeps its sides" {
   })
 }
 
-test "either switch brings her back from another screen" {
-  play(() => {
-    (_, tab) = open_film_question()
-    tab.click("Buttons")
-    tab.click(each("Your account", "Buttons", css("h1")))
-    tab.press(each("space", "enter", "left", "2"))
-    expect tab.address() == "/inbox" and halves(tab) == all_films
-  })
-}
-
 test "with every press counted, a click or a key still counts just once" {
   play(() => {
     quick = Edit.of(Pace {}, Pace { settling: :off })
@@ -156,16 +134,6 @@ test "her switches work from one question to the next, with no touch" {
       wait(15s)
       expect latest_reply(mum) == "Yes"
     }
-  })
-}
-
-test "a stray touch on the top bar doesn't cut off her switches" {
-  play(() => {
-    (_, tab) = open_film_question()
-    tab.click(each("Inbox", "Fewest Presses"))
-    wait(1s)
-    tab.press("enter")
-    expect halves(tab) == "Soul | None of these"
   })
 }
 
@@ -225,7 +193,7 @@ test "however her hands move, waiting sends nothing while a button is down" (
   })
 }
 
-test "nor while the other button is still down from her last press" {
+test "waiting sends nothing while the other button is still down from her last press" {
   play(() => {
     (mum, tab) = open_film_question()
     press(tab, [:left])

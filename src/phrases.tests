@@ -37,7 +37,7 @@ test "a list that breaks a rule of choices is refused with the reason" {
   })
 }
 
-test "nobody else reads or changes them, even with their own password" {
+test "nobody else reads or changes her phrases, even with their own password" {
   play(() => {
     home = family()
     change = Edit.of(home.maya.send(Server.phrases.list()), "Hot\nCold")

@@ -1,4 +1,5 @@
-// The line on her inbox mustn't let her take an earlier message's news for a later one's.
+// The line on her inbox about her message, which mustn't let her take an earlier message's news for
+// a later one's.
 import test_server { every_time }
 import test_tabs { BrowserTab }
 import server/scenarios { becomes_true, wait }
@@ -23,6 +24,29 @@ fn open_with_dad_on_his_way(home: Family) -> BrowserTab {
   home.dad.send(Server.messages.acknowledge(0, :on_my_way))
   expect becomes_true(3s, () => receipt(tab) == "Your message went to Dad: On my way")
   tab
+}
+
+test "for an hour her inbox shows where her latest message went and what came of it, but not its words" {
+  set_time_limit(5m)
+  play(() => {
+    home = family()
+    tell(home.maya, home.mum_id, "I'm in pain")
+    tell(home.maya, home.dad_id, "I need help")
+    (tab, dads_tab) = (home.maya.open_tab("/inbox"), home.dad.open_tab("/"))
+    home.mum.send(Server.messages.acknowledge(0, :seen))
+    wait(10s)
+    expect receipt(tab) == "Your message went to Dad"
+
+    dads_tab.click("On my way: I need help")
+    expect becomes_true(3s, () => receipt(tab) == "Your message went to Dad: On my way")
+    expect not tab.screen().contains("help")
+    dads_tab.close()
+    home.dad.send(Server.messages.acknowledge(0, :seen))
+    wait(59m + 40s)
+    expect receipt(tab) == "Your message went to Dad: On my way"
+    wait(15s)
+    expect receipt(tab) == ""
+  })
 }
 
 test "the line goes once she confirms another message, and comes back for that one" {
@@ -50,7 +74,7 @@ test "the line goes once she confirms another message, and comes back for that o
   })
 }
 
-test "it stays away after a reload has lost the new message" {
+test "an earlier message's line stays away after a reload has lost the new one" {
   play(() => {
     home = family()
     tab = open_with_dad_on_his_way(home)
@@ -69,7 +93,7 @@ test "it stays away after a reload has lost the new message" {
   })
 }
 
-test "and after the new one is refused, though the earlier one is then acknowledged" {
+test "an earlier message's line stays away after the new one is refused, even if it's acknowledged" {
   play(() => {
     home = family()
     tab = home.maya.open_tab("/inbox")
@@ -148,7 +172,7 @@ test "an earlier message that reaches the server last doesn't take the line, in 
   })
 }
 
-test "nor does signing her out and in bring an earlier one back" {
+test "signing her out and in doesn't bring an earlier message's line back" {
   play(() => {
     home = family()
     tab = open_with_dad_on_his_way(home)

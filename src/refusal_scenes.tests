@@ -45,7 +45,7 @@ test "going back to a message that she has refused starts no countdown, and a pr
   })
 }
 
-test "nor to an answer, until she picks it afresh" {
+test "going back to an answer that she has refused starts no countdown, until she picks it afresh" {
   (way, chooses_again) = (WayBack.all[each(0..4)], each(true, false))
   play(() => {
     home = family()

@@ -2,12 +2,22 @@
 import test_tabs { BrowserTab, css }
 import server/scenarios { wait }
 import ./helpers/household { family, id_of }
-import ./helpers/screen { heading, make_message, tab_to }
+import ./helpers/screen { halves, heading, make_message, open_film_question, tab_to }
 import ./helpers/telling { heard_by }
 import ./main { play }
 import ./people
 
 with scenarios, test_tabs
+
+test "a stray touch on the top bar doesn't cut off her switches" {
+  play(() => {
+    (_, tab) = open_film_question()
+    tab.click(each("Inbox", "Fewest Presses"))
+    wait(1s)
+    tab.press("enter")
+    expect halves(tab) == "Soul | None of these"
+  })
+}
 
 fn slide_mouse_off(tab: BrowserTab, target: Str) {
   tab.point_at(target, 10.0, 10.0)
@@ -37,7 +47,7 @@ test "after the mouse slips on the top bar, she can still say no, and Enter foll
   })
 }
 
-test "nor does a link that's held up by an outage take her switches" {
+test "a link that's held up by an outage doesn't take her switches" {
   link = each("Favorites", "Phrases", "Fewest Presses")
   play(() => {
     home = family()

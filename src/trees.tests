@@ -43,7 +43,7 @@ fn weight_behind(weights: [Int], routes: [Route], presses: [Side]) -> Int {
     .sum()
 }
 
-test "it's the cheapest within the limit, evenly spread, with each heavier half on her easier side" (
+test "the tree is the cheapest within the limit, evenly spread, with heavier halves on her side" (
   drawn: Weights,
   easier: Side,
 ) {

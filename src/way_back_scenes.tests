@@ -5,7 +5,7 @@ import ../share/pace { Pace }
 import ./account
 import ./helpers/household { id_of, joined, signed_in }
 import ./helpers/questions { ask_dinner, reply_to }
-import ./helpers/screen { heading, press, tab_to }
+import ./helpers/screen { all_films, halves, heading, open_film_question, press, tab_to }
 import ./main { play }
 import ./people
 import ./preferences
@@ -16,6 +16,16 @@ fn open_with_a_favorite(address: Str) -> BrowserTab {
   maya = signed_in("maya")
   reply_to(maya, ask_dinner(joined("mum")), "Soup")
   maya.open_tab(address)
+}
+
+test "either switch brings her back from another screen" {
+  play(() => {
+    (_, tab) = open_film_question()
+    tab.click("Buttons")
+    tab.click(each("Your account", "Buttons", css("h1")))
+    tab.press(each("space", "enter", "left", "2"))
+    expect tab.address() == "/inbox" and halves(tab) == all_films
+  })
 }
 
 test "a switch brings her back after a touch on one of her favorites" {
@@ -235,7 +245,7 @@ test "waiting sends nobody else away, nor her from a screen where her switches w
   })
 }
 
-test "nor a helper who is signing her in again" {
+test "waiting doesn't send away a helper who is signing her in again" {
   play(() => {
     (tab, organizer) = (signed_in("maya").open_tab("/account"), signed_in("admin"))
     organizer.send(Server.people.set_disabled(id_of(organizer, "maya"), true))

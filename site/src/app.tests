@@ -93,7 +93,7 @@ test "a press whose call has changed reloads the page, and her switches still wo
   expect Server.answers == [`{"id":"1","reply":"Yes"}`]
 }
 
-test "so does a press that opens a question"
+test "a press that opens a question reloads the page if that call has changed"
     with test_tabs, Server = FakeServer { tea: :waiting, changed: "answering/open" } {
   tab = open_tab("/inbox")
   tab.press("2")
@@ -115,7 +115,7 @@ test "a reload waits for the answer that she has begun"
   expect has_reloaded(tab)
 }
 
-test "or for the message that she has started"
+test "a reload waits for the message that she has started"
     with test_tabs, Server = FakeServer { tea: :unasked } {
   tab = open_tab("/inbox")
   tab.press("2")
@@ -126,7 +126,7 @@ test "or for the message that she has started"
   expect has_reloaded(tab)
 }
 
-test "and for an answer that she sent while the server was down"
+test "a reload waits for an answer that she sent while the server was down"
     with test_tabs, Server = FakeServer { tea: :open } {
   tab = open_tab("/inbox")
   tab.set_network(:offline)
@@ -138,7 +138,7 @@ test "and for an answer that she sent while the server was down"
   expect Server.answers == [`{"id":"1","reply":"Yes"}`] and has_reloaded(tab)
 }
 
-test "it reloads if her inbox is refused as she comes back from another screen"
+test "the page reloads if her inbox is refused as she comes back from another screen"
     with test_tabs, Server = FakeServer { tea: :unasked, changed: "answering/inbox" } {
   tab = open_tab("/buttons")
   tab.press("1")
@@ -148,7 +148,7 @@ test "it reloads if her inbox is refused as she comes back from another screen"
 }
 
 // The browser would put its own error in place of a page that's reloaded then.
-test "an outage doesn't reload it" with test_tabs, Server = FakeServer { tea: :open } {
+test "an outage doesn't reload the page" with test_tabs, Server = FakeServer { tea: :open } {
   tab = open_tab("/inbox")
   tab.set_network(:offline)
   wait(5m)

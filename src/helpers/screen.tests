@@ -1,7 +1,10 @@
 // Reading her screen, and working it.
 import test_tabs { BrowserTab, css }
-import server/scenarios { wait }
+import server/scenarios { TestClient, wait }
 import ../../share/route { Side }
+import ../answering
+import ./household { joined, signed_in }
+import ./questions { ask_with }
 
 pub fn heading(tab: BrowserTab) -> Text { tab.texts(css("h1")).join("") }
 
@@ -46,3 +49,15 @@ pub fn tab_to(tab: BrowserTab, target: Str, key: Str = "tab") {
     if not tab.is_focused(target) { tab.press(key) }
   }
 }
+
+// Returns the asker, and her page with their question open.
+pub fn open_film_question() -> (TestClient, BrowserTab) {
+  (maya, mum) = (signed_in("maya"), joined("mum"))
+  maya.send(Server.answering.open(ask_with(mum, "Film?", ["Up", "Coco", "Soul"])))
+  tab = maya.open_tab("/inbox")
+  wait(1s)
+  (mum, tab)
+}
+
+// What her buttons show as that question opens.
+pub const all_films = "Up, Coco | Soul, None of these"
