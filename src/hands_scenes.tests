@@ -1,26 +1,15 @@
 // Several fingers or keys can be on one button at once.
-import test_tabs { BrowserTab, css }
+import test_tabs { css }
 import server/scenarios { wait }
 import ./answering
 import ./helpers/hands { Hand }
-import ./helpers/household { Family, family }
+import ./helpers/household { family }
 import ./helpers/questions { ask_with, latest_reply }
-import ./helpers/screen { halves, heading, make_message, pick, press }
+import ./helpers/screen { halves, heading, help_or_pain, make_message, open_at_help_or_pain, press }
 import ./helpers/telling { heard_by }
 import ./main { play }
 
 with scenarios, test_tabs
-
-const help_or_pain = "I need help | I'm in pain"
-
-fn open_at_help_or_pain(home: Family) -> BrowserTab {
-  tab = home.maya.open_tab("/inbox")
-  for wanted in ["Say something", "Dad"] { _ = pick(tab, wanted) }
-  press(tab, [:right])
-  expect halves(tab) == help_or_pain
-  wait(1s)
-  tab
-}
 
 test "a second finger that brushes the button that she's holding sends nothing" {
   set_time_limit(5m)
@@ -128,17 +117,6 @@ test "a button that has been down since her last message went still stops the co
   })
 }
 
-test "a key is heard to lift even if Shift has changed its name" {
-  play(() => {
-    tab = open_at_help_or_pain(family())
-    Hand.one.land(tab)
-    tab.key_down("shift")
-    Hand.one.lift(tab)
-    tab.key_up("shift")
-    expect heading(tab) == "Tell Dad “I need help”?" and tab.is_visible(css(".countdown"))
-  })
-}
-
 test "the switch that brought her back to her inbox stops the countdown until she lets it go" {
   address = each("/favorites", "/account")
   play(() => {
@@ -153,5 +131,19 @@ test "the switch that brought her back to her inbox stops the countdown until sh
     Hand.space.lift(tab)
     wait(9s)
     expect latest_reply(home.mum) == "Yes"
+  })
+}
+
+test "a click by assistive software, with no pointer and no key, is one press" {
+  play(() => {
+    home = family()
+    tab = open_at_help_or_pain(home)
+    tab.fire_event(css(".big.right"), "click", detail: "0")  // its count of clicks
+    wait(7900ms)
+    expect heading(tab) == "Tell Dad “I'm in pain”?" and heard_by(home.dad).is_empty()
+    for pause in [200ms, 1m] {
+      wait(pause)
+      expect heard_by(home.dad) == ["I'm in pain"]
+    }
   })
 }

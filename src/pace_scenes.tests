@@ -4,9 +4,12 @@ import test_tabs { css, in_row }
 import server/scenarios { wait }
 import ../share/pace { Holding, Pace, Settling }
 import ../share/route { Side }
-import ./helpers/household { joined, signed_in }
+import ./helpers/household { family, joined, signed_in }
 import ./helpers/questions { ask_with, latest_reply }
-import ./helpers/screen { all_films, halves, heading, open_film_question, press }
+import ./helpers/screen {
+  all_films, halves, heading, help_or_pain, open_film_question, pick, press,
+}
+import ./helpers/telling { heard_by }
 import ./main { play }
 import ./preferences
 
@@ -104,6 +107,28 @@ test "her settings take effect, but the open question keeps its sides" {
     wait(5s)
     press(tab, [:right])
     expect halves(tab) == "Up, None of these | Coco"
+  })
+}
+
+test "with slower settings, five seconds on a button is a press, and her message waits for twenty" {
+  play(() => {
+    home = family()
+    tab = home.maya.open_tab("/buttons")
+    for choice in ["After 20 seconds", "For 6 seconds", "Save", "Back to my inbox"] {
+      tab.click(choice)
+    }
+
+    for wanted in ["Say something", "Dad"] { _ = pick(tab, wanted) }
+    press(tab, [:right])
+    expect halves(tab) == help_or_pain
+    wait(1s)
+    tab.key_down("space")
+    wait(5s)
+    tab.key_up("space")
+    wait(18s)
+    expect heading(tab) == "Tell Dad “I need help”?" and heard_by(home.dad).is_empty()
+    wait(3s)
+    expect heard_by(home.dad) == ["I need help"]
   })
 }
 

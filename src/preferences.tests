@@ -1,10 +1,11 @@
 import test_tabs { css }
-import server/scenarios
+import server/scenarios { wait }
 import ./answering
-import ./helpers/household { family, joined, signed_in }
+import ./helpers/household { family, joined, make_her_an_organizer, signed_in }
 import ./helpers/questions { ask_dinner, ask_with, latest_reply, reply_to, teach_dinner }
-import ./helpers/telling { counts, heard_by, people_presses, teach_messages }
+import ./helpers/telling { counts, heard_by, people_presses, teach_messages, tell }
 import ./main { play }
+import ./people
 
 with scenarios
 
@@ -59,6 +60,27 @@ test "she sees both arrangements of a message, and starts either afresh" with te
     expect counts(home.maya) == left and heard_by(home.dad).size == 5
     expect people_presses(home.maya)
       .starts_with(if title == "What you say" { "Gran 1" } else { "Mum 1" })
+  })
+}
+
+test "Favorites says when there's nobody to tell, and her counts are kept meanwhile"
+    with test_tabs {
+  play(() => {
+    home = family()
+    tell(home.maya, home.dad_id, "I need help")
+    make_her_an_organizer()
+    for id in [copy home.mum_id, copy home.dad_id] {
+      home.maya.send(Server.people.set_disabled(id, true))
+    }
+
+    tab = home.maya.open_tab("/favorites")
+    (people, phrases) = (".for-messages article:first-child", ".for-messages article:last-child")
+    expect tab.texts(css("{people} :is(h2, p, li)")) == ["Who you tell", "There's nobody to tell."]
+    expect tab.texts(css("{phrases} li"))[0] == "I need help 1 time"
+
+    home.maya.send(Server.people.set_disabled(home.dad_id, false))
+    wait(2s)
+    expect tab.texts(css("{people} :is(h2, p, li)")) == ["Who you tell", "Dad 1 time"]
   })
 }
 

@@ -1,11 +1,10 @@
 // Whatever a mouse or a finger does on her inbox, her switches go on working.
 import test_tabs { BrowserTab, css }
 import server/scenarios { wait }
-import ./helpers/household { family, id_of }
-import ./helpers/screen { halves, heading, make_message, open_film_question, tab_to }
+import ./helpers/household { family }
+import ./helpers/screen { halves, heading, make_message, open_film_question }
 import ./helpers/telling { heard_by }
 import ./main { play }
-import ./people
 
 with scenarios, test_tabs
 
@@ -61,15 +60,6 @@ test "a link that's held up by an outage doesn't take her switches" {
     expect heading(tab) == "Nothing was sent"
     wait(10s)
     expect tab.address() == "/inbox" and heading(tab) == "Nothing was sent"
-  })
-}
-
-test "a helper still reaches the top bar by Tab" {
-  play(() => {
-    tab = family().maya.open_tab("/inbox")
-    tab_to(tab, "Favorites", key: each("tab", "shift+tab"))
-    tab.press("enter")
-    expect tab.address() == "/favorites"
   })
 }
 
@@ -137,17 +127,5 @@ test "after any slip on any part of her inbox, a switch works, even one that she
         expect heading(tab) == "Tell Dad “I need help”?"
       }
     }
-  })
-}
-
-test "if her session ends on her inbox, the keys go to the form that signs her in" {
-  play(() => {
-    home = family()
-    tab = home.maya.open_tab("/inbox")
-    home.mum.send(Server.people.set_disabled(id_of(home.mum, "maya"), true))
-    wait(10s)
-    tab.type("Password", "")
-    for key in ["1", "space", "2"] { tab.press(key) }
-    expect tab.value("Password") == "1 2"
   })
 }

@@ -3,7 +3,7 @@ import test_tabs { BrowserTab, css }
 import server/scenarios { wait }
 import ../share/pace { Pace }
 import ./account
-import ./helpers/household { id_of, joined, signed_in }
+import ./helpers/household { id_of, joined, make_her_an_organizer, signed_in }
 import ./helpers/questions { ask_dinner, reply_to }
 import ./helpers/screen { all_films, halves, heading, open_film_question, press, tab_to }
 import ./main { play }
@@ -125,11 +125,6 @@ test "a stray touch on “Sign out” leaves her signed in" {
     tab.visit("/inbox")
     expect heading(tab) == "Nothing is waiting"
   })
-}
-
-fn make_her_an_organizer() {
-  organizer = signed_in("admin")
-  organizer.send(Server.people.set_role(id_of(organizer, "maya"), :organizer))
 }
 
 // `screen` writes a button or a link as [Name] or [Name: text], and a field as <Name: "text">.

@@ -54,3 +54,8 @@ pub fn sign_in_by_form(tab: BrowserTab, name: Str, password: Str) {
   tab.type("Password", password)
   tab.click("Sign in")
 }
+
+pub fn make_her_an_organizer() {
+  organizer = signed_in("admin")
+  organizer.send(Server.people.set_role(id_of(organizer, "maya"), :organizer))
+}

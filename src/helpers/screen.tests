@@ -3,7 +3,7 @@ import test_tabs { BrowserTab, css }
 import server/scenarios { TestClient, wait }
 import ../../share/route { Side }
 import ../answering
-import ./household { joined, signed_in }
+import ./household { Family, joined, signed_in }
 import ./questions { ask_with }
 
 pub fn heading(tab: BrowserTab) -> Text { tab.texts(css("h1")).join("") }
@@ -61,3 +61,15 @@ pub fn open_film_question() -> (TestClient, BrowserTab) {
 
 // What her buttons show as that question opens.
 pub const all_films = "Up, Coco | Soul, None of these"
+
+// Returns her page at the last step of a message to Dad.
+pub fn open_at_help_or_pain(home: Family) -> BrowserTab {
+  tab = home.maya.open_tab("/inbox")
+  for wanted in ["Say something", "Dad"] { _ = pick(tab, wanted) }
+  press(tab, [:right])
+  expect halves(tab) == help_or_pain
+  wait(1s)
+  tab
+}
+
+pub const help_or_pain = "I need help | I'm in pain"
