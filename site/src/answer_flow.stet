@@ -1,6 +1,7 @@
 // Keeps her place, and tells the server when she opens, leaves or answers a question, or sends a
 // message. Her other presses stay on the page, so they never wait for the network.
 import calls { CallError }
+import notices
 import ../../share/route { Side }
 import ../../share/wording { Label }
 import ../../src/answering { Inbox }
@@ -20,7 +21,8 @@ pub helper answer_flow(inbox: Inbox, menu: Menu) {
   live can_speak = not menu.people.is_empty()
   pub live place = Walk.resume(@begun, inbox, @can_speak)
   pub live stage = @place.stage()
-  pub live has_begun = @place.menu is not none or not @place.presses.is_empty()
+  pub live has_buttons = @delivery is none and @stage is not :idle
+  live has_begun = @place.menu is not none or not @place.presses.is_empty()
   pub live can_go_back = inbox.open is not none or @has_begun
 
   // Without this, her old presses would come back if another device opened the same question again.
@@ -46,6 +48,16 @@ pub helper answer_flow(inbox: Inbox, menu: Menu) {
 
     await sleep(20s)
     @problem = ""
+  }
+
+  // After a deploy, the server may refuse to send an old page her inbox, and she can't reload it.
+  // This waits until that would lose none of her presses.
+  task reload_when_outdated {
+    run while notices.all.any(notice => notice.is_page_out_of_date)
+      and @delivery is none
+      and not @has_begun
+
+    Nav.reload()
   }
 
   pub fn press(side: Side) { make(@place.press(side)) }

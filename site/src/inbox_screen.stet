@@ -1,5 +1,4 @@
 // Her screen, which is a heading and two large buttons.
-import browser
 import icons { Icon }
 import notices { Notices }
 import ../../share/route { Side }
@@ -8,13 +7,13 @@ import ../../src/preferences
 import ../../src/speaking
 import ./answer_flow { Delivery, answer_flow }
 import ./faces { Face }
+import ./keys
 import ./layout { Shell }
 import ./receipt_line { ReceiptLine }
 import ./route_marks { Arrow, RouteMarks }
-import ./switches { Presser, is_shortcut, side_for_key, switches }
+import ./switches { Pointer, switches }
 import ./text_fit { room_for, text_scale }
 import ./walk { Stage }
-import ./way_back
 
 view InboxScreen() at "/inbox" in Shell {
   live inbox = await Server.answering.inbox()
@@ -22,60 +21,10 @@ view InboxScreen() at "/inbox" in Shell {
   live menu = await Server.speaking.menu()
   live latest = await Server.speaking.latest()
   live flow = answer_flow(@inbox, @menu)
-  live input = switches(@pace, on.press: @flow.press(value), on.hold: @flow.back())
-  live has_buttons = @flow.delivery is none and @flow.stage is not :idle
-
-  // Her switches are heard wherever a mouse or a finger has left the focus.
-  task hear_keys {
-    document.on_keydown(event => key_down(event), capture: true)
-    document.on_keyup(event => key_up(event), capture: true)
-
-    // The browser keeps the keys while a link or some text is being dragged.
-    document.on_dragstart(event => event.prevent_default())
-    await until false
-  }
-
-  fn key_down(event: KeyboardEvent) {
-    if is_shortcut(event) { return }
-    is_new = is_for_board(event) and not event.repeat
-    if event.key == "Escape" and is_new { @flow.back() }
-    side = side_for_key(event.key) else return
-    key = Presser.of_key(event)
-    if is_new and @has_buttons { @input.down(key, side) } else { @input.rest(key, side) }
-    if not is_for_board(event) { return }
-    event.prevent_default()
-    Window.focus("hears-switches")
-  }
-
-  fn key_up(event: KeyboardEvent) {
-    if side_for_key(event.key) is not none and is_for_board(event) { event.prevent_default() }
-    @input.up(Presser.of_key(event))
-  }
-
-  task drop_press_on_lost_button {
-    run while not @has_buttons
-
-    @input.end_hold()
-  }
-
-  task notice_new_buttons {
-    restart on @flow.stage, @flow.place.presses, @has_buttons
-
-    @input.ignore_early_press()
-  }
-
-  // After a deploy, the server may refuse to send an old page her inbox, and she can't reload it.
-  // This waits until that would lose none of her presses.
-  task reload_when_outdated {
-    run while notices.all.any(notice => notice.is_page_out_of_date)
-      and @flow.delivery is none
-      and not @flow.has_begun
-
-    Nav.reload()
-  }
+  live input = switches(@pace, @flow)
 
   <title>"Inbox ({@inbox.waiting.size})"</title>
-  <main id="hears-switches" class="board" tabindex="0" autofocus>
+  <main id={keys.focus_id} class="board" tabindex="0" autofocus>
     <ReceiptLine latest={@latest}/>
     if @flow.delivery is some(delivery) {
       <DeliveryNote delivery={delivery}/>
@@ -90,14 +39,14 @@ view InboxScreen() at "/inbox" in Shell {
     }
 
     // A button that was removed from under her finger would never hear it lift.
-    if @has_buttons or @input.is_any_down {
-      <div class="pair" hidden={not @has_buttons}>
+    if @flow.has_buttons or @input.is_any_down {
+      <div class="pair" hidden={not @flow.has_buttons}>
         for side in Side.all {
           <BigButton side={side} input={@input}><Face place={@flow.place} side={side}/></BigButton>
         }
       </div>
     }
-    if @has_buttons {
+    if @flow.has_buttons {
       <footer class="row">
         <Trail flow={@flow}/>
         // Nothing is sent while she has a button down, since she may be saying no.
@@ -120,12 +69,6 @@ view InboxScreen() at "/inbox" in Shell {
   </main>
 }
 
-// The other keys are those of a helper, who has tabbed to the top bar or is signing her in again.
-fn is_for_board(event: KeyboardEvent) -> Bool {
-  is_in_top_bar = event.target?.as<Element>()?.closest("header") is not none
-  not (way_back.is_tabbing and is_in_top_bar) and not Server.session_ended
-}
-
 // A press belongs to the button that it landed on, wherever her hand has slid to when it lifts. The
 // empty `on.pointermove` is what makes the button follow it.
 view BigButton(side: Side, input: switches, children: view()) {
@@ -134,18 +77,13 @@ view BigButton(side: Side, input: switches, children: view()) {
     class.held={input.held == side}
     data-allow-double-press=""
     tabindex="-1"
-    on.pointerdown={input.down(Presser.of_pointer(event), side)}
+    on.pointerdown={input.pointer_down(Pointer.of(event), side)}
     on.pointermove={}
-    on.pointerup={input.up(Presser.of_pointer(event))}
-    on.pointercancel={input.cancel(Presser.of_pointer(event))}
-    on.lostpointercapture={input.cancel(Presser.of_pointer(event))}
+    on.pointerup={input.pointer_up(Pointer.of(event))}
+    on.pointercancel={input.cancel(Pointer.of(event))}
+    on.lostpointercapture={input.cancel(Pointer.of(event))}
     on.contextmenu.prevent={}
-    on.click={
-      if event.click_count == 0 {
-        input.down(:software, side)
-        input.up(:software)
-      }
-    }
+    on.click={if event.click_count == 0 { input.click(side) }}
   >
     <span class="face"><span>children()</span></span>
     <span class="arrow"><Arrow side={side}/></span>

@@ -4,9 +4,9 @@ import icons { Icon }
 import router
 import widgets/toasts
 import ../../src/account
+import ./keys { KeyFrame, WayBack }
 import ./received_messages { NewMessagesTitle }
 import ./sign_in { SignInAgain }
-import ./way_back { KeyKeepsInbox, WayBack }
 
 // Goes around every screen.
 pub view Layout(children: view()) {
@@ -31,19 +31,8 @@ pub view Shell(children: view()) in Layout {
 
   task live { await Server.follow_changes() }
 
-  // Her switches are keys, so they'd stop working if a stray touch left the focus anywhere else.
-  fn return_focus() {
-    if @me.is_answerer { Window.focus("hears-switches") }
-  }
-
-  <div
-    class="shell"
-    tabindex="-1"
-    on.focus={return_focus()}
-    on.keyup={if event.key == "Tab" { way_back.set_tabbing(true) }}
-    on.pointerdown={way_back.set_tabbing(false)}
-  >
-    <header on.click={return_focus()}>
+  <KeyFrame is_hers={@me.is_answerer}>
+    view top_bar() {
       <a class="brand" href="/"><Logo/>"Fewest Presses"</a>
       <nav>
         if @me.is_answerer {
@@ -62,20 +51,14 @@ pub view Shell(children: view()) in Layout {
         <Avatar name={@me.name}/>
         <span class="wide-only">{@me.name}</span>
       </a>
-    </header>
-    children()
-    if @me.is_answerer and router.segments() != ["inbox"] {
-      if router.shown_url().starts_with("/inbox") {
-        <KeyKeepsInbox/>
-      } else {
-        <WayBack key={router.shown_url()}/>
-      }
     }
+    children()
+    if @me.is_answerer { <WayBack/> }
     if not @me.is_answerer and @me.answerer_name is some(her_name) {
       <NewMessagesTitle her_name={her_name}/>
     }
     <toasts.ToastList/>
-  </div>
+  </KeyFrame>
 }
 
 view NavLink(to: Href, children: view()) {

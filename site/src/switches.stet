@@ -1,97 +1,95 @@
 // Turns the ups and downs of keys, switches and fingers into presses that she meant.
-import browser
 import ../../share/pace { Pace }
 import ../../share/route { Side }
+import ./answer_flow { answer_flow }
+import ./keys
 
-// Switch boxes usually send Space and Enter, or 1 and 2.
-const left_keys: List<Text> = ["ArrowLeft", " ", "1"]
-const right_keys: List<Text> = ["ArrowRight", "Enter", "2"]
-pub const switch_keys = left_keys + right_keys
+pub type Pointer = finger(Int) | mouse
 
-pub fn side_for_key(key: Str) -> Side? {
-  if left_keys.has(key) { :left } else if right_keys.has(key) { :right } else { none }
-}
-
-// These are the browser's, and a Mac never reports that one has lifted.
-pub fn is_shortcut(event: KeyboardEvent) -> Bool {
-  event.alt_key or event.ctrl_key or event.meta_key
-}
-
-// Something that can be on a button. Assistive software can click with no pointer.
-pub type Presser = key(Text) | finger(Int) | mouse | software
-
-// A key's name can change while it's down, as Shift makes "1" into "!", but its code can't.
-pub fn Presser.of_key(event: KeyboardEvent) -> Presser {
-  :key(if event.code.is_empty() { event.key } else { event.code })
-}
-
-pub fn Presser.of_pointer(event: PointerEvent) -> Presser {
+pub fn Pointer.of(event: PointerEvent) -> Pointer {
   if event.touch or event.pen { :finger(event.id) } else { :mouse }
 }
 
-// These are followed on every screen, since one may still be down when her inbox appears.
-var keys_down = Map<Presser, Side>()
-
-task follow_keys {
-  window.on_keydown(event => {
-    side = side_for_key(event.key) else return
-    if not is_shortcut(event) { @keys_down[Presser.of_key(event)] = side }
-  }, capture: true)
-
-  window.on_keyup(event => _ = @keys_down.swap_remove(Presser.of_key(event)), capture: true)
-  window.on_blur(_ => @keys_down = Map())
-  await until false
-}
-
-// A button is down from when the first presser lands on it until the last one lifts. That counts as
-// a press, unless she has held it for long enough to mean "back".
-pub helper switches(pace: Pace, on.press: Side, on.hold) {
+// A button is down from when the first key or pointer lands on it until the last one lifts. That
+// counts as a press, unless she has held it for long enough to mean "back".
+pub helper switches(pace: Pace, flow: answer_flow) {
   pub var held: Side? = none
-  var is_spent = false
+  var is_spent = false  // Letting go of `held` is no press.
+  var pointers = Map<Pointer, Side>()
 
   // Unlike `held`, this includes a button that's taken for a tremor or a brush.
-  var pressers = @keys_down
-  pub live is_any_down = @pressers.size > 0
+  pub live is_any_down = @pointers.size > 0 or not keys.sides_down.is_empty()
 
-  fn is_down(side: Side) -> Bool { @pressers.any((_, pressed) => pressed == side) }
+  fn count_on(side: Side) -> Int {
+    @pointers.count((_, it) => it == side) + keys.sides_down.count(it => it == side)
+  }
 
-  pub fn down(presser: Presser, side: Side) {
-    was_down = is_down(side)
-    rest(presser, side)
-    if was_down or @held is not none or settle.running { return }
+  live _keys = keys.inbox_keys(
+    on.land: if flow.has_buttons and count_on(value) == 1 { begin(value) },
+    on.lift: finish(),
+    on.blur: cancel(:mouse),  // Like a key, it may be let go in another window.
+    on.escape: flow.back(),
+  )
+
+  pub fn pointer_down(pointer: Pointer, side: Side) {
+    if count_on(side) == 0 { begin(side) }
+    @pointers[pointer] = side
+  }
+
+  pub fn pointer_up(pointer: Pointer) {
+    _ = @pointers.swap_remove(pointer)
+    finish()
+  }
+
+  pub fn cancel(pointer: Pointer) {
+    _ = @pointers.swap_remove(pointer)
+    _ = release()
+  }
+
+  // Assistive software can click with no key and no pointer.
+  pub fn click(side: Side) {
+    if count_on(side) == 0 { begin(side) }
+    finish()
+  }
+
+  fn begin(side: Side) {
+    if @held is not none or settle.running { return }
     @held = side
     @is_spent = false
     time_hold()
   }
 
-  // This keeps the button down, and starts no press.
-  pub fn rest(presser: Presser, side: Side) { @pressers[presser] = side }
-
-  pub fn up(presser: Presser) {
-    side = release(presser) else return
+  fn finish() {
+    side = release() else return
     settle()
-    if not @is_spent { on.press(side) }
+    if not @is_spent { flow.press(side) }
   }
 
-  pub fn cancel(presser: Presser) { _ = release(presser) }
-
-  // Returns the button that she was holding, if this was the last presser on it.
-  fn release(presser: Presser) -> Side? {
-    side = try @pressers.swap_remove(presser)
-    if @held != side or is_down(side) { return none }
+  // Returns the button that she was holding, if nothing is on it any more.
+  fn release() -> Side? {
+    side = try @held
+    if count_on(side) > 0 { return none }
     end_hold()
     side
   }
 
-  // A press that's under way, or comes before she could have looked, was meant for the old buttons.
-  pub fn ignore_early_press() {
-    @is_spent = true
-    settle()
-  }
-
-  pub fn end_hold() {
+  fn end_hold() {
     time_hold.stop()
     @held = none
+  }
+
+  task drop_press_on_lost_button {
+    run while not flow.has_buttons
+
+    end_hold()
+  }
+
+  // A press that's under way, or comes before she could have looked, was meant for the old buttons.
+  task ignore_early_press {
+    restart on flow.stage, flow.place.presses, flow.has_buttons
+
+    @is_spent = true
+    settle()
   }
 
   action time_hold() {
@@ -100,22 +98,12 @@ pub helper switches(pace: Pace, on.press: Side, on.hold) {
     seconds = pace.holding.seconds else return
     await sleep(1s * seconds)
     @is_spent = true
-    on.hold()
+    flow.back()
   }
 
   action settle() {
     restart if running
 
     if pace.settling is not :off { await sleep(pace.settling.duration) }
-  }
-
-  // A key or a mouse that's let go in another window may never be reported.
-  task release_on_blur {
-    loop {
-      await Window.wait_for(["blur"])
-      for presser in @pressers.keys() {
-        if presser is not :finger(_) { cancel(presser) }
-      }
-    }
   }
 }
