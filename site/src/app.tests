@@ -1,5 +1,5 @@
 // She can't reload her page, so after a deploy it has to do that itself. A scene's server always
-// matches its page, so these tests use a fake one.
+// matches its page, and never fails for no reason, so these tests use a fake one.
 import test_server { TestRequest, TestResponse }
 import test_tabs { BrowserTab, css, open_tab, wait }
 
@@ -22,7 +22,12 @@ const menu = """
 type Tea = unasked | waiting | open
 
 // It can't tell a new page from an old one, so it refuses the `changed` call from both.
-type FakeServer { tea: Tea, changed: Text = "", answers: List<Text> = [] }
+type FakeServer {
+  tea: Tea,
+  changed: Text = "",
+  answers: List<Text> = [],
+  messages: List<Text> = [],
+}
 
 FakeServer is Server {
   fn handle(edit self, request: TestRequest) -> TestResponse? {
@@ -49,6 +54,10 @@ FakeServer is Server {
         @answers.push(request.body)
         @tea = :unasked
         json(200, "null")
+      }
+      "/_calls/speaking/send" => {
+        @messages.push(request.body)
+        if @messages.size == 1 { TestResponse { status: 403 } } else { json(200, "null") }
       }
       else => TestResponse { status: 404 }
     }
@@ -153,4 +162,15 @@ test "an outage doesn't reload the page" with test_tabs, Server = FakeServer { t
   tab.set_network(:offline)
   wait(5m)
   expect heading(tab) == "Tea?"
+}
+
+test "a message that she sends again after a failure is marked as the same one, and her next isn't"
+    with test_tabs, Server = FakeServer { tea: :unasked } {
+  tab = open_tab("/inbox")
+  for key in ["2", "1", "2", "2", "2", "1", "2"] {
+    tab.press(key)
+    wait(3s)
+  }
+
+  expect Server.messages is [failed, again, next] and again == failed and next != failed
 }

@@ -3,7 +3,6 @@ import icons { Icon }
 import ../../share/arrangement { Slot }
 import ../../share/route { Side }
 import ./effort { Effort, effort_of }
-import ./message_walk { offered_on }
 import ./route_marks { RouteMarks, presses_text }
 import ./text_fit { room_for, text_scale }
 import ./walk { Entry, Walk, half_of, presses_to_pick }
@@ -21,22 +20,18 @@ pub view Face(place: Walk, side: Side) {
   match place.stage() {
     :idle => {}
     :picking(entries) => <Entries entries={entries} side={side}/>
-    :choosing(_) => <Replies slots={place.replies_on(side)} pressed={place.presses.size}/>
-    :speaking(:choosing_person | :choosing_phrase(_)) => {
-      menu = place.menu else return
-      <Replies slots={offered_on(menu, place.presses, side)} pressed={0}/>
-    }
-    :checking(_, _) | :speaking(:checking(_, _)) => {
+    :choosing_person | :choosing(_) => <Replies slots={place.offered_on(side)}/>
+    :checking(_, _) => {
       if side is :left {
         <span class="verdict"><Icon name={icons.x}/>"No, not that"</span>
       } else {
         <span class="verdict"><Icon name={icons.send}/>"Send it"</span>
       }
     }
-    :reconsidering(_) | :speaking(:reconsidering) => {
+    :reconsidering(errand) => {
       if side is :left {
         <span class="verdict"><Icon name={icons.rotate_ccw}/>"Choose again"</span>
-      } else if place.menu is not none {
+      } else if errand is :message(_) {
         <span class="verdict"><Icon name={icons.x}/>"Never mind"</span>
       } else {
         <span class="verdict"><Icon name={icons.clock}/>"Leave it for later"</span>
@@ -45,7 +40,7 @@ pub view Face(place: Walk, side: Side) {
   }
 }
 
-view Replies(slots: [Slot], pressed: Size) {
+view Replies(slots: [Slot]) {
   live shown: List<Slot> = slots[..min(slots.size, max_replies_shown)]
   live load = @shown.sum(slot => room_for(slot.reply) + reply_trimmings)
 
@@ -58,7 +53,7 @@ view Replies(slots: [Slot], pressed: Size) {
     for i, slot in @shown key i {
       <span class="tile">
         <b>{slot.reply}</b>
-        <RouteMarks route={slot.route[pressed..]}/>
+        <RouteMarks route={slot.route}/>
       </span>
     }
     if slots.size > max_replies_shown {

@@ -5,7 +5,7 @@ import ../../share/route { Side }
 import ../../src/answering { WaitingQuestion }
 import ../../src/preferences
 import ../../src/speaking
-import ./answer_flow { Delivery, answer_flow }
+import ./inbox_flow { Delivery, inbox_flow }
 import ./faces { Face }
 import ./keys
 import ./layout { Shell }
@@ -13,14 +13,14 @@ import ./receipt_line { ReceiptLine }
 import ./route_marks { Arrow, RouteMarks }
 import ./switches { Pointer, switches }
 import ./text_fit { room_for, text_scale }
-import ./walk { Stage }
+import ./walk { Errand, Stage }
 
 view InboxScreen() at "/inbox" in Shell {
   live inbox = await Server.answering.inbox()
   live pace = await Server.preferences.pace()
   live menu = await Server.speaking.menu()
   live latest = await Server.speaking.latest()
-  live flow = answer_flow(@inbox, @menu)
+  live flow = inbox_flow(@inbox, @menu)
   live input = switches(@pace, @flow)
 
   <title>"Inbox ({@inbox.waiting.size})"</title>
@@ -93,19 +93,25 @@ view BigButton(side: Side, input: switches, children: view()) {
 // The room above her buttons, in letters of the large line. Those of the small line take half.
 const heading_room = 85
 
+const message_title = "Say something"
 const message_prompt = "What will you tell"
 
 fn room_for_heading(stage: Stage) -> Int {
   match stage {
-    :idle | :picking(_) => 0
-    :choosing(question) => room_for(question.prompt) + room_for(question.asker) / 2
-    :checking(question, reply) =>
-      room_for(question.asker) + room_for(reply) + room_for(question.prompt) / 2
-    :reconsidering(question) => room_for(question.prompt) / 2
-    :speaking(:choosing_person | :reconsidering) => 0
-    :speaking(:choosing_phrase(to)) => room_for(to.slot.reply) + room_for(message_prompt)
-    :speaking(:checking(to, phrase)) => room_for(to.slot.reply) + room_for(phrase)
+    :idle | :picking(_) | :choosing_person => 0
+    :choosing(:answer(question)) => room_for(question.prompt) + room_for(question.asker) / 2
+    :choosing(:message(to)) => room_for(to.slot.reply) + room_for(message_prompt)
+    :checking(errand, words) => room_for(errand.recipient()) + room_for(words) + room_above(errand)
+    :reconsidering(errand) => room_above(errand)
   }
+}
+
+fn room_above(errand: Errand) -> Int {
+  if errand is :answer(question) { room_for(question.prompt) / 2 } else { 0 }
+}
+
+fn line_above(errand: Errand) -> Text {
+  if errand is :answer(question) { question.prompt } else { message_title }
 }
 
 view Heading(stage: Stage, waiting: [WaitingQuestion]) {
@@ -122,7 +128,15 @@ view Heading(stage: Stage, waiting: [WaitingQuestion]) {
         <p>"{waiting.size.with_noun("question is", "questions are")} waiting"</p>
         <h1>"What will you take on?"</h1>
       }
-      :choosing(question) => {
+      :choosing_person => {
+        <p>{message_title}</p>
+        <h1>"Who will you tell?"</h1>
+      }
+      :choosing(:message(to)) => {
+        <p>{message_title}</p>
+        <h1>"{message_prompt} {to.slot.reply}?"</h1>
+      }
+      :choosing(:answer(question)) => {
         others = waiting.count(other => other.id != question.id)
         <p>
           <span>"{question.asker} asks"</span>
@@ -130,31 +144,20 @@ view Heading(stage: Stage, waiting: [WaitingQuestion]) {
         </p>
         <h1>{question.prompt}</h1>
       }
-      :checking(question, reply) => {
-        <p>{question.prompt}</p>
-        <h1>"Tell {question.asker} “{reply}”?"</h1>
+      :checking(errand, words) => {
+        <p>{line_above(errand)}</p>
+        <h1>"Tell {errand.recipient()} “{words}”?"</h1>
       }
-      :reconsidering(question) => {
-        <p>{question.prompt}</p>
+      :reconsidering(errand) => {
+        <p>{line_above(errand)}</p>
         <h1>"Nothing was sent"</h1>
-      }
-      :speaking(step) => {
-        <p>"Say something"</p>
-        <h1>
-          match step {
-            :choosing_person => "Who will you tell?"
-            :choosing_phrase(to) => "{message_prompt} {to.slot.reply}?"
-            :checking(to, phrase) => "Tell {to.slot.reply} “{phrase}”?"
-            :reconsidering => "Nothing was sent"
-          }
-        </h1>
       }
     }
   </div>
 }
 
 // Her presses so far, and a way for a helper to undo the last one.
-view Trail(flow: answer_flow) {
+view Trail(flow: inbox_flow) {
   if flow.can_go_back {
     <button tabindex="-1" aria-keyshortcuts="Escape" on.click={flow.back()}>
       <Icon name={icons.undo_2}/>"Back"
@@ -187,7 +190,10 @@ view DeliveryNote(delivery: Delivery) {
   <div class="resting" class.delivered={delivery.is_sent} role="status">
     <Icon name={if delivery.is_sent { icons.circle_check } else { icons.send }}/>
     <h1>
-      if delivery.reply is some(reply) { "“{reply}”" } else { "Your message" }
+      match delivery.parcel {
+        :answer(reply) => "“{reply}”"
+        :message => "Your message"
+      }
     </h1>
     <p>
       if delivery.is_sent {

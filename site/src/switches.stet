@@ -1,7 +1,7 @@
 // Turns the ups and downs of keys, switches and fingers into presses that she meant.
 import ../../share/pace { Pace }
 import ../../share/route { Side }
-import ./answer_flow { answer_flow }
+import ./inbox_flow { inbox_flow }
 import ./keys
 
 pub type Pointer = finger(Int) | mouse
@@ -12,7 +12,7 @@ pub fn Pointer.of(event: PointerEvent) -> Pointer {
 
 // A button is down from when the first key or pointer lands on it until the last one lifts. That
 // counts as a press, unless she has held it for long enough to mean "back".
-pub helper switches(pace: Pace, flow: answer_flow) {
+pub helper switches(pace: Pace, flow: inbox_flow) {
   pub var held: Side? = none
   var is_spent = false  // Letting go of `held` is no press.
   var pointers = Map<Pointer, Side>()

@@ -5,7 +5,6 @@ import ../../share/route { Route, Side }
 import ../../share/wording { Label }
 import ../../src/answering { Inbox, WaitingQuestion }
 import ../../src/speaking { Contact, Menu }
-import ./message_walk { MessageStage, message_stage }
 
 // `inbox` and `can_speak` are as they were at her first press, and `menu` as it was when she
 // started a message, so nothing that arrives later moves a button.
@@ -21,13 +20,23 @@ pub data Walk {
 // What she can pick from her inbox.
 pub type Entry = say_something | question(WaitingQuestion)
 
+// What she's choosing words for. The stages are the same for both.
+pub type Errand = answer(WaitingQuestion) | message(to: Contact)
+
+pub fn Errand.recipient(self) -> Text {
+  match self {
+    :answer(question) => question.asker
+    :message(to) => to.slot.reply
+  }
+}
+
 pub type Stage =
   | idle
   | picking(List<Entry>)
-  | choosing(WaitingQuestion)
-  | checking(question: WaitingQuestion, reply: Label)  // Left says no, and right sends it.
-  | reconsidering(WaitingQuestion)  // Left chooses again, and right leaves it for later.
-  | speaking(MessageStage)
+  | choosing_person
+  | choosing(Errand)
+  | checking(errand: Errand, words: Label)  // Left says no, and right sends it.
+  | reconsidering(Errand)                   // Left chooses again, and right gives up on it.
 
 pub type Move =
   | walk_on(Route)
@@ -93,23 +102,48 @@ spec fn has_waiting(shown: [Entry], latest: Inbox) -> Bool {
 }
 
 pub fn Walk.stage(self) -> Stage {
-  if @menu is some(menu) { return :speaking(message_stage(menu, @presses)) }
-  question = @inbox.open else {
-    var entries = @inbox.waiting.map(waiting => Entry.question(waiting))
-    if @can_speak { entries.insert(0, :say_something) }
-    for side in @presses { entries = half_of(entries, side) }
-    return if entries.is_empty() { :idle } else { :picking(entries) }
-  }
-
-  if reached(question.slots, @presses) is some(reply) { return :checking(question, reply) }
-  is_past_reply = question.slots.any(slot => @presses.starts_with(slot.route))
-  if is_past_reply { :reconsidering(question) } else { :choosing(question) }
+  if @choice() is some(choice) { return choice.stage() }
+  var entries = @inbox.waiting.map(waiting => Entry.question(waiting))
+  if @can_speak { entries.insert(0, :say_something) }
+  for side in @presses { entries = half_of(entries, side) }
+  if entries.is_empty() { :idle } else { :picking(entries) }
 }
 
-// What's written on a button while she's choosing.
-pub fn Walk.replies_on(self, side: Side) -> List<Slot> {
-  question = @inbox.open else return []
-  behind(question.slots, @presses + [side])
+// The replies, people or phrases on a button, each with the presses that are left to reach it.
+pub fn Walk.offered_on(self, side: Side) -> List<Slot> {
+  Choice { slots, presses, .. } = @choice() else return []
+  behind(slots, presses + [side]).map(slot => Slot { ..slot, route: slot.route[presses.size..] })
+}
+
+// The arrangement that she's in, and the presses that she has made since it appeared. It has no
+// errand until she has picked who a message is for.
+data Choice { errand: Errand?, slots: List<Slot>, presses: Route }
+
+// A message's presses follow a person's route, and then a phrase's. Someone who is alone on the
+// menu has an empty route, so she starts at the phrases.
+fn Walk.choice(self) -> Choice? {
+  menu = @menu else {
+    question = try @inbox.open
+    return Choice { errand: Errand.answer(question), slots: question.slots, presses: @presses }
+  }
+
+  to = menu.people.first_where(contact => @presses.starts_with(contact.slot.route)) else {
+    people = menu.people.map(contact => copy contact.slot)
+    return Choice { errand: none, slots: people, presses: @presses }
+  }
+
+  Choice {
+    errand: Errand.message(to),
+    slots: menu.phrases,
+    presses: @presses[to.slot.route.size..],
+  }
+}
+
+fn Choice.stage(self) -> Stage {
+  errand = @errand else return :choosing_person
+  if reached(@slots, @presses) is some(words) { return :checking(errand, words) }
+  is_past_words = @slots.any(slot => @presses.starts_with(slot.route))
+  if is_past_words { :reconsidering(errand) } else { :choosing(errand) }
 }
 
 pub fn Walk.press(self, side: Side) -> Move {
@@ -117,7 +151,7 @@ pub fn Walk.press(self, side: Side) -> Move {
   claim if result is :send(question, reply) {
     side is :right
       and @inbox.open == question
-      and @stage() == :checking(question, reply)
+      and @stage() == :checking(:answer(question), reply)
       and any slot in question.slots { slot.route == @presses and slot.reply == reply }
   }
 
@@ -132,7 +166,7 @@ pub fn Walk.press(self, side: Side) -> Move {
   // It only tells the person and the phrase that her presses led to, and that she's being shown.
   claim if result is :tell(to, phrase) {
     side is :right
-      and @stage() == :speaking(:checking(to, phrase))
+      and @stage() == :checking(:message(to), phrase)
       and @menu is some(menu)
       and menu.people.has(to)
       and any slot in menu.phrases {
@@ -147,12 +181,16 @@ pub fn Walk.press(self, side: Side) -> Move {
       [only] = rest else return :walk_on(@presses + [side])
       if only is :question(question) { :open(question.id) } else { :start_message }
     }
-    :checking(question, reply) if side is :right => :send(question, reply)
-    :choosing(_) | :checking(_, _) => :walk_on(@presses + [side])
-    :reconsidering(question) => if side is :left { :walk_on([]) } else { :leave(question.id) }
-    :speaking(:checking(to, phrase)) if side is :right => :tell(to, phrase)
-    :speaking(:reconsidering) => if side is :left { :walk_on([]) } else { :drop_message }
-    :speaking(_) => :walk_on(@presses + [side])
+    :checking(errand, words) if side is :right => match errand {
+      :answer(question) => :send(question, words)
+      :message(to) => :tell(to, words)
+    }
+    :reconsidering(errand) if side is :right => match errand {
+      :answer(question) => :leave(question.id)
+      :message(_) => :drop_message
+    }
+    :reconsidering(_) => :walk_on([])
+    :choosing_person | :choosing(_) | :checking(_, _) => :walk_on(@presses + [side])
   }
 }
 
@@ -170,7 +208,7 @@ pub fn Walk.on_to(self, presses: Route) -> Walk {
   Walk { ..self, presses, is_stale: false, has_gone_back: presses.size < @presses.size }
 }
 
-pub fn Walk.is_checking(self) -> Bool { @stage() is :checking(_, _) | :speaking(:checking(_, _)) }
+pub fn Walk.is_checking(self) -> Bool { @stage() is :checking(_, _) }
 
 // The only press that follows a reply is "No, not that", so one that she goes back to is refused.
 pub fn Walk.sends_by_waiting(self) -> Bool { @is_checking() and not @has_gone_back }
@@ -199,6 +237,8 @@ pub fn presses_to_pick(entries: [Entry], wanted: Entry) -> Int {
   }
 }
 
+// ## What's proved of a whole walk
+
 // Partway along a reply's route, it's on the next button and not on the other, and that press takes
 // her one step further. At the end she's shown that reply, and the right button sends it.
 pub proof fn following_a_reply_sends_it(walk: Walk, question: WaitingQuestion, index: Size) {
@@ -209,15 +249,58 @@ pub proof fn following_a_reply_sends_it(walk: Walk, question: WaitingQuestion, i
 
   require wanted.route.starts_with(walk.presses)
 
+  spec shown = Slot { ..wanted, route: wanted.route[walk.presses.size..] }
   claim if wanted.route.get(walk.presses.size) is some(next) {
-    walk.stage() == :choosing(question)
-      and walk.replies_on(next).has(wanted)
-      and not walk.replies_on(next.other()).has(wanted)
+    walk.stage() == :choosing(:answer(question))
+      and walk.offered_on(next).has(shown)
+      and not walk.offered_on(next.other()).has(shown)
       and walk.press(next) is :walk_on(presses)
       and presses == wanted.route[..walk.presses.size + 1]
   } else {
-    walk.stage() == :checking(question, wanted.reply)
+    walk.stage() == :checking(:answer(question), wanted.reply)
       and walk.press(:right) == :send(question, wanted.reply)
+  }
+}
+
+// Partway along a person's route, they're on the next button.
+pub proof fn following_a_person_picks_them(walk: Walk, menu: Menu, index: Size, pressed: Size) {
+  require walk.menu == menu
+  require is_reachable(menu.people.map(contact => contact.slot)), index < menu.people.size
+
+  spec to = menu.people[index]
+
+  require pressed < to.slot.route.size, walk.presses == to.slot.route[..pressed]
+
+  claim walk.stage() == :choosing_person
+  claim walk.offered_on(to.slot.route[pressed]).any(slot => slot.reply == to.slot.reply)
+}
+
+// At its end she's at the phrases, and following one has her confirm it for that person.
+pub proof fn following_a_phrase_picks_it(walk: Walk, menu: Menu, person: Size, index: Size) {
+  require walk.menu == menu
+  require is_reachable(menu.people.map(contact => contact.slot)), person < menu.people.size
+  require is_reachable(menu.phrases), index < menu.phrases.size
+
+  spec to = menu.people[person]
+  spec wanted = menu.phrases[index]
+
+  require walk.presses.starts_with(to.slot.route),
+    wanted.route.starts_with(walk.presses[to.slot.route.size..])
+
+  claim if wanted.route.get(walk.presses.size - to.slot.route.size) is some(next) {
+    walk.stage() == :choosing(:message(to))
+      and walk.offered_on(next).any(slot => slot.reply == wanted.reply)
+  } else {
+    walk.stage() == :checking(:message(to), wanted.reply)
+  }
+}
+
+// She's only asked to confirm the person and the phrase that her presses led to.
+pub proof fn confirming_shows_what_she_picked(walk: Walk) {
+  claim if walk.stage() is :checking(:message(to), phrase) {
+    walk.menu is some(menu) and menu.people.has(to) and any slot in menu.phrases {
+      slot.reply == phrase and walk.presses == to.slot.route + slot.route
+    }
   }
 }
 
@@ -230,9 +313,8 @@ pub proof fn going_back_starts_no_countdown(walk: Walk) {
 pub proof fn picking_afresh_starts_the_countdown(walk: Walk, side: Side) {
   claim if walk.press(side) is :walk_on(presses) {
     match walk.stage() {
-      :reconsidering(_) | :speaking(:reconsidering) => not walk.on_to(presses).sends_by_waiting()
-      :choosing(_) | :speaking(:choosing_phrase(_)) =>
-        walk.on_to(presses).sends_by_waiting() == walk.on_to(presses).is_checking()
+      :reconsidering(_) => not walk.on_to(presses).sends_by_waiting()
+      :choosing(_) => walk.on_to(presses).sends_by_waiting() == walk.on_to(presses).is_checking()
       else => true
     }
   }

@@ -1,6 +1,3 @@
-import ../../share/arrangement { Slot }
-import ./message_walk { three_people }
-
 fn tea(id: Int) -> WaitingQuestion {
   slots: List<Slot> = [
     Slot { reply: "Yes", times: 3, route: [:left] },
@@ -12,6 +9,27 @@ fn tea(id: Int) -> WaitingQuestion {
 }
 
 fn answering(presses: [Side]) -> Walk { Walk { inbox: Inbox { open: tea(0) }, presses } }
+
+const phrases: List<Slot> = [
+  Slot { reply: "Help", times: 3, route: [:left] },
+  Slot { reply: "Drink", times: 1, route: [:right, :left] },
+  Slot { reply: "Talk", times: 0, route: [:right, :right] },
+]
+
+fn contact(id: Str, name: Label, route: Route) -> Contact {
+  Contact { id, slot: Slot { reply: name, times: 0, route } }
+}
+
+const three_people = Menu {
+  people: [
+    contact("gran", "Gran", [:right]),
+    contact("jo", "Jo", [:left, :right]),
+    contact("other jo", "Jo", [:left, :left]),
+  ],
+  phrases,
+}
+
+fn telling(menu: Menu, presses: [Side]) -> Walk { Walk { inbox: Inbox {}, menu, presses } }
 
 test "each entry is picked by the side that shows it, in as many presses as she was told" {
   (count, can_speak) = (each(1..=17), each(false, true))
@@ -65,4 +83,29 @@ test "she can send a message, choose again, drop it or go back out of it" {
   reconsidering = Walk { ..walk, presses: [:right, :left, :left] }
   expect checking.press(:left) == :walk_on(reconsidering.presses)
   expect reconsidering.press(:left) == :walk_on([]) and reconsidering.press(:right) == :drop_message
+}
+
+test "each person and phrase is reached by the buttons that show it, even if two share a name" {
+  (to, phrase) = (three_people.people[each(0..3)], phrases[each(0..3)])
+  var presses = Route()
+  for wanted in [copy to.slot, copy phrase] {
+    for step, side in wanted.route {
+      expect telling(three_people, presses).stage()
+        == if wanted == phrase { Stage.choosing(:message(to)) } else { :choosing_person }
+      shown = Slot { ..wanted, route: wanted.route[step..] }
+      expect telling(three_people, presses).offered_on(side).has(shown)
+      expect not telling(three_people, presses).offered_on(side.other()).has(shown)
+      presses.push(side)
+    }
+  }
+
+  expect telling(three_people, presses).stage() == :checking(:message(to), phrase.reply)
+  expect telling(three_people, presses + [Side.left]).stage() == :reconsidering(:message(to))
+}
+
+test "with only one person, she starts at the phrases" {
+  mum = contact("mum", "Mum", [])
+  alone = Menu { people: [copy mum], phrases }
+  expect telling(alone, []).stage() == :choosing(:message(mum))
+  expect telling(alone, [:left]).stage() == :checking(:message(mum), "Help")
 }

@@ -9,12 +9,14 @@ import ../../src/speaking { Menu }
 import ./receipt_line { note_confirmed }
 import ./walk { Move, Walk }
 
-// A message has no `reply`, since its words don't stay on her screen.
-pub data Delivery { reply: Label?, to: Text, is_sent: Bool = false }
+// A message's words are left out, since they don't stay on her screen.
+pub type Parcel = answer(Label) | message
 
-pub helper answer_flow(inbox: Inbox, menu: Menu) {
+pub data Delivery { parcel: Parcel, to: Text, is_sent: Bool = false }
+
+pub helper inbox_flow(inbox: Inbox, menu: Menu) {
   var begun: Walk? = none
-  var token = 0  // It stays the same for as long as she's confirming one message.
+  var message_token = 0  // This tells the server that several tries are one message.
   pub var delivery: Delivery? = none
   pub var problem = ""
 
@@ -81,7 +83,7 @@ pub helper answer_flow(inbox: Inbox, menu: Menu) {
       :walk_on(presses) => {
         is_at_start = presses.is_empty() and @place.menu is none
         @begun = if is_at_start { none } else { @place.on_to(presses) }
-        @token = Random.below(1 << 50)
+        if @stage is :checking(:message(_), _) { @message_token = Random.below(1 << 50) }
         return
       }
       :start_message => {
@@ -93,15 +95,15 @@ pub helper answer_flow(inbox: Inbox, menu: Menu) {
       :open(id) => await Server.answering.open(id)
       :leave(id) => await Server.answering.leave(id)
       :send(question, reply) => await deliver(
-        Delivery { reply, to: question.asker },
+        Delivery { parcel: :answer(reply), to: question.asker },
         () => await Server.answering.answer(question.id, reply),
       )
       :tell(to, phrase) => {
-        confirmed = @token
-        note_confirmed(confirmed)
+        token = @message_token
+        note_confirmed(token)
         await deliver(
-          Delivery { reply: none, to: to.slot.reply },
-          () => await Server.speaking.send(confirmed, to.id, phrase),
+          Delivery { parcel: :message, to: to.slot.reply },
+          () => await Server.speaking.send(token, to.id, phrase),
         )
       }
     }
@@ -112,7 +114,7 @@ pub helper answer_flow(inbox: Inbox, menu: Menu) {
   fn deliver(outgoing: Delivery, send: fn() fails CallError) fails CallError {
     @delivery = outgoing
     while not await try_to(send) {
-      what = if outgoing.reply is none { "message" } else { "answer" }
+      what = if outgoing.parcel is :message { "message" } else { "answer" }
       @problem = "There's no connection. Your {what} will go by itself when it's back."
       await sleep(5s)
     }
