@@ -152,13 +152,13 @@ pub fn speech(db: State, her: Answerer) -> Speech {
   copy (own(her.user, stored) else panic("her speech is saved as hers"))
 }
 
-// Returns it with the id of the person it went to.
+// Returns the last message to arrive, with the id of the person it went to.
 pub fn latest_message(db: State, her: Answerer) -> (Text, Message)? {
   key = copy (try speech(db, her).latest)
   (copy key.0, try db.messages.get(key))
 }
 
-// So does this.
+// Returns the message that her page sent with this token, with the id of the person it went to.
 pub fn message_with_token(db: State, _her: Answerer, token: Int) -> (Text, Message)? {
   key = copy (try db.messages.all_with_key(it => it.token, token).keys().first())
   (copy key.0, try db.messages.get(key))

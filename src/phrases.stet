@@ -4,7 +4,7 @@ import server/backend { After, Password, Request, Tx, User }
 import server/private_rows { Private }
 import ../share/wording { Choices, Label, key_of, max_choices, tidy }
 import ./access
-import ./speaking { speech_of }
+import ./message_menu { speech_of }
 import ./state { database, State }
 
 export query list(user: User, db: State) -> Text {

@@ -9,6 +9,7 @@ import ../share/wording { Label, Prompt, Wording }
 import ./account
 import ./answering
 import ./asking
+import ./message_menu
 import ./messages
 import ./phrases
 import ./preferences
@@ -280,13 +281,13 @@ pub fn speech_reads_agree(
 
   first = (
     outcome(() => phrases.list(viewer, a)),
-    outcome(() => speaking.menu_among(accounts, viewer, a)),
+    outcome(() => message_menu.menu_among(accounts, viewer, a)),
     outcome(() => speaking.latest(viewer, a, now)),
     outcome(() => speaking.track(viewer, a, now, token)),
   )
   second = (
     outcome(() => phrases.list(viewer, b)),
-    outcome(() => speaking.menu_among(accounts, viewer, b)),
+    outcome(() => message_menu.menu_among(accounts, viewer, b)),
     outcome(() => speaking.latest(viewer, b, now)),
     outcome(() => speaking.track(viewer, b, now, token)),
   )

@@ -1,107 +1,32 @@
-// The messages that she starts herself.
+// Sending the messages that she starts herself. Her page keeps the menu as it was when she started,
+// so the server hears nothing of a message until it's sent.
 //
-// Her page keeps the menu as it was when she started, so the server hears nothing of a message
-// until it's sent.
+// message_menu.stet and receipts.stet answer the queries. Those are exported here because a call's
+// address has its file's name, and a page that's already open would be refused at any other.
 import calls
 import server/backend { Now, Tx, User }
-import server/members { Member }
 import server/private_rows { Private }
-import ../share/acknowledgment { Acknowledgment }
-import ../share/arrangement { Slot, is_fair, is_reachable }
-import ../share/route { has_no_dead_end }
 import ../share/wording { Label, key_of }
 import ./access
 import ./account
-import ./first_phrase
 import ./habit { Habit }
 import ./message_mail
+import ./message_menu { Menu, can_hear, menu_among, speech_of }
+import ./receipts { Receipt, ReceiptLookup }
 import ./rows { Message, Speech, Words }
 import ./rules
 import ./state { database, State }
-
-// The slot's reply is their name, which two people may share.
-pub data Contact { key id: Text, slot: Slot }
-
-// Each has the likeliest first.
-pub data Menu { people: List<Contact>, phrases: List<Slot> }
 
 export query menu(user: User) -> Menu {
   menu_among(database.members().list().items, user, database.state())
 }
 
-// `accounts` are in the order that they were invited.
-pub fn menu_among(accounts: [Member], user: User, db: State) -> Menu {
-  claim succeeds == (db.answerer_id == user.id)
+export query latest(user: User, db: State, now: Now) -> Receipt? {
+  receipts.latest(db, access.answerer(db, user), now)
+}
 
-  // She's offered everyone else who has joined and isn't disabled, by their own name, and no other.
-  claim every member in accounts {
-    if succeeds and can_hear(member, user) {
-      any contact in result.people { contact.id == member.id }
-    }
-  }
-
-  claim if succeeds {
-    every contact in result.people {
-      (any member in accounts { member.id == contact.id and can_hear(member, user) })
-        and (if db.names.row(contact.id) is some(name) { contact.slot.reply == name })
-        and contact.slot.times == speech_of(db, user).people.times(contact.id)
-    }
-  }
-
-  claim if succeeds {
-    (every phrase in speech_of(db, user).phrases {
-      any slot in result.phrases { slot.reply == phrase }
-    })
-      and every slot in result.phrases {
-        speech_of(db, user).phrases.has(slot.reply)
-          and slot.times == speech_of(db, user).said.times(slot.reply)
-      }
-  }
-
-  claim if succeeds { is_well_arranged(result.people.map(contact => contact.slot)) }
-  claim if succeeds { is_well_arranged(result.phrases) }
-
-  // Whatever she has sent, her first phrase is within four presses.
-  claim if succeeds {
-    any slot in result.phrases {
-      slot.reply == speech_of(db, user).phrases[0] and slot.route.size <= 4
-    }
-  }
-
-  her = access.answerer(db, user)
-  speech = access.speech(db, her)
-  ids = accounts
-    .filter(member => access.may_tell(her, member))
-    .map(member => Label.of(member.id) else panic("an id has 33 characters"))
-
-  by_id = speech.people.arrange_just(ids, db.pace.easier)
-  people = by_id.map(slot => Contact {
-    id: slot.reply,
-    slot: Slot { ..slot, reply: account.name_of(db, slot.reply) },
-  })
-
-  prove every member in accounts {
-    if can_hear(member, user) { ids.any(id => id == member.id) }
-  }
-
-  prove every id in ids {
-    any member in accounts { member.id == id and can_hear(member, user) }
-  }
-
-  prove every i, slot in by_id { people[i].id == slot.reply }
-  prove every id in ids {
-    any contact in people { contact.id == id }
-  }
-
-  prove every member in accounts {
-    if can_hear(member, user) {
-      any contact in people { contact.id == member.id }
-    }
-  }
-
-  prove people.map(contact => contact.slot).map(slot => slot.route) == by_id.map(slot => slot.route)
-  prove is_well_arranged(people.map(contact => contact.slot))
-  Menu { people, phrases: first_phrase.keep_close(speech.said, speech.phrases, db.pace.easier) }
+export query track(user: User, db: State, now: Now, token: Int) -> ReceiptLookup {
+  receipts.look_up(db, access.answerer(db, user), now, token)
 }
 
 // The page sends the person and the words that she saw, and not her presses. A second try succeeds
@@ -172,32 +97,6 @@ export mutation send(user: User, edit db: State, edit tx: Tx, token: Int, to: Te
   message_mail.notify(db, edit tx, to)
 }
 
-// It doesn't have the words, since others may see her screen.
-pub data Receipt { token: Int, to: Text, sent_at: Moment, acknowledgment: Acknowledgment? }
-
-const receipt_time = 1h
-
-fn receipt_for(db: State, found: (Text, Message)?, now: Moment) -> Receipt? {
-  (to, Message { token, sent_at, acknowledgment, .. }) = try found
-  if sent_at + receipt_time <= now { return none }
-  Receipt { token, to: account.name_of(db, to), sent_at, acknowledgment }
-}
-
-export query latest(user: User, db: State, now: Now) -> Receipt? {
-  receipt_for(db, access.latest_message(db, access.answerer(db, user)), now)
-}
-
-// What has become of a message that she confirmed. The `cutoff` is when it arrived, or if it
-// hasn't, when her latest did.
-pub data Tracking { token: Int, receipt: Receipt?, cutoff: Moment }
-
-export query track(user: User, db: State, now: Now, token: Int) -> Tracking {
-  her = access.answerer(db, user)
-  found = access.message_with_token(db, her, token)
-  cutoff = found?.1.sent_at else access.latest_message(db, her)?.1.sent_at else Moment.from_ms(0)
-  Tracking { token, receipt: receipt_for(db, found, now), cutoff }
-}
-
 pub type MessageStep = people | phrases
 
 // Starting the phrases afresh also forgets those that have been removed.
@@ -220,22 +119,4 @@ export mutation forget(user: User, edit db: State, step: MessageStep) {
   }
 
   db.speech.put(her.id, Private(her.id, speech))
-}
-
-// ## The words that the claims above use
-
-spec fn can_hear(member: Member, her: User) -> Bool {
-  member.id != her.id and not member.invited and not member.disabled
-}
-
-pub spec fn speech_of(db: State, her: User) -> Speech {
-  if db.speech.row(her.id) is some(stored) and access.own(her, stored) is some(speech) {
-    speech
-  } else {
-    Speech {}
-  }
-}
-
-spec fn is_well_arranged(slots: [Slot]) -> Bool {
-  is_reachable(slots) and is_fair(slots) and has_no_dead_end(slots.map(slot => slot.route))
 }

@@ -1,7 +1,7 @@
 // Which message her inbox may give news of. The server only knows those that have reached it, so
 // each device remembers what she has confirmed there.
 import json { Json }
-import ../../src/speaking { Receipt, Tracking }
+import ../../src/receipts { Receipt, ReceiptLookup }
 
 // It has no names or words. The cutoff is by the server's clock, since her device's may be wrong.
 pub data Confirmed {
@@ -15,7 +15,7 @@ pub Confirmed is Json
 pub fn Confirmed.add(edit self, token: Int) {
   // Whatever the server has said so far, no other message has the line now.
   claim every latest: Receipt? {
-    every tracking: Tracking? {
+    every tracking: ReceiptLookup? {
       if @line(latest, tracking) is some(shown) { shown.token == token }
     }
   }
@@ -27,7 +27,7 @@ pub fn Confirmed.add(edit self, token: Int) {
 }
 
 // A message that's lost never arrives, so its cutoff is the first that the server gives.
-pub fn Confirmed.hear(edit self, tracking: Tracking) {
+pub fn Confirmed.hear(edit self, tracking: ReceiptLookup) {
   claim @token == old @token
   claim every stray in old @strays { stray == @token or @strays.has(stray) }
 
@@ -38,7 +38,7 @@ pub fn Confirmed.hear(edit self, tracking: Tracking) {
 }
 
 // Her latest message has the line if it's a later one, from another device.
-pub fn Confirmed.line(self, latest: Receipt?, tracking: Tracking?) -> Receipt? {
+pub fn Confirmed.line(self, latest: Receipt?, tracking: ReceiptLookup?) -> Receipt? {
   claim if @token is some(token) and result is some(shown) and shown.token != token {
     @cutoff is some(cutoff) and shown.sent_at > cutoff and not @strays.has(shown.token)
   }

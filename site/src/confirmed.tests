@@ -2,8 +2,8 @@ fn arrived(token: Int, at: Int) -> Receipt {
   Receipt { token, to: "Dad", sent_at: Moment.from_ms(at), acknowledgment: none }
 }
 
-fn tracked(receipt: Receipt) -> Tracking {
-  Tracking { token: receipt.token, cutoff: receipt.sent_at, receipt }
+fn tracked(receipt: Receipt) -> ReceiptLookup {
+  ReceiptLookup { token: receipt.token, cutoff: receipt.sent_at, receipt }
 }
 
 test "a late reply about an earlier message gives no cutoff for this one" {
@@ -17,7 +17,7 @@ test "a lost message keeps its first cutoff, and a tie counts as earlier" {
   var confirmed = Confirmed {}
   confirmed.add(1)
   for at in [100, 101] {
-    confirmed.hear(Tracking { token: 1, receipt: none, cutoff: Moment.from_ms(at) })
+    confirmed.hear(ReceiptLookup { token: 1, receipt: none, cutoff: Moment.from_ms(at) })
   }
 
   expect confirmed.line(arrived(7, 100), none) is none

@@ -5,7 +5,8 @@ import notices
 import ../../share/route { Side }
 import ../../share/wording { Label }
 import ../../src/answering { Inbox }
-import ../../src/speaking { Menu }
+import ../../src/message_menu { Menu }
+import ../../src/speaking
 import ./receipt_line { note_confirmed }
 import ./walk { Move, Walk }
 

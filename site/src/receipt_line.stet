@@ -1,6 +1,7 @@
 // The line on her inbox that says where her message went, and what came of it.
 import storage
-import ../../src/speaking { Receipt }
+import ../../src/receipts { Receipt }
+import ../../src/speaking
 import ./confirmed { Confirmed }
 
 // This area outlasts a crash and a sign-out. She couldn't dismiss a notice.

@@ -4,7 +4,7 @@ import ../../share/arrangement { Slot, behind, is_reachable, reached }
 import ../../share/route { Route, Side }
 import ../../share/wording { Label }
 import ../../src/answering { Inbox, WaitingQuestion }
-import ../../src/speaking { Contact, Menu }
+import ../../src/message_menu { Contact, Menu }
 
 // `inbox` and `can_speak` are as they were at her first press, and `menu` as it was when she
 // started a message, so nothing that arrives later moves a button.
