@@ -88,7 +88,7 @@ To check it all, run `stet prove --thorough` and `stet test --thorough --scripts
 - src/first_phrase.stet keeps her first phrase close. Where Huffman's tree won't do, src/trees.stet tries every shape of tree, and src/proofs/trees.stet shows that none is missed.
 - src/state.stet and src/rules.stet have the rules for saved data, and src/access.stet says who may see what. src/model.tests compares the whole server with a plain model. src/names.stet says who may have which name, and src/names_model.tests is its model.
 - src/speaking.stet arranges and sends her messages, src/messages.stet shows them, and src/message_mail.stet mails about them. src/messages_model.tests is their model.
-- site/src/walk.stet says what each press means, with site/src/message_walk.stet for a message, and site/src/inbox_screen.stet is her screen. site/src/switches.stet says what counts as a press, and src/hands_model.tests is its model. site/src/confirmed.stet says which message her inbox gives news of.
+- site/src/walk.stet says what each press means, and site/src/inbox_screen.stet is her screen. site/src/switches.stet says what counts as a press, and src/hands_model.tests is its model. site/src/receipt_line.stet says which message her inbox gives news of.
 
 The page uses Stet's look, MultiSelect, dialog, toasts, notices, avatars, icons and relative times. It leaves widgets/shortcuts, which acts when a key goes down and can't tell a press from a hold. Her phrases are in a plain text box, since MultiSelect would split one at a comma and can't reorder them. It leaves extra/data_table too, since its few short lists have nothing to sort or filter.
 

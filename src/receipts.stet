@@ -1,4 +1,5 @@
-// What she's told of a message that has reached the server.
+// What she's told of a message that has reached the server. site/src/receipt_line.stet says which
+// receipt her inbox shows, and why.
 import ../share/acknowledgment { Acknowledgment }
 import ./access
 import ./access { Answerer }
