@@ -1,4 +1,5 @@
-// What `State.rules` asks of each change.
+// What `State.rules` asks of each change. Some of these look inside private rows, so the claim in
+// main.stet lets nothing else call those.
 import server/members { Members }
 import server/private_rows { Reader }
 import ../share/arrangement { Slot, is_easiest_first }
@@ -7,6 +8,8 @@ import ./habit { Habit }
 import ./names
 import ./rows { Message, Question, Speech, name_key }
 import ./state { State }
+
+// ## Names
 
 // She goes by a name to know who will hear an answer, so nobody may change their own. The first
 // organizer's account is made along with its name.
@@ -34,17 +37,10 @@ pub fn remembers_names(before: State, after: State, accounts: Members) -> Bool {
   })
 }
 
-pub fn keeps_regulars(before: State, after: State, user_id: Str) -> Bool {
-  after.regulars.all_old_rows(before.regulars, regular => regular.author_id == user_id)
-}
+// ## What's hers
 
-// Someone may have more from before there was a limit, and can still replace those.
-pub fn limits_regulars(before: State, after: State) -> Bool {
-  after.regulars.all_new_values(
-    before.regulars,
-    regular => regular.author_id,
-    id => after.regulars.count_by(it => it.author, id) <= 50,
-  )
+pub fn keeps_her_place(before: State, after: State, is_organizer: Bool) -> Bool {
+  after.answerer_id == before.answerer_id or (is_organizer and before.answers.size() == 0)
 }
 
 pub fn keeps_what_is_hers(before: State, after: State) -> Bool {
@@ -66,34 +62,7 @@ pub fn keeps_habits_private(before: State, after: State) -> Bool {
     )
 }
 
-pub fn delivers_answers(before: State, after: State) -> Bool {
-  after.answers.all_changes(before.answers, (id, old_answer, new_answer) => {
-    question = after.questions.get(id) else return false
-    old_answer is none and new_answer?.owner == question.asker_id and question.is_answered
-  })
-}
-
-pub fn answers_only_while_open(before: State, after: State) -> Bool {
-  after.answers.all_changes(
-    before.answers,
-    (id, _, _) => before.is_open(id) and not after.is_open(id),
-  )
-    and after.arrangements.all_changes(before.arrangements, (id, _, opened) => {
-      opened is none or not after.answers.has(id)
-    })
-}
-
-// An arrangement is never edited, and its question doesn't vanish. Nor is a second one opened,
-// whose answer could make the first unfair.
-pub fn holds_still(before: State, after: State) -> Bool {
-  is_unedited = after.arrangements.all_changes(before.arrangements, (_, old_row, new_row) => {
-    new_row is none or (old_row is none and after.arrangements.size() == 1)
-  })
-
-  is_unedited and after.questions.all_changes(before.questions, (id, _, question) => {
-    question is not none or not before.is_open(id)
-  })
-}
+// ## Questions
 
 // An organizer takes back the questions of someone whom they disable, and orphans an open one.
 pub fn keeps_questions(
@@ -115,7 +84,33 @@ pub fn keeps_questions(
   })
 }
 
-pub fn follows_habit(slots: [Slot], wording: Wording, habit: Habit) -> Bool {
+pub fn keeps_regulars(before: State, after: State, user_id: Str) -> Bool {
+  after.regulars.all_old_rows(before.regulars, regular => regular.author_id == user_id)
+}
+
+// Someone may have more from before there was a limit, and can still replace those.
+pub fn limits_regulars(before: State, after: State) -> Bool {
+  after.regulars.all_new_values(
+    before.regulars,
+    regular => regular.author_id,
+    id => after.regulars.count_by(it => it.author, id) <= 50,
+  )
+}
+
+// ## Answers
+
+pub fn opens_by_habit(before: State, after: State) -> Bool {
+  after.arrangements.all_changes(before.arrangements, (id, _, opened) => {
+    stored = opened else return true
+    question = after.questions.get(id) else return false
+    reader = private_rows.read_as(stored.owner)
+    habit = saved_habit(after, question.wording, reader)
+    stored.read(reader) is some(arrangement)
+      and follows_habit(arrangement.slots, question.wording, habit)
+  })
+}
+
+fn follows_habit(slots: [Slot], wording: Wording, habit: Habit) -> Bool {
   wording.choices.all(choice => slots.any(slot => slot.reply == choice))
     and slots.any(slot => slot.reply == none_of_these)
     and slots.size == wording.choices.size + 1
@@ -124,16 +119,56 @@ pub fn follows_habit(slots: [Slot], wording: Wording, habit: Habit) -> Bool {
     and is_easiest_first(slots)
 }
 
-pub fn saved_habit(db: State, wording: Wording, reader: Reader) -> Habit {
-  stored = db.topics.get(key_of(wording.prompt)) else return Habit {}
-  stored.read(reader)?.habit else Habit {}
+// An arrangement is never edited, and its question doesn't vanish. Nor is a second one opened,
+// whose answer could make the first unfair.
+pub fn holds_still(before: State, after: State) -> Bool {
+  is_unedited = after.arrangements.all_changes(before.arrangements, (_, old_row, new_row) => {
+    new_row is none or (old_row is none and after.arrangements.size() == 1)
+  })
+
+  is_unedited and after.questions.all_changes(before.questions, (id, _, question) => {
+    question is not none or not before.is_open(id)
+  })
 }
 
-pub fn adds_one(before: Habit, after: Habit, reply: Str) -> Bool {
-  given = key_of(reply)
-  Int(after.counts.get(given) else 0) == Int(before.counts.get(given) else 0) + 1
-    and after.counts.all((key, count) => key == given or before.counts.get(key) == count)
-    and before.counts.all((key, _) => after.counts.has(key))
+pub fn answers_only_while_open(before: State, after: State) -> Bool {
+  after.answers.all_changes(
+    before.answers,
+    (id, _, _) => before.is_open(id) and not after.is_open(id),
+  )
+    and after.arrangements.all_changes(before.arrangements, (id, _, opened) => {
+      opened is none or not after.answers.has(id)
+    })
+}
+
+pub fn answers_with_a_choice(before: State, after: State) -> Bool {
+  after.answers.all_changes(before.answers, (id, _, new_answer) => {
+    stored = new_answer else return true
+    stored.read(private_rows.read_as(stored.owner)) is some(answer)
+      and after.questions.get(id) is some(question)
+      and question.wording.offers(answer.reply)
+  })
+}
+
+pub fn delivers_answers(before: State, after: State) -> Bool {
+  after.answers.all_changes(before.answers, (id, old_answer, new_answer) => {
+    question = after.questions.get(id) else return false
+    old_answer is none and new_answer?.owner == question.asker_id and question.is_answered
+  })
+}
+
+pub fn counts_answers(before: State, after: State, user_id: Str) -> Bool {
+  after.answers.all_changes(before.answers, (id, _, new_answer) => {
+    stored = new_answer else return true
+    question = after.questions.get(id) else return false
+    hers = private_rows.read_as(user_id)
+    stored.read(private_rows.read_as(stored.owner)) is some(answer)
+      and adds_one(
+        saved_habit(before, question.wording, hers),
+        saved_habit(after, question.wording, hers),
+        answer.reply,
+      )
+  })
 }
 
 // She may also have a whole topic forgotten.
@@ -149,6 +184,8 @@ pub fn learns_only_from_answers(before: State, after: State) -> Bool {
   })
 }
 
+// ## Messages
+
 pub fn keeps_messages(before: State, after: State, user_id: Str) -> Bool {
   after.messages.all_changes(before.messages, (key, old_row, new_row) => match (old_row, new_row) {
     (none, some(added)) => before.answerer_id == user_id
@@ -162,12 +199,44 @@ pub fn keeps_messages(before: State, after: State, user_id: Str) -> Bool {
   })
 }
 
+// This and the next read the user's own counts. `keeps_what_is_hers` stops anyone else touching
+// hers.
+pub fn counts_messages(before: State, after: State, user_id: Str) -> Bool {
+  after.messages.all_changes(before.messages, (key, old_message, new_message) => {
+    message = new_message else return true
+    if old_message is not none { return true }
+    hers = private_rows.read_as(user_id)
+    (earlier, later) = (saved_speech(before, hers), saved_speech(after, hers))
+    message.words.read(private_rows.read_as(key.0)) is some(words)
+      and adds_one(earlier.people, later.people, key.0)
+      and adds_one(earlier.said, later.said, words.phrase)
+  })
+}
+
+// She may also start either step afresh.
+pub fn learns_only_from_messages(before: State, after: State, user_id: Str) -> Bool {
+  if after.messages.size() > before.messages.size() { return true }
+  hers = private_rows.read_as(user_id)
+  (earlier, later) = (saved_speech(before, hers), saved_speech(after, hers))
+  (later.people == earlier.people or later.people.counts.is_empty())
+    and (later.said == earlier.said or later.said.counts.is_empty())
+}
+
+// ## Reading and comparing her counts
+
+pub fn saved_habit(db: State, wording: Wording, reader: Reader) -> Habit {
+  stored = db.topics.get(key_of(wording.prompt)) else return Habit {}
+  stored.read(reader)?.habit else Habit {}
+}
+
 pub fn saved_speech(db: State, reader: Reader) -> Speech {
   stored = db.speech.get(reader.owner) else return Speech {}
   copy (stored.read(reader) else return Speech {})
 }
 
-pub fn learns_nothing(before: Speech, after: Speech) -> Bool {
-  (after.people == before.people or after.people.counts.is_empty())
-    and (after.said == before.said or after.said.counts.is_empty())
+pub fn adds_one(before: Habit, after: Habit, reply: Str) -> Bool {
+  given = key_of(reply)
+  Int(after.counts.get(given) else 0) == Int(before.counts.get(given) else 0) + 1
+    and after.counts.all((key, count) => key == given or before.counts.get(key) == count)
+    and before.counts.all((key, _) => after.counts.has(key))
 }

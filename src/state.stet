@@ -68,34 +68,32 @@ pub State is saved_state.Stored {
   staff_role = Role.organizer.rank()  // The lowest rank for an export that takes `Staff`.
 
   // This runs after every change, and nothing is saved if a rule is broken. Each `proved require`
-  // also has `stet prove` show that no mutation can break that rule.
+  // also has `stet prove` show that no mutation can break that rule, and only does so if it's
+  // written here. So this is just the list, and rules.stet has each rule under the same headings.
   fn rules(before: State, after: State, edit tx: saved_state.Tx) {
     // A new table won't compile until it's listed here.
     State {
       names: _,
       former_names: _,
-      answerer_id,
-      questions,
+      answerer_id: _,
+      questions: _,
       regulars: _,
-      answers,
-      messages,
+      answers: _,
+      messages: _,
       mailed_at: _,
-      arrangements,
+      arrangements: _,
       topics: _,
       pace: _,
       speech: _,
     } = after
 
     is_organizer = tx.role >= Role.organizer.rank()
-    is_answerer = before.answerer_id == tx.user_id
+
+    // ## Names
 
     tx.guard_rule(
       "only an organizer changes a name",
       is_organizer or rules.keeps_names(before, after, tx.user_id),
-    )
-    tx.guard_rule(
-      "a regular question is its author's",
-      is_organizer or rules.keeps_regulars(before, after, tx.user_id),
     )
 
     one_each = tx.keeps_rule(
@@ -110,21 +108,17 @@ pub State is saved_state.Stored {
     )
     proved require remembered
 
-    within_limit = tx.keeps_rule(
-      "nobody shares a new wording beyond their 50",
-      rules.limits_regulars(before, after),
-    )
-    proved require within_limit
+    // ## What's hers
 
     in_her_place = tx.keeps_rule(
       "an organizer says who answers, and nobody takes her place once she has",
-      answerer_id == before.answerer_id or (is_organizer and before.answers.size() == 0),
+      rules.keeps_her_place(before, after, is_organizer),
     )
     proved require in_her_place
 
     hers_alone = tx.keeps_rule(
       "only she answers, or changes what's hers",
-      is_answerer or rules.keeps_what_is_hers(before, after),
+      before.answerer_id == tx.user_id or rules.keeps_what_is_hers(before, after),
     )
     proved require hers_alone
 
@@ -134,23 +128,7 @@ pub State is saved_state.Stored {
     )
     proved require kept_private
 
-    while_open = tx.keeps_rule(
-      "only an open question is answered, which closes it for good",
-      rules.answers_only_while_open(before, after),
-    )
-    proved require while_open
-
-    delivered = tx.keeps_rule(
-      "an answer goes to its asker, and never changes",
-      rules.delivers_answers(before, after),
-    )
-    proved require delivered
-
-    held_still = tx.keeps_rule(
-      "the arrangement stays fixed while she's answering",
-      rules.holds_still(before, after),
-    )
-    proved require held_still
+    // ## Questions
 
     as_asked = tx.keeps_rule(
       "a question is its asker's, and is never reworded",
@@ -158,29 +136,53 @@ pub State is saved_state.Stored {
     )
     proved require as_asked
 
-    is_offered = answers.all_changes(before.answers, (id, _, new_answer) => {
-      stored = new_answer else return true
-      stored.read(private_rows.read_as(stored.owner)) is some(answer)
-        and questions.get(id) is some(question)
-        and question.wording.offers(answer.reply)
-    })
+    tx.guard_rule(
+      "a regular question is its author's",
+      is_organizer or rules.keeps_regulars(before, after, tx.user_id),
+    )
 
-    offered = tx.keeps_rule("an answer is one of its question's choices", is_offered)
+    within_limit = tx.keeps_rule(
+      "nobody shares a new wording beyond their 50",
+      rules.limits_regulars(before, after),
+    )
+    proved require within_limit
+
+    // ## Answers
+
+    by_habit = tx.keeps_rule(
+      "a question opens with just its own replies, weighed by her habit",
+      rules.opens_by_habit(before, after),
+    )
+    proved require by_habit
+
+    held_still = tx.keeps_rule(
+      "the arrangement stays fixed while she's answering",
+      rules.holds_still(before, after),
+    )
+    proved require held_still
+
+    while_open = tx.keeps_rule(
+      "only an open question is answered, which closes it for good",
+      rules.answers_only_while_open(before, after),
+    )
+    proved require while_open
+
+    offered = tx.keeps_rule(
+      "an answer is one of its question's choices",
+      rules.answers_with_a_choice(before, after),
+    )
     proved require offered
 
-    is_counted = answers.all_changes(before.answers, (id, _, new_answer) => {
-      stored = new_answer else return true
-      question = questions.get(id) else return false
-      hers = private_rows.read_as(tx.user_id)
-      stored.read(private_rows.read_as(stored.owner)) is some(answer)
-        and rules.adds_one(
-          rules.saved_habit(before, question.wording, hers),
-          rules.saved_habit(after, question.wording, hers),
-          answer.reply,
-        )
-    })
+    delivered = tx.keeps_rule(
+      "an answer goes to its asker, and never changes",
+      rules.delivers_answers(before, after),
+    )
+    proved require delivered
 
-    counted = tx.keeps_rule("an answer adds one to its reply's count, and to no other", is_counted)
+    counted = tx.keeps_rule(
+      "an answer adds one to its reply's count, and to no other",
+      rules.counts_answers(before, after, tx.user_id),
+    )
     proved require counted
 
     learned = tx.keeps_rule(
@@ -189,18 +191,7 @@ pub State is saved_state.Stored {
     )
     proved require learned
 
-    is_by_habit = arrangements.all_changes(before.arrangements, (id, _, opened) => {
-      stored = opened else return true
-      question = questions.get(id) else return false
-      reader = private_rows.read_as(stored.owner)
-      habit = rules.saved_habit(after, question.wording, reader)
-      stored.read(reader) is some(arrangement)
-        and rules.follows_habit(arrangement.slots, question.wording, habit)
-    })
-
-    by_habit =
-      tx.keeps_rule("a question opens with just its own replies, weighed by her habit", is_by_habit)
-    proved require by_habit
+    // ## Messages
 
     from_her = tx.keeps_rule(
       "only she sends a message, and only once, and then only its recipient acknowledges it",
@@ -208,27 +199,15 @@ pub State is saved_state.Stored {
     )
     proved require from_her
 
-    // A change that isn't hers can't touch these, as `hers_alone` says.
-    her_reader = private_rows.read_as(tx.user_id)
-    (earlier, later) =
-      (rules.saved_speech(before, her_reader), rules.saved_speech(after, her_reader))
-    is_tallied = messages.all_changes(before.messages, (key, old_message, new_message) => {
-      message = new_message else return true
-      old_message is not none
-        or (message.words.read(private_rows.read_as(key.0)) is some(words)
-          and rules.adds_one(earlier.people, later.people, key.0)
-          and rules.adds_one(earlier.said, later.said, words.phrase))
-    })
-
     tallied = tx.keeps_rule(
       "a message's words are its recipient's, and it adds one to their count and its phrase's",
-      is_tallied,
+      rules.counts_messages(before, after, tx.user_id),
     )
     proved require tallied
 
     only_by_messages = tx.keeps_rule(
       "those counts change only when she sends a message, or starts them afresh",
-      messages.size() > before.messages.size() or rules.learns_nothing(earlier, later),
+      rules.learns_only_from_messages(before, after, tx.user_id),
     )
     proved require only_by_messages
   }
