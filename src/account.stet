@@ -1,10 +1,8 @@
 // Signing in, and a user's own account.
 import server/backend { Password, Session, User }
 import ./access
-import ./rows
+import ./rows { UserName }
 import ./state { database, State }
-
-pub type UserName = rows.UserName
 
 pub fn name_of(db: State, user_id: Str) -> UserName { db.names.get(user_id) else "Someone" }
 

@@ -36,12 +36,12 @@ pub fn keep_close(said: Habit, phrases: Choices, easier: Side) -> List<Slot> {
     )
 
   // Nothing moves unless it has to.
-  spec by_counts = said.arrange_just(phrases, easier)
+  spec by_counts = said.arrange_by_counts(phrases, easier)
   claim if every slot in by_counts { slot.reply != phrases[0] or slot.route.size <= 4 } {
     result == by_counts
   }
 
-  usual = said.arrange_just(phrases, easier)
+  usual = said.arrange_by_counts(phrases, easier)
   first = usual.find_where(slot => slot.reply == phrases[0]) else panic("each phrase has a slot")
   if usual[first].route.size <= max_presses { return usual }
 

@@ -169,7 +169,7 @@ fn arranged(uses: [Int], easier: Side) -> (List<Slot>, List<Slot>) {
   phrases: Choices = List<Label>.filled_by(uses.size, i => "Phrase {i}")
   var said = Habit {}
   for i, phrase in phrases { said.counts[key_of(phrase)] = u32(uses[i]) }
-  (said.arrange_just(phrases, easier), keep_close(said, phrases, easier))
+  (said.arrange_by_counts(phrases, easier), keep_close(said, phrases, easier))
 }
 
 fn lengths(uses: [Int]) -> List<Int> { arranged(uses, :left).1.map(slot => Int(slot.route.size)) }

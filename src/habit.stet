@@ -45,11 +45,12 @@ pub fn Habit.arrange(self, choices: Choices, easier: Side) -> List<Slot> {
   // Nothing is ever picked for her before she has pressed.
   claim every slot in result { not slot.route.is_empty() }
 
-  @arrange_just(replies_to(choices), easier)
+  @arrange_by_counts(replies_to(choices), easier)
 }
 
-// The same with nothing added. If there's only one, it takes no press.
-pub fn Habit.arrange_just(self, listed: [Label], easier: Side) -> List<Slot> {
+// Returns a slot for each of `listed`, whether they're replies, phrases or people's ids. The more
+// often she has picked one, the shorter its route. If there's only one, it takes no press.
+pub fn Habit.arrange_by_counts(self, listed: [Label], easier: Side) -> List<Slot> {
   claim result.size == listed.size
   claim every reply in listed {
     any slot in result { slot.reply == reply }

@@ -9,30 +9,30 @@ import ./account_mail
 import ./mail_settings { Mailer }
 import ./state { database, State }
 
-data Notices {}
-Notices is jobs.Queue { name = "message_notices" }
+data MailQueue {}
+MailQueue is jobs.Queue { name = "message_notices" }  // Waiting mail is saved under this name.
 
 const quiet_time = 5m
 
 // One that's still to go stands for this message too, so an outage doesn't end in a burst of mail.
 pub fn notify(db: State, edit tx: Tx, to: Str) {
   if db.mailed_at.get(to) is some(last) and tx.now < last + quiet_time { return }
-  if Notices {}.count_for(tx, to) == 0 {
-    Notices {}.add(edit tx, to, to)
+  if MailQueue {}.count_for(tx, to) == 0 {
+    MailQueue {}.add(edit tx, to, to)
   } else {
-    Notices {}.retry_now_for(edit tx, to)
+    MailQueue {}.retry_now_for(edit tx, to)
   }
 }
 
 // Sends them until the server stops. With `:exact`, one person's failures never delay another's.
-pub fn send_notices() {
+pub fn send_queued() {
   // `account_mail.send_links` logs why mail can't be sent.
   (mailer, site_url) = account_mail.read_settings() catch _ { return }
-  Notices {}.run(database, :exact, job => send_notice(mailer, site_url, job), record_notice)
+  MailQueue {}.run(database, :exact, job => send_mail(mailer, site_url, job), record_mail)
 }
 
 // Returns false if they've been disabled since.
-fn send_notice(mailer: Mailer, site_url: Href, job: jobs.Job<Text>) -> Bool {
+fn send_mail(mailer: Mailer, site_url: Href, job: jobs.Job<Text>) -> Bool {
   member = database.members().get(job.value) else return false
   if member.disabled { return false }
 
@@ -50,6 +50,6 @@ fn send_notice(mailer: Mailer, site_url: Href, job: jobs.Job<Text>) -> Bool {
   true
 }
 
-fn record_notice(edit db: State, edit tx: Tx, to: Text, is_sent: Bool) {
+fn record_mail(edit db: State, edit tx: Tx, to: Text, is_sent: Bool) {
   if is_sent { db.mailed_at.put(to, tx.now) }
 }

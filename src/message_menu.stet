@@ -61,7 +61,7 @@ pub fn menu_among(accounts: [Member], user: User, db: State) -> Menu {
     .filter(member => access.may_tell(her, member))
     .map(member => Label.of(member.id) else panic("an id has 33 characters"))
 
-  by_id = speech.people.arrange_just(ids, db.pace.easier)
+  by_id = speech.people.arrange_by_counts(ids, db.pace.easier)
   people = by_id.map(slot => Contact {
     id: slot.reply,
     slot: Slot { ..slot, reply: account.name_of(db, slot.reply) },

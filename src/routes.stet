@@ -36,7 +36,7 @@ pub fn add(edit router: backend.Router) {
   speaking.add_routes(edit router)
   backend.add_sign_out(edit router, database)
   router.background(() => account_mail.send_links(database))
-  router.background(() => message_mail.send_notices())
+  router.background(() => message_mail.send_queued())
 }
 
 // Says who sent each request.

@@ -72,7 +72,8 @@ pub RegularIndexes is store.Indexes<Text, Regular> {
   fn add_keys(edit self, _key: Text, regular: Regular) { @author.add(regular.author_id) }
 }
 
-const first_phrases: Choices = [
+// She has these until she saves a list of her own.
+const starting_phrases: Choices = [
   "I need help",
   "I'm in pain",
   "I need the toilet",
@@ -83,7 +84,7 @@ const first_phrases: Choices = [
 
 // What she can say, and how often she has picked each person and each phrase.
 pub data Speech {
-  phrases: Choices = first_phrases,
+  phrases: Choices = starting_phrases,
   people: Habit = Habit {},  // by user id
   said: Habit = Habit {},
   latest: (Text, Int)? = none,  // the key of her latest message
