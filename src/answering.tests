@@ -9,7 +9,7 @@ import ./main { play }
 with scenarios
 
 fn presses(question: WaitingQuestion) -> Text {
-  question.slots.map(slot => "{slot.reply} {slot.route.size}").join(", ")
+  question.slots.map(slot => "{slot.label} {slot.route.size}").join(", ")
 }
 
 test "an answer goes to the one who asked, and makes that reply easier whoever asks next" {
@@ -96,7 +96,7 @@ test "an answer is counted once, even if the server crashes or its disk fails" {
 
     _ = ask_dinner(mum)
     favorite = copy maya.send(Server.answering.inbox()).waiting[0].slots[0]
-    expect favorite.reply == "Pasta" and favorite.times == 1
+    expect favorite.label == "Pasta" and favorite.times == 1
   })
 }
 
@@ -117,7 +117,7 @@ test "if two of her devices answer at once, just one answer is delivered and cou
       expect mum.send(Server.asking.mine())[0].progress is :answered(reply, _) and reply == winner
       _ = ask_dinner(mum)
       slots = copy maya.send(Server.answering.inbox()).waiting[0].slots
-      expect slots.all(slot => slot.times == if slot.reply == winner { 1 } else { 0 })
+      expect slots.all(slot => slot.times == if slot.label == winner { 1 } else { 0 })
     })
   })
 }
@@ -128,6 +128,6 @@ test "her favorite is still easiest when a phone has typed the question's spaces
     reply_to(maya, ask_with(mum, "Which 'toon?", ["Up", "Toy Story"]), "Toy Story")
     _ = ask_with(mum, "Which ‘toon\u{a0}?", ["Up", "Toy\u{a0}Story"])
     easiest = copy maya.send(Server.answering.inbox()).waiting[0].slots[0]
-    expect easiest.reply.starts_with("Toy") and easiest.times == 1
+    expect easiest.label.starts_with("Toy") and easiest.times == 1
   })
 }

@@ -37,7 +37,7 @@ fn family_after(uses: [Int]) -> Family {
 
 fn routes(maya: TestClient) -> List<Text> {
   slots = maya.send(Server.speaking.menu()).phrases
-  slots.map(slot => "{slot.reply}: {slot.route.map(side => side.name).join(" ")}")
+  slots.map(slot => "{slot.label}: {slot.route.map(side => side.name).join(" ")}")
 }
 
 test "if her first phrase takes four presses already, each phrase keeps its route" with scenarios {
@@ -159,7 +159,7 @@ test "a question's first choice isn't brought closer" with scenarios {
 
     _ = ask_with(home.mum, "What is it?", usual_phrases)
     slots = home.maya.send(Server.answering.inbox()).waiting[0].slots
-    expect slots.first_where(slot => slot.reply == "I need help")?.route.size == 6
+    expect slots.first_where(slot => slot.label == "I need help")?.route.size == 6
   })
 }
 
@@ -193,11 +193,11 @@ test "her first phrase is always within four presses, and nothing moves unless i
 ) {
   (usual, slots) = arranged(drawn.map(use => use.count << use.scale), easier)
   is_close = [usual, slots].map(arrangement => {
-    arrangement.any(slot => slot.reply == "Phrase 0" and slot.route.size <= 4)
+    arrangement.any(slot => slot.label == "Phrase 0" and slot.route.size <= 4)
   })
 
   expect is_close[1] and is_close[0] == (slots == usual)
   expect is_reachable(slots) and is_fair(slots)
-  expect slots.map(slot => (copy slot.reply, slot.times))
-    == usual.map(slot => (copy slot.reply, slot.times))
+  expect slots.map(slot => (copy slot.label, slot.times))
+    == usual.map(slot => (copy slot.label, slot.times))
 }

@@ -5,24 +5,24 @@ import ../share/route { Side, has_no_dead_end }
 import ../share/wording { Choices, Label, key_of, none_of_these, replies_to }
 import ./huffman { takes_fewest_presses }
 
-// How often she has given each reply, by its `key_of`.
+// How often she has picked each reply, phrase or person's id, by its `key_of`.
 pub data Habit { counts: Map<Text, u32> = Map() }
 
-pub fn Habit.times(self, reply: Str) -> u32 { @counts.get(key_of(reply)) else 0 }
+pub fn Habit.times(self, label: Str) -> u32 { @counts.get(key_of(label)) else 0 }
 
 pub fn Habit.total(self) -> Int { @counts.values().sum(count => Int(count)) }
 
-pub fn Habit.record(edit self, reply: Str) {
-  claim @times(reply) == old @times(reply) + 1
+pub fn Habit.record(edit self, label: Str) {
+  claim @times(label) == old @times(label) + 1
   claim every other: Text {
-    if key_of(other) != key_of(reply) { @times(other) == (old self).times(other) }
+    if key_of(other) != key_of(label) { @times(other) == (old self).times(other) }
   }
 
   claim every key: Text {
-    key == key_of(reply) or @counts.get(key) == (old @counts).get(key)
+    key == key_of(label) or @counts.get(key) == (old @counts).get(key)
   }
 
-  @counts.get_or_insert(key_of(reply), 0) += 1
+  @counts.get_or_insert(key_of(label), 0) += 1
 }
 
 // Returns a slot for each choice and for "None of these", with the likeliest first. Among equals,
@@ -30,12 +30,12 @@ pub fn Habit.record(edit self, reply: Str) {
 pub fn Habit.arrange(self, choices: Choices, easier: Side) -> List<Slot> {
   claim result.size == choices.size + 1
   claim every choice in choices {
-    any slot in result { slot.reply == choice }
+    any slot in result { slot.label == choice }
   }
 
-  claim any slot in result { slot.reply == none_of_these }
-  claim every slot in result { slot.reply == none_of_these or choices.has(slot.reply) }
-  claim every slot in result { slot.times == @times(slot.reply) }
+  claim any slot in result { slot.label == none_of_these }
+  claim every slot in result { slot.label == none_of_these or choices.has(slot.label) }
+  claim every slot in result { slot.times == @times(slot.label) }
   claim is_reachable(result) and is_fair(result)
   claim has_no_dead_end(result.map(slot => slot.route))
   claim is_easiest_first(result)
@@ -52,11 +52,11 @@ pub fn Habit.arrange(self, choices: Choices, easier: Side) -> List<Slot> {
 // often she has picked one, the shorter its route. If there's only one, it takes no press.
 pub fn Habit.arrange_by_counts(self, listed: [Label], easier: Side) -> List<Slot> {
   claim result.size == listed.size
-  claim every reply in listed {
-    any slot in result { slot.reply == reply }
+  claim every label in listed {
+    any slot in result { slot.label == label }
   }
 
-  claim every slot in result { listed.has(slot.reply) and slot.times == @times(slot.reply) }
+  claim every slot in result { listed.has(slot.label) and slot.times == @times(slot.label) }
   claim is_reachable(result) and is_fair(result)
   claim has_no_dead_end(result.map(slot => slot.route))
   claim is_easiest_first(result)
@@ -67,17 +67,17 @@ pub fn Habit.arrange_by_counts(self, listed: [Label], easier: Side) -> List<Slot
 
   if listed.is_empty() { return [] }
 
-  var replies: List<Label> = listed
-  replies.sort_by(reply => -Int(@times(reply)))
-  prove every j in 0..replies.size {
+  var labels: List<Label> = listed
+  labels.sort_by(label => -Int(@times(label)))
+  prove every j in 0..labels.size {
     every i in 0..j {
-      if @times(replies[i]) == @times(replies[j]) { appears_before(listed, replies[i], replies[j]) }
+      if @times(labels[i]) == @times(labels[j]) { appears_before(listed, labels[i], labels[j]) }
     }
   }
 
-  weights = replies.map(reply => Int(@times(reply)))
+  weights = labels.map(label => Int(@times(label)))
   routes = huffman.routes_for(weights.reversed(), easier).reversed()
-  prove every j in 0..replies.size {
+  prove every j in 0..labels.size {
     every i in 0..j {
       weights[i] >= weights[j] and routes[i].size <= routes[j].size
     }
@@ -86,22 +86,19 @@ pub fn Habit.arrange_by_counts(self, listed: [Label], easier: Side) -> List<Slot
   proof huffman.least_is_fewest(weights, routes)
   proof huffman.reversing_leaves_no_dead_end(routes)
 
-  slots = List.filled_by(replies.size, i => Slot {
-    reply: replies[i],
-    times: weights[i],
-    route: routes[i],
-  })
+  slots =
+    List.filled_by(labels.size, i => Slot { label: labels[i], times: weights[i], route: routes[i] })
 
   prove slots.map(slot => slot.times) == weights, slots.map(slot => slot.route) == routes
   slots
 }
 
-// Replies that she has given equally often are in the order that they were listed.
+// Labels that she has picked equally often are in the order that they were listed.
 spec fn lists_ties_in_order(slots: [Slot], listed: [Label]) -> Bool {
   opaque
   every j in 0..slots.size {
     every i in 0..j {
-      if slots[i].times == slots[j].times { appears_before(listed, slots[i].reply, slots[j].reply) }
+      if slots[i].times == slots[j].times { appears_before(listed, slots[i].label, slots[j].label) }
     }
   }
 }

@@ -1,7 +1,7 @@
 fn presses_after(answers: [Str], choices: Choices) -> Text {
   var habit = Habit {}
   for answer in answers { habit.record(answer) }
-  habit.arrange(choices, :left).map(slot => "{slot.reply} {slot.route.size}").join(", ")
+  habit.arrange(choices, :left).map(slot => "{slot.label} {slot.route.size}").join(", ")
 }
 
 test "with no history the choices are spread evenly, and earlier ones get any shorter routes" {

@@ -10,7 +10,7 @@ import ./first_phrase
 import ./rows { Speech }
 import ./state { State }
 
-// The slot's reply is their name, which two people may share.
+// The slot's label is their name, which two people may share.
 pub data Contact { key id: Text, slot: Slot }
 
 // Each has the likeliest first.
@@ -30,18 +30,18 @@ pub fn menu_among(accounts: [Member], user: User, db: State) -> Menu {
   claim if succeeds {
     every contact in result.people {
       (any member in accounts { member.id == contact.id and can_hear(member, user) })
-        and (if db.names.row(contact.id) is some(name) { contact.slot.reply == name })
+        and (if db.names.row(contact.id) is some(name) { contact.slot.label == name })
         and contact.slot.times == speech_of(db, user).people.times(contact.id)
     }
   }
 
   claim if succeeds {
     (every phrase in speech_of(db, user).phrases {
-      any slot in result.phrases { slot.reply == phrase }
+      any slot in result.phrases { slot.label == phrase }
     })
       and every slot in result.phrases {
-        speech_of(db, user).phrases.has(slot.reply)
-          and slot.times == speech_of(db, user).said.times(slot.reply)
+        speech_of(db, user).phrases.has(slot.label)
+          and slot.times == speech_of(db, user).said.times(slot.label)
       }
   }
 
@@ -51,7 +51,7 @@ pub fn menu_among(accounts: [Member], user: User, db: State) -> Menu {
   // Whatever she has sent, her first phrase is within four presses.
   claim if succeeds {
     any slot in result.phrases {
-      slot.reply == speech_of(db, user).phrases[0] and slot.route.size <= 4
+      slot.label == speech_of(db, user).phrases[0] and slot.route.size <= 4
     }
   }
 
@@ -63,8 +63,8 @@ pub fn menu_among(accounts: [Member], user: User, db: State) -> Menu {
 
   by_id = speech.people.arrange_by_counts(ids, db.pace.easier)
   people = by_id.map(slot => Contact {
-    id: slot.reply,
-    slot: Slot { ..slot, reply: account.name_of(db, slot.reply) },
+    id: slot.label,
+    slot: Slot { ..slot, label: account.name_of(db, slot.label) },
   })
 
   prove every member in accounts {
@@ -75,7 +75,7 @@ pub fn menu_among(accounts: [Member], user: User, db: State) -> Menu {
     any member in accounts { member.id == id and can_hear(member, user) }
   }
 
-  prove every i, slot in by_id { people[i].id == slot.reply }
+  prove every i, slot in by_id { people[i].id == slot.label }
   prove every id in ids {
     any contact in people { contact.id == id }
   }

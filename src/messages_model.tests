@@ -142,7 +142,7 @@ fn Model.acknowledge(edit self, person: Person, position: Int, given: Acknowledg
 
 // `expected` has each name or phrase with its count, in the order that breaks ties.
 fn check_step(slots: [Slot], expected: [(Text, Int)]) {
-  expect slots.map(slot => (Text(slot.reply), slot.times)) == expected.sorted_by(pair => -pair.1)
+  expect slots.map(slot => (Text(slot.label), slot.times)) == expected.sorted_by(pair => -pair.1)
   for i, easier in slots {
     for harder in slots[i + 1..] {
       expect easier.route.size <= harder.route.size and not harder.route.starts_with(easier.route)
@@ -169,7 +169,7 @@ fn Model.check(self) {
     @phrases.map(saying => (Text(saying.label), @said.count(it => it == saying)))
       + @unused.map(phrase => (copy phrase, 0)),
   )
-  expect menu.phrases.any(slot => slot.reply == @phrases[0].label and slot.route.size <= 4)
+  expect menu.phrases.any(slot => slot.label == @phrases[0].label and slot.route.size <= 4)
   expect @organizer.send(Server.messages.mine()).is_empty() and mails_to("admin", @since) == 0
 
   receipt = @maya.send(Server.speaking.latest())

@@ -160,7 +160,7 @@ fn Model.check_inbox(self) {
     topic = @asked.first_where(it => it.id == question.id)?.topic
     given = if question.id == @open_id { @given_at_opening } else { @given }
     for slot in question.slots {
-      expect slot.times == given.count(answer => answer.0 == topic and answer.1 == slot.reply)
+      expect slot.times == given.count(answer => answer.0 == topic and answer.1 == slot.label)
     }
   }
 }

@@ -111,11 +111,11 @@ pub fn opens_by_habit(before: State, after: State) -> Bool {
 }
 
 fn follows_habit(slots: [Slot], wording: Wording, habit: Habit) -> Bool {
-  wording.choices.all(choice => slots.any(slot => slot.reply == choice))
-    and slots.any(slot => slot.reply == none_of_these)
+  wording.choices.all(choice => slots.any(slot => slot.label == choice))
+    and slots.any(slot => slot.label == none_of_these)
     and slots.size == wording.choices.size + 1
-    and slots.all(slot => wording.offers(slot.reply))
-    and slots.all(slot => slot.times == habit.times(slot.reply))
+    and slots.all(slot => wording.offers(slot.label))
+    and slots.all(slot => slot.times == habit.times(slot.label))
     and is_easiest_first(slots)
 }
 

@@ -235,9 +235,9 @@ test "a question opens with just its own replies, weighed by her habit" (flaw: F
   before.arrangements.remove("open")
   match flaw {
     :sound => {}
-    :missing_choice => if each(true, false) { slots[1].reply = "Tea" } else { _ = slots.remove(1) }
+    :missing_choice => if each(true, false) { slots[1].label = "Tea" } else { _ = slots.remove(1) }
     :missing_none_of_these => if each(true, false) {
-      slots[2].reply = "Tea"
+      slots[2].label = "Tea"
     } else {
       _ = slots.remove(2)
     }

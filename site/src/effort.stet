@@ -13,7 +13,7 @@ pub fn effort_of(slots: [Slot]) -> Effort? {
   Effort {
     least: easiest.route.size,
     most: (try slots.last()).route.size,
-    favorite: if easiest.times > 0 { easiest.reply } else { none },
+    favorite: if easiest.times > 0 { easiest.label } else { none },
   }
 }
 
@@ -24,7 +24,7 @@ spec fn Effort.is_true_of(self, slots: [Slot]) -> Bool {
 
   favorite = @favorite else return is_exact_range and slots.all(slot => slot.times <= 0)
   is_exact_range and any usual in slots {
-    usual.reply == favorite
+    usual.label == favorite
       and usual.route.size == @least
       and usual.times > 0
       and slots.all(slot => slot.times <= usual.times)

@@ -9,18 +9,18 @@ import ./walk { Entry, Walk, half_of, presses_to_pick }
 
 // She can't scroll, so any more than this are counted, and come into view as she presses.
 const max_questions_shown = 6
-const max_replies_shown = 12  // Only people can be more.
+const max_slots_shown = 12  // Only people can be more.
 
 // The room on a button, and what a tile's padding, marks and fixed words take of it, in letters.
 const button_room = 220
-const reply_trimmings = 25
+const slot_trimmings = 25
 const question_trimmings = 60
 
 pub view Face(place: Walk, side: Side) {
   match place.stage() {
     :idle => {}
     :picking(entries) => <Entries entries={entries} side={side}/>
-    :choosing_person | :choosing(_) => <Replies slots={place.offered_on(side)}/>
+    :choosing_person | :choosing(_) => <Slots slots={place.offered_on(side)}/>
     :checking(_, _) => {
       if side is :left {
         <span class="verdict"><Icon name={icons.x}/>"No, not that"</span>
@@ -40,9 +40,9 @@ pub view Face(place: Walk, side: Side) {
   }
 }
 
-view Replies(slots: [Slot]) {
-  live shown: List<Slot> = slots[..min(slots.size, max_replies_shown)]
-  live load = @shown.sum(slot => room_for(slot.reply) + reply_trimmings)
+view Slots(slots: [Slot]) {
+  live shown: List<Slot> = slots[..min(slots.size, max_slots_shown)]
+  live load = @shown.sum(slot => room_for(slot.label) + slot_trimmings)
 
   <span
     class="tiles replies"
@@ -52,12 +52,12 @@ view Replies(slots: [Slot]) {
   >
     for i, slot in @shown key i {
       <span class="tile">
-        <b>{slot.reply}</b>
+        <b>{slot.label}</b>
         <RouteMarks route={slot.route}/>
       </span>
     }
-    if slots.size > max_replies_shown {
-      <span class="aside">"and {slots.size - max_replies_shown} more"</span>
+    if slots.size > max_slots_shown {
+      <span class="aside">"and {slots.size - max_slots_shown} more"</span>
     }
   </span>
 }

@@ -79,16 +79,16 @@ view LearnedCard(title: Str, slots: [Slot], on.forget) {
     </header>
     if slots.is_empty() { <p class="muted">"There's nobody to tell."</p> }
     <ol>
-      for i, slot in slots key i { <ReplyRow slot={slot} most_times={@most_times}/> }
+      for i, slot in slots key i { <SlotRow slot={slot} most_times={@most_times}/> }
     </ol>
   </article>
 }
 
-view ReplyRow(slot: Slot, most_times: Int) {
+view SlotRow(slot: Slot, most_times: Int) {
   <li>
     <span class="bar" style.width="{100 * slot.times / max(most_times, 1)}%"></span>
     <span>
-      <b>{slot.reply}</b> " "
+      <b>{slot.label}</b> " "
       <small>
         if slot.times > 0 { {slot.times.with_noun("time", "times")} }
       </small>

@@ -103,7 +103,7 @@ pub helper inbox_flow(inbox: Inbox, menu: Menu) {
         token = @message_token
         note_confirmed(token)
         await deliver(
-          Delivery { parcel: :message, to: to.slot.reply },
+          Delivery { parcel: :message, to: to.slot.label },
           () => await Server.speaking.send(token, to.id, phrase),
         )
       }

@@ -100,7 +100,7 @@ fn room_for_heading(stage: Stage) -> Int {
   match stage {
     :idle | :picking(_) | :choosing_person => 0
     :choosing(:answer(question)) => room_for(question.prompt) + room_for(question.asker) / 2
-    :choosing(:message(to)) => room_for(to.slot.reply) + room_for(message_prompt)
+    :choosing(:message(to)) => room_for(to.slot.label) + room_for(message_prompt)
     :checking(errand, words) => room_for(errand.recipient()) + room_for(words) + room_above(errand)
     :reconsidering(errand) => room_above(errand)
   }
@@ -134,7 +134,7 @@ view Heading(stage: Stage, waiting: [WaitingQuestion]) {
       }
       :choosing(:message(to)) => {
         <p>{message_title}</p>
-        <h1>"{message_prompt} {to.slot.reply}?"</h1>
+        <h1>"{message_prompt} {to.slot.label}?"</h1>
       }
       :choosing(:answer(question)) => {
         others = waiting.count(other => other.id != question.id)

@@ -26,7 +26,7 @@ pub type Errand = answer(WaitingQuestion) | message(to: Contact)
 pub fn Errand.recipient(self) -> Text {
   match self {
     :answer(question) => question.asker
-    :message(to) => to.slot.reply
+    :message(to) => to.slot.label
   }
 }
 
@@ -152,7 +152,7 @@ pub fn Walk.press(self, side: Side) -> Move {
     side is :right
       and @inbox.open == question
       and @stage() == :checking(:answer(question), reply)
-      and any slot in question.slots { slot.route == @presses and slot.reply == reply }
+      and any slot in question.slots { slot.route == @presses and slot.label == reply }
   }
 
   // It only opens a question that's alone on the button that she pressed, or alone in her inbox.
@@ -170,7 +170,7 @@ pub fn Walk.press(self, side: Side) -> Move {
       and @menu is some(menu)
       and menu.people.has(to)
       and any slot in menu.phrases {
-        slot.reply == phrase and @presses == to.slot.route + slot.route
+        slot.label == phrase and @presses == to.slot.route + slot.route
       }
   }
 
@@ -257,8 +257,8 @@ pub proof fn following_a_reply_sends_it(walk: Walk, question: WaitingQuestion, i
       and walk.press(next) is :walk_on(presses)
       and presses == wanted.route[..walk.presses.size + 1]
   } else {
-    walk.stage() == :checking(:answer(question), wanted.reply)
-      and walk.press(:right) == :send(question, wanted.reply)
+    walk.stage() == :checking(:answer(question), wanted.label)
+      and walk.press(:right) == :send(question, wanted.label)
   }
 }
 
@@ -272,7 +272,7 @@ pub proof fn following_a_person_picks_them(walk: Walk, menu: Menu, index: Size, 
   require pressed < to.slot.route.size, walk.presses == to.slot.route[..pressed]
 
   claim walk.stage() == :choosing_person
-  claim walk.offered_on(to.slot.route[pressed]).any(slot => slot.reply == to.slot.reply)
+  claim walk.offered_on(to.slot.route[pressed]).any(slot => slot.label == to.slot.label)
 }
 
 // At its end she's at the phrases, and following one has her confirm it for that person.
@@ -289,9 +289,9 @@ pub proof fn following_a_phrase_picks_it(walk: Walk, menu: Menu, person: Size, i
 
   claim if wanted.route.get(walk.presses.size - to.slot.route.size) is some(next) {
     walk.stage() == :choosing(:message(to))
-      and walk.offered_on(next).any(slot => slot.reply == wanted.reply)
+      and walk.offered_on(next).any(slot => slot.label == wanted.label)
   } else {
-    walk.stage() == :checking(:message(to), wanted.reply)
+    walk.stage() == :checking(:message(to), wanted.label)
   }
 }
 
@@ -299,7 +299,7 @@ pub proof fn following_a_phrase_picks_it(walk: Walk, menu: Menu, person: Size, i
 pub proof fn confirming_shows_what_she_picked(walk: Walk) {
   claim if walk.stage() is :checking(:message(to), phrase) {
     walk.menu is some(menu) and menu.people.has(to) and any slot in menu.phrases {
-      slot.reply == phrase and walk.presses == to.slot.route + slot.route
+      slot.label == phrase and walk.presses == to.slot.route + slot.route
     }
   }
 }

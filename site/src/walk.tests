@@ -1,8 +1,8 @@
 fn tea(id: Int) -> WaitingQuestion {
   slots: List<Slot> = [
-    Slot { reply: "Yes", times: 3, route: [:left] },
-    Slot { reply: "No", times: 1, route: [:right, :left] },
-    Slot { reply: "None of these", times: 0, route: [:right, :right] },
+    Slot { label: "Yes", times: 3, route: [:left] },
+    Slot { label: "No", times: 1, route: [:right, :left] },
+    Slot { label: "None of these", times: 0, route: [:right, :right] },
   ]
 
   WaitingQuestion { id: "{id}", asker: "Mum", prompt: "Tea?", slots }
@@ -11,13 +11,13 @@ fn tea(id: Int) -> WaitingQuestion {
 fn answering(presses: [Side]) -> Walk { Walk { inbox: Inbox { open: tea(0) }, presses } }
 
 const phrases: List<Slot> = [
-  Slot { reply: "Help", times: 3, route: [:left] },
-  Slot { reply: "Drink", times: 1, route: [:right, :left] },
-  Slot { reply: "Talk", times: 0, route: [:right, :right] },
+  Slot { label: "Help", times: 3, route: [:left] },
+  Slot { label: "Drink", times: 1, route: [:right, :left] },
+  Slot { label: "Talk", times: 0, route: [:right, :right] },
 ]
 
 fn contact(id: Str, name: Label, route: Route) -> Contact {
-  Contact { id, slot: Slot { reply: name, times: 0, route } }
+  Contact { id, slot: Slot { label: name, times: 0, route } }
 }
 
 const three_people = Menu {
@@ -99,7 +99,7 @@ test "each person and phrase is reached by the buttons that show it, even if two
     }
   }
 
-  expect telling(three_people, presses).stage() == :checking(:message(to), phrase.reply)
+  expect telling(three_people, presses).stage() == :checking(:message(to), phrase.label)
   expect telling(three_people, presses + [Side.left]).stage() == :reconsidering(:message(to))
 }
 

@@ -41,7 +41,7 @@ pub fn mails_to(name: Str, since: Checkpoint) -> Size {
 pub fn counts(maya: TestClient) -> Text {
   offered = maya.send(Server.speaking.menu())
   slots = offered.people.map(contact => copy contact.slot) + offered.phrases
-  slots.filter(slot => slot.times > 0).map(slot => "{slot.reply} {slot.times}").join(", ")
+  slots.filter(slot => slot.times > 0).map(slot => "{slot.label} {slot.times}").join(", ")
 }
 
 pub fn people_presses(maya: TestClient) -> Text {
@@ -53,5 +53,5 @@ pub fn phrase_presses(maya: TestClient) -> Text {
 }
 
 fn presses(slots: [Slot]) -> Text {
-  slots.map(slot => "{slot.reply} {slot.route.size}").join(", ")
+  slots.map(slot => "{slot.label} {slot.route.size}").join(", ")
 }
