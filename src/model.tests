@@ -1,4 +1,4 @@
-// The server, compared after each step with a plain model that's written from NOTES.md.
+// The server, compared after each step with a plain model that's written from the rules.
 import server/scenarios { TestClient, kill, start, wait }
 import ../share/patience { Patience }
 import ../share/wording { Label, Prompt }
