@@ -15,10 +15,10 @@ One server is one household, and nobody gets in without an invitation. Whoever r
 1. Only she answers or sends a message, and only she changes how her buttons behave or what the app has learned. Nobody can take her place once she has answered.
 2. A question is answered at most once, while she has it open, with one of its own choices or "None of these". The answer never changes.
 3. A message reaches just the person she confirmed, once, in the words she confirmed. Nobody edits or removes it. Only that person acknowledges it, and only once.
-4. Each answer goes only to the person who asked. Nothing that anyone else is shown or mailed, even an organizer, depends on what she chose, on whether she sent a message, or on her opening or leaving a question. The only exceptions are the moment that an answer arrives, which is never held back, and the refusal to take back the question that she has open.
+4. Each answer goes only to the person who asked. Nothing that anyone else is shown or mailed, even an organizer, depends on what she chose or on whether she sent a message. Nothing that any asker is shown depends on her opening or leaving a question. The only exceptions are the moment that an answer arrives, which is never held back, and the refusal to take back the question that she has open.
 5. Every choice, including "None of these", and every person and phrase can be reached with her two buttons. One that she has picked more often never needs more presses than a rarer one.
 6. The first phrase in her list never takes more than four presses, whatever she has sent. They're counted from when the phrases appear, without "Send it".
-7. Nothing moves her buttons while she's answering or making a message. Nobody can reword a question, or take back the one that she has open.
+7. The arrangement stays fixed while she's answering, and nothing that anyone else does moves her buttons while she's making a message. Nobody can reword a question, or take back the one that she has open.
 8. An answer adds one to that reply's count for that question. A sent message adds one to its person's count and one to its phrase's, which are apart from her answers' counts. Nothing else changes a count unless she starts it afresh, so counts don't fade, and bringing her first phrase closer changes none.
 9. Nothing is sent by waiting while she has a button down, or after she has refused it and not picked it afresh.
 10. No stray touch or click stops her switches from working on her inbox, signs her out, or leaves her unable to get back there with her switches or by waiting.

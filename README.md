@@ -29,7 +29,7 @@ If you choose "Ask again" and send that, Maya's inbox says "1 press for Pasta, 3
 - **She sends what she has picked** by waiting 8 seconds with neither button down, or by pressing right. Pressing left says no.
 - **She undoes a press,** or leaves a question or a message, by holding either button for 3 seconds.
 
-She can change those times under Buttons, see what it has learned under Favorites, and edit what she can say under Phrases. Those are ordinary pages, so she may need a helper there. Either switch takes her back to her inbox from the first two, and her other screens go back by themselves after a minute. Saving her phrases takes her password, and so does signing her out.
+She can change those times or turn them off under Buttons, see what it has learned under Favorites, and edit what she can say under Phrases. Those are ordinary pages, so she may need a helper there. Either switch takes her back to her inbox from the first two, and her other screens go back by themselves after a minute. Saving her phrases takes her password, and so does signing her out.
 
 [NOTES.md](NOTES.md) has the rest of the rules.
 
